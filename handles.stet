@@ -1,0 +1,158 @@
+// The script values that the host holds, and the nested scopes that own them.
+//
+// Every handle and every scope gets a generation that the table has never given out before. So a
+// scope closes in constant time, without visiting its slots: whatever fills them later has another
+// generation.
+import ./value { Word }
+
+// Refers to a script's value until its scope closes or it's released, and to nothing after that.
+pub type Handle { generation: Int, index: u32, is_kept: Bool }
+Handle is Equal
+
+// Owns the handles that are made while it's the innermost open scope.
+pub type Scope { generation: Int, internal readonly depth: Size }
+Scope is Equal
+
+// A slot whose handle was released has no word.
+type Slot { generation: Int, word: Word? }
+type OpenScope { generation: Int, first_slot: Size }
+
+internal type Handles {
+  scoped: List<Slot> = [],
+  scopes: List<OpenScope> = [],
+  kept: List<Slot> = [],
+  vacant: List<u32> = [],
+  next_generation: Int,
+}
+  claim every slot in @scoped { slot.generation < @next_generation }
+  claim every slot in @kept { slot.generation < @next_generation }
+  claim every scope in @scopes {
+    scope.generation < @next_generation and scope.first_slot <= @scoped.size
+  }
+
+  claim every i in 0..@scopes.size {
+    every j in 0..i { @scopes[j].first_slot <= @scopes[i].first_slot }
+  }
+
+  // A vacant slot is empty, and is listed only once.
+  claim every index in @vacant { index < @kept.size and @kept[index].word is none }
+  claim every i in 0..@vacant.size {
+    every j in 0..i { @vacant[i] != @vacant[j] }
+  }
+
+  // A handle that has expired stays expired, and one that hasn't never changes its value.
+  claim every method {
+    every handle: Handle {
+      if (old self).gave_out(handle) {
+        @gave_out(handle) and (@get(handle) is none or @holds_same(old self, handle))
+      }
+    }
+  }
+
+internal fn Handles.new(first_generation: Int) -> Handles {
+  Handles { next_generation: first_generation }
+}
+
+// Returns none if the handle has expired.
+internal inline fn Handles.get(self, handle: Handle) -> Word? {
+  claim never allocates
+
+  slot = try if handle.is_kept { @kept.get(handle.index) } else { @scoped.get(handle.index) }
+  if slot.generation == handle.generation { slot.word } else { none }
+}
+
+// Holds a value until the innermost scope closes.
+internal fn Handles.hold(edit self, word: Word) -> Handle {
+  claim identical(@get(result), some(word)) and @gave_out(result)
+  claim every other: Handle { other == result or @holds_same(old self, other) }
+  claim every scope: Scope {
+    if @is_open(scope) { @is_within(result, scope) }
+  }
+
+  handle = Handle { generation: @next_generation, index: u32(@scoped.size), is_kept: false }
+  @scoped.push(Slot { generation: handle.generation, word })
+  @next_generation += 1
+  handle
+}
+
+// Holds a value until it's released, whatever scopes close.
+internal fn Handles.keep(edit self, word: Word) -> Handle {
+  claim identical(@get(result), some(word)) and @gave_out(result)
+  claim every other: Handle { other == result or @holds_same(old self, other) }
+  claim every scope: Scope { not @is_within(result, scope) }
+
+  slot = Slot { generation: @next_generation, word }
+  @next_generation += 1
+  index = @vacant.pop() else u32(@kept.size)
+  if index < @kept.size { @kept[index] = slot } else { @kept.push(slot) }
+  Handle { generation: slot.generation, index, is_kept: true }
+}
+
+// Returns false if the handle had already expired.
+internal fn Handles.release(edit self, handle: Handle) -> Bool {
+  claim result == ((old self).get(handle) is not none) and @get(handle) is none
+  claim every other: Handle { other == handle or @holds_same(old self, other) }
+
+  if @get(handle) is none { return false }
+  if handle.is_kept {
+    @kept[handle.index].word = none
+    @vacant.push(handle.index)
+  } else {
+    @scoped[handle.index].word = none
+  }
+
+  true
+}
+
+internal inline fn Handles.open(edit self) -> Scope {
+  claim @is_open(result) and not (old self).is_open(result)
+  claim every handle: Handle { @holds_same(old self, handle) }
+  claim every handle: Handle {
+    if @get(handle) is not none { not @is_within(handle, result) }
+  }
+
+  scope = Scope { generation: @next_generation, depth: @scopes.size }
+  @scopes.push(OpenScope { generation: scope.generation, first_slot: @scoped.size })
+  @next_generation += 1
+  scope
+}
+
+internal inline fn Handles.is_open(self, scope: Scope) -> Bool {
+  scope.depth < @scopes.size and @scopes[scope.depth].generation == scope.generation
+}
+
+// Closes a scope, and any that are open inside it.
+internal inline fn Handles.close(edit self, scope: Scope) {
+  require @is_open(scope)
+
+  claim every other: Scope {
+    @is_open(other) == ((old self).is_open(other) and other.depth < scope.depth)
+  }
+
+  claim every handle: Handle {
+    if (old self).is_within(handle, scope) {
+      @get(handle) is none
+    } else {
+      @holds_same(old self, handle)
+    }
+  }
+
+  @scoped.truncate(@scopes[scope.depth].first_slot)
+  @scopes.truncate(scope.depth)
+}
+
+// True of every handle that this table has returned.
+internal spec fn Handles.gave_out(self, handle: Handle) -> Bool {
+  handle.generation < @next_generation
+}
+
+internal spec fn Handles.holds_same(self, earlier: Handles, handle: Handle) -> Bool {
+  identical(@get(handle), earlier.get(handle))
+}
+
+// Whether a handle belongs to an open scope, or to one inside it.
+internal spec fn Handles.is_within(self, handle: Handle, scope: Scope) -> Bool {
+  not handle.is_kept
+    and scope.depth < @scopes.size
+    and handle.index >= @scopes[scope.depth].first_slot
+}

@@ -1,0 +1,27 @@
+// Laws about several calls. This file is only here for its proofs, and users can't import it.
+import ./handles { Handle, Handles, Scope }
+import ./value { Word }
+
+pub type Change = hold(Word) | keep(Word) | release(Handle) | open | close(Scope)
+
+// A handle from a closed scope never reaches a value again, whatever the host does later.
+pub fn close_then_change(edit table: Handles, word: Word, changes: [Change]) -> Handle {
+  claim table.get(result) is none
+
+  scope = table.open()
+  handle = table.hold(word)
+  table.close(scope)
+  for change in changes {
+    invariant table.gave_out(handle) and table.get(handle) is none
+
+    match change {
+      :hold(other) => _ = table.hold(other)
+      :keep(other) => _ = table.keep(other)
+      :release(other) => _ = table.release(other)
+      :open => _ = table.open()
+      :close(other) => if table.is_open(other) { table.close(other) }
+    }
+  }
+
+  handle
+}
