@@ -1,0 +1,43 @@
+// The instructions of a register machine.
+//
+// A register is a position on the stack, counted from the running function's base. A call puts its
+// arguments in a row from the register `first`, above all that's live. That becomes the callee's
+// base, and the result is left there, so a call copies nothing.
+import ./value { Word }
+
+internal type Register = u32
+internal type Address = u32
+internal type Comparison = less | at_most | equal
+
+internal type Instruction =
+  | finish
+  | load(to: Register, constant: u32)
+  | move(to: Register, from: Register)
+  | add(to: Register, a: Register, b: Register)
+  | add_int(to: Register, a: Register, n: i32)
+  | subtract(to: Register, a: Register, b: Register)
+  | multiply(to: Register, a: Register, b: Register)
+  | divide(to: Register, a: Register, b: Register)
+  | remainder(to: Register, a: Register, b: Register)
+  | jump(target: Address)
+  | jump_if(when: Bool, condition: Register, target: Address)
+  | jump_if_compare(when: Bool, comparison: Comparison, a: Register, b: Register, target: Address)
+  | call(first: Register, function: u32)
+  | return(from: Register)
+
+// A call from the host returns to this address, which holds `finish`.
+internal const host_address: Address = 0
+
+internal data Function {
+  name: Text,
+  parameters: List<Text>,
+  entry: Address = 0,
+  registers: u32 = 0,
+}
+
+internal data Bytecode {
+  instructions: List<Instruction> = [:finish],
+  constants: List<Word> = [],
+  functions: List<Function> = [],
+  function_numbers: Map<Text, u32> = Map(),
+}
