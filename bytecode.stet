@@ -41,3 +41,8 @@ internal data Bytecode {
   functions: List<Function> = [],
   function_numbers: Map<Text, u32> = Map(),
 }
+
+// Returns the function that an instruction belongs to.
+internal fn Bytecode.function_at(self, address: Address) -> read Function {
+  @functions[@functions.partition_point(function => function.entry <= address) - 1]
+}

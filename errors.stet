@@ -1,4 +1,5 @@
 // What can go wrong, and how it's worded.
+import ./value { Kind, Value }
 
 // A mistake in a script, about `name`, that was found in `within`.
 pub data BuildError { mistake: Mistake, name: Text, within: Text }
@@ -15,5 +16,72 @@ pub BuildError is Shown {
     }
 
     "in {@within}: {@name} {what}"
+  }
+}
+
+// Why a value doesn't fit a type. The path starts at a parameter's name.
+pub data Misfit { path: Text, reason: Reason }
+
+pub type Reason = inexact(number: Value, wanted: Text)
+
+pub Misfit is Shown {
+  fn text(self) -> Text {
+    match @reason {
+      :inexact(number, wanted) => "{@path}: no {wanted} equals {number_text(number)}"
+    }
+  }
+}
+
+fn number_text(number: Value) -> Text {
+  match number {
+    :u64(n) => "{n}"
+    else => panic("only a number that's too large is inexact")
+  }
+}
+
+// A mistake by the host. The call that fails with one has changed nothing.
+pub type Misuse = unknown_function(Text) | wrong_argument_count(wanted: Int, given: Int)
+
+pub Misuse is Shown {
+  fn text(self) -> Text {
+    match self {
+      :unknown_function(name) => "the script has no function named {name}"
+      :wrong_argument_count(wanted, given) => count_text(wanted, given)
+    }
+  }
+}
+
+fn count_text(wanted: Int, given: Int) -> Text {
+  "the function takes {wanted.with_noun("argument", "arguments")}, but was given {given}"
+}
+
+// Why a call of a script stopped, and which script function was running.
+pub data Fault { problem: Problem, function: Text }
+
+pub type Problem =
+  | wrong_kind(found: Kind, wanted: Need)
+  | overflow
+  | division_by_zero
+  | inexact_operand(Int)
+  | too_deep
+
+// What an operation needed of an operand.
+pub table Need | description: Str {
+  bool         | "a bool"
+  int          | "an int"
+  number       | "a number"
+}
+
+pub Fault is Shown {
+  fn text(self) -> Text {
+    what: Text = match @problem {
+      :wrong_kind(found, wanted) => "wanted {wanted.description}, but found {found.name}"
+      :overflow => "an integer overflowed"
+      :division_by_zero => "an integer was divided by zero"
+      :inexact_operand(n) => "{n} met a float, and no float equals it"
+      :too_deep => "calls are nested deeper than max_call_depth"
+    }
+
+    "in {@function}: {what}"
   }
 }

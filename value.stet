@@ -21,3 +21,15 @@ pub type Value =
 // The type of a parameter or a result. A value of each type arrives as the case of Value that has
 // the same name.
 pub type Type = nil | bool | i8 | i16 | i32 | i64 | u8 | u16 | u32 | u64 | f32 | f64
+
+// What sort of value a script has.
+pub type Kind = nil | bool | int | float
+
+internal fn Word.kind(self) -> Kind {
+  match self {
+    :nil => :nil
+    :bool(_) => :bool
+    :int(_) => :int
+    :float(_) => :float
+  }
+}

@@ -1,0 +1,146 @@
+// Runs bytecode. Script calls use the thread's own stacks and never the native one, so a script
+// can stop at any depth and be resumed later.
+import ./arithmetic
+import ./bytecode { Address, Bytecode, Register, host_address }
+import ./errors { Fault, Problem }
+import ./value { Word }
+
+// Where to carry on once a call returns.
+internal data Frame { next: Address, base: u32 }
+
+// The stacks only grow, and what's above the part in use is left over from earlier calls.
+internal type Thread {
+  stack: List<Word> = [],
+  frames: List<Frame> = [],
+  depth: Size = 0,
+  next: Address = host_address,
+  base: u32 = 0,
+  max_depth: Size,
+}
+
+internal fn Thread.new(max_depth: Size) -> Thread { Thread { max_depth } }
+
+// Returns the registers where the host's next call gets its arguments.
+internal fn Thread.arguments(edit self, count: Size) -> edit [Word] {
+  @stack.grow_to(@base + count, :nil)
+  @stack[@base..@base + count]
+}
+
+// Starts a call from the host, whose arguments are in place.
+internal fn Thread.enter(edit self, code: Bytecode, number: u32) fails Fault {
+  function = code.functions[number]
+  @make_room(Int(@base) + function.registers) catch problem {
+    fail Fault { problem, function: function.name }
+  }
+
+  @frames[@depth] = Frame { next: host_address, base: @base }
+  @depth += 1
+  @next = function.entry
+}
+
+// Runs the host's innermost call to its end. If it fails, that call has been unwound.
+internal fn Thread.run(edit self, code: Bytecode) -> Word fails Fault {
+  loop {
+    {
+      @execute(code)
+      match code.instructions[@next] {
+        :finish => return @stack[@base]
+        :call(first, number) => @make_room(Int(@base) + first + code.functions[number].registers)
+        else => panic("the inner loop runs every other instruction")
+      }
+    } catch problem {
+      fail @abandon(code, problem)
+    }
+  }
+}
+
+// Unwinds the host's innermost call.
+internal fn Thread.abandon(edit self, code: Bytecode, take problem: Problem) -> Fault {
+  loop {
+    @depth -= 1
+    if @frames[@depth].next == host_address { break }
+  }
+
+  @base = @frames[@depth].base
+  Fault { problem, function: code.function_at(@next).name }
+}
+
+// Makes room for one more call.
+fn Thread.make_room(edit self, stack_size: Int) fails Problem {
+  if @depth >= @max_depth { fail :too_deep }
+  if @depth == @frames.size { @frames.push(Frame { next: host_address, base: 0 }) }
+  @stack.grow_to(stack_size, :nil)
+}
+
+// The inner loop. It stops at an instruction that needs memory or the host, and leaves that to
+// `run`.
+fn Thread.execute(edit self, code: Bytecode) fails Problem {
+  claim never allocates
+
+  instructions = code.instructions[..]
+  constants = code.constants[..]
+  edit stack = @stack[..]
+  edit frames = @frames[..]
+  var at = Int(@next), base = Int(@base), depth = @depth
+  {
+    loop {
+      match instructions[at] {
+        :finish => break
+        :load(to, constant) => stack[base + to] = constants[constant]
+        :move(to, from) => stack[base + to] = stack[base + from]
+        :add(to, a, b) => stack[base + to] = arithmetic.add(stack[base + a], stack[base + b])
+        :add_int(to, a, n) => stack[base + to] = arithmetic.add(stack[base + a], :int(n))
+        :subtract(to, a, b) =>
+          stack[base + to] = arithmetic.subtract(stack[base + a], stack[base + b])
+        :multiply(to, a, b) =>
+          stack[base + to] = arithmetic.multiply(stack[base + a], stack[base + b])
+        :divide(to, a, b) => stack[base + to] = arithmetic.divide(stack[base + a], stack[base + b])
+        :remainder(to, a, b) =>
+          stack[base + to] = arithmetic.remainder(stack[base + a], stack[base + b])
+        :jump(target) => {
+          at = target
+          continue
+        }
+        :jump_if(when, condition, target) => if truth(stack[base + condition]) == when {
+          at = target
+          continue
+        }
+        :jump_if_compare(when, comparison, a, b, target) => {
+          if arithmetic.compare(comparison, stack[base + a], stack[base + b]) == when {
+            at = target
+            continue
+          }
+        }
+        :call(first, number) => {
+          function = code.functions[number]
+          stack_size = base + first + function.registers
+          if depth >= frames.size or stack_size > stack.size { break }
+          frames[depth] = Frame { next: u32(at + 1), base: u32(base) }
+          depth += 1
+          base += first
+          at = function.entry
+          continue
+        }
+        :return(from) => {
+          stack[base] = stack[base + from]
+          depth -= 1
+          at = frames[depth].next
+          base = frames[depth].base
+          continue
+        }
+      }
+
+      at += 1
+    }
+  } catch problem {
+    (@next, @depth) = (u32(at), depth)
+    fail problem
+  }
+
+  (@next, @base, @depth) = (u32(at), u32(base), depth)
+}
+
+inline fn truth(word: Word) -> Bool {
+  :bool(is_true) = word else fail Problem.wrong_kind(word.kind(), :bool)
+  is_true
+}

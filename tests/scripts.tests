@@ -1,0 +1,83 @@
+// Scripts that run without their host's help.
+import hostcall { Block, Expr, Fault, Machine, Misfit, Problem, Script, Step }
+
+fn evaluate(expr: Expr) -> Step {
+  var script = Script()
+  script.define("main", [], (edit body) => body.return(expr))
+  var machine = Machine(script)
+  machine.call("main", [])
+}
+
+fn stopped(problem: Problem) -> Step { :failed(Fault { problem, function: "main" }) }
+
+const least: Expr = :int(Int.min_value())
+const greatest: Expr = :int(Int.max_value())
+const trap: Expr = :divide(:int(1), :int(0))
+
+expect evaluate(:subtract(:multiply(:int(6), :int(7)), :int(2))) == :done(:i64(40))
+expect evaluate(:add(:int(1), :float(0.5))) == :done(:f64(1.5))
+expect evaluate(:divide(:int(-7), :int(2))) == :done(:i64(-3))
+expect evaluate(:remainder(:int(-7), :int(2))) == :done(:i64(-1))
+expect evaluate(:remainder(least, :int(-1))) == :done(:i64(0))
+expect evaluate(:equal(:int(2), :float(2.0))) == :done(:bool(true))
+expect evaluate(:equal(greatest, :float(9_223_372_036_854_775_808.0))) == :done(:bool(false))
+expect evaluate(:and(:bool(false), trap)) == :done(:bool(false))
+expect evaluate(:or(:at_most(:int(1), :int(1)), trap)) == :done(:bool(true))
+
+expect evaluate(trap) == stopped(:division_by_zero)
+expect evaluate(:add(greatest, :int(1))) == stopped(:overflow)
+expect evaluate(:divide(least, :int(-1))) == stopped(:overflow)
+expect evaluate(:add(greatest, :float(1.0))) == stopped(:inexact_operand(Int.max_value()))
+expect evaluate(:not(:int(0))) == stopped(:wrong_kind(:int, :bool))
+expect evaluate(:less(:int(0), :nil)) == stopped(:wrong_kind(:nil, :number))
+
+// count(n) returns n, by a recursion that's n + 1 calls deep.
+fn counter() -> Script {
+  var script = Script()
+  script.define("count", ["n"], (edit body) => {
+    body.if(:equal(:local("n"), :int(0)), (edit then) => then.return(:int(0)))
+    body.return(:add(:call("count", [:add(:local("n"), :int(-1))]), :int(1)))
+  })
+
+  script
+}
+
+test "a loop adds up the odd numbers" {
+  var script = Script()
+  script.define("main", ["n"], (edit body) => {
+    body.let("sum", :int(0))
+    body.while(:less(:int(0), :local("n")), (edit pass) => {
+      pass.if_else(
+        :equal(:remainder(:local("n"), :int(2)), :int(0)),
+        (edit even) => even.run(:nil),
+        (edit odd) => odd.set("sum", :add(:local("sum"), :local("n"))),
+      )
+
+      pass.set("n", :subtract(:local("n"), :int(1)))
+    })
+
+    body.return(:local("sum"))
+  })
+
+  var machine = Machine(script)
+  expect machine.call("main", [:u8(10)]) == :done(:i64(25))
+}
+
+test "recursion doesn't use the native stack" {
+  var machine = Machine(counter())
+  expect machine.call("count", [:i64(200_000)]) == :done(:i64(200_000))
+}
+
+test "a call that's too deep fails, and the machine carries on" {
+  var machine = Machine(counter(), max_call_depth: 10)
+  expect machine.call("count", [:i64(10)])
+    == :failed(Fault { problem: :too_deep, function: "count" })
+  expect machine.call("count", [:i64(9)]) == :done(:i64(9))
+}
+
+test "a call from the host is checked before it starts" {
+  var machine = Machine(counter())
+  expect machine.call("other", []) fails :unknown_function("other")
+  expect machine.call("count", []) fails :wrong_argument_count(1, 0)
+  expect machine.call("count", [:u64(1 << 63)]) fails Misfit { path: "n", .. }
+}
