@@ -23,6 +23,7 @@ internal type Instruction =
   | jump_if(when: Bool, condition: Register, target: Address)
   | jump_if_compare(when: Bool, comparison: Comparison, a: Register, b: Register, target: Address)
   | call(first: Register, function: u32)
+  | ask(first: Register, signature: u32)
   | return(from: Register)
 
 // A call from the host returns to this address, which holds `finish`.

@@ -1,10 +1,12 @@
 // Turns a script into bytecode, and finds the mistakes in its names.
 import ./bytecode { Address, Bytecode, Comparison, Function, Instruction, Register }
 import ./errors { BuildError, Mistake }
+import ./host { Declarations }
 import ./script { Block, Expr, Script, Statement }
 import ./value { Word }
 
 type Compiler {
+  host: read Declarations,
   code: Bytecode = Bytecode {},
   within: Text = "the script",
 
@@ -14,8 +16,8 @@ type Compiler {
   registers: u32 = 0,
 }
 
-internal fn compile(script: Script) -> Bytecode {
-  var compiler = Compiler {}
+internal fn compile(script: Script, host: Declarations) -> Bytecode {
+  var compiler = Compiler { host }
   for definition in script.definitions { compiler.declare(definition.name, definition.parameters) }
   for number, definition in script.definitions { compiler.function(number, definition.body) }
   compiler.code
@@ -122,6 +124,7 @@ fn Compiler.evaluate(edit self, expr: Expr, to: Register) {
 
       @call_like(args, :call(first, function), to)
     }
+    :host(name, args) => @call_like(args, :ask(first, @host_function(name, args.size)), to)
   }
 
   @free = first
@@ -205,6 +208,12 @@ fn Compiler.local(self, name: Str) -> Register {
 
 fn Compiler.function_number(self, name: Str) -> u32 {
   @code.function_numbers.get(name) else fail @error(:unknown_function, name)
+}
+
+fn Compiler.host_function(self, name: Str, count: Size) -> u32 {
+  if @host.numbers.get((name, count)) is some(number) { return number }
+  is_declared = @host.signatures.any(signature => signature.name == name)
+  fail @error(if is_declared { :wrong_argument_count } else { :unknown_host_function }, name)
 }
 
 fn Compiler.load(edit self, to: Register, constant: Word) {

@@ -4,7 +4,12 @@ import ./value { Kind, Value }
 // A mistake in a script, about `name`, that was found in `within`.
 pub data BuildError { mistake: Mistake, name: Text, within: Text }
 
-pub type Mistake = duplicate | unknown_local | unknown_function | wrong_argument_count
+pub type Mistake =
+  | duplicate
+  | unknown_local
+  | unknown_function
+  | unknown_host_function
+  | wrong_argument_count
 
 pub BuildError is Shown {
   fn text(self) -> Text {
@@ -12,6 +17,7 @@ pub BuildError is Shown {
       :duplicate => "is declared twice"
       :unknown_local => "isn't a local"
       :unknown_function => "isn't a script function"
+      :unknown_host_function => "isn't a host function"
       :wrong_argument_count => "doesn't take that many arguments"
     }
 
@@ -19,34 +25,46 @@ pub BuildError is Shown {
   }
 }
 
-// Why a value doesn't fit a type. The path starts at a parameter's name.
+// Why a value doesn't fit a type. The path starts at a parameter's name, or at `result`.
 pub data Misfit { path: Text, reason: Reason }
 
-pub type Reason = inexact(number: Value, wanted: Text)
+pub type Reason = inexact(number: Value, wanted: Text) | wrong_kind(found: Kind, wanted: Text)
+
+// Returns the misfit as it's seen from one level further out.
+internal fn Misfit.inside(self, step: Str) -> Misfit { Misfit { ..self, path: "{step}{@path}" } }
 
 pub Misfit is Shown {
   fn text(self) -> Text {
     match @reason {
       :inexact(number, wanted) => "{@path}: no {wanted} equals {number_text(number)}"
+      :wrong_kind(found, wanted) => "{@path}: wanted {wanted}, but found {found.name}"
     }
   }
 }
 
 fn number_text(number: Value) -> Text {
   match number {
+    :i64(n) => "{n}"
     :u64(n) => "{n}"
-    else => panic("only a number that's too large is inexact")
+    :f64(x) => "{x}"
+    else => "{number}"
   }
 }
 
 // A mistake by the host. The call that fails with one has changed nothing.
-pub type Misuse = unknown_function(Text) | wrong_argument_count(wanted: Int, given: Int)
+pub type Misuse =
+  | unknown_function(Text)
+  | wrong_argument_count(wanted: Int, given: Int)
+  | not_innermost
+  | already_answered
 
 pub Misuse is Shown {
   fn text(self) -> Text {
     match self {
       :unknown_function(name) => "the script has no function named {name}"
       :wrong_argument_count(wanted, given) => count_text(wanted, given)
+      :not_innermost => "a request inside this one is still waiting"
+      :already_answered => "the request has been answered, or is another machine's"
     }
   }
 }
@@ -64,6 +82,8 @@ pub type Problem =
   | division_by_zero
   | inexact_operand(Int)
   | too_deep
+  | refused(host_function: Text, misfit: Misfit)
+  | rejected(host_function: Text, why: Text)
 
 // What an operation needed of an operand.
 pub table Need | description: Str {
@@ -80,6 +100,8 @@ pub Fault is Shown {
       :division_by_zero => "an integer was divided by zero"
       :inexact_operand(n) => "{n} met a float, and no float equals it"
       :too_deep => "calls are nested deeper than max_call_depth"
+      :refused(name, misfit) => "{name} refused {misfit}"
+      :rejected(name, why) => "{name} failed: {why}"
     }
 
     "in {@function}: {what}"

@@ -3,7 +3,7 @@
 // Every handle and every scope gets a generation that the table has never given out before. So a
 // scope closes in constant time, without visiting its slots: whatever fills them later has another
 // generation.
-import ./value { Word }
+import ./value { Value, Word }
 
 // Refers to a script's value until its scope closes or it's released, and to nothing after that.
 pub type Handle { generation: Int, index: u32, is_kept: Bool }
@@ -15,7 +15,10 @@ Scope is Equal
 
 // A slot whose handle was released has no word.
 type Slot { generation: Int, word: Word? }
-type OpenScope { generation: Int, first_slot: Size }
+type OpenScope { generation: Int, first_slot: Size, first_cell: Size }
+
+// A row of cells.
+internal data Span { start: Size, end: Size }
 
 internal type Handles {
   scoped: List<Slot> = [],
@@ -23,6 +26,9 @@ internal type Handles {
   kept: List<Slot> = [],
   vacant: List<u32> = [],
   next_generation: Int,
+
+  // Converted values, which last as long as the scope that they were added in.
+  cells: List<Value> = [],
 }
   claim every slot in @scoped { slot.generation < @next_generation }
   claim every slot in @kept { slot.generation < @next_generation }
@@ -112,7 +118,12 @@ internal inline fn Handles.open(edit self) -> Scope {
   }
 
   scope = Scope { generation: @next_generation, depth: @scopes.size }
-  @scopes.push(OpenScope { generation: scope.generation, first_slot: @scoped.size })
+  @scopes.push(OpenScope {
+    generation: scope.generation,
+    first_slot: @scoped.size,
+    first_cell: @cells.size,
+  })
+
   @next_generation += 1
   scope
 }
@@ -138,8 +149,20 @@ internal inline fn Handles.close(edit self, scope: Scope) {
   }
 
   @scoped.truncate(@scopes[scope.depth].first_slot)
+  @cells.truncate(@scopes[scope.depth].first_cell)
   @scopes.truncate(scope.depth)
 }
+
+// Adds cells to the innermost scope, for the caller to fill in.
+internal inline fn Handles.add_cells(edit self, count: Size) -> Span {
+  start = @cells.size
+  @cells.grow_by(count, :nil)
+  Span { start, end: @cells.size }
+}
+
+internal inline fn Handles.set_cell(edit self, at: Size, value: Value) { @cells[at] = value }
+
+internal inline fn Handles.cells_in(self, span: Span) -> [Value] { @cells[span.start..span.end] }
 
 // True of every handle that this table has returned.
 internal spec fn Handles.gave_out(self, handle: Handle) -> Bool {

@@ -18,6 +18,9 @@ internal type Thread {
   max_depth: Size,
 }
 
+// Why a thread stopped. While it asks, its base is at the arguments, as in any other call.
+internal type Stop = finished(Word) | asks(signature: u32, caller: Frame)
+
 internal fn Thread.new(max_depth: Size) -> Thread { Thread { max_depth } }
 
 // Returns the registers where the host's next call gets its arguments.
@@ -38,13 +41,18 @@ internal fn Thread.enter(edit self, code: Bytecode, number: u32) fails Fault {
   @next = function.entry
 }
 
-// Runs the host's innermost call to its end. If it fails, that call has been unwound.
-internal fn Thread.run(edit self, code: Bytecode) -> Word fails Fault {
+// Runs the host's innermost call until it ends or asks. If it fails, that call has been unwound.
+internal fn Thread.run(edit self, code: Bytecode) -> Stop fails Fault {
   loop {
     {
       @execute(code)
       match code.instructions[@next] {
-        :finish => return @stack[@base]
+        :finish => return :finished(@stack[@base])
+        :ask(first, signature) => {
+          caller = Frame { next: @next + 1, base: @base }
+          @base += first
+          return :asks(signature, caller)
+        }
         :call(first, number) => @make_room(Int(@base) + first + code.functions[number].registers)
         else => panic("the inner loop runs every other instruction")
       }
@@ -54,8 +62,27 @@ internal fn Thread.run(edit self, code: Bytecode) -> Word fails Fault {
   }
 }
 
+// Returns the arguments that the script has just asked with.
+internal inline fn Thread.asked_with(self, count: Size) -> [Word] { @stack[@base..@base + count] }
+
+// Returns from a request, as a script function would from a call.
+internal inline fn Thread.resume(edit self, caller: Frame, answer: Word) {
+  @stack[@base] = answer
+  (@next, @base) = (caller.next, caller.base)
+}
+
+internal fn Thread.abandon_request(
+  edit self,
+  code: Bytecode,
+  caller: Frame,
+  take problem: Problem,
+) -> Fault {
+  @next = caller.next - 1
+  @abandon(code, problem)
+}
+
 // Unwinds the host's innermost call.
-internal fn Thread.abandon(edit self, code: Bytecode, take problem: Problem) -> Fault {
+fn Thread.abandon(edit self, code: Bytecode, take problem: Problem) -> Fault {
   loop {
     @depth -= 1
     if @frames[@depth].next == host_address { break }
@@ -85,7 +112,7 @@ fn Thread.execute(edit self, code: Bytecode) fails Problem {
   {
     loop {
       match instructions[at] {
-        :finish => break
+        :finish | :ask(_, _) => break
         :load(to, constant) => stack[base + to] = constants[constant]
         :move(to, from) => stack[base + to] = stack[base + from]
         :add(to, a, b) => stack[base + to] = arithmetic.add(stack[base + a], stack[base + b])

@@ -21,6 +21,7 @@ pub type Expr =
   | and(Expr, Expr)
   | or(Expr, Expr)
   | call(function: Text, args: List<Expr>)
+  | host(function: Text, args: List<Expr>)
 
 internal type Statement =
   | let(Text, Expr)

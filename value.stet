@@ -22,6 +22,10 @@ pub type Value =
 // the same name.
 pub type Type = nil | bool | i8 | i16 | i32 | i64 | u8 | u16 | u32 | u64 | f32 | f64
 
+internal fn Type.is_number(self) -> Bool {
+  self is :i8 | :i16 | :i32 | :i64 | :u8 | :u16 | :u32 | :u64 | :f32 | :f64
+}
+
 // What sort of value a script has.
 pub type Kind = nil | bool | int | float
 

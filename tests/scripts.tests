@@ -1,14 +1,14 @@
 // Scripts that run without their host's help.
-import hostcall { Block, Expr, Fault, Machine, Misfit, Problem, Script, Step }
+import hostcall { Block, Expr, Fault, Host, Machine, Misfit, Problem, Script, Step }
 
-fn evaluate(expr: Expr) -> Step {
+fn evaluate(expr: Expr) -> Step<Int> {
   var script = Script()
   script.define("main", [], (edit body) => body.return(expr))
-  var machine = Machine(script)
+  var machine = Machine(Host<Int>(), script)
   machine.call("main", [])
 }
 
-fn stopped(problem: Problem) -> Step { :failed(Fault { problem, function: "main" }) }
+fn stopped(problem: Problem) -> Step<Int> { :failed(Fault { problem, function: "main" }) }
 
 const least: Expr = :int(Int.min_value())
 const greatest: Expr = :int(Int.max_value())
@@ -59,24 +59,24 @@ test "a loop adds up the odd numbers" {
     body.return(:local("sum"))
   })
 
-  var machine = Machine(script)
+  var machine = Machine(Host<Int>(), script)
   expect machine.call("main", [:u8(10)]) == :done(:i64(25))
 }
 
 test "recursion doesn't use the native stack" {
-  var machine = Machine(counter())
+  var machine = Machine(Host<Int>(), counter())
   expect machine.call("count", [:i64(200_000)]) == :done(:i64(200_000))
 }
 
 test "a call that's too deep fails, and the machine carries on" {
-  var machine = Machine(counter(), max_call_depth: 10)
+  var machine = Machine(Host<Int>(), counter(), max_call_depth: 10)
   expect machine.call("count", [:i64(10)])
     == :failed(Fault { problem: :too_deep, function: "count" })
   expect machine.call("count", [:i64(9)]) == :done(:i64(9))
 }
 
 test "a call from the host is checked before it starts" {
-  var machine = Machine(counter())
+  var machine = Machine(Host<Int>(), counter())
   expect machine.call("other", []) fails :unknown_function("other")
   expect machine.call("count", []) fails :wrong_argument_count(1, 0)
   expect machine.call("count", [:u64(1 << 63)]) fails Misfit { path: "n", .. }

@@ -1,0 +1,25 @@
+import hostcall { Expr, Host, Machine, Problem, Request, Script, Step, Type }
+
+pub fn request_of(step: Step<Int>) -> Request<Int> {
+  :request(request) = step else panic("expected a request, but got {step.name}")
+  request
+}
+
+pub fn problem_of(step: Step<Int>) -> Problem {
+  :failed(fault) = step else panic("expected a fault, but got {step.name}")
+  fault.problem
+}
+
+// A machine whose main(x) returns an expression.
+pub fn machine_for(host: Host<Int>, expr: Expr) -> Machine<Int> {
+  var script = Script()
+  script.define("main", ["x"], (edit body) => body.return(expr))
+  Machine(host, script)
+}
+
+// A machine whose main(x) returns the host's take(arg).
+pub fn taker(parameter: Type, result: Type = :nil, arg: Expr = :local("x")) -> Machine<Int> {
+  var host = Host<Int>()
+  host.declare(0, "take", [("arg", parameter)], result)
+  machine_for(host, :host("take", [arg]))
+}

@@ -1,0 +1,148 @@
+// Requests, their answers, and calls back into the script.
+import hostcall { BuildError, Fault, Host, Machine, Misfit, Request, Script }
+import ./helpers { machine_for, problem_of, request_of, taker }
+
+test "a request has its tag, and arguments of the declared types" {
+  var host = Host<Int>()
+  host.declare(7, "plot", [("x", :u8), ("y", :f32), ("is_lit", :bool)], :f64)
+  var machine = machine_for(host, :host("plot", [:float(3.0), :local("x"), :bool(true)]))
+  request = request_of(machine.call("main", [:i64(2)]))
+  expect request.tag == 7 and machine.args(request) == [:u8(3), :f32(2.0), :bool(true)]
+  expect machine.answer(request, :i8(5)) == :done(:f64(5.0))
+}
+
+test "an argument that doesn't fit never reaches the host" {
+  var machine = taker(:u8)
+  :failed(fault) = machine.call("main", [:i64(256)]) else panic("256 isn't a u8")
+  expect "{fault}" == "in main: take refused arg: no u8 equals 256"
+  expect problem_of(machine.call("main", [:bool(true)]))
+    == :refused("take", Misfit { path: "arg", reason: :wrong_kind(:bool, "u8") })
+}
+
+test "a refused answer leaves its request waiting" {
+  var machine = taker(:i64, result: :f32)
+  request = request_of(machine.call("main", [:i64(1)]))
+  expect machine.answer(request, :f64(0.1)) fails Misfit {
+    path: "result",
+    reason: :inexact(_, "f32"),
+  }
+
+  expect machine.answer(request, :nil) fails Misfit { reason: :wrong_kind(:nil, "f32"), .. }
+  expect machine.args(request) == [:i64(1)]
+  expect machine.answer(request, :f64(0.5)) == :done(:f64(0.5))
+}
+
+test "a u64 that's too large for a script is refused" {
+  var machine = taker(:nil, result: :u64)
+  request = request_of(machine.call("main", [:nil]))
+  expect machine.answer(request, :u64(1 << 63)) fails Misfit { path: "result", .. }
+}
+
+test "an answered request isn't mistaken for the next one" {
+  var machine = taker(:i64)
+  first = request_of(machine.call("main", [:i64(1)]))
+  _ = machine.answer(first, :nil)
+  second = request_of(machine.call("main", [:i64(2)]))
+  expect machine.answer(first, :nil) fails :already_answered
+  expect machine.reject(first, "late") fails :already_answered
+  expect machine.args(first) fails :already_answered
+  expect machine.answer(second, :nil) == :done(:nil)
+}
+
+test "one machine refuses another's request" {
+  var one = taker(:i64), other = taker(:i64)
+  request = request_of(one.call("main", [:i64(1)]))
+  _ = other.call("main", [:i64(2)])
+  expect other.answer(request, :nil) fails :already_answered
+}
+
+// main(x) returns x * 1000 + ask(x), and asks from two calls down.
+fn asker(max_call_depth: Size = 1_000_000) -> Machine<Int> {
+  var host = Host<Int>(), script = Script()
+  host.declare(0, "ask", [("n", :u32)], :i64)
+  script.define("inner", ["x"], (edit body) => body.return(:host("ask", [:local("x")])))
+  script.define("main", ["x"], (edit body) => {
+    body.return(:add(:multiply(:local("x"), :int(1000)), :call("inner", [:local("x")])))
+  })
+
+  Machine(host, script, max_call_depth)
+}
+
+test "a rejection ends only the innermost call" {
+  var machine = asker()
+  outer = request_of(machine.call("main", [:i64(1)]))
+  inner = request_of(machine.call("main", [:i64(2)]))
+  expect machine.reject(inner, "busy")
+    == :failed(Fault { problem: :rejected("ask", "busy"), function: "inner" })
+
+  expect machine.answer(outer, :i64(5)) == :done(:i64(1005))
+}
+
+test "calls from the host count toward the depth" {
+  var machine = asker(max_call_depth: 2)
+  outer = request_of(machine.call("main", [:i64(1)]))
+  expect problem_of(machine.call("main", [:i64(2)])) == :too_deep
+  expect machine.answer(outer, :i64(5)) == :done(:i64(1005))
+}
+
+test "requests nest 20,000 deep" {
+  var machine = asker(), requests = List<Request<Int>>()
+  for n in 0..20_000 { requests.push(request_of(machine.call("main", [:i64(n)]))) }
+  for n, request in reverse requests {
+    expect machine.answer(request, :i64(7)) == :done(:i64(n * 1000 + 7))
+  }
+}
+
+// A step's number picks one of the requests so far, whether or not it's still waiting.
+type Move = call | call_that_fails | answer(u8) | answer_badly(u8) | reject(u8)
+
+test "only the innermost request can be answered, and each resumes its own call" (
+  moves: List<Move>,
+) {
+  var machine = asker(), requests = List<Request<Int>>(), waiting = List<Int>()
+  for move in moves {
+    match move {
+      :call => {
+        waiting.push(requests.size)
+        requests.push(request_of(machine.call("main", [:i64(requests.size)])))
+      }
+      :call_that_fails => expect problem_of(machine.call("main", [:i64(-1)])) is :refused(_, _)
+      :answer(pick) | :answer_badly(pick) | :reject(pick) => if not requests.is_empty() {
+        n = Int(pick) % requests.size
+        if not waiting.has(n) {
+          expect machine.answer(requests[n], :i64(7)) fails :already_answered
+        } else if waiting.last() != n {
+          expect machine.answer(requests[n], :i64(7)) fails :not_innermost
+          expect machine.reject(requests[n], "no") fails :not_innermost
+        } else if move is :answer_badly(_) {
+          expect machine.answer(requests[n], :f64(0.5)) fails Misfit { .. }
+        } else if move is :reject(_) {
+          expect problem_of(machine.reject(requests[n], "no")) == :rejected("ask", "no")
+          _ = waiting.pop()
+        } else {
+          expect machine.answer(requests[n], :i64(7)) == :done(:i64(n * 1000 + 7))
+          _ = waiting.pop()
+        }
+      }
+    }
+
+    for n in waiting { expect machine.args(requests[n]) == [:u32(u32(n))] }
+  }
+}
+
+test "a script can only call what the host has declared" {
+  var host = Host<Int>()
+  host.declare(0, "beep", [])
+  expect machine_for(host, :host("boop", [])) fails BuildError {
+    mistake: :unknown_host_function,
+    ..,
+  }
+
+  expect machine_for(host, :host("beep", [:nil])) fails BuildError {
+    mistake: :wrong_argument_count,
+    ..,
+  }
+
+  expect host.declare(1, "beep", []) fails BuildError { mistake: :duplicate, .. }
+  expect host.declare(1, "f", [("x", :u8), ("x", :u8)]) fails BuildError { name: "x", .. }
+}
