@@ -1,6 +1,7 @@
 // A script's operators. Integers never wrap, and are never rounded to meet a float.
 import ./bytecode { Comparison }
 import ./errors { Problem }
+import ./heap { Heap }
 import ./number { exact_float, exact_int }
 import ./value { Word }
 
@@ -43,7 +44,7 @@ internal inline fn remainder(a: Word, b: Word) -> Word {
   :int(if n == -1 { 0 } else { m % n })
 }
 
-internal inline fn compare(comparison: Comparison, a: Word, b: Word) -> Bool {
+internal inline fn compare(comparison: Comparison, a: Word, b: Word, heap: Heap) -> Bool {
   if a is :int(m) and b is :int(n) {
     return match comparison {
       :less => m < n
@@ -52,14 +53,15 @@ internal inline fn compare(comparison: Comparison, a: Word, b: Word) -> Bool {
     }
   }
 
-  if comparison is :equal { return are_equal(a, b) }
+  if comparison is :equal { return are_equal(a, b, heap) }
   (x, y) = floats(a, b)
   if comparison is :less { x < y } else { x <= y }
 }
 
-fn are_equal(a: Word, b: Word) -> Bool {
+fn are_equal(a: Word, b: Word, heap: Heap) -> Bool {
   match (a, b) {
     (:int(n), :float(x)) | (:float(x), :int(n)) => exact_int(x) == n
+    (:text(one), :text(other)) => heap.text(one) == heap.text(other)
     else => a == b
   }
 }

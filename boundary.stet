@@ -1,11 +1,12 @@
 // Checks and converts the values that cross between a script and its host.
 import ./errors { Misfit, Misuse, Reason }
-import ./handles { Handles, Span }
+import ./handles { Handle, Handles, Span }
+import ./heap { Heap }
 import ./host { Signature }
 import ./number
-import ./value { Type, Value, Word }
+import ./value { Kind, Type, Value, Word }
 
-internal data Boundary { handles: Handles }
+internal data Boundary { handles: Handles, heap: Heap }
 
 // Converts a request's arguments, and keeps them in the innermost scope.
 internal inline fn Boundary.convert_arguments(
@@ -28,7 +29,14 @@ internal inline fn Boundary.convert_arguments(
 // A misfit's path is filled in as it passes up through the callers, so a value that fits never
 // pays for one.
 internal inline fn Boundary.convert(edit self, word: Word, wanted: Type) -> Value fails Misfit {
-  scalar(word, wanted) else fail @misfit(word, wanted)
+  scalar(word, wanted) else @convert_other(word, wanted)
+}
+
+fn Boundary.convert_other(edit self, word: Word, wanted: Type) -> Value fails Misfit {
+  match (word, wanted) {
+    (_, :any) | (:function(_), :function) | (:text(_), :text) => @to_value(word)
+    else => fail @misfit(word, wanted)
+  }
 }
 
 // Converts a value that needs no handle.
@@ -54,27 +62,47 @@ fn Boundary.misfit(self, word: Word, wanted: Type) -> Misfit {
   Misfit { path: "", reason }
 }
 
-// Gives the host a value as it is.
+// Gives the host a value as it is. A handle belongs to the innermost scope.
 internal inline fn Boundary.to_value(edit self, word: Word) -> Value {
   match word {
     :nil => :nil
     :bool(truth) => :bool(truth)
     :int(n) => :i64(n)
     :float(x) => :f64(x)
+    :function(_) => :function(@handles.hold(word))
+    :text(_) => :text(@handles.hold(word))
   }
 }
 
 // Takes a value from the host as it is.
-internal inline fn Boundary.to_word(self, given: Value) -> Word fails Misfit {
+internal inline fn Boundary.to_word(self, given: Value) -> Word fails Misfit | Misuse {
   match given {
     :nil => :nil
     :bool(truth) => :bool(truth)
+    :function(handle) => @held_as(handle, :function)
+    :text(handle) => @held_as(handle, :text)
     else => number.to_word(given) else fail Misfit { path: "", reason: :inexact(given, "i64") }
   }
 }
 
 // Takes a value from the host as a declared type, so that 2 becomes 2.0 where an f64 was promised.
-internal inline fn Boundary.to_declared_word(edit self, given: Value, declared: Type) -> Word
-    fails Misfit {
-  @to_word(@convert(@to_word(given), declared))
+internal inline fn Boundary.to_declared_word(self, given: Value, declared: Type) -> Word
+    fails Misfit | Misuse {
+  word = @to_word(given)
+  if scalar(word, declared) is some(converted) { return @to_word(converted) }
+  if not (declared is :any or (word, declared) is (:function(_), :function) | (:text(_), :text)) {
+    fail @misfit(word, declared)
+  }
+
+  word
+}
+
+internal inline fn Boundary.held(self, handle: Handle) -> Word fails Misuse {
+  @handles.get(handle) else fail :expired_handle
+}
+
+internal fn Boundary.held_as(self, handle: Handle, wanted: Kind) -> Word fails Misuse {
+  word = @held(handle)
+  if word.kind() != wanted { fail :wrong_handle(word.kind(), wanted) }
+  word
 }

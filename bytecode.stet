@@ -23,6 +23,8 @@ internal type Instruction =
   | jump_if(when: Bool, condition: Register, target: Address)
   | jump_if_compare(when: Bool, comparison: Comparison, a: Register, b: Register, target: Address)
   | call(first: Register, function: u32)
+  | call_value(first: Register, function: Register, count: u32)
+  | join(first: Register)
   | ask(first: Register, signature: u32)
   | return(from: Register)
 

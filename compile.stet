@@ -1,6 +1,7 @@
 // Turns a script into bytecode, and finds the mistakes in its names.
 import ./bytecode { Address, Bytecode, Comparison, Function, Instruction, Register }
 import ./errors { BuildError, Mistake }
+import ./heap { Heap }
 import ./host { Declarations }
 import ./script { Block, Expr, Script, Statement }
 import ./value { Word }
@@ -8,6 +9,7 @@ import ./value { Word }
 type Compiler {
   host: read Declarations,
   code: Bytecode = Bytecode {},
+  heap: Heap = Heap(),
   within: Text = "the script",
 
   // The locals have the lowest registers, and temporary values go above them.
@@ -16,11 +18,12 @@ type Compiler {
   registers: u32 = 0,
 }
 
-internal fn compile(script: Script, host: Declarations) -> Bytecode {
+// Returns the code, and a heap that holds its constants.
+internal fn compile(script: Script, host: Declarations) -> (Bytecode, Heap) {
   var compiler = Compiler { host }
   for definition in script.definitions { compiler.declare(definition.name, definition.parameters) }
   for number, definition in script.definitions { compiler.function(number, definition.body) }
-  compiler.code
+  (compiler.code, compiler.heap)
 }
 
 fn Compiler.error(self, mistake: Mistake, name: Str) -> BuildError {
@@ -101,6 +104,8 @@ fn Compiler.evaluate(edit self, expr: Expr, to: Register) {
     :bool(truth) => @load(to, :bool(truth))
     :int(n) => @load(to, :int(n))
     :float(x) => @load(to, :float(x))
+    :text(text) => @load(to, @heap.new_text(text))
+    :function(name) => @load(to, :function(@function_number(name)))
     :local(name) => @move(to, @local(name))
     :add(a, :int(n)) if i32.of(n) is some(small) => @emit(:add_int(to, @operand(a), small))
     :add(a, b) => @emit(:add(to, @operand(a), @operand(b)))
@@ -123,6 +128,16 @@ fn Compiler.evaluate(edit self, expr: Expr, to: Register) {
       }
 
       @call_like(args, :call(first, function), to)
+    }
+    :call_value(callee, args) => {
+      function = @operand(callee)
+      @call_like(args, :call_value(@free, function, u32(args.size)), to)
+    }
+    :join(a, b) => {
+      _ = @temporary(a)
+      _ = @temporary(b)
+      @emit(:join(first))
+      @move(to, first)
     }
     :host(name, args) => @call_like(args, :ask(first, @host_function(name, args.size)), to)
   }

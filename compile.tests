@@ -1,7 +1,7 @@
 fn compile_main(body: fn(edit Block)) -> Bytecode {
   var script = Script()
   script.define("main", ["n"], body)
-  compile(script, Declarations {})
+  compile(script, Declarations {}).0
 }
 
 test "a counting loop takes two instructions for each pass" {

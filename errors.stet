@@ -57,6 +57,10 @@ pub type Misuse =
   | wrong_argument_count(wanted: Int, given: Int)
   | not_innermost
   | already_answered
+  | expired_handle
+  | wrong_handle(found: Kind, wanted: Kind)
+  | closed_scope
+  | request_waiting
 
 pub Misuse is Shown {
   fn text(self) -> Text {
@@ -65,6 +69,10 @@ pub Misuse is Shown {
       :wrong_argument_count(wanted, given) => count_text(wanted, given)
       :not_innermost => "a request inside this one is still waiting"
       :already_answered => "the request has been answered, or is another machine's"
+      :expired_handle => "the handle has expired, or is another machine's"
+      :wrong_handle(found, wanted) => "wanted a {wanted.name} handle, but found a {found.name}"
+      :closed_scope => "the scope has been closed, or is another machine's"
+      :request_waiting => "a request inside the scope is still waiting"
     }
   }
 }
@@ -82,6 +90,7 @@ pub type Problem =
   | division_by_zero
   | inexact_operand(Int)
   | too_deep
+  | wrong_argument_count(wanted: Int, given: Int)
   | refused(host_function: Text, misfit: Misfit)
   | rejected(host_function: Text, why: Text)
 
@@ -90,6 +99,8 @@ pub table Need | description: Str {
   bool         | "a bool"
   int          | "an int"
   number       | "a number"
+  function     | "a function"
+  text         | "a text"
 }
 
 pub Fault is Shown {
@@ -100,6 +111,7 @@ pub Fault is Shown {
       :division_by_zero => "an integer was divided by zero"
       :inexact_operand(n) => "{n} met a float, and no float equals it"
       :too_deep => "calls are nested deeper than max_call_depth"
+      :wrong_argument_count(wanted, given) => count_text(wanted, given)
       :refused(name, misfit) => "{name} refused {misfit}"
       :rejected(name, why) => "{name} failed: {why}"
     }

@@ -9,6 +9,10 @@ import ./value { Value, Word }
 pub type Handle { generation: Int, index: u32, is_kept: Bool }
 Handle is Equal
 
+pub Handle is Shown {
+  fn text(self) -> Text { "a handle" }
+}
+
 // Owns the handles that are made while it's the innermost open scope.
 pub type Scope { generation: Int, internal readonly depth: Size }
 Scope is Equal

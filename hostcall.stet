@@ -25,6 +25,7 @@ pub type Expr = script.Expr
 
 pub type Value = value.Value
 pub type Kind = value.Kind
+pub type Handle = handles.Handle
 pub type Scope = handles.Scope
 
 pub type BuildError = errors.BuildError
@@ -64,20 +65,43 @@ pub fn Machine.new(
   source: Script,
   max_call_depth: Size = 1_000_000,
 ) -> Machine<Tag> fails BuildError uses Random {
-  // Each machine counts generations from its own random start, so it refuses another's requests.
+  // Each machine counts generations from its own random start, so it refuses another's handles,
+  // scopes and requests.
   first_generation = Random.below(1 << 62)
+  (code, heap) = compile(source, offered.declarations)
   Machine {
-    code: compile(source, offered.declarations),
+    code,
     declarations: offered.declarations,
     tags: offered.tags,
     thread: Thread(max_call_depth),
-    boundary: Boundary { handles: Handles(first_generation) },
+    boundary: Boundary { handles: Handles(first_generation), heap },
   }
 }
 
 // Calls a script function by its name, and runs it until it ends or needs the host.
 pub fn Machine.call(edit self, name: Str, args: [Value]) -> Step<Tag> fails Misfit | Misuse {
-  function = @code.function_numbers.get(name) else fail Misuse.unknown_function(name)
+  @start(@function_number(name), args)
+}
+
+// Calls a script function that the host holds.
+pub fn Machine.call_held(edit self, function: Handle, args: [Value]) -> Step<Tag>
+    fails Misfit | Misuse {
+  word = @boundary.held(function)
+  :function(number) = word else fail Misuse.wrong_handle(word.kind(), :function)
+  @start(number, args)
+}
+
+// Returns a handle to a script function, to pass to a script or to call without a lookup.
+pub fn Machine.function(edit self, name: Str) -> Handle fails Misuse {
+  @boundary.handles.hold(:function(@function_number(name)))
+}
+
+fn Machine.function_number(self, name: Str) -> u32 fails Misuse {
+  @code.function_numbers.get(name) else fail :unknown_function(name)
+}
+
+inline fn Machine.start(edit self, function: u32, args: [Value]) -> Step<Tag>
+    fails Misfit | Misuse {
   parameters = @code.functions[function].parameters
   if args.size != parameters.size { fail Misuse.wrong_argument_count(parameters.size, args.size) }
   edit registers = @thread.arguments(args.size)
@@ -131,7 +155,7 @@ inline fn Machine.end_request(edit self, waiting: Waiting) {
 }
 
 inline fn Machine.advance(edit self) -> Step<Tag> {
-  match @thread.run(@code) catch fault { return :failed(fault) } {
+  match @thread.run(@code, edit @boundary.heap) catch fault { return :failed(fault) } {
     :finished(word) => :done(@boundary.to_value(word))
     :asks(number, caller) => {
       signature = @declarations.signatures[number]
@@ -146,4 +170,43 @@ inline fn Machine.advance(edit self) -> Step<Tag> {
       :request(Request { tag: @tags[number], scope, args })
     }
   }
+}
+
+// Opens a scope, which owns the handles that are made while it's the innermost one. A handle that's
+// made with no scope open lasts as long as the machine.
+pub fn Machine.open_scope(edit self) -> Scope { @boundary.handles.open() }
+
+// Closes a scope and any that are open inside it, so that their handles expire.
+pub fn Machine.close_scope(edit self, scope: Scope) fails Misuse {
+  if not @boundary.handles.is_open(scope) { fail :closed_scope }
+  if @waiting.last() is some(last) and last.scope.depth >= scope.depth { fail :request_waiting }
+  @boundary.handles.close(scope)
+}
+
+// Closes a scope, and returns a new handle to one value, in the scope around it.
+pub fn Machine.close_scope_except(edit self, scope: Scope, handle: Handle) -> Handle fails Misuse {
+  word = @boundary.held(handle)
+  @close_scope(scope)
+  @boundary.handles.hold(word)
+}
+
+// Returns a new handle to the same value, which belongs to no scope and lasts until it's released.
+pub fn Machine.keep(edit self, handle: Handle) -> Handle fails Misuse {
+  @boundary.handles.keep(@boundary.held(handle))
+}
+
+// Makes one handle expire.
+pub fn Machine.release(edit self, handle: Handle) fails Misuse {
+  if not @boundary.handles.release(handle) { fail :expired_handle }
+}
+
+pub fn Machine.new_text(edit self, text: Str) -> Handle {
+  @boundary.handles.hold(@boundary.heap.new_text(text))
+}
+
+// Returns a held text, without copying it.
+pub fn Machine.text(self, handle: Handle) -> Str fails Misuse {
+  word = @boundary.held(handle)
+  :text(id) = word else fail :wrong_handle(word.kind(), :text)
+  @boundary.heap.text(id)
 }

@@ -1,8 +1,9 @@
 // Runs bytecode. Script calls use the thread's own stacks and never the native one, so a script
 // can stop at any depth and be resumed later.
 import ./arithmetic
-import ./bytecode { Address, Bytecode, Register, host_address }
+import ./bytecode { Address, Bytecode, Function, host_address }
 import ./errors { Fault, Problem }
+import ./heap { Heap }
 import ./value { Word }
 
 // Where to carry on once a call returns.
@@ -42,10 +43,10 @@ internal fn Thread.enter(edit self, code: Bytecode, number: u32) fails Fault {
 }
 
 // Runs the host's innermost call until it ends or asks. If it fails, that call has been unwound.
-internal fn Thread.run(edit self, code: Bytecode) -> Stop fails Fault {
+internal fn Thread.run(edit self, code: Bytecode, edit heap: Heap) -> Stop fails Fault {
   loop {
     {
-      @execute(code)
+      @execute(code, edit heap)
       match code.instructions[@next] {
         :finish => return :finished(@stack[@base])
         :ask(first, signature) => {
@@ -53,13 +54,32 @@ internal fn Thread.run(edit self, code: Bytecode) -> Stop fails Fault {
           @base += first
           return :asks(signature, caller)
         }
-        :call(first, number) => @make_room(Int(@base) + first + code.functions[number].registers)
-        else => panic("the inner loop runs every other instruction")
+        else => @step_with_memory(code, edit heap)
       }
     } catch problem {
       fail @abandon(code, problem)
     }
   }
+}
+
+// Runs an instruction that may allocate. For a call it only makes room, and the inner loop tries
+// again.
+fn Thread.step_with_memory(edit self, code: Bytecode, edit heap: Heap) fails Problem {
+  base = Int(@base)
+  match code.instructions[@next] {
+    :call(first, number) => return @make_room(base + first + code.functions[number].registers)
+    :call_value(first, from, count) => {
+      return @make_room(base + first + callee(code, @stack[base + from], count).registers)
+    }
+    :join(first) => {
+      joined =
+        heap.text(text_id(@stack[base + first])) + heap.text(text_id(@stack[base + first + 1]))
+      @stack[base + first] = heap.new_text(joined)
+    }
+    else => panic("the inner loop runs every other instruction")
+  }
+
+  @next += 1
 }
 
 // Returns the arguments that the script has just asked with.
@@ -101,7 +121,7 @@ fn Thread.make_room(edit self, stack_size: Int) fails Problem {
 
 // The inner loop. It stops at an instruction that needs memory or the host, and leaves that to
 // `run`.
-fn Thread.execute(edit self, code: Bytecode) fails Problem {
+fn Thread.execute(edit self, code: Bytecode, edit heap: Heap) fails Problem {
   claim never allocates
 
   instructions = code.instructions[..]
@@ -112,7 +132,7 @@ fn Thread.execute(edit self, code: Bytecode) fails Problem {
   {
     loop {
       match instructions[at] {
-        :finish | :ask(_, _) => break
+        :finish | :ask(_, _) | :join(_) => break
         :load(to, constant) => stack[base + to] = constants[constant]
         :move(to, from) => stack[base + to] = stack[base + from]
         :add(to, a, b) => stack[base + to] = arithmetic.add(stack[base + a], stack[base + b])
@@ -133,15 +153,23 @@ fn Thread.execute(edit self, code: Bytecode) fails Problem {
           continue
         }
         :jump_if_compare(when, comparison, a, b, target) => {
-          if arithmetic.compare(comparison, stack[base + a], stack[base + b]) == when {
+          if arithmetic.compare(comparison, stack[base + a], stack[base + b], heap) == when {
             at = target
             continue
           }
         }
         :call(first, number) => {
           function = code.functions[number]
-          stack_size = base + first + function.registers
-          if depth >= frames.size or stack_size > stack.size { break }
+          if depth >= frames.size or base + first + function.registers > stack.size { break }
+          frames[depth] = Frame { next: u32(at + 1), base: u32(base) }
+          depth += 1
+          base += first
+          at = function.entry
+          continue
+        }
+        :call_value(first, from, count) => {
+          function = callee(code, stack[base + from], count)
+          if depth >= frames.size or base + first + function.registers > stack.size { break }
           frames[depth] = Frame { next: u32(at + 1), base: u32(base) }
           depth += 1
           base += first
@@ -170,4 +198,17 @@ fn Thread.execute(edit self, code: Bytecode) fails Problem {
 inline fn truth(word: Word) -> Bool {
   :bool(is_true) = word else fail Problem.wrong_kind(word.kind(), :bool)
   is_true
+}
+
+inline fn callee(code: Bytecode, word: Word, count: u32) -> read Function {
+  :function(number) = word else fail Problem.wrong_kind(word.kind(), :function)
+  function = code.functions[number]
+  wanted = function.parameters.size
+  if count != wanted { fail Problem.wrong_argument_count(wanted, count) }
+  function
+}
+
+fn text_id(word: Word) -> u32 {
+  :text(id) = word else fail Problem.wrong_kind(word.kind(), :text)
+  id
 }

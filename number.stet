@@ -5,7 +5,7 @@ const two_to_63 = 9_223_372_036_854_775_808.0
 const two_to_64 = 18_446_744_073_709_551_616.0
 
 // Returns the float that equals an integer, if there is one.
-pub inline fn exact_float(n: Int) -> F64? {
+internal inline fn exact_float(n: Int) -> F64? {
   nearest = F64(n)
 
   // The largest integers round up to 2^63, which isn't an Int.
@@ -13,13 +13,13 @@ pub inline fn exact_float(n: Int) -> F64? {
 }
 
 // Returns the integer that equals a float, if there is one.
-pub inline fn exact_int(x: F64) -> Int? {
+internal inline fn exact_int(x: F64) -> Int? {
   truncated = try x.to_int()
   if F64(truncated) == x { truncated } else { none }
 }
 
 // Converts a script's integer. Returns none if the type has no equal number.
-pub inline fn from_int(n: Int, wanted: Type) -> Value? {
+internal inline fn from_int(n: Int, wanted: Type) -> Value? {
   claim never allocates
 
   // An integer type takes exactly the integers in its range, and takes them unchanged.
@@ -47,7 +47,7 @@ pub inline fn from_int(n: Int, wanted: Type) -> Value? {
 }
 
 // Converts a script's float. Returns none if the type has no equal number.
-pub inline fn from_float(x: F64, wanted: Type) -> Value? {
+internal inline fn from_float(x: F64, wanted: Type) -> Value? {
   claim never allocates
 
   match wanted {
@@ -67,7 +67,7 @@ inline fn exact_f32(x: F64) -> F32? {
 
 // Returns a host's number as a script has it. Returns none for what isn't a number, and for a u64
 // that's too large for a script's integers.
-pub inline fn to_word(value: Value) -> Word? {
+internal inline fn to_word(value: Value) -> Word? {
   claim every wanted: Type, n: Int {
     if is_integer(value, wanted, n) { result is some(:int(given)) and given == n }
   }

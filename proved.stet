@@ -2,10 +2,10 @@
 import ./handles { Handle, Handles, Scope }
 import ./value { Word }
 
-pub type Change = hold(Word) | keep(Word) | release(Handle) | open | close(Scope)
+internal type Change = hold(Word) | keep(Word) | release(Handle) | open | close(Scope)
 
 // A handle from a closed scope never reaches a value again, whatever the host does later.
-pub fn close_then_change(edit table: Handles, word: Word, changes: [Change]) -> Handle {
+internal fn close_then_change(edit table: Handles, word: Word, changes: [Change]) -> Handle {
   claim table.get(result) is none
 
   scope = table.open()

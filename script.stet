@@ -8,6 +8,8 @@ pub type Expr =
   | bool(Bool)
   | int(Int)
   | float(F64)
+  | text(Text)
+  | function(Text)
   | local(Text)
   | add(Expr, Expr)
   | subtract(Expr, Expr)
@@ -20,6 +22,8 @@ pub type Expr =
   | not(Expr)
   | and(Expr, Expr)
   | or(Expr, Expr)
+  | join(Expr, Expr)
+  | call_value(function: Expr, args: List<Expr>)
   | call(function: Text, args: List<Expr>)
   | host(function: Text, args: List<Expr>)
 

@@ -1,7 +1,9 @@
 // The values on each side of the boundary, and the types that a host can ask for.
+import ./handles { Handle }
 
-// A value as a script has it.
-pub type Word = nil | bool(Bool) | int(Int) | float(F64)
+// A value as a script has it. A function is a position in the bytecode's list, and a text is one in
+// the heap.
+internal type Word = nil | bool(Bool) | int(Int) | float(F64) | function(u32) | text(u32)
 
 // A value as the host has it.
 pub type Value =
@@ -17,17 +19,34 @@ pub type Value =
   | u64(u64)
   | f32(F32)
   | f64(F64)
+  | function(Handle)
+  | text(Handle)
 
 // The type of a parameter or a result. A value of each type arrives as the case of Value that has
-// the same name.
-pub type Type = nil | bool | i8 | i16 | i32 | i64 | u8 | u16 | u32 | u64 | f32 | f64
+// the same name. `any` takes every value as it is, so an integer is an i64 and a float is an f64.
+pub type Type =
+  | nil
+  | bool
+  | i8
+  | i16
+  | i32
+  | i64
+  | u8
+  | u16
+  | u32
+  | u64
+  | f32
+  | f64
+  | function
+  | text
+  | any
 
 internal fn Type.is_number(self) -> Bool {
   self is :i8 | :i16 | :i32 | :i64 | :u8 | :u16 | :u32 | :u64 | :f32 | :f64
 }
 
 // What sort of value a script has.
-pub type Kind = nil | bool | int | float
+pub type Kind = nil | bool | int | float | function | text
 
 internal fn Word.kind(self) -> Kind {
   match self {
@@ -35,5 +54,7 @@ internal fn Word.kind(self) -> Kind {
     :bool(_) => :bool
     :int(_) => :int
     :float(_) => :float
+    :function(_) => :function
+    :text(_) => :text
   }
 }

@@ -1,8 +1,20 @@
-import hostcall { Expr, Host, Machine, Problem, Request, Script, Step, Type }
+import hostcall { Expr, Handle, Host, Machine, Problem, Request, Script, Step, Type, Value }
 
 pub fn request_of(step: Step<Int>) -> Request<Int> {
   :request(request) = step else panic("expected a request, but got {step.name}")
   request
+}
+
+pub fn value_of(step: Step<Int>) -> Value {
+  :done(value) = step else panic("expected a value, but got {step.name}")
+  value
+}
+
+pub fn handle_of(value: Value) -> Handle {
+  match value {
+    :function(handle) | :text(handle) => handle
+    else => panic("expected a handle, but got {value.name}")
+  }
 }
 
 pub fn problem_of(step: Step<Int>) -> Problem {

@@ -23,7 +23,12 @@ expect evaluate(:equal(:int(2), :float(2.0))) == :done(:bool(true))
 expect evaluate(:equal(greatest, :float(9_223_372_036_854_775_808.0))) == :done(:bool(false))
 expect evaluate(:and(:bool(false), trap)) == :done(:bool(false))
 expect evaluate(:or(:at_most(:int(1), :int(1)), trap)) == :done(:bool(true))
+expect evaluate(:equal(:join(:text("a"), :text("b")), :text("ab"))) == :done(:bool(true))
+expect evaluate(:equal(:text("1"), :int(1))) == :done(:bool(false))
 
+expect evaluate(:join(:text("a"), :int(1))) == stopped(:wrong_kind(:int, :text))
+expect evaluate(:call_value(:nil, [])) == stopped(:wrong_kind(:nil, :function))
+expect evaluate(:call_value(:function("main"), [:nil])) == stopped(:wrong_argument_count(0, 1))
 expect evaluate(trap) == stopped(:division_by_zero)
 expect evaluate(:add(greatest, :int(1))) == stopped(:overflow)
 expect evaluate(:divide(least, :int(-1))) == stopped(:overflow)

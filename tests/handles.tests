@@ -1,0 +1,99 @@
+// The host's handles and scopes.
+import hostcall { Host, Machine, Script }
+import ./helpers { handle_of, machine_for, request_of, taker, value_of }
+
+fn greeter() -> Machine<Int> { machine_for(Host(), :join(:text("hello, "), :local("x"))) }
+
+test "text crosses both ways" {
+  var machine = greeter()
+  name = machine.new_text("Zoë")
+  greeting = handle_of(value_of(machine.call("main", [:text(name)])))
+  expect machine.text(greeting) == "hello, Zoë"
+}
+
+test "a handle from a closed scope is refused everywhere" {
+  var machine = taker(:nil, result: :any)
+  scope = machine.open_scope()
+  stale = machine.new_text("old")
+  machine.close_scope(scope)
+  again = machine.open_scope()
+  fresh = machine.new_text("new")
+  expect machine.text(stale) fails :expired_handle
+  expect machine.keep(stale) fails :expired_handle
+  expect machine.release(stale) fails :expired_handle
+  expect machine.call("main", [:text(stale)]) fails :expired_handle
+  expect machine.call_held(stale, []) fails :expired_handle
+  expect machine.close_scope_except(again, stale) fails :expired_handle
+  expect machine.close_scope(scope) fails :closed_scope
+
+  request = request_of(machine.call("main", [:nil]))
+  expect machine.answer(request, :text(stale)) fails :expired_handle
+  expect machine.text(fresh) == "new"
+}
+
+test "a request's handles expire with its answer, unless they're kept" {
+  var machine = taker(:text, result: :text, arg: :text("hi"))
+  request = request_of(machine.call("main", [:nil]))
+  argument = handle_of(machine.args(request)[0])
+  kept = machine.keep(argument)
+  left_open = machine.open_scope()
+  reply = machine.new_text("bye")
+  returned = handle_of(value_of(machine.answer(request, :text(reply))))
+  expect machine.text(returned) == "bye" and machine.text(kept) == "hi"
+  expect machine.text(argument) fails :expired_handle
+  expect machine.text(reply) fails :expired_handle
+  expect machine.close_scope(left_open) fails :closed_scope
+
+  machine.release(kept)
+  expect machine.text(kept) fails :expired_handle
+}
+
+test "a scope can't close over a waiting request" {
+  var machine = taker(:text, arg: :text("hi"))
+  scope = machine.open_scope()
+  request = request_of(machine.call("main", [:nil]))
+  expect machine.close_scope(scope) fails :request_waiting
+  expect machine.text(handle_of(machine.args(request)[0])) == "hi"
+  _ = machine.answer(request, :nil)
+  machine.close_scope(scope)
+}
+
+test "one value can leave its scope for the one around it" {
+  var machine = greeter()
+  outer = machine.open_scope()
+  inner = machine.open_scope()
+  first = machine.new_text("saved")
+  saved = machine.close_scope_except(inner, first)
+  expect machine.text(saved) == "saved"
+  expect machine.text(first) fails :expired_handle
+  machine.close_scope(outer)
+  expect machine.text(saved) fails :expired_handle
+}
+
+test "a handle only works as its own kind, in its own machine" {
+  var machine = greeter(), other = greeter()
+  text = machine.new_text("mine")
+  _ = other.new_text("theirs")
+  main = machine.function("main")
+  expect other.text(text) fails :expired_handle
+  expect machine.text(main) fails :wrong_handle(:function, :text)
+  expect machine.call_held(text, []) fails :wrong_handle(:text, :function)
+  expect machine.call("main", [:function(text)]) fails :wrong_handle(:text, :function)
+}
+
+test "the host calls a function that the script gave it, before it answers" {
+  var host = Host<Int>(), script = Script()
+  host.declare(0, "twice", [("action", :function), ("start", :i32)], :i32)
+  script.define("square", ["n"], (edit body) => body.return(:multiply(:local("n"), :local("n"))))
+  script.define("apply", ["f"], (edit body) => {
+    body.return(:call_value(:local("f"), [:host("twice", [:local("f"), :int(3)])]))
+  })
+
+  var machine = Machine(host, script)
+  square = machine.function("square")
+  request = request_of(machine.call("apply", [:function(square)]))
+  [:function(action), :i32(start)] = machine.args(request) else panic("as declared")
+  once = value_of(machine.call_held(action, [:i32(start)]))
+  twice = value_of(machine.call_held(action, [once]))
+  expect machine.answer(request, twice) == :done(:i64(81 * 81))
+}
