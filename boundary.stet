@@ -71,6 +71,8 @@ internal inline fn Boundary.to_value(edit self, word: Word) -> Value {
     :float(x) => :f64(x)
     :function(_) => :function(@handles.hold(word))
     :text(_) => :text(@handles.hold(word))
+    :list(_) => :list(@handles.hold(word))
+    :record(_) => :record(@handles.hold(word))
   }
 }
 
@@ -81,6 +83,8 @@ internal inline fn Boundary.to_word(self, given: Value) -> Word fails Misfit | M
     :bool(truth) => :bool(truth)
     :function(handle) => @held_as(handle, :function)
     :text(handle) => @held_as(handle, :text)
+    :list(handle) => @held_as(handle, :list)
+    :record(handle) => @held_as(handle, :record)
     else => number.to_word(given) else fail Misfit { path: "", reason: :inexact(given, "i64") }
   }
 }
@@ -105,4 +109,9 @@ internal fn Boundary.held_as(self, handle: Handle, wanted: Kind) -> Word fails M
   word = @held(handle)
   if word.kind() != wanted { fail :wrong_handle(word.kind(), wanted) }
   word
+}
+
+// Returns the position in the heap of a held text, list or record.
+internal fn Boundary.object(self, handle: Handle, wanted: Kind) -> u32 fails Misuse {
+  @held_as(handle, wanted).object() else panic("only the kinds in the heap are asked for")
 }

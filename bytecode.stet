@@ -3,6 +3,7 @@
 // A register is a position on the stack, counted from the running function's base. A call puts its
 // arguments in a row from the register `first`, above all that's live. That becomes the callee's
 // base, and the result is left there, so a call copies nothing.
+import ./shapes { FieldName, Placement }
 import ./value { Word }
 
 internal type Register = u32
@@ -25,6 +26,14 @@ internal type Instruction =
   | call(first: Register, function: u32)
   | call_value(first: Register, function: Register, count: u32)
   | join(first: Register)
+  | new_list(first: Register, count: u32)
+  | new_record(first: Register, placement: u32)
+  | push(list: Register, from: Register)
+  | size(to: Register, list: Register)
+  | get_item(to: Register, list: Register, index: Register)
+  | set_item(list: Register, index: Register, from: Register)
+  | get_field(to: Register, record: Register, name: FieldName)
+  | set_field(record: Register, name: FieldName, from: Register)
   | ask(first: Register, signature: u32)
   | return(from: Register)
 
@@ -41,6 +50,7 @@ internal data Function {
 internal data Bytecode {
   instructions: List<Instruction> = [:finish],
   constants: List<Word> = [],
+  placements: List<Placement> = [],
   functions: List<Function> = [],
   function_numbers: Map<Text, u32> = Map(),
 }

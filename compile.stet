@@ -4,12 +4,13 @@ import ./errors { BuildError, Mistake }
 import ./heap { Heap }
 import ./host { Declarations }
 import ./script { Block, Expr, Script, Statement }
+import ./shapes { Shapes, first_repeat }
 import ./value { Word }
 
 type Compiler {
   host: read Declarations,
   code: Bytecode = Bytecode {},
-  heap: Heap = Heap(),
+  heap: Heap = Heap(Shapes()),
   within: Text = "the script",
 
   // The locals have the lowest registers, and temporary values go above them.
@@ -68,6 +69,11 @@ fn Compiler.statement(edit self, statement: Statement) {
       @add_local(name)
     }
     :set(name, value) => @evaluate(value, to: @local(name))
+    :set_item(list, index, value) =>
+      @emit(:set_item(@operand(list), @operand(index), @operand(value)))
+    :set_field(record, name, value) =>
+      @emit(:set_field(@operand(record), @heap.shapes.add_name(name), @operand(value)))
+    :push(list, value) => @emit(:push(@operand(list), @operand(value)))
     :run(value) => _ = @operand(value)
     :return(value) => @emit(:return(@operand(value)))
     :if(condition, then, otherwise) => {
@@ -136,20 +142,38 @@ fn Compiler.evaluate(edit self, expr: Expr, to: Register) {
     :join(a, b) => {
       _ = @temporary(a)
       _ = @temporary(b)
-      @emit(:join(first))
-      @move(to, first)
+      @end_row(first, :join(first), to)
     }
+    :list(items) => @call_like(items, :new_list(first, u32(items.size)), to)
+    :item(list, index) => @emit(:get_item(to, @operand(list), @operand(index)))
+    :size(list) => @emit(:size(to, @operand(list)))
+    :record(fields) => @record(fields, to)
+    :field(record, name) => @emit(:get_field(to, @operand(record), @heap.shapes.add_name(name)))
     :host(name, args) => @call_like(args, :ask(first, @host_function(name, args.size)), to)
   }
 
   @free = first
 }
 
+fn Compiler.record(edit self, fields: [(Text, Expr)], to: Register) {
+  names = fields.map(((name, _)) => name)
+  if first_repeat(names) is some(name) { fail @error(:duplicate, name) }
+  placement = u32(@code.placements.size)
+  @code.placements.push(@heap.shapes.place(names))
+  first = @free
+  for (_, value) in fields { _ = @temporary(value) }
+  @end_row(first, :new_record(first, placement), to)
+}
+
 // Emits an instruction that takes a row of operands, and leaves its result where the row starts.
 fn Compiler.call_like(edit self, operands: [Expr], instruction: Instruction, to: Register) {
   first = @free
   for operand in operands { _ = @temporary(operand) }
-  if operands.is_empty() { _ = @claim_register() }
+  @end_row(first, instruction, to)
+}
+
+fn Compiler.end_row(edit self, first: Register, instruction: Instruction, to: Register) {
+  if @free == first { _ = @claim_register() }
   @emit(instruction)
   @move(to, first)
 }

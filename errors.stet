@@ -89,6 +89,8 @@ pub type Problem =
   | overflow
   | division_by_zero
   | inexact_operand(Int)
+  | no_item(index: Int, size: Int)
+  | no_field(Text)
   | too_deep
   | wrong_argument_count(wanted: Int, given: Int)
   | refused(host_function: Text, misfit: Misfit)
@@ -101,6 +103,8 @@ pub table Need | description: Str {
   number       | "a number"
   function     | "a function"
   text         | "a text"
+  list         | "a list"
+  record       | "a record"
 }
 
 pub Fault is Shown {
@@ -110,6 +114,8 @@ pub Fault is Shown {
       :overflow => "an integer overflowed"
       :division_by_zero => "an integer was divided by zero"
       :inexact_operand(n) => "{n} met a float, and no float equals it"
+      :no_item(index, size) => "a list of {size} has no item {index}"
+      :no_field(name) => "the record has no field named {name}"
       :too_deep => "calls are nested deeper than max_call_depth"
       :wrong_argument_count(wanted, given) => count_text(wanted, given)
       :refused(name, misfit) => "{name} refused {misfit}"

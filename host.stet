@@ -1,5 +1,6 @@
 // What the host declares: the signatures of its functions.
 import ./errors { BuildError }
+import ./shapes { first_repeat }
 import ./value { Type }
 
 internal data Signature { name: Text, parameters: List<(Text, Type)>, result: Type }
@@ -36,10 +37,8 @@ fn Declarations.add(edit self, take signature: Signature) {
 
 // Two parts with one name would have the same path.
 fn owned(within: Str, parts: [(Str, Type)]) -> List<(Text, Type)> {
-  var names = Set<Text>()
-  for (name, _) in parts {
-    if names.has(name) { fail BuildError { mistake: :duplicate, name, within } }
-    names.add(name)
+  if first_repeat(parts.map(((name, _)) => Text(name))) is some(name) {
+    fail BuildError { mistake: :duplicate, name, within }
   }
 
   parts.map(((name, type)) => (Text(name), type))

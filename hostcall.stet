@@ -14,7 +14,7 @@ import ./handles { Handles, Span }
 import ./host { Declarations }
 import ./interpreter { Frame, Thread }
 import ./script
-import ./value
+import ./value { Word }
 
 pub type Host<Tag: Plain> = host.Host<Tag>
 pub type Type = value.Type
@@ -206,7 +206,31 @@ pub fn Machine.new_text(edit self, text: Str) -> Handle {
 
 // Returns a held text, without copying it.
 pub fn Machine.text(self, handle: Handle) -> Str fails Misuse {
-  word = @boundary.held(handle)
-  :text(id) = word else fail :wrong_handle(word.kind(), :text)
-  @boundary.heap.text(id)
+  @boundary.heap.text(@boundary.object(handle, :text))
+}
+
+pub fn Machine.new_list(edit self, items: [Value]) -> Handle fails Misfit | Misuse {
+  var words = List<Word>()
+  for i, item in items {
+    words.push(@boundary.to_word(item) catch Misfit(misfit) { fail misfit.inside("list[{i}]") })
+  }
+
+  @boundary.handles.hold(@boundary.heap.new_list(words))
+}
+
+pub fn Machine.size(self, list: Handle) -> Size fails Misuse {
+  @boundary.heap.words(@boundary.object(list, :list)).size
+}
+
+// Returns an item of a held list, as it is now, or none if the index is out of range.
+pub fn Machine.item(edit self, list: Handle, index: Int) -> Value? fails Misuse {
+  word = try @boundary.heap.words(@boundary.object(list, :list)).get(index)
+  @boundary.to_value(word)
+}
+
+// Returns a field of a held record, as it is now, or none if it has no such field.
+pub fn Machine.field(edit self, record: Handle, name: Str) -> Value? fails Misuse {
+  id = @boundary.object(record, :record)
+  at = try @boundary.heap.shapes.position_of_text(@boundary.heap.shape(id), name)
+  @boundary.to_value(@boundary.heap.words(id)[at])
 }

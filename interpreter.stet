@@ -1,7 +1,7 @@
 // Runs bytecode. Script calls use the thread's own stacks and never the native one, so a script
 // can stop at any depth and be resumed later.
 import ./arithmetic
-import ./bytecode { Address, Bytecode, Function, host_address }
+import ./bytecode { Address, Bytecode, Function, Register, host_address }
 import ./errors { Fault, Problem }
 import ./heap { Heap }
 import ./value { Word }
@@ -76,10 +76,24 @@ fn Thread.step_with_memory(edit self, code: Bytecode, edit heap: Heap) fails Pro
         heap.text(text_id(@stack[base + first])) + heap.text(text_id(@stack[base + first + 1]))
       @stack[base + first] = heap.new_text(joined)
     }
+    :new_list(first, count) => @stack[base + first] = heap.new_list(@row(first, count))
+    :new_record(first, number) => {
+      placement = code.placements[number]
+      @stack[base + first] = heap.new_record(placement, @row(first, placement.positions.size))
+    }
+    :push(list, from) => heap.push(list_id(@stack[base + list]), @stack[base + from])
+
+    // The inner loop only leaves these when the field is missing, since the problem owns its name.
+    :get_field(_, _, name) | :set_field(_, name, _) => fail :no_field(heap.shapes.name(name))
     else => panic("the inner loop runs every other instruction")
   }
 
   @next += 1
+}
+
+fn Thread.row(self, first: Register, count: Size) -> [Word] {
+  start = Int(@base) + first
+  @stack[start..start + count]
 }
 
 // Returns the arguments that the script has just asked with.
@@ -132,7 +146,7 @@ fn Thread.execute(edit self, code: Bytecode, edit heap: Heap) fails Problem {
   {
     loop {
       match instructions[at] {
-        :finish | :ask(_, _) | :join(_) => break
+        :finish | :ask(_, _) | :join(_) | :new_list(_, _) | :new_record(_, _) | :push(_, _) => break
         :load(to, constant) => stack[base + to] = constants[constant]
         :move(to, from) => stack[base + to] = stack[base + from]
         :add(to, a, b) => stack[base + to] = arithmetic.add(stack[base + a], stack[base + b])
@@ -144,6 +158,25 @@ fn Thread.execute(edit self, code: Bytecode, edit heap: Heap) fails Problem {
         :divide(to, a, b) => stack[base + to] = arithmetic.divide(stack[base + a], stack[base + b])
         :remainder(to, a, b) =>
           stack[base + to] = arithmetic.remainder(stack[base + a], stack[base + b])
+        :size(to, list) => stack[base + to] = :int(heap.words(list_id(stack[base + list])).size)
+        :get_item(to, list, index) => {
+          items = heap.words(list_id(stack[base + list]))
+          stack[base + to] = items[position(stack[base + index], items.size)]
+        }
+        :set_item(list, index, from) => {
+          edit items = heap.words(list_id(stack[base + list]))
+          items[position(stack[base + index], items.size)] = stack[base + from]
+        }
+        :get_field(to, record, name) => {
+          id = record_id(stack[base + record])
+          field = heap.shapes.position(heap.shape(id), name) else break
+          stack[base + to] = heap.words(id)[field]
+        }
+        :set_field(record, name, from) => {
+          id = record_id(stack[base + record])
+          field = heap.shapes.position(heap.shape(id), name) else break
+          heap.words(id)[field] = stack[base + from]
+        }
         :jump(target) => {
           at = target
           continue
@@ -211,4 +244,20 @@ inline fn callee(code: Bytecode, word: Word, count: u32) -> read Function {
 fn text_id(word: Word) -> u32 {
   :text(id) = word else fail Problem.wrong_kind(word.kind(), :text)
   id
+}
+
+inline fn list_id(word: Word) -> u32 {
+  :list(id) = word else fail Problem.wrong_kind(word.kind(), :list)
+  id
+}
+
+inline fn record_id(word: Word) -> u32 {
+  :record(id) = word else fail Problem.wrong_kind(word.kind(), :record)
+  id
+}
+
+inline fn position(index: Word, size: Size) -> Size {
+  n = arithmetic.integer(index)
+  if not 0 <= n < size { fail Problem.no_item(n, size) }
+  n
 }

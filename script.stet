@@ -2,7 +2,8 @@
 // that's defined after it.
 
 // Operands are worked out from left to right. Arithmetic on an integer and a float gives a float,
-// and stops the script if no float equals the integer.
+// and stops the script if no float equals the integer. Lists and records are shared by reference,
+// and each is equal only to itself.
 pub type Expr =
   | nil
   | bool(Bool)
@@ -23,6 +24,11 @@ pub type Expr =
   | and(Expr, Expr)
   | or(Expr, Expr)
   | join(Expr, Expr)
+  | list(List<Expr>)
+  | item(list: Expr, index: Expr)
+  | size(list: Expr)
+  | record(List<(Text, Expr)>)
+  | field(record: Expr, name: Text)
   | call_value(function: Expr, args: List<Expr>)
   | call(function: Text, args: List<Expr>)
   | host(function: Text, args: List<Expr>)
@@ -30,6 +36,9 @@ pub type Expr =
 internal type Statement =
   | let(Text, Expr)
   | set(Text, Expr)
+  | set_item(list: Expr, index: Expr, value: Expr)
+  | set_field(record: Expr, name: Text, value: Expr)
+  | push(list: Expr, value: Expr)
   | run(Expr)
   | return(Expr)
   | if(Expr, then: Block, otherwise: Block)
@@ -58,6 +67,19 @@ pub fn Script.define(edit self, name: Str, parameters: [Str], body: fn(edit Bloc
 pub fn Block.let(edit self, local: Str, take value: Expr) { @statements.push(:let(local, value)) }
 
 pub fn Block.set(edit self, local: Str, take value: Expr) { @statements.push(:set(local, value)) }
+
+pub fn Block.set_item(edit self, take list: Expr, take index: Expr, take value: Expr) {
+  @statements.push(:set_item(list, index, value))
+}
+
+// A record keeps the fields that it was made with, so this can't add one.
+pub fn Block.set_field(edit self, take record: Expr, name: Str, take value: Expr) {
+  @statements.push(:set_field(record, name, value))
+}
+
+pub fn Block.push(edit self, take list: Expr, take value: Expr) {
+  @statements.push(:push(list, value))
+}
 
 // Works out an expression, and drops its value.
 pub fn Block.run(edit self, take value: Expr) { @statements.push(:run(value)) }

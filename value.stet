@@ -1,9 +1,17 @@
 // The values on each side of the boundary, and the types that a host can ask for.
 import ./handles { Handle }
 
-// A value as a script has it. A function is a position in the bytecode's list, and a text is one in
-// the heap.
-internal type Word = nil | bool(Bool) | int(Int) | float(F64) | function(u32) | text(u32)
+// A value as a script has it. A function is a position in the bytecode's list, and a text, a list
+// or a record is one in the heap.
+internal type Word =
+  | nil
+  | bool(Bool)
+  | int(Int)
+  | float(F64)
+  | function(u32)
+  | text(u32)
+  | list(u32)
+  | record(u32)
 
 // A value as the host has it.
 pub type Value =
@@ -21,6 +29,8 @@ pub type Value =
   | f64(F64)
   | function(Handle)
   | text(Handle)
+  | list(Handle)
+  | record(Handle)
 
 // The type of a parameter or a result. A value of each type arrives as the case of Value that has
 // the same name. `any` takes every value as it is, so an integer is an i64 and a float is an f64.
@@ -46,7 +56,7 @@ internal fn Type.is_number(self) -> Bool {
 }
 
 // What sort of value a script has.
-pub type Kind = nil | bool | int | float | function | text
+pub type Kind = nil | bool | int | float | function | text | list | record
 
 internal fn Word.kind(self) -> Kind {
   match self {
@@ -56,5 +66,12 @@ internal fn Word.kind(self) -> Kind {
     :float(_) => :float
     :function(_) => :function
     :text(_) => :text
+    :list(_) => :list
+    :record(_) => :record
   }
+}
+
+// Returns the position of the heap's object that a word refers to.
+internal inline fn Word.object(self) -> u32? {
+  if self is :text(id) | :list(id) | :record(id) { id } else { none }
 }

@@ -12,7 +12,7 @@ pub fn value_of(step: Step<Int>) -> Value {
 
 pub fn handle_of(value: Value) -> Handle {
   match value {
-    :function(handle) | :text(handle) => handle
+    :function(handle) | :text(handle) | :list(handle) | :record(handle) => handle
     else => panic("expected a handle, but got {value.name}")
   }
 }
