@@ -157,6 +157,18 @@ internal inline fn Handles.close(edit self, scope: Scope) {
   @scopes.truncate(scope.depth)
 }
 
+internal fn Handles.each_word(self, visit: fn(Word)) {
+  for slot in @scoped {
+    if slot.word is some(word) { visit(word) }
+  }
+
+  for slot in @kept {
+    if slot.word is some(word) { visit(word) }
+  }
+}
+
+internal fn Handles.slot_count(self) -> Int { @scoped.size + @kept.size }
+
 // Adds cells to the innermost scope, for the caller to fill in.
 internal inline fn Handles.add_cells(edit self, count: Size) -> Span {
   start = @cells.size

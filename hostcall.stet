@@ -155,7 +155,9 @@ inline fn Machine.end_request(edit self, waiting: Waiting) {
 }
 
 inline fn Machine.advance(edit self) -> Step<Tag> {
-  match @thread.run(@code, edit @boundary.heap) catch fault { return :failed(fault) } {
+  match @thread.run(@code, edit @boundary.heap, @boundary.handles) catch fault {
+    return :failed(fault)
+  } {
     :finished(word) => :done(@boundary.to_value(word))
     :asks(number, caller) => {
       signature = @declarations.signatures[number]
@@ -201,6 +203,7 @@ pub fn Machine.release(edit self, handle: Handle) fails Misuse {
 }
 
 pub fn Machine.new_text(edit self, text: Str) -> Handle {
+  @collect_if_needed()
   @boundary.handles.hold(@boundary.heap.new_text(text))
 }
 
@@ -210,6 +213,7 @@ pub fn Machine.text(self, handle: Handle) -> Str fails Misuse {
 }
 
 pub fn Machine.new_list(edit self, items: [Value]) -> Handle fails Misfit | Misuse {
+  @collect_if_needed()
   var words = List<Word>()
   for i, item in items {
     words.push(@boundary.to_word(item) catch Misfit(misfit) { fail misfit.inside("list[{i}]") })
@@ -234,3 +238,16 @@ pub fn Machine.field(edit self, record: Handle, name: Str) -> Value? fails Misus
   at = try @boundary.heap.shapes.position_of_text(@boundary.heap.shape(id), name)
   @boundary.to_value(@boundary.heap.words(id)[at])
 }
+
+// Frees what no waiting script and no handle can reach. The machine also does this by itself.
+pub fn Machine.collect(edit self) {
+  @boundary.heap.collect(@thread.waiting_registers(), @code.constants, @boundary.handles)
+}
+
+fn Machine.collect_if_needed(edit self) {
+  if @boundary.heap.needs_collecting() { @collect() }
+}
+
+// Counts the texts, lists and records that haven't been freed, including the script's literal
+// texts.
+pub fn Machine.object_count(self) -> Int { @boundary.heap.object_count() }

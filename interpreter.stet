@@ -3,6 +3,7 @@
 import ./arithmetic
 import ./bytecode { Address, Bytecode, Function, Register, host_address }
 import ./errors { Fault, Problem }
+import ./handles { Handles }
 import ./heap { Heap }
 import ./value { Word }
 
@@ -43,7 +44,8 @@ internal fn Thread.enter(edit self, code: Bytecode, number: u32) fails Fault {
 }
 
 // Runs the host's innermost call until it ends or asks. If it fails, that call has been unwound.
-internal fn Thread.run(edit self, code: Bytecode, edit heap: Heap) -> Stop fails Fault {
+internal fn Thread.run(edit self, code: Bytecode, edit heap: Heap, handles: Handles) -> Stop
+    fails Fault {
   loop {
     {
       @execute(code, edit heap)
@@ -54,7 +56,7 @@ internal fn Thread.run(edit self, code: Bytecode, edit heap: Heap) -> Stop fails
           @base += first
           return :asks(signature, caller)
         }
-        else => @step_with_memory(code, edit heap)
+        else => @step_with_memory(code, edit heap, handles)
       }
     } catch problem {
       fail @abandon(code, problem)
@@ -64,7 +66,8 @@ internal fn Thread.run(edit self, code: Bytecode, edit heap: Heap) -> Stop fails
 
 // Runs an instruction that may allocate. For a call it only makes room, and the inner loop tries
 // again.
-fn Thread.step_with_memory(edit self, code: Bytecode, edit heap: Heap) fails Problem {
+fn Thread.step_with_memory(edit self, code: Bytecode, edit heap: Heap, handles: Handles)
+    fails Problem {
   base = Int(@base)
   match code.instructions[@next] {
     :call(first, number) => return @make_room(base + first + code.functions[number].registers)
@@ -72,14 +75,18 @@ fn Thread.step_with_memory(edit self, code: Bytecode, edit heap: Heap) fails Pro
       return @make_room(base + first + callee(code, @stack[base + from], count).registers)
     }
     :join(first) => {
-      joined =
-        heap.text(text_id(@stack[base + first])) + heap.text(text_id(@stack[base + first + 1]))
+      operands = @operands(first, 2, code, edit heap, handles)
+      joined = heap.text(text_id(operands[0])) + heap.text(text_id(operands[1]))
       @stack[base + first] = heap.new_text(joined)
     }
-    :new_list(first, count) => @stack[base + first] = heap.new_list(@row(first, count))
+    :new_list(first, count) => {
+      items = @operands(first, count, code, edit heap, handles)
+      @stack[base + first] = heap.new_list(items)
+    }
     :new_record(first, number) => {
       placement = code.placements[number]
-      @stack[base + first] = heap.new_record(placement, @row(first, placement.positions.size))
+      fields = @operands(first, placement.positions.size, code, edit heap, handles)
+      @stack[base + first] = heap.new_record(placement, fields)
     }
     :push(list, from) => heap.push(list_id(@stack[base + list]), @stack[base + from])
 
@@ -91,10 +98,28 @@ fn Thread.step_with_memory(edit self, code: Bytecode, edit heap: Heap) fails Pro
   @next += 1
 }
 
-fn Thread.row(self, first: Register, count: Size) -> [Word] {
+// Returns the operands of an instruction that makes an object, and collects first if it's time to.
+// Nothing above them on the stack is live.
+inline fn Thread.operands(
+  self,
+  first: Register,
+  count: Size,
+  code: Bytecode,
+  edit heap: Heap,
+  handles: Handles,
+) -> [Word] {
+  from self
+
   start = Int(@base) + first
+  if heap.needs_collecting() {
+    heap.collect(@stack[..start + count], code.constants, handles)
+  }
+
   @stack[start..start + count]
 }
+
+// Returns the registers of the calls that are waiting for the host.
+internal fn Thread.waiting_registers(self) -> [Word] { @stack[..@base] }
 
 // Returns the arguments that the script has just asked with.
 internal inline fn Thread.asked_with(self, count: Size) -> [Word] { @stack[@base..@base + count] }

@@ -1,0 +1,94 @@
+// What the collector frees, and what it leaves.
+import hostcall { Host, Machine, Script }
+import ./helpers { handle_of, machine_for, request_of, value_of }
+
+fn litterer() -> Machine<Int> {
+  var host = Host<Int>(), script = Script()
+  host.declare(0, "pause", [])
+
+  // Makes n lists that each contain themselves, and drops them.
+  script.define("litter", ["n"], (edit body) => {
+    body.while(:less(:int(0), :local("n")), (edit pass) => {
+      pass.let("cycle", :list([]))
+      pass.push(:local("cycle"), :local("cycle"))
+      pass.set("n", :add(:local("n"), :int(-1)))
+    })
+  })
+
+  script.define("chain", ["n"], (edit body) => {
+    body.let("head", :nil)
+    body.while(:less(:int(0), :local("n")), (edit pass) => {
+      pass.set("head", :record([("next", :local("head"))]))
+      pass.set("n", :add(:local("n"), :int(-1)))
+    })
+
+    body.return(:local("head"))
+  })
+
+  script.define("wait", [], (edit body) => {
+    body.return(:item(:list([:list([:int(42)]), :host("pause", [])]), :int(0)))
+  })
+
+  Machine(host, script)
+}
+
+test "a value lasts as long as a handle to it, and no longer" {
+  var machine = litterer()
+  scope = machine.open_scope()
+  inner = machine.open_scope()
+  text = machine.new_text("inside")
+  made = machine.new_list([:text(text)])
+  list = machine.close_scope_except(inner, made)
+  _ = machine.call("litter", [:i64(20_000)])
+  kept = machine.keep(list)
+  machine.close_scope(scope)
+  _ = machine.call("litter", [:i64(20_000)])
+  machine.collect()
+  expect machine.object_count() == 2
+
+  reading = machine.open_scope()
+  item = handle_of(try machine.item(kept, 0))
+  expect machine.text(item) == "inside"
+  machine.close_scope(reading)
+  machine.release(kept)
+  machine.collect()
+  expect machine.object_count() == 0
+}
+
+test "a waiting script's values survive what the host does meanwhile" {
+  var machine = litterer()
+  request = request_of(machine.call("wait", []))
+  _ = machine.call("litter", [:i64(20_000)])
+  machine.collect()
+  _ = machine.new_list([:nil])
+  list = handle_of(value_of(machine.answer(request, :nil)))
+  expect machine.item(list, 0) == :i64(42)
+}
+
+test "garbage doesn't pile up, from a script or from the host" {
+  var machine = litterer()
+  _ = machine.call("litter", [:i64(50_000)])
+  expect machine.object_count() < 5000
+  for _ in 0..50_000 {
+    scope = machine.open_scope()
+    _ = machine.new_text("litter")
+    machine.close_scope(scope)
+  }
+
+  expect machine.object_count() < 5000
+}
+
+test "a long chain is marked without recursion" {
+  var machine = litterer()
+  _ = machine.call("chain", [:i64(200_000)])
+  machine.collect()
+  expect machine.object_count() == 200_000
+}
+
+test "a literal text is never freed" {
+  var machine = machine_for(Host(), :text("literal"))
+  machine.collect()
+  _ = machine.new_text("other")
+  text = handle_of(value_of(machine.call("main", [:nil])))
+  expect machine.text(text) == "literal"
+}
