@@ -2,9 +2,9 @@
 import ./errors { Misfit, Misuse, Reason }
 import ./handles { Handle, Handles, Span }
 import ./heap { Heap }
-import ./host { Signature }
+import ./host { Form, Layout, Part }
 import ./number
-import ./value { Kind, Type, Value, Word }
+import ./value { Kind, Value, Word }
 
 internal data Boundary { handles: Handles, heap: Heap }
 
@@ -12,12 +12,13 @@ internal data Boundary { handles: Handles, heap: Heap }
 internal inline fn Boundary.convert_arguments(
   edit self,
   words: [Word],
-  signature: Signature,
+  parameters: [Part],
+  layouts: [Layout],
 ) -> Span fails Misfit {
   span = @handles.add_cells(words.size)
   for i, word in words {
-    converted = @convert(word, signature.parameters[i].1) catch misfit {
-      fail misfit.inside(signature.parameters[i].0)
+    converted = @convert(word, parameters[i].form, layouts) catch misfit {
+      fail misfit.inside(parameters[i].name)
     }
 
     @handles.set_cell(span.start + i, converted)
@@ -28,38 +29,105 @@ internal inline fn Boundary.convert_arguments(
 
 // A misfit's path is filled in as it passes up through the callers, so a value that fits never
 // pays for one.
-internal inline fn Boundary.convert(edit self, word: Word, wanted: Type) -> Value fails Misfit {
-  scalar(word, wanted) else @convert_other(word, wanted)
-}
-
-fn Boundary.convert_other(edit self, word: Word, wanted: Type) -> Value fails Misfit {
-  match (word, wanted) {
-    (_, :any) | (:function(_), :function) | (:text(_), :text) => @to_value(word)
-    else => fail @misfit(word, wanted)
-  }
+internal inline fn Boundary.convert(edit self, word: Word, wanted: Form, layouts: [Layout]) -> Value
+    fails Misfit {
+  scalar(word, wanted) else @convert_other(word, wanted, layouts)
 }
 
 // Converts a value that needs no handle.
-inline fn scalar(word: Word, wanted: Type) -> Value? {
+inline fn scalar(word: Word, wanted: Form) -> Value? {
   claim never allocates
 
+  :plain(type) = wanted else return none
   match word {
-    :int(n) => number.from_int(n, wanted)
-    :float(x) => number.from_float(x, wanted)
-    :bool(truth) if wanted is :bool => :bool(truth)
-    :nil if wanted is :nil => some(:nil)
+    :int(n) => number.from_int(n, type)
+    :float(x) => number.from_float(x, type)
+    :bool(truth) if type is :bool => :bool(truth)
+    :nil if type is :nil => some(:nil)
     else => none
   }
 }
 
-fn Boundary.misfit(self, word: Word, wanted: Type) -> Misfit {
-  reason: Reason = match word {
-    :int(n) if wanted.is_number() => :inexact(:i64(n), wanted.name)
-    :float(x) if wanted.is_number() => :inexact(:f64(x), wanted.name)
-    else => :wrong_kind(word.kind(), wanted.name)
+fn Boundary.convert_other(edit self, word: Word, wanted: Form, layouts: [Layout]) -> Value
+    fails Misfit {
+  match (word, wanted) {
+    (_, :plain(:any)) | (:function(_), :plain(:function)) | (:text(_), :plain(:text)) =>
+      @to_value(word)
+    (:list(id), :list(item)) => :list(@handles.hold(word, @convert_items(id, item, layouts)))
+    (:record(id), :record(layout)) => {
+      :record(@handles.hold(word, @convert_fields(id, layouts[layout], layouts)))
+    }
+    else => fail Misfit { path: "", reason: reason_against(word, wanted, layouts) }
+  }
+}
+
+fn Boundary.convert_items(edit self, list: u32, wanted: Form, layouts: [Layout]) -> Span
+    fails Misfit {
+  count = @heap.words(list).size
+  span = @handles.add_cells(count)
+  for i in 0..count {
+    converted = @convert(@heap.words(list)[i], wanted, layouts) catch misfit {
+      fail misfit.inside("[{i}]")
+    }
+
+    @handles.set_cell(span.start + i, converted)
   }
 
-  Misfit { path: "", reason }
+  span
+}
+
+fn Boundary.convert_fields(edit self, record: u32, layout: Layout, layouts: [Layout]) -> Span
+    fails Misfit {
+  if @heap.shape(record) != layout.placement.shape { fail @wrong_shape(record, layout) }
+  span = @handles.add_cells(layout.fields.size)
+  for i, field in layout.fields {
+    word = @heap.words(record)[layout.placement.positions[i]]
+    converted = @convert(word, field.form, layouts) catch misfit {
+      fail misfit.inside(".{field.name}")
+    }
+
+    @handles.set_cell(span.start + i, converted)
+  }
+
+  span
+}
+
+fn reason_against(word: Word, wanted: Form, layouts: [Layout]) -> Reason {
+  name = wanted.describe(layouts)
+  wants_number = wanted is :plain(type) and type.is_number()
+  match word {
+    :int(n) if wants_number => :inexact(:i64(n), name)
+    :float(x) if wants_number => :inexact(:f64(x), name)
+    else => :wrong_kind(word.kind(), name)
+  }
+}
+
+// An extra field is refused too, or a misspelled or newer field would be dropped in silence.
+fn Boundary.wrong_shape(self, record: u32, layout: Layout) -> Misfit {
+  shapes = @heap.shapes
+  shape = @heap.shape(record)
+  for field in layout.fields {
+    if shapes.position_of_text(shape, field.name) is none {
+      return Misfit { path: ".{field.name}", reason: :missing_field }
+    }
+  }
+
+  extra = shapes.fields_of(shape)
+      .first_where(name => shapes.position(layout.placement.shape, name) is none)
+    else panic("two shapes differ in some field")
+
+  Misfit { path: ".{shapes.name(extra)}", reason: :extra_field }
+}
+
+// Fails as `convert` would, but leaves no handles or cells behind.
+internal fn Boundary.check(edit self, word: Word, wanted: Form, layouts: [Layout]) fails Misfit {
+  scope = @handles.open()
+  _ = @convert(word, wanted, layouts) catch misfit {
+    @handles.close(scope)
+    fail misfit
+  }
+
+  @handles.close(scope)
 }
 
 // Gives the host a value as it is. A handle belongs to the innermost scope.
@@ -90,14 +158,16 @@ internal inline fn Boundary.to_word(self, given: Value) -> Word fails Misfit | M
 }
 
 // Takes a value from the host as a declared type, so that 2 becomes 2.0 where an f64 was promised.
-internal inline fn Boundary.to_declared_word(self, given: Value, declared: Type) -> Word
-    fails Misfit | Misuse {
+// A list or a record is shared with the script, so it's checked but not changed.
+internal inline fn Boundary.to_declared_word(
+  edit self,
+  given: Value,
+  declared: Form,
+  layouts: [Layout],
+) -> Word fails Misfit | Misuse {
   word = @to_word(given)
   if scalar(word, declared) is some(converted) { return @to_word(converted) }
-  if not (declared is :any or (word, declared) is (:function(_), :function) | (:text(_), :text)) {
-    fail @misfit(word, declared)
-  }
-
+  @check(word, declared, layouts)
   word
 }
 

@@ -4,13 +4,13 @@ import ./errors { BuildError, Mistake }
 import ./heap { Heap }
 import ./host { Declarations }
 import ./script { Block, Expr, Script, Statement }
-import ./shapes { Shapes, first_repeat }
+import ./shapes { first_repeat }
 import ./value { Word }
 
 type Compiler {
   host: read Declarations,
   code: Bytecode = Bytecode {},
-  heap: Heap = Heap(Shapes()),
+  heap: Heap,
   within: Text = "the script",
 
   // The locals have the lowest registers, and temporary values go above them.
@@ -21,7 +21,7 @@ type Compiler {
 
 // Returns the code, and a heap that holds its constants.
 internal fn compile(script: Script, host: Declarations) -> (Bytecode, Heap) {
-  var compiler = Compiler { host }
+  var compiler = Compiler { host, heap: Heap(host.shapes) }
   for definition in script.definitions { compiler.declare(definition.name, definition.parameters) }
   for number, definition in script.definitions { compiler.function(number, definition.body) }
   (compiler.code, compiler.heap)

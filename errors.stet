@@ -9,6 +9,7 @@ pub type Mistake =
   | unknown_local
   | unknown_function
   | unknown_host_function
+  | unknown_layout
   | wrong_argument_count
 
 pub BuildError is Shown {
@@ -18,6 +19,7 @@ pub BuildError is Shown {
       :unknown_local => "isn't a local"
       :unknown_function => "isn't a script function"
       :unknown_host_function => "isn't a host function"
+      :unknown_layout => "isn't a layout that has been declared"
       :wrong_argument_count => "doesn't take that many arguments"
     }
 
@@ -25,10 +27,15 @@ pub BuildError is Shown {
   }
 }
 
-// Why a value doesn't fit a type. The path starts at a parameter's name, or at `result`.
+// Why a value doesn't fit a type. The path reads like `shape.points[2].x`, and starts at a
+// parameter's name, or at `result` for an answer.
 pub data Misfit { path: Text, reason: Reason }
 
-pub type Reason = inexact(number: Value, wanted: Text) | wrong_kind(found: Kind, wanted: Text)
+pub type Reason =
+  | inexact(number: Value, wanted: Text)
+  | wrong_kind(found: Kind, wanted: Text)
+  | missing_field
+  | extra_field
 
 // Returns the misfit as it's seen from one level further out.
 internal fn Misfit.inside(self, step: Str) -> Misfit { Misfit { ..self, path: "{step}{@path}" } }
@@ -38,6 +45,8 @@ pub Misfit is Shown {
     match @reason {
       :inexact(number, wanted) => "{@path}: no {wanted} equals {number_text(number)}"
       :wrong_kind(found, wanted) => "{@path}: wanted {wanted}, but found {found.name}"
+      :missing_field => "{@path}: the field is missing"
+      :extra_field => "{@path}: the layout has no such field"
     }
   }
 }
@@ -59,6 +68,8 @@ pub type Misuse =
   | already_answered
   | expired_handle
   | wrong_handle(found: Kind, wanted: Kind)
+  | not_converted
+  | wrong_field_count(wanted: Int, given: Int)
   | closed_scope
   | request_waiting
 
@@ -71,6 +82,9 @@ pub Misuse is Shown {
       :already_answered => "the request has been answered, or is another machine's"
       :expired_handle => "the handle has expired, or is another machine's"
       :wrong_handle(found, wanted) => "wanted a {wanted.name} handle, but found a {found.name}"
+      :not_converted => "the handle isn't from a conversion to a list or record type"
+      :wrong_field_count(wanted, given) =>
+        "the layout has {wanted.with_noun("field", "fields")}, but was given {given}"
       :closed_scope => "the scope has been closed, or is another machine's"
       :request_waiting => "a request inside the scope is still waiting"
     }

@@ -17,12 +17,13 @@ pub Handle is Shown {
 pub type Scope { generation: Int, internal readonly depth: Size }
 Scope is Equal
 
-// A slot whose handle was released has no word.
-type Slot { generation: Int, word: Word? }
+// A slot whose handle was released has no word. A converted list or record has parts, which are in
+// the same scope as its slot.
+type Slot { generation: Int, word: Word?, parts: Span? = none }
 type OpenScope { generation: Int, first_slot: Size, first_cell: Size }
 
 // A row of cells.
-internal data Span { start: Size, end: Size }
+internal data Span { start: u32, end: u32 }
 
 internal type Handles {
   scoped: List<Slot> = [],
@@ -72,7 +73,7 @@ internal inline fn Handles.get(self, handle: Handle) -> Word? {
 }
 
 // Holds a value until the innermost scope closes.
-internal fn Handles.hold(edit self, word: Word) -> Handle {
+internal fn Handles.hold(edit self, word: Word, parts: Span? = none) -> Handle {
   claim identical(@get(result), some(word)) and @gave_out(result)
   claim every other: Handle { other == result or @holds_same(old self, other) }
   claim every scope: Scope {
@@ -80,7 +81,7 @@ internal fn Handles.hold(edit self, word: Word) -> Handle {
   }
 
   handle = Handle { generation: @next_generation, index: u32(@scoped.size), is_kept: false }
-  @scoped.push(Slot { generation: handle.generation, word })
+  @scoped.push(Slot { generation: handle.generation, word, parts })
   @next_generation += 1
   handle
 }
@@ -171,14 +172,20 @@ internal fn Handles.slot_count(self) -> Int { @scoped.size + @kept.size }
 
 // Adds cells to the innermost scope, for the caller to fill in.
 internal inline fn Handles.add_cells(edit self, count: Size) -> Span {
-  start = @cells.size
+  start = u32(@cells.size)
   @cells.grow_by(count, :nil)
-  Span { start, end: @cells.size }
+  Span { start, end: u32(@cells.size) }
 }
 
 internal inline fn Handles.set_cell(edit self, at: Size, value: Value) { @cells[at] = value }
 
 internal inline fn Handles.cells_in(self, span: Span) -> [Value] { @cells[span.start..span.end] }
+
+// Returns none if the handle has expired, or wasn't held with parts.
+internal inline fn Handles.parts(self, handle: Handle) -> [Value]? {
+  if handle.is_kept or @get(handle) is none { return none }
+  @cells_in(try @scoped[handle.index].parts)
+}
 
 // True of every handle that this table has returned.
 internal spec fn Handles.gave_out(self, handle: Handle) -> Bool {

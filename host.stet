@@ -1,11 +1,23 @@
-// What the host declares: the signatures of its functions.
+// What the host declares: the layouts of its records, and the signatures of its functions.
 import ./errors { BuildError }
-import ./shapes { first_repeat }
+import ./shapes { Placement, Shapes, first_repeat }
 import ./value { Type }
 
-internal data Signature { name: Text, parameters: List<(Text, Type)>, result: Type }
+// A Type whose layouts have been looked up.
+internal type Form = plain(Type) | list(Form) | record(layout: u32)
+
+// A parameter or a field.
+internal data Part { name: Text, form: Form }
+
+// A layout can only use earlier ones, so converting ends even if a script's value has a cycle.
+internal data Layout { name: Text, fields: List<Part>, placement: Placement }
+
+internal data Signature { name: Text, parameters: List<Part>, result: Form }
 
 internal data Declarations {
+  shapes: Shapes = Shapes(),
+  layouts: List<Layout> = [],
+  layout_numbers: Map<Text, u32> = Map(),
   signatures: List<Signature> = [],
   numbers: Map<(Text, Int), u32> = Map(),
 }
@@ -19,27 +31,69 @@ pub type Host<Tag: Plain> {
 
 pub fn Host.new() -> Host<Tag> { Host { declarations: Declarations {}, tags: [] } }
 
+// Declares a layout, which later declarations can use as `:record(name)`. It takes a script's
+// records that have exactly these fields, in any order.
+pub fn Host.layout(edit self, name: Str, fields: [(Str, Type)]) fails BuildError {
+  @declarations.add_layout(name, fields)
+}
+
+// Declares a function, which scripts call as `:host(name, args)`.
 pub fn Host.declare(edit self, tag: Tag, name: Str, parameters: [(Str, Type)], result: Type = :nil)
     fails BuildError {
-  @declarations.add(Signature { name, parameters: owned(name, parameters), result })
+  @declarations.add_function(name, parameters, result)
   @tags.push(tag)
 }
 
-fn Declarations.add(edit self, take signature: Signature) {
-  key = (signature.name, signature.parameters.size)
+fn Declarations.add_layout(edit self, name: Str, declared: [(Str, Type)]) {
+  if @layout_numbers.has(name) {
+    fail BuildError { mistake: :duplicate, name, within: "the host" }
+  }
+
+  fields = @parts(name, declared)
+  placement = @shapes.place(fields.map(field => field.name))
+  @layout_numbers[name] = u32(@layouts.size)
+  @layouts.push(Layout { name, fields, placement })
+}
+
+fn Declarations.add_function(edit self, name: Str, declared: [(Str, Type)], result: Type) {
+  signature = Signature { name, parameters: @parts(name, declared), result: @form(name, result) }
+  key = (signature.name, declared.size)
   if @numbers.has(key) {
-    fail BuildError { mistake: :duplicate, name: signature.name, within: "the host" }
+    fail BuildError { mistake: :duplicate, name, within: "the host" }
   }
 
   @numbers[key] = u32(@signatures.size)
   @signatures.push(signature)
 }
 
-// Two parts with one name would have the same path.
-fn owned(within: Str, parts: [(Str, Type)]) -> List<(Text, Type)> {
-  if first_repeat(parts.map(((name, _)) => Text(name))) is some(name) {
+fn Declarations.parts(self, within: Str, declared: [(Str, Type)]) -> List<Part> {
+  var parts = List<Part>()
+  for (name, type) in declared { parts.push(Part { name, form: @form(within, type) }) }
+
+  // Two parts with one name would have the same path.
+  if first_repeat(parts.map(part => part.name)) is some(name) {
     fail BuildError { mistake: :duplicate, name, within }
   }
 
-  parts.map(((name, type)) => (Text(name), type))
+  parts
+}
+
+internal fn Declarations.form(self, within: Str, type: Type) -> Form fails BuildError {
+  match type {
+    :list(item) => :list(@form(within, item))
+    :record(name) => :record(@layout_number(within, name))
+    else => :plain(type)
+  }
+}
+
+internal fn Declarations.layout_number(self, within: Str, name: Str) -> u32 fails BuildError {
+  @layout_numbers.get(name) else fail BuildError { mistake: :unknown_layout, name, within }
+}
+
+internal fn Form.describe(self, layouts: [Layout]) -> Text {
+  match self {
+    :plain(type) => type.name
+    :list(item) => "list of {item.describe(layouts)}"
+    :record(layout) => layouts[layout].name
+  }
 }

@@ -127,7 +127,7 @@ pub fn Machine.answer(edit self, request: Request<Tag>, given: Value) -> Step<Ta
     fails Misfit | Misuse {
   waiting = @innermost(request)
   declared = @declarations.signatures[waiting.signature].result
-  word = @boundary.to_declared_word(given, declared) catch Misfit(misfit) {
+  word = @boundary.to_declared_word(given, declared, @declarations.layouts) catch Misfit(misfit) {
     fail misfit.inside("result")
   }
 
@@ -163,7 +163,9 @@ inline fn Machine.advance(edit self) -> Step<Tag> {
       signature = @declarations.signatures[number]
       words = @thread.asked_with(signature.parameters.size)
       scope = @boundary.handles.open()
-      args = @boundary.convert_arguments(words, signature) catch misfit {
+      args = @boundary.convert_arguments(
+        words, signature.parameters, @declarations.layouts,
+      ) catch misfit {
         @boundary.handles.close(scope)
         return :failed(@thread.abandon_request(@code, caller, :refused(signature.name, misfit)))
       }
@@ -220,6 +222,48 @@ pub fn Machine.new_list(edit self, items: [Value]) -> Handle fails Misfit | Misu
   }
 
   @boundary.handles.hold(@boundary.heap.new_list(words))
+}
+
+// Makes a record from its fields, in the layout's order.
+pub fn Machine.new_record(edit self, layout_name: Str, fields: [Value]) -> Handle
+    fails BuildError | Misfit | Misuse {
+  layouts = @declarations.layouts
+  layout = layouts[@declarations.layout_number("new_record", layout_name)]
+  if fields.size != layout.fields.size {
+    fail Misuse.wrong_field_count(layout.fields.size, fields.size)
+  }
+
+  @collect_if_needed()
+  var words = List<Word>()
+  for i, field in layout.fields {
+    word = @boundary.to_declared_word(fields[i], field.form, layouts) catch Misfit(misfit) {
+      fail misfit.inside("{layout.name}.{field.name}")
+    }
+
+    words.push(word)
+  }
+
+  @boundary.handles.hold(@boundary.heap.new_record(layout.placement, words))
+}
+
+// Checks and converts a value, such as a call's result, just as a request's argument would be.
+pub fn Machine.convert(edit self, given: Value, wanted: Type) -> Value
+    fails BuildError | Misfit | Misuse {
+  form = @declarations.form("convert", wanted)
+  {
+    word = @boundary.to_word(given)
+    @boundary.check(word, form, @declarations.layouts)
+    @boundary.convert(word, form, @declarations.layouts)
+  } catch Misfit(misfit) {
+    fail misfit.inside("value")
+  }
+}
+
+// Returns a converted list's items, or a converted record's fields in the layout's order. They're
+// as they were at the conversion, so a script that has run since can't have made one misfit.
+pub fn Machine.parts(self, handle: Handle) -> [Value] fails Misuse {
+  _ = @boundary.held(handle)
+  @boundary.handles.parts(handle) else fail :not_converted
 }
 
 pub fn Machine.size(self, list: Handle) -> Size fails Misuse {

@@ -47,6 +47,8 @@ internal fn Shapes.position_of_text(self, shape: Shape, name: Str) -> Int? {
   @position(shape, try @name_numbers.get(name))
 }
 
+internal fn Shapes.fields_of(self, shape: Shape) -> [FieldName] { @fields[Int(shape)] }
+
 internal fn Shapes.name(self, name: FieldName) -> Str { @names[Int(name)] }
 
 internal fn first_repeat(names: [Text]) -> Text? {

@@ -32,8 +32,9 @@ pub type Value =
   | list(Handle)
   | record(Handle)
 
-// The type of a parameter or a result. A value of each type arrives as the case of Value that has
-// the same name. `any` takes every value as it is, so an integer is an i64 and a float is an f64.
+// The type of a parameter, a field or a result. A value of each type arrives as the case of Value
+// that has the same name. `any` takes every value as it is, so an integer is an i64 and a float is
+// an f64.
 pub type Type =
   | nil
   | bool
@@ -50,6 +51,8 @@ pub type Type =
   | function
   | text
   | any
+  | list(Type)
+  | record(layout: Text)
 
 internal fn Type.is_number(self) -> Bool {
   self is :i8 | :i16 | :i32 | :i64 | :u8 | :u16 | :u32 | :u64 | :f32 | :f64
