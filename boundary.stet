@@ -35,7 +35,7 @@ internal inline fn Boundary.convert(edit self, word: Word, wanted: Form, layouts
 }
 
 // Converts a value that needs no handle.
-inline fn scalar(word: Word, wanted: Form) -> Value? {
+internal inline fn scalar(word: Word, wanted: Form) -> Value? {
   claim never allocates
 
   :plain(type) = wanted else return none
@@ -117,6 +117,22 @@ fn Boundary.wrong_shape(self, record: u32, layout: Layout) -> Misfit {
     else panic("two shapes differ in some field")
 
   Misfit { path: ".{shapes.name(extra)}", reason: :extra_field }
+}
+
+// Says why the arguments don't fit, or returns none if they do.
+internal fn Boundary.first_misfit(
+  edit self,
+  words: [Word],
+  parameters: [Part],
+  layouts: [Layout],
+) -> Misfit? {
+  for i, word in words {
+    @check(word, parameters[i].form, layouts) catch misfit {
+      return misfit.inside(parameters[i].name)
+    }
+  }
+
+  none
 }
 
 // Fails as `convert` would, but leaves no handles or cells behind.

@@ -34,7 +34,7 @@ internal type Instruction =
   | set_item(list: Register, index: Register, from: Register)
   | get_field(to: Register, record: Register, name: FieldName)
   | set_field(record: Register, name: FieldName, from: Register)
-  | ask(first: Register, signature: u32)
+  | ask(first: Register, family: u32)
   | return(from: Register)
 
 // A call from the host returns to this address, which holds `finish`.

@@ -250,7 +250,7 @@ fn Compiler.function_number(self, name: Str) -> u32 {
 }
 
 fn Compiler.host_function(self, name: Str, count: Size) -> u32 {
-  if @host.numbers.get((name, count)) is some(number) { return number }
+  if @host.family_numbers.get((name, count)) is some(number) { return number }
   is_declared = @host.signatures.any(signature => signature.name == name)
   fail @error(if is_declared { :wrong_argument_count } else { :unknown_host_function }, name)
 }

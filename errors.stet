@@ -108,6 +108,9 @@ pub type Problem =
   | too_deep
   | wrong_argument_count(wanted: Int, given: Int)
   | refused(host_function: Text, misfit: Misfit)
+  // Has each overload's misfit, in the order of declaration.
+  | no_overload(host_function: Text, misfits: List<Misfit>)
+  | ambiguous(host_function: Text)
   | rejected(host_function: Text, why: Text)
 
 // What an operation needed of an operand.
@@ -133,6 +136,10 @@ pub Fault is Shown {
       :too_deep => "calls are nested deeper than max_call_depth"
       :wrong_argument_count(wanted, given) => count_text(wanted, given)
       :refused(name, misfit) => "{name} refused {misfit}"
+      :no_overload(name, misfits) => {
+        "no {name} takes these arguments ({misfits.map(misfit => misfit.text()).join("; ")})"
+      }
+      :ambiguous(name) => "no {name} is the best for every argument"
       :rejected(name, why) => "{name} failed: {why}"
     }
 

@@ -14,12 +14,16 @@ internal data Layout { name: Text, fields: List<Part>, placement: Placement }
 
 internal data Signature { name: Text, parameters: List<Part>, result: Form }
 
+// The signatures that have one name and one number of parameters, in the order of declaration.
+internal data Family { name: Text, count: Size, overloads: List<u32> = [] }
+
 internal data Declarations {
   shapes: Shapes = Shapes(),
   layouts: List<Layout> = [],
   layout_numbers: Map<Text, u32> = Map(),
   signatures: List<Signature> = [],
-  numbers: Map<(Text, Int), u32> = Map(),
+  families: List<Family> = [],
+  family_numbers: Map<(Text, Int), u32> = Map(),
 }
 
 // The functions that a host offers to scripts. Nothing of the host's is stored for one but a tag,
@@ -37,7 +41,8 @@ pub fn Host.layout(edit self, name: Str, fields: [(Str, Type)]) fails BuildError
   @declarations.add_layout(name, fields)
 }
 
-// Declares a function, which scripts call as `:host(name, args)`.
+// Declares a function, which scripts call as `:host(name, args)`. Several may have one name, if
+// their parameters' types differ.
 pub fn Host.declare(edit self, tag: Tag, name: Str, parameters: [(Str, Type)], result: Type = :nil)
     fails BuildError {
   @declarations.add_function(name, parameters, result)
@@ -58,13 +63,18 @@ fn Declarations.add_layout(edit self, name: Str, declared: [(Str, Type)]) {
 fn Declarations.add_function(edit self, name: Str, declared: [(Str, Type)], result: Type) {
   signature = Signature { name, parameters: @parts(name, declared), result: @form(name, result) }
   key = (signature.name, declared.size)
-  if @numbers.has(key) {
+  number = @family_numbers.get_or_insert(key, u32(@families.size))
+  if number == @families.size { @families.push(Family { name, count: declared.size }) }
+  edit overloads = @families[number].overloads
+  if overloads.any(other => @signatures[other].forms() == signature.forms()) {
     fail BuildError { mistake: :duplicate, name, within: "the host" }
   }
 
-  @numbers[key] = u32(@signatures.size)
+  overloads.push(u32(@signatures.size))
   @signatures.push(signature)
 }
+
+fn Signature.forms(self) -> List<Form> { @parameters.map(parameter => parameter.form) }
 
 fn Declarations.parts(self, within: Str, declared: [(Str, Type)]) -> List<Part> {
   var parts = List<Part>()

@@ -13,6 +13,7 @@ import ./errors
 import ./handles { Handles, Span }
 import ./host { Declarations }
 import ./interpreter { Frame, Thread }
+import ./overloads { Chooser }
 import ./script
 import ./value { Word }
 
@@ -55,6 +56,7 @@ pub unique type Machine<Tag: Plain> {
   tags: List<Tag>,
   thread: Thread,
   boundary: Boundary,
+  chooser: Chooser = Chooser(),
   waiting: List<Waiting> = [],
 }
 
@@ -159,21 +161,52 @@ inline fn Machine.advance(edit self) -> Step<Tag> {
     return :failed(fault)
   } {
     :finished(word) => :done(@boundary.to_value(word))
-    :asks(number, caller) => {
-      signature = @declarations.signatures[number]
-      words = @thread.asked_with(signature.parameters.size)
-      scope = @boundary.handles.open()
-      args = @boundary.convert_arguments(
-        words, signature.parameters, @declarations.layouts,
-      ) catch misfit {
-        @boundary.handles.close(scope)
-        return :failed(@thread.abandon_request(@code, caller, :refused(signature.name, misfit)))
+    :asks(family, caller) => {
+      request = @open_request(family, caller) catch problem {
+        return :failed(@thread.abandon_request(@code, caller, problem))
       }
 
-      @waiting.push(Waiting { scope, signature: number, caller })
-      :request(Request { tag: @tags[number], scope, args })
+      :request(request)
     }
   }
+}
+
+inline fn Machine.open_request(edit self, family_number: u32, caller: Frame) -> Request<Tag>
+    fails Problem {
+  family = @declarations.families[family_number]
+  words = @thread.asked_with(family.count)
+  number = if family.overloads is [only] {
+    only
+  } else {
+    match @chooser.choose(family.overloads, words, @declarations, @boundary.heap) {
+      :chosen(signature) => signature
+      :ambiguous => fail :ambiguous(family.name)
+      :none_fits => fail @explain_no_overload(family_number)
+    }
+  }
+
+  parameters = @declarations.signatures[number].parameters
+  scope = @boundary.handles.open()
+  args = @boundary.convert_arguments(words, parameters, @declarations.layouts) catch misfit {
+    @boundary.handles.close(scope)
+    fail :refused(family.name, misfit)
+  }
+
+  @waiting.push(Waiting { scope, signature: number, caller })
+  Request { tag: @tags[number], scope, args }
+}
+
+fn Machine.explain_no_overload(edit self, family_number: u32) -> Problem {
+  family = @declarations.families[family_number]
+  words = @thread.asked_with(family.count)
+  var misfits = List<Misfit>()
+  for number in family.overloads {
+    parameters = @declarations.signatures[number].parameters
+    misfit = @boundary.first_misfit(words, parameters, @declarations.layouts)
+    misfits.push(misfit else panic("an overload with no fit has a misfit"))
+  }
+
+  :no_overload(family.name, misfits)
 }
 
 // Opens a scope, which owns the handles that are made while it's the innermost one. A handle that's

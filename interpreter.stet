@@ -21,7 +21,7 @@ internal type Thread {
 }
 
 // Why a thread stopped. While it asks, its base is at the arguments, as in any other call.
-internal type Stop = finished(Word) | asks(signature: u32, caller: Frame)
+internal type Stop = finished(Word) | asks(family: u32, caller: Frame)
 
 internal fn Thread.new(max_depth: Size) -> Thread { Thread { max_depth } }
 
@@ -51,10 +51,10 @@ internal fn Thread.run(edit self, code: Bytecode, edit heap: Heap, handles: Hand
       @execute(code, edit heap)
       match code.instructions[@next] {
         :finish => return :finished(@stack[@base])
-        :ask(first, signature) => {
+        :ask(first, family) => {
           caller = Frame { next: @next + 1, base: @base }
           @base += first
-          return :asks(signature, caller)
+          return :asks(family, caller)
         }
         else => @step_with_memory(code, edit heap, handles)
       }
