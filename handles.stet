@@ -64,6 +64,12 @@ internal fn Handles.new(first_generation: Int) -> Handles {
   Handles { next_generation: first_generation }
 }
 
+internal fn Handles.reserve(edit self, scopes: Size, values: Size) {
+  @scopes.reserve(scopes)
+  @scoped.reserve(values)
+  @cells.reserve(values)
+}
+
 // Returns none if the handle has expired.
 internal inline fn Handles.get(self, handle: Handle) -> Word? {
   claim never allocates

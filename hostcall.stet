@@ -38,6 +38,12 @@ pub type Fault = errors.Fault
 pub type Problem = errors.Problem
 pub type Need = errors.Need
 
+// A machine starts with room for this many nested crossings, of this many values each, so that even
+// its first crossing allocates nothing. These aren't limits: past them its stacks grow, and stay
+// grown.
+const reserved_depth = 64
+const reserved_width = 16
+
 // How far the host's innermost call of a script has got. After `done` or `failed`, that call is
 // over, and any requests from outer calls are still waiting.
 pub type Step<Tag: Plain> = done(Value) | request(Request<Tag>) | failed(Fault)
@@ -56,8 +62,11 @@ pub unique type Machine<Tag: Plain> {
   tags: List<Tag>,
   thread: Thread,
   boundary: Boundary,
-  chooser: Chooser = Chooser(),
+  chooser: Chooser,
   waiting: List<Waiting> = [],
+
+  // The parts of the list or record that the host is making.
+  scratch: List<Word> = [],
 }
 
 // A call fails with `too_deep` once `max_call_depth` script calls are under way, so that a runaway
@@ -71,13 +80,22 @@ pub fn Machine.new(
   // scopes and requests.
   first_generation = Random.below(1 << 62)
   (code, heap) = compile(source, offered.declarations)
-  Machine {
+  largest_frame = code.functions.map(function => function.registers).max() else 0
+  reserved_values = reserved_depth * reserved_width + largest_frame
+  var machine = Machine {
     code,
     declarations: offered.declarations,
     tags: offered.tags,
-    thread: Thread(max_call_depth),
+    thread: Thread(max_call_depth, reserved_depth, reserved_values),
     boundary: Boundary { handles: Handles(first_generation), heap },
+    chooser: Chooser(offered.declarations),
   }
+
+  machine.waiting.reserve(reserved_depth)
+
+  // Checking an answer opens one more scope.
+  machine.boundary.handles.reserve(reserved_depth + 1, reserved_values)
+  machine
 }
 
 // Calls a script function by its name, and runs it until it ends or needs the host.
@@ -249,34 +267,34 @@ pub fn Machine.text(self, handle: Handle) -> Str fails Misuse {
 
 pub fn Machine.new_list(edit self, items: [Value]) -> Handle fails Misfit | Misuse {
   @collect_if_needed()
-  var words = List<Word>()
+  @scratch.clear()
   for i, item in items {
-    words.push(@boundary.to_word(item) catch Misfit(misfit) { fail misfit.inside("list[{i}]") })
+    @scratch.push(@boundary.to_word(item) catch Misfit(misfit) { fail misfit.inside("list[{i}]") })
   }
 
-  @boundary.handles.hold(@boundary.heap.new_list(words))
+  @boundary.handles.hold(@boundary.heap.new_list(@scratch))
 }
 
 // Makes a record from its fields, in the layout's order.
 pub fn Machine.new_record(edit self, layout_name: Str, fields: [Value]) -> Handle
     fails BuildError | Misfit | Misuse {
+  @collect_if_needed()
   layouts = @declarations.layouts
   layout = layouts[@declarations.layout_number("new_record", layout_name)]
   if fields.size != layout.fields.size {
     fail Misuse.wrong_field_count(layout.fields.size, fields.size)
   }
 
-  @collect_if_needed()
-  var words = List<Word>()
+  @scratch.clear()
   for i, field in layout.fields {
     word = @boundary.to_declared_word(fields[i], field.form, layouts) catch Misfit(misfit) {
       fail misfit.inside("{layout.name}.{field.name}")
     }
 
-    words.push(word)
+    @scratch.push(word)
   }
 
-  @boundary.handles.hold(@boundary.heap.new_record(layout.placement, words))
+  @boundary.handles.hold(@boundary.heap.new_record(layout.placement, @scratch))
 }
 
 // Checks and converts a value, such as a call's result, just as a request's argument would be.

@@ -23,7 +23,14 @@ internal type Thread {
 // Why a thread stopped. While it asks, its base is at the arguments, as in any other call.
 internal type Stop = finished(Word) | asks(family: u32, caller: Frame)
 
-internal fn Thread.new(max_depth: Size) -> Thread { Thread { max_depth } }
+// Starts with room for some calls and registers.
+internal fn Thread.new(max_depth: Size, calls: Size, registers: Size) -> Thread {
+  Thread {
+    stack: List.filled(registers, Word.nil),
+    frames: List.filled(min(calls, max_depth), Frame { next: host_address, base: 0 }),
+    max_depth,
+  }
+}
 
 // Returns the registers where the host's next call gets its arguments.
 internal fn Thread.arguments(edit self, count: Size) -> edit [Word] {

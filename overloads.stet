@@ -10,7 +10,7 @@ internal type Fit = exact | resized | converted | partly_any | any
 
 internal type Choice = chosen(signature: u32) | none_fits | ambiguous
 
-// Its lists are kept from one call to the next, so that choosing doesn't allocate.
+// Its lists have room for the largest family from the start, so that choosing doesn't allocate.
 internal type Chooser {
   // The overloads that could take the arguments.
   viable: List<u32> = [],
@@ -19,7 +19,15 @@ internal type Chooser {
   fits: List<Fit> = [],
 }
 
-internal fn Chooser.new() -> Chooser { Chooser {} }
+internal fn Chooser.new(host: Declarations) -> Chooser {
+  var chooser = Chooser {}
+  for family in host.families {
+    chooser.viable.reserve(family.overloads.size)
+    chooser.fits.reserve(family.overloads.size * family.count)
+  }
+
+  chooser
+}
 
 internal fn Chooser.choose(
   edit self,

@@ -1,0 +1,78 @@
+// A simple crossing allocates nothing, even on a machine that has never run.
+import hostcall { Expr, Host, Machine, Request, Type, Value }
+import sim
+import ./helpers { machine_for, request_of, taker, value_of }
+
+// Makes a call, reads the request that it leads to, and answers with its first argument.
+fn echo(edit machine: Machine<Int>, arg: Value) {
+  request = request_of(machine.call("main", [arg]))
+  first = machine.args(request)[0]
+  _ = value_of(machine.answer(request, first))
+}
+
+test "the measure notices an allocation" {
+  var machine = taker(:any, :any, arg: :list([:nil]))
+  expect sim.bytes_allocated(() => echo(edit machine, :nil)) > 0
+}
+
+test "numbers of every type cross without allocating" {
+  numbers: List<Type> = [:i8, :i16, :i32, :i64, :u8, :u16, :u32, :u64, :f32, :f64, :any]
+  for type in numbers {
+    var machine = taker(type, type)
+    expect sim.bytes_allocated(() => echo(edit machine, :i64(5))) == 0
+    expect sim.bytes_allocated(() => echo(edit machine, :f64(5.0))) == 0
+  }
+}
+
+test "so do nil, bools, texts and functions" {
+  samples: List<(Type, Expr)> = [
+    (:nil, :nil),
+    (:bool, :bool(true)),
+    (:text, :text("some text that's too long to be stored inline")),
+    (:function, :function("main")),
+  ]
+
+  for (type, arg) in samples {
+    var machine = taker(type, type, arg)
+    expect sim.bytes_allocated(() => {
+      for _ in 0..2000 {
+        scope = machine.open_scope()
+        echo(edit machine, :nil)
+        machine.close_scope(scope)
+      }
+    }) == 0
+  }
+}
+
+test "so does a record that already exists, through an overload" {
+  var host = Host<Int>()
+  host.layout("Pixel", [("x", :u8), ("y", :u8)])
+  host.layout("Point", [("x", :f32), ("y", :f32)])
+  host.declare(0, "plot", [("at", :text)])
+  host.declare(1, "plot", [("at", :record("Pixel"))])
+  host.declare(2, "plot", [("at", :record("Point"))], :record("Point"))
+  var machine = machine_for(host, :host("plot", [:local("x")]))
+  point = machine.new_record("Point", [:f32(0.5), :f32(1.5)])
+  expect sim.bytes_allocated(() => echo(edit machine, :record(point))) == 0
+}
+
+fn nest(edit machine: Machine<Int>, edit requests: List<Request<Int>>, depth: Int) {
+  for n in 0..depth { requests.push(request_of(machine.call("main", [:i64(n)]))) }
+  while requests.pop() is some(request) { _ = machine.answer(request, :nil) }
+}
+
+test "64 nested requests allocate nothing, and deeper ones only the first time" {
+  var machine = taker(:i32, :any), requests = List<Request<Int>>()
+  requests.reserve(1000)
+  expect sim.bytes_allocated(() => nest(edit machine, edit requests, 64)) == 0
+  nest(edit machine, edit requests, 1000)
+  expect sim.bytes_allocated(() => nest(edit machine, edit requests, 1000)) == 0
+}
+
+test "a thousand arguments cross without allocating" {
+  names = List.filled_by(1000, i => "p{i}")
+  var host = Host<Int>()
+  host.declare(0, "wide", List.filled_by(1000, i => (names[i][..], Type.text)), :text)
+  var machine = machine_for(host, :host("wide", List.filled(1000, Expr.text("a"))))
+  expect sim.bytes_allocated(() => echo(edit machine, :nil)) == 0
+}
