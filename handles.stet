@@ -179,7 +179,9 @@ internal fn Handles.slot_count(self) -> Int { @scoped.size + @kept.size }
 // Adds cells to the innermost scope, for the caller to fill in.
 internal inline fn Handles.add_cells(edit self, count: Size) -> Span {
   start = u32(@cells.size)
-  @cells.grow_by(count, :nil)
+
+  // For a few cells, this is faster than `grow_by`, which calls the runtime.
+  for _ in 0..count { @cells.push(:nil) }
   Span { start, end: u32(@cells.size) }
 }
 

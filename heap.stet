@@ -6,10 +6,10 @@ import ./handles { Handles }
 import ./shapes { Placement, Shape, Shapes }
 import ./value { Word }
 
-// Costs are counted in words, of 16 bytes each.
-const word_bytes = 16
-const object_cost = 4
-const least_budget = 1 << 14
+// Costs are counted in words, of about 8 bytes each.
+const word_bytes = 8
+const object_cost = 8
+const least_budget = 1 << 15
 
 // A freed object keeps its buffers for the next one, unless they hold more words than this.
 const largest_reused = 16

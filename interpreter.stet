@@ -39,7 +39,7 @@ internal fn Thread.arguments(edit self, count: Size) -> edit [Word] {
 }
 
 // Starts a call from the host, whose arguments are in place.
-internal fn Thread.enter(edit self, code: Bytecode, number: u32) fails Fault {
+internal inline fn Thread.enter(edit self, code: Bytecode, number: u32) fails Fault {
   function = code.functions[number]
   @make_room(Int(@base) + function.registers) catch problem {
     fail Fault { problem, function: function.name }
@@ -51,7 +51,7 @@ internal fn Thread.enter(edit self, code: Bytecode, number: u32) fails Fault {
 }
 
 // Runs the host's innermost call until it ends or asks. If it fails, that call has been unwound.
-internal fn Thread.run(edit self, code: Bytecode, edit heap: Heap, handles: Handles) -> Stop
+internal inline fn Thread.run(edit self, code: Bytecode, edit heap: Heap, handles: Handles) -> Stop
     fails Fault {
   loop {
     {
@@ -159,7 +159,7 @@ fn Thread.abandon(edit self, code: Bytecode, take problem: Problem) -> Fault {
 }
 
 // Makes room for one more call.
-fn Thread.make_room(edit self, stack_size: Int) fails Problem {
+inline fn Thread.make_room(edit self, stack_size: Int) fails Problem {
   if @depth >= @max_depth { fail :too_deep }
   if @depth == @frames.size { @frames.push(Frame { next: host_address, base: 0 }) }
   @stack.grow_to(stack_size, :nil)
