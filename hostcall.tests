@@ -1,0 +1,96 @@
+// Compares the machine with a plain model on random programs, while it collects before every
+// allocation. A value that's freed too soon then shows up as a wrong report.
+import random
+import ./tests/model { Action, Model, Variable, write }
+import ./tests/programs
+
+type Tag = report | pair
+
+fn machine_for(actions: [Action]) -> Machine<Tag> {
+  var offered = Host<Tag>(), source = Script()
+  offered.declare(:report, "report", [("value", :any)])
+  offered.declare(:pair, "pair", [("first", :any), ("second", :any)], :list(:any))
+  source.define("pair", ["first", "second"], (edit body) => {
+    body.return(:list([:local("first"), :local("second")]))
+  })
+
+  source.define("main", ["a"], (edit body) => {
+    body.let("b", :list([:int(2), :int(3)]))
+    body.let("c", :record([("x", :int(4)), ("y", :int(5))]))
+    write(edit body, actions)
+  })
+
+  var machine = Machine(offered, source)
+  machine.boundary.heap.is_stressed = true
+  machine
+}
+
+fn show(edit machine: Machine<Tag>, shown: Value?, depth: Int) -> Text {
+  match shown else panic("the part exists") {
+    :text(text) => "'{machine.text(text)}'"
+    :list(_) | :record(_) if depth == 0 => "..."
+    :list(list) => {
+      var items = List<Text>()
+      for i in 0..machine.size(list) {
+        item = machine.item(list, i)
+        items.push(show(edit machine, item, depth - 1))
+      }
+
+      "[{items.join(" ")}]"
+    }
+    :record(record) => {
+      (x, y) = (machine.field(record, "x"), machine.field(record, "y"))
+      "({show(edit machine, x, depth - 1)} {show(edit machine, y, depth - 1)})"
+    }
+    other => "{other}"
+  }
+}
+
+// Returns what a program reported, and how it ended.
+fn run_on_machine(actions: [Action]) -> (List<Text>, Text) {
+  var machine = machine_for(actions), reports = List<Text>()
+  var step = machine.call("main", [:i64(1)])
+  while step is :request(request) {
+    args = copy machine.args(request)
+    _ = machine.new_text("litter")
+    if request.tag is :report {
+      reports.push(show(edit machine, args[0], 3))
+      step = machine.answer(request, :nil)
+    } else {
+      :done(pair) = machine.call("pair", args) else panic("pair never asks or fails")
+      step = machine.answer(request, pair)
+    }
+  }
+
+  expect machine.waiting.is_empty() and machine.boundary.handles.slot_count() == 0
+  (reports, if step is :failed(fault) { fault.problem.name } else { "done" })
+}
+
+fn run_on_model(actions: [Action]) -> (List<Text>, Text) {
+  var plain = Model()
+  plain.run(actions) catch stopped { return (plain.reports, stopped.problem) }
+  (plain.reports, "done")
+}
+
+test "random programs do what the model does" (seed: u32) {
+  var rng = random.new(seed)
+  actions = programs.actions(edit rng, 3) + Variable.all.map(each => Action.report(:variable(each)))
+  expect run_on_machine(actions) == run_on_model(actions)
+}
+
+test "so do programs that ignore kinds" (actions: List<Action>) {
+  expect run_on_machine(actions) == run_on_model(actions)
+}
+
+test "most random programs run to their end, and the rest fail in several ways" {
+  var endings = Map<Text, Int>()
+  for seed in 0..300 {
+    var rng = random.new(seed)
+    actions = programs.actions(edit rng, 3)
+    outcome = run_on_machine(actions)
+    expect outcome == run_on_model(actions)
+    endings.increment(outcome.1)
+  }
+
+  expect (endings.get("done") else 0) > 150 and endings.size >= 4
+}
