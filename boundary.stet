@@ -31,6 +31,7 @@ internal inline fn Boundary.convert_arguments(
 // pays for one.
 internal inline fn Boundary.convert(edit self, word: Word, wanted: Form, layouts: [Layout]) -> Value
     fails Misfit {
+  // allow(may-not-terminate): each level goes into a smaller form or an earlier layout.
   scalar(word, wanted) else @convert_other(word, wanted, layouts)
 }
 

@@ -113,6 +113,7 @@ fn Compiler.evaluate(edit self, expr: Expr, to: Register) {
     :text(text) => @load(to, @heap.new_text(text))
     :function(name) => @load(to, :function(@function_number(name)))
     :local(name) => @move(to, @local(name))
+    // allow(may-not-terminate): each level goes into a smaller part of the host's own expression.
     :add(a, :int(n)) if i32.of(n) is some(small) => @emit(:add_int(to, @operand(a), small))
     :add(a, b) => @emit(:add(to, @operand(a), @operand(b)))
     :subtract(a, b) => @emit(:subtract(to, @operand(a), @operand(b)))

@@ -100,12 +100,16 @@ pub fn Machine.new(
 
 // Calls a script function by its name, and runs it until it ends or needs the host.
 pub fn Machine.call(edit self, name: Str, args: [Value]) -> Step<Tag> fails Misfit | Misuse {
+  claim if succeeds { @waits_after(old @waiting, result) } else { @waiting == old @waiting }
+
   @start(@function_number(name), args)
 }
 
 // Calls a script function that the host holds.
 pub fn Machine.call_held(edit self, function: Handle, args: [Value]) -> Step<Tag>
     fails Misfit | Misuse {
+  claim if succeeds { @waits_after(old @waiting, result) } else { @waiting == old @waiting }
+
   word = @boundary.held(function)
   :function(number) = word else fail Misuse.wrong_handle(word.kind(), :function)
   @start(number, args)
@@ -145,6 +149,16 @@ pub fn Machine.args(self, request: Request<Tag>) -> [Value] fails Misuse {
 // again. If the result is refused, the request is still waiting.
 pub fn Machine.answer(edit self, request: Request<Tag>, given: Value) -> Step<Tag>
     fails Misfit | Misuse {
+  claim if succeeds {
+    (old self).is_innermost(request)
+      and @waits_after((old @waiting)[..old @waiting.size - 1], result)
+  } else {
+    @waiting == old @waiting
+  }
+
+  claim (fails Misuse.not_innermost or fails Misuse.already_answered)
+    == not (old self).is_innermost(request)
+
   waiting = @innermost(request)
   declared = @declarations.signatures[waiting.signature].result
   word = @boundary.to_declared_word(given, declared, @declarations.layouts) catch Misfit(misfit) {
@@ -158,6 +172,9 @@ pub fn Machine.answer(edit self, request: Request<Tag>, given: Value) -> Step<Ta
 
 // Ends the innermost request's call of a script, without a result. Returns its `failed` step.
 pub fn Machine.reject(edit self, request: Request<Tag>, why: Str) -> Step<Tag> fails Misuse {
+  claim succeeds == (old self).is_innermost(request)
+  claim @waiting == if succeeds { (old @waiting)[..old @waiting.size - 1] } else { old @waiting }
+
   waiting = @innermost(request)
   @end_request(waiting)
   name = @declarations.signatures[waiting.signature].name
@@ -175,9 +192,11 @@ inline fn Machine.end_request(edit self, waiting: Waiting) {
 }
 
 inline fn Machine.advance(edit self) -> Step<Tag> {
-  match @thread.run(@code, edit @boundary.heap, @boundary.handles) catch fault {
+  stop = @thread.run(@code, edit @boundary.heap, @boundary.handles) catch fault {
     return :failed(fault)
-  } {
+  }
+
+  match stop {
     :finished(word) => :done(@boundary.to_value(word))
     :asks(family, caller) => {
       request = @open_request(family, caller) catch problem {
@@ -346,3 +365,16 @@ fn Machine.collect_if_needed(edit self) {
 // Counts the texts, lists and records that haven't been freed, including the script's literal
 // texts.
 pub fn Machine.object_count(self) -> Int { @boundary.heap.object_count() }
+
+spec fn Machine.is_innermost(self, request: Request<Tag>) -> Bool {
+  @waiting.last() is some(last) and last.scope == request.scope
+}
+
+// The outer requests wait as they did, and if the step is a request, it's now the innermost.
+spec fn Machine.waits_after(self, outer: [Waiting], step: Step<Tag>) -> Bool {
+  if step is :request(request) {
+    @is_innermost(request) and @waiting[..@waiting.size - 1] == outer
+  } else {
+    @waiting == outer
+  }
+}

@@ -113,6 +113,7 @@ spec fn is_best(fits: [Fit], rows: Int, width: Int, row: Int) -> Bool {
 
 // Returns none just when converting the value would fail.
 inline fn fit(word: Word, wanted: Form, layouts: [Layout], heap: Heap) -> Fit? {
+  // allow(may-not-terminate): each level goes into a smaller form or an earlier layout.
   converted = scalar(word, wanted) else return fit_other(word, wanted, layouts, heap)
   match (word, converted) {
     (:int(_), :i64(_)) | (:float(_), :f64(_)) | (:nil | :bool(_), _) => :exact
