@@ -1,7 +1,7 @@
 # hostcall
 A bytecode machine to embed in a Stet program. It never calls its host, and stores no callbacks. When a script needs the host, the machine returns a typed request whose arguments are already checked and converted. The host may call other script functions before it answers, and holds a script's values through checked handles.
 
-Add it with `stet add DIR local/hostcall`, where DIR is this folder.
+Add it with `stet add DIR local/hostcall`, where DIR is this folder, and write `may use Random` on an indented line below its entry in your package.stet. Each machine draws one random number, so that it can tell its own handles from another machine's.
 
 ```stet
 import local/hostcall { Host, Machine, Script }
@@ -60,7 +60,7 @@ A script's mistake is a `:failed` step. The host's own mistake is a failure: a `
 
 Of the overloads that can take a call's arguments, the one that's at least as good for every argument is chosen. From best to worst, an argument fits exactly (a script's integers are i64 and its floats f64), as another size of the same kind of number, as the other kind, or as `:any`.
 
-It isn't a sandbox. `max_call_depth` stops a runaway recursion, but nothing limits a script's time or heap. `Machine.new` uses the Random port, so that machines can tell their handles apart.
+It isn't a sandbox. `max_call_depth` stops a runaway recursion, but nothing limits a script's time or heap.
 
 ## Speed
 bench/main.stet makes ten million of each kind of crossing. On a shared Xeon server, a pass of its loop took about 10 ns with no crossing, 50 to 65 ns with a request for two numbers and its answer, 70 to 90 ns through an overload, and 75 to 105 ns with a record.
