@@ -70,6 +70,42 @@ test "one value can leave its scope for the one around it" {
   expect machine.text(saved) fails :expired_handle
 }
 
+test "a value can't leave a scope that's closed, even once another has taken its place" {
+  var machine = greeter()
+  text = machine.new_text("outside")
+  closed = machine.open_scope()
+  machine.close_scope(closed)
+  expect machine.close_scope_except(closed, text) fails :closed_scope
+
+  later = machine.open_scope()
+  inside = machine.new_text("inside")
+  expect machine.close_scope_except(closed, text) fails :closed_scope
+  expect machine.text(inside) == "inside"
+  machine.close_scope(later)
+}
+
+test "nor can it leave one over a waiting request" {
+  var machine = taker(:text, arg: :text("hi"))
+  scope = machine.open_scope()
+  text = machine.new_text("mine")
+  request = request_of(machine.call("main", [:nil]))
+  expect machine.close_scope_except(scope, text) fails :request_waiting
+  expect machine.text(text) == "mine"
+  expect machine.text(handle_of(machine.args(request)[0])) == "hi"
+  expect machine.answer(request, :nil) == :done(:nil)
+}
+
+// Kept and scoped handles are each numbered from 0, so here every kept one has a scoped twin.
+test "a kept handle never reads another value's parts" {
+  var machine = taker(:list(:list(:u8)), arg: :list([:list([:int(1)]), :list([:int(2)])]))
+  request = request_of(machine.call("main", [:nil]))
+  rows = handle_of(machine.args(request)[0])
+  for _ in 0..4 {
+    kept = machine.keep(rows)
+    expect machine.parts(kept) fails :not_converted
+  }
+}
+
 test "a handle only works as its own kind, in its own machine" {
   var machine = greeter(), other = greeter()
   text = machine.new_text("mine")
