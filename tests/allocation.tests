@@ -1,7 +1,7 @@
 // A simple crossing allocates nothing, even on a machine that has never run.
-import hostcall { Expr, Host, Machine, Request, Type, Value }
+import hostcall { Expr, Host, Machine, Request, Script, Type, Value }
 import sim
-import ./helpers { machine_for, request_of, taker, value_of }
+import ./helpers { handle_of, machine_for, request_of, taker, value_of }
 
 // Makes a call, reads the request that it leads to, and answers with its first argument.
 fn echo(edit machine: Machine<Int>, arg: Value) {
@@ -56,6 +56,57 @@ test "so does a record that already exists, through an overload" {
   expect sim.bytes_allocated(() => echo(edit machine, :record(point))) == 0
 }
 
+test "so does a list that already exists, and reading it" {
+  var machine = taker(:list(:list(:text)), :list(:any))
+  text = machine.new_text("some text that's too long to be stored inline")
+  row = machine.new_list([:text(text)])
+  rows = machine.new_list([:list(row), :list(row)])
+
+  // An `expect` allocates, so what's read is checked afterward.
+  var sizes = (0, 0)
+  expect sim.bytes_allocated(() => {
+    request = request_of(machine.call("main", [:list(rows)]))
+    last = handle_of(machine.parts(handle_of(machine.args(request)[0]))[1])
+    sizes = (machine.size(last), machine.text(handle_of(machine.parts(last)[0])).size)
+    _ = machine.item(last, 0)
+    _ = value_of(machine.answer(request, :list(last)))
+  }) == 0
+
+  expect sizes == (1, 45)
+}
+
+test "so does a call back into the script, by name or through a handle" {
+  var host = Host<Int>(), script = Script()
+  host.declare(0, "apply", [("action", :function), ("n", :i32)], :i64)
+  script.define("add", ["a", "b"], (edit body) => body.return(:add(:local("a"), :local("b"))))
+  script.define("main", ["n"], (edit body) => {
+    body.return(:host("apply", [:function("add"), :local("n")]))
+  })
+
+  var machine = Machine(host, script), total = Value.nil
+  expect sim.bytes_allocated(() => {
+    request = request_of(machine.call("main", [:i64(5)]))
+    [:function(action), :i32(n)] = machine.args(request) else panic("as declared")
+    doubled = value_of(machine.call_held(action, [:i32(n), :i32(n)]))
+    tripled = value_of(machine.call("add", [doubled, :i32(n)]))
+    total = value_of(machine.answer(request, tripled))
+  }) == 0
+
+  expect total == :i64(15)
+}
+
+test "so does a kept function that asks the host in its turn" {
+  var machine = taker(:f32, :f32)
+  main = machine.function("main")
+  listener = machine.keep(main)
+  expect sim.bytes_allocated(() => {
+    for n in 0..2000 {
+      request = request_of(machine.call_held(listener, [:i64(n)]))
+      _ = value_of(machine.answer(request, :i64(n)))
+    }
+  }) == 0
+}
+
 fn nest(edit machine: Machine<Int>, edit requests: List<Request<Int>>, depth: Int) {
   for n in 0..depth { requests.push(request_of(machine.call("main", [:i64(n)]))) }
   while requests.pop() is some(request) { _ = machine.answer(request, :nil) }
@@ -67,6 +118,16 @@ test "64 nested requests allocate nothing, and deeper ones only the first time" 
   expect sim.bytes_allocated(() => nest(edit machine, edit requests, 64)) == 0
   nest(edit machine, edit requests, 1000)
   expect sim.bytes_allocated(() => nest(edit machine, edit requests, 1000)) == 0
+}
+
+test "the room that the README promises is there, for 64 crossings of 16 values each" {
+  names = List.filled_by(16, i => "p{i}")
+  var host = Host<Int>()
+  host.declare(0, "wide", List.filled_by(16, i => (names[i][..], Type.function)), :any)
+  var machine = machine_for(host, :host("wide", List.filled(16, Expr.function("main"))))
+  var requests = List<Request<Int>>()
+  requests.reserve(64)
+  expect sim.bytes_allocated(() => nest(edit machine, edit requests, 64)) == 0
 }
 
 test "a thousand arguments cross without allocating" {
