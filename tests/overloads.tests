@@ -9,6 +9,7 @@ fn call(overloads: [List<Type>], args: [Expr]) -> Step<Int> {
   var host = Host<Int>()
   host.layout("Pixel", [("x", :i64), ("y", :i64)])
   host.layout("Point", [("x", :f64), ("y", :f64)])
+  host.layout("Mixed", [("x", :f64), ("y", :i64)])
   host.layout("Size", [("width", :i64), ("height", :i64)])
   for tag, types in overloads {
     host.declare(tag, "f", List.filled_by(types.size, i => (names[i], types[i])))
@@ -48,6 +49,10 @@ expect beats(:list(:i64), :list(:i32), :list([:int(1), :int(2)]))
 expect beats(:list(:f64), :list(:u8), :list([:int(1), :int(256)]))
 expect beats(:list(:f64), :list(:any), :list([:int(1)]))
 expect beats(:list(:any), :any, :list([:int(1)]))
+
+// One converted part is enough to lose, even if the last part is exact.
+expect beats(:record("Pixel"), :record("Mixed"), :record([("x", :int(1)), ("y", :int(2))]))
+expect beats(:list(:list(:i64)), :list(:list(:f64)), :list([:list([:int(1)]), :list([])]))
 
 test "of equally good overloads, the first that was declared wins" {
   expect request_of(call([[:u8], [:i32]], [:int(1)])).tag == 0
@@ -112,4 +117,60 @@ test "the choice agrees with a table" (pairs: List<(Column, Column)>, a: Sample,
   } else {
     expect problem_of(step) == :ambiguous("f")
   }
+}
+
+// The first of the overloads whose worst part is the best. Each has a rank for each part.
+fn best_by_worst_part(overloads: [List<Int?>]) -> Int? {
+  var viable = List<(Int, Int)>()
+  for tag, ranks in overloads {
+    if not ranks.has(none) {
+      viable.push((ranks.filter_map(rank => rank).max() else 0, tag))
+    }
+  }
+
+  viable.min().map(best => best.1)
+}
+
+fn expect_choice(step: Step<Int>, tag: Int?) {
+  if tag is none {
+    expect problem_of(step) is :no_overload(_, _)
+  } else {
+    expect request_of(step).tag == tag
+  }
+}
+
+test "a list fits as well as its worst item, wherever that is" {
+  (one, other) = (each(Column.all), each(Column.all))
+  if one == other { return }
+  for a in Sample.all {
+    for b in Sample.all {
+      for items in [[a, b, b], [b, a, b], [b, b, a]] {
+        list = Expr.list(items.map(item => item.expr))
+        ranks = [one, other].map(column => items.map(item => item.ranks[Int(column)]))
+        expect_choice(
+          call([[:list(one.type)], [:list(other.type)]], [list]),
+          best_by_worst_part(ranks),
+        )
+      }
+    }
+  }
+}
+
+test "a record fits as well as its worst field" (
+  pairs: List<(Column, Column)>,
+  a: Sample,
+  b: Sample,
+) {
+  if pairs.size < 2 { return }
+  var host = Host<Int>(), ranks = List<List<Int?>>()
+  for tag, (x, y) in pairs {
+    // Half of the layouts list their fields in another order than the one they're stored in.
+    fields: List<(Str, Type)> = [("x", x.type), ("y", y.type)]
+    host.layout("Layout {tag}", if tag % 2 == 0 { fields } else { fields.reversed() })
+    host.declare(tag, "f", [("a", :record("Layout {tag}"))])
+    ranks.push([a.ranks[Int(x)], b.ranks[Int(y)]])
+  }
+
+  var machine = machine_for(host, :host("f", [:record([("y", b.expr), ("x", a.expr)])]))
+  expect_choice(machine.call("main", [:nil]), best_by_worst_part(ranks))
 }
