@@ -4,7 +4,7 @@ import ./handles { Handle, Handles, Span }
 import ./heap { Heap }
 import ./host { Form, Layout, Part }
 import ./number
-import ./value { Kind, Value, Word }
+import ./value { Kind, Type, Value, Word }
 
 internal data Boundary { handles: Handles, heap: Heap }
 
@@ -38,6 +38,17 @@ internal inline fn Boundary.convert(edit self, word: Word, wanted: Form, layouts
 // Converts a value that needs no handle.
 internal inline fn scalar(word: Word, wanted: Form) -> Value? {
   claim never allocates
+  claim (result is not none) == (wanted is :plain(type) and takes_scalar(type, word))
+  claim if result is some(converted) {
+    wanted is :plain(type) and converted.has_type(type) and is_same_scalar(converted, word)
+  }
+
+  // Nothing is refused that the type has room for. For an f32, that's only tested.
+  claim every value: Value {
+    if wanted is :plain(type) and type is not :f32 and value.has_type(type) {
+      if is_same_scalar(value, word) { result is not none }
+    }
+  }
 
   :plain(type) = wanted else return none
   match word {
@@ -149,6 +160,8 @@ internal fn Boundary.check(edit self, word: Word, wanted: Form, layouts: [Layout
 
 // Gives the host a value as it is. A handle belongs to the innermost scope.
 internal inline fn Boundary.to_value(edit self, word: Word) -> Value {
+  claim stands_for(result, word, @handles)
+
   match word {
     :nil => :nil
     :bool(truth) => :bool(truth)
@@ -163,6 +176,13 @@ internal inline fn Boundary.to_value(edit self, word: Word) -> Value {
 
 // Takes a value from the host as it is.
 internal inline fn Boundary.to_word(self, given: Value) -> Word fails Misfit | Misuse {
+  claim if succeeds { stands_for(given, result, @handles) }
+
+  // Of the values that need no handle, only a u64 that's too large is refused.
+  claim if given is not :function(_) | :text(_) | :list(_) | :record(_) {
+    fails == (given is :u64(n) and n >= 1 << 63)
+  }
+
   match given {
     :nil => :nil
     :bool(truth) => :bool(truth)
@@ -201,4 +221,28 @@ internal fn Boundary.held_as(self, handle: Handle, wanted: Kind) -> Word fails M
 // Returns the position in the heap of a held text, list or record.
 internal fn Boundary.object(self, handle: Handle, wanted: Kind) -> u32 fails Misuse {
   @held_as(handle, wanted).object() else panic("only the kinds in the heap are asked for")
+}
+
+// Whether a type has a value that needs no handle and is the same as a script's.
+internal spec fn takes_scalar(type: Type, word: Word) -> Bool {
+  (word, type) is (:nil, :nil) | (:bool(_), :bool) or number.has_equal(type, word)
+}
+
+internal spec fn is_same_scalar(value: Value, word: Word) -> Bool {
+  match word {
+    :nil => value is :nil
+    :bool(truth) => value is :bool(given) and given == truth
+    else => number.is_equal(value, word)
+  }
+}
+
+// Whether a host's value is a script's, either as it is or through a handle that hasn't expired.
+internal spec fn stands_for(value: Value, word: Word, handles: Handles) -> Bool {
+  match (value, word) {
+    (:function(handle), :function(_))
+      | (:text(handle), :text(_))
+      | (:list(handle), :list(_))
+      | (:record(handle), :record(_)) => identical(handles.get(handle), some(word))
+    else => is_same_scalar(value, word)
+  }
 }

@@ -31,6 +31,9 @@ internal inline fn from_int(n: Int, wanted: Type) -> Value? {
     }
   }
 
+  claim (result is not none) == has_equal(wanted, :int(n))
+  claim if result is some(converted) { is_equal(converted, :int(n)) and converted.has_type(wanted) }
+
   match wanted {
     :i64 => :i64(n)
     :i32 => :i32(try i32.of(n))
@@ -49,6 +52,10 @@ internal inline fn from_int(n: Int, wanted: Type) -> Value? {
 // Converts a script's float. Returns none if the type has no equal number.
 internal inline fn from_float(x: F64, wanted: Type) -> Value? {
   claim never allocates
+  claim (result is not none) == has_equal(wanted, :float(x))
+  claim if result is some(converted) {
+    is_equal(converted, :float(x)) and converted.has_type(wanted)
+  }
 
   match wanted {
     :f64 => :f64(x)
@@ -73,6 +80,8 @@ internal inline fn to_word(value: Value) -> Word? {
   }
 
   claim if value is :u64(n) and n >= 1 << 63 { result is none }
+  claim if result is some(word) { is_equal(value, word) }
+  claim if value is :f32(_) | :f64(_) { result is some(:float(_)) }
 
   match value {
     :i8(n) => :int(n)
@@ -87,6 +96,62 @@ internal inline fn to_word(value: Value) -> Word? {
     :f64(x) => :float(x)
     else => none
   }
+}
+
+// Whether a host's value and a script's are the same number. One NaN is as good as another.
+internal spec fn is_equal(value: Value, word: Word) -> Bool {
+  match (word, value) {
+    (:int(n), :f32(y)) => whole_number(F64(y)) == n
+    (:int(n), :f64(y)) => whole_number(y) == n
+    (:int(n), _) => integer_in(value) == n
+    (:float(x), :f32(y)) => F64(y) == x or (F64(y).is_nan() and x.is_nan())
+    (:float(x), :f64(y)) => identical(x, y)
+    (:float(x), _) => whole_number(x) is some(n) and integer_in(value) == n
+    else => false
+  }
+}
+
+// Whether a type has a number that equals a script's. For a float type, that's its nearest one.
+internal spec fn has_equal(wanted: Type, word: Word) -> Bool {
+  match (word, wanted) {
+    (:int(n), :f64) => whole_number(F64(n)) == n
+    (:int(n), :f32) => whole_number(F64(n)) == n and F64(F32(F64(n))) == F64(n)
+    (:int(n), _) => is_in_range(n, wanted)
+    (:float(_), :f64) => true
+    (:float(x), :f32) => x.is_nan() or F64(F32(x)) == x
+    (:float(x), _) => whole_number(x) is some(n) and is_in_range(n, wanted)
+    else => false
+  }
+}
+
+// The integer that a float equals, if some integer type has it. Dropping the float's fraction has
+// to give an integer that gives the float back. From 2^63 up, no float has a fraction.
+spec fn whole_number(x: F64) -> Int? {
+  if -9_223_372_036_854_775_808.0 <= x < 9_223_372_036_854_775_808.0 {
+    if F64(Int(x)) == x { Int(x) } else { none }
+  } else if 9_223_372_036_854_775_808.0 <= x < 18_446_744_073_709_551_616.0 {
+    u64(x)
+  } else {
+    none
+  }
+}
+
+spec fn integer_in(value: Value) -> Int? {
+  match value {
+    :i8(n) => n
+    :i16(n) => n
+    :i32(n) => n
+    :i64(n) => n
+    :u8(n) => n
+    :u16(n) => n
+    :u32(n) => n
+    :u64(n) => n
+    else => none
+  }
+}
+
+spec fn is_in_range(n: Int, wanted: Type) -> Bool {
+  range_of(wanted) is some((low, high)) and low <= n <= high
 }
 
 // The least and the greatest value of an integer type.

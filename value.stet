@@ -58,6 +58,13 @@ internal fn Type.is_number(self) -> Bool {
   self is :i8 | :i16 | :i32 | :i64 | :u8 | :u16 | :u32 | :u64 | :f32 | :f64
 }
 
+// Whether a value is the case that a type names, among those that need no handle.
+internal spec fn Value.has_type(self, type: Type) -> Bool {
+  (self, type) is (:nil, :nil) | (:bool(_), :bool) | (:f32(_), :f32) | (:f64(_), :f64)
+    or (self, type) is (:i8(_), :i8) | (:i16(_), :i16) | (:i32(_), :i32) | (:i64(_), :i64)
+    or (self, type) is (:u8(_), :u8) | (:u16(_), :u16) | (:u32(_), :u32) | (:u64(_), :u64)
+}
+
 // What sort of value a script has.
 pub type Kind = nil | bool | int | float | function | text | list | record
 
