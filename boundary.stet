@@ -15,8 +15,12 @@ internal inline fn Boundary.convert_arguments(
   parameters: [Part],
   layouts: [Layout],
 ) -> Span fails Misfit {
+  claim @extends(old self)
+
   span = @handles.add_cells(words.size)
   for i, word in words {
+    invariant @extends(old self) and @handles.has_cells(span)
+
     converted = @convert(word, parameters[i].form, layouts) catch misfit {
       fail misfit.inside(parameters[i].name)
     }
@@ -31,6 +35,8 @@ internal inline fn Boundary.convert_arguments(
 // pays for one.
 internal inline fn Boundary.convert(edit self, word: Word, wanted: Form, layouts: [Layout]) -> Value
     fails Misfit {
+  claim @extends(old self)
+
   // allow(may-not-terminate): each level goes into a smaller form or an earlier layout.
   scalar(word, wanted) else @convert_other(word, wanted, layouts)
 }
@@ -62,6 +68,8 @@ internal inline fn scalar(word: Word, wanted: Form) -> Value? {
 
 fn Boundary.convert_other(edit self, word: Word, wanted: Form, layouts: [Layout]) -> Value
     fails Misfit {
+  claim @extends(old self)
+
   match (word, wanted) {
     (_, :plain(:any)) | (:function(_), :plain(:function)) | (:text(_), :plain(:text)) =>
       @to_value(word)
@@ -75,9 +83,14 @@ fn Boundary.convert_other(edit self, word: Word, wanted: Form, layouts: [Layout]
 
 fn Boundary.convert_items(edit self, list: u32, wanted: Form, layouts: [Layout]) -> Span
     fails Misfit {
+  claim @extends(old self)
+  claim if succeeds { @handles.has_cells(result) }
+
   count = @heap.words(list).size
   span = @handles.add_cells(count)
   for i in 0..count {
+    invariant @extends(old self) and @handles.has_cells(span)
+
     converted = @convert(@heap.words(list)[i], wanted, layouts) catch misfit {
       fail misfit.inside("[{i}]")
     }
@@ -90,9 +103,14 @@ fn Boundary.convert_items(edit self, list: u32, wanted: Form, layouts: [Layout])
 
 fn Boundary.convert_fields(edit self, record: u32, layout: Layout, layouts: [Layout]) -> Span
     fails Misfit {
+  claim @extends(old self)
+  claim if succeeds { @handles.has_cells(result) }
+
   if @heap.shape(record) != layout.placement.shape { fail @wrong_shape(record, layout) }
   span = @handles.add_cells(layout.fields.size)
   for i, field in layout.fields {
+    invariant @extends(old self) and @handles.has_cells(span)
+
     word = @heap.words(record)[layout.placement.positions[i]]
     converted = @convert(word, field.form, layouts) catch misfit {
       fail misfit.inside(".{field.name}")
@@ -138,7 +156,11 @@ internal fn Boundary.first_misfit(
   parameters: [Part],
   layouts: [Layout],
 ) -> Misfit? {
+  claim @is_as(old self)
+
   for i, word in words {
+    invariant @is_as(old self)
+
     @check(word, parameters[i].form, layouts) catch misfit {
       return misfit.inside(parameters[i].name)
     }
@@ -149,6 +171,8 @@ internal fn Boundary.first_misfit(
 
 // Fails as `convert` would, but leaves no handles or cells behind.
 internal fn Boundary.check(edit self, word: Word, wanted: Form, layouts: [Layout]) fails Misfit {
+  claim @is_as(old self)
+
   scope = @handles.open()
   _ = @convert(word, wanted, layouts) catch misfit {
     @handles.close(scope)
@@ -202,6 +226,8 @@ internal inline fn Boundary.to_declared_word(
   declared: Form,
   layouts: [Layout],
 ) -> Word fails Misfit | Misuse {
+  claim @is_as(old self)
+
   word = @to_word(given)
   if scalar(word, declared) is some(converted) { return @to_word(converted) }
   @check(word, declared, layouts)
@@ -245,4 +271,13 @@ internal spec fn stands_for(value: Value, word: Word, handles: Handles) -> Bool 
       | (:record(handle), :record(_)) => identical(handles.get(handle), some(word))
     else => is_same_scalar(value, word)
   }
+}
+
+// Whether nothing has changed, but for new handles and cells in the innermost scope.
+internal spec fn Boundary.extends(self, earlier: Boundary) -> Bool {
+  @handles.extends(earlier.handles) and identical(@heap, earlier.heap)
+}
+
+internal spec fn Boundary.is_as(self, earlier: Boundary) -> Bool {
+  @handles.is_as(earlier.handles) and identical(@heap, earlier.heap)
 }

@@ -45,6 +45,19 @@ internal type Handles {
     every j in 0..i { @scopes[j].first_slot <= @scopes[i].first_slot }
   }
 
+  // A slot's parts last at least as long as it does.
+  claim every scope in @scopes { scope.first_cell <= @cells.size }
+  claim every i in 0..@scopes.size {
+    every j in 0..i { @scopes[j].first_cell <= @scopes[i].first_cell }
+  }
+
+  claim every i, slot in @scoped {
+    if slot.parts is some(span) {
+      @has_cells(span)
+        and every scope in @scopes { i >= scope.first_slot or span.end <= scope.first_cell }
+    }
+  }
+
   // A vacant slot is empty, and is listed only once.
   claim every index in @vacant { index < @kept.size and @kept[index].word is none }
   claim every i in 0..@vacant.size {
@@ -80,7 +93,10 @@ internal inline fn Handles.get(self, handle: Handle) -> Word? {
 
 // Holds a value until the innermost scope closes.
 internal fn Handles.hold(edit self, word: Word, parts: Span? = none) -> Handle {
+  proved require if parts is some(span) { @has_cells(span) }
+
   claim identical(@get(result), some(word)) and @gave_out(result)
+  claim @span_of(result) == parts
   claim every other: Handle { other == result or @holds_same(old self, other) }
   claim every scope: Scope {
     if @is_open(scope) { @is_within(result, scope) }
@@ -97,6 +113,7 @@ internal fn Handles.keep(edit self, word: Word) -> Handle {
   claim identical(@get(result), some(word)) and @gave_out(result)
   claim every other: Handle { other == result or @holds_same(old self, other) }
   claim every scope: Scope { not @is_within(result, scope) }
+  claim @parts(result) is none
 
   slot = Slot { generation: @next_generation, word }
   @next_generation += 1
@@ -155,7 +172,7 @@ internal inline fn Handles.close(edit self, scope: Scope) {
     if (old self).is_within(handle, scope) {
       @get(handle) is none
     } else {
-      @holds_same(old self, handle)
+      @reads_same(old self, handle)
     }
   }
 
@@ -191,6 +208,12 @@ internal inline fn Handles.cells_in(self, span: Span) -> [Value] { @cells[span.s
 
 // Returns none if the handle has expired, or wasn't held with parts.
 internal inline fn Handles.parts(self, handle: Handle) -> [Value]? {
+  claim if @span_of(handle) is some(span) {
+    result is some(values) and identical(values, @cells[span.start..span.end])
+  } else {
+    result is none
+  }
+
   if handle.is_kept or @get(handle) is none { return none }
   @cells_in(try @scoped[handle.index].parts)
 }
@@ -201,8 +224,55 @@ internal spec fn Handles.gave_out(self, handle: Handle) -> Bool {
 }
 
 internal spec fn Handles.holds_same(self, earlier: Handles, handle: Handle) -> Bool {
-  identical(@get(handle), earlier.get(handle))
+  identical(@get(handle), earlier.get(handle)) and @span_of(handle) == earlier.span_of(handle)
 }
+
+// Whether a handle has the same value as it had, and the same parts too.
+internal spec fn Handles.reads_same(self, earlier: Handles, handle: Handle) -> Bool {
+  @holds_same(earlier, handle)
+    and if @span_of(handle) is some(span) {
+      every at in Int(span.start)..Int(span.end) { identical(@cell(at), earlier.cell(at)) }
+    }
+}
+
+// Where a handle's parts are. Only the slot that was made for it can say.
+internal spec fn Handles.span_of(self, handle: Handle) -> Span? {
+  slot = try @scoped.get(handle.index)
+  is_its_own = not handle.is_kept and slot.generation == handle.generation
+  if is_its_own and slot.word is not none { slot.parts } else { none }
+}
+
+internal spec fn Handles.cell(self, at: Int) -> Value? {
+  if 0 <= at < @cells.size { @cells[at] } else { none }
+}
+
+internal spec fn Handles.has_cells(self, span: Span) -> Bool {
+  span.start <= span.end <= @cells.size
+}
+
+// Whether the table is as it was, but for new handles and cells in its innermost scope.
+internal spec fn Handles.extends(self, earlier: Handles) -> Bool {
+  @scopes == earlier.scopes
+    and identical(@kept, earlier.kept)
+    and @next_generation >= earlier.next_generation
+    and @scoped.size >= earlier.scoped.size
+    and @cells.size >= earlier.cells.size
+    and (every i, slot in @scoped {
+      if i < earlier.scoped.size {
+        identical(slot, earlier.scoped[i])
+      } else {
+        slot.generation >= earlier.next_generation
+      }
+    })
+    and every i, cell in earlier.cells { identical(@cells[i], cell) }
+}
+
+// Whether the table has just the scopes, handles and cells that it had.
+internal spec fn Handles.is_as(self, earlier: Handles) -> Bool {
+  @extends(earlier) and @scoped.size == earlier.scoped.size and @cells.size == earlier.cells.size
+}
+
+internal spec fn Handles.cell_count(self) -> Int { @cells.size }
 
 // Whether a handle belongs to an open scope, or to one inside it.
 internal spec fn Handles.is_within(self, handle: Handle, scope: Scope) -> Bool {
