@@ -280,3 +280,37 @@ internal spec fn Handles.is_within(self, handle: Handle, scope: Scope) -> Bool {
     and scope.depth < @scopes.size
     and handle.index >= @scopes[scope.depth].first_slot
 }
+
+// Whether a scope was opened in this table, and has since been closed.
+internal spec fn Handles.has_closed(self, scope: Scope) -> Bool {
+  scope.generation < @next_generation and not @is_open(scope)
+}
+
+// Whether what had expired or closed still has, and every other handle that was given out either
+// reads as it did or has expired since.
+internal spec fn Handles.follows(self, earlier: Handles) -> Bool {
+  (every scope: Scope { not earlier.has_closed(scope) or @has_closed(scope) })
+    and every handle: Handle {
+      if earlier.gave_out(handle) {
+        @gave_out(handle) and (@get(handle) is none or @reads_same(earlier, handle))
+      }
+    }
+}
+
+// Whether no handle has expired.
+internal spec fn Handles.still_holds(self, earlier: Handles) -> Bool {
+  every handle: Handle { earlier.get(handle) is none or @reads_same(earlier, handle) }
+}
+
+// Whether a scope has closed, and taken just its own handles with it.
+internal spec fn Handles.is_after_closing(self, earlier: Handles, scope: Scope) -> Bool {
+  @has_closed(scope) and every handle: Handle {
+    if earlier.get(handle) is not none {
+      if earlier.is_within(handle, scope) {
+        @get(handle) is none
+      } else {
+        @reads_same(earlier, handle)
+      }
+    }
+  }
+}

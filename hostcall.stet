@@ -68,6 +68,20 @@ pub unique type Machine<Tag: Plain> {
   // The parts of the list or record that the host is making.
   scratch: List<Word> = [],
 }
+  // Each waiting request's scope is open, and is inside those of the requests before it.
+  claim every request in @waiting { @boundary.handles.is_open(request.scope) }
+  claim every i in 0..@waiting.size {
+    every j in 0..i { @waiting[j].scope.depth < @waiting[i].scope.depth }
+  }
+
+  // No call brings back a handle, a scope or a request that has ended, or points a handle
+  // elsewhere.
+  claim every pub method { @boundary.handles.follows(old @boundary.handles) }
+
+  // Only these calls end a handle, and each of them claims which.
+  claim every pub method except [answer, reject, close_scope, close_scope_except, release] {
+    @boundary.handles.still_holds(old @boundary.handles)
+  }
 
 // A call fails with `too_deep` once `max_call_depth` script calls are under way, so that a runaway
 // recursion doesn't take all of the host's memory.
@@ -101,6 +115,7 @@ pub fn Machine.new(
 // Calls a script function by its name, and runs it until it ends or needs the host.
 pub fn Machine.call(edit self, name: Str, args: [Value]) -> Step<Tag> fails Misfit | Misuse {
   claim if succeeds { @waits_after(old @waiting, result) } else { @waiting == old @waiting }
+  claim if fails or result is :failed(_) { @is_as(old self) }
 
   @start(@function_number(name), args)
 }
@@ -109,6 +124,7 @@ pub fn Machine.call(edit self, name: Str, args: [Value]) -> Step<Tag> fails Misf
 pub fn Machine.call_held(edit self, function: Handle, args: [Value]) -> Step<Tag>
     fails Misfit | Misuse {
   claim if succeeds { @waits_after(old @waiting, result) } else { @waiting == old @waiting }
+  claim if fails or result is :failed(_) { @is_as(old self) }
 
   word = @boundary.held(function)
   :function(number) = word else fail Misuse.wrong_handle(word.kind(), :function)
@@ -159,6 +175,8 @@ pub fn Machine.answer(edit self, request: Request<Tag>, given: Value) -> Step<Ta
   claim (fails Misuse.not_innermost or fails Misuse.already_answered)
     == not (old self).is_innermost(request)
 
+  claim if succeeds { @has_closed(old self, request.scope) } else { @is_as(old self) }
+
   waiting = @innermost(request)
   declared = @declarations.signatures[waiting.signature].result
   word = @boundary.to_declared_word(given, declared, @declarations.layouts) catch Misfit(misfit) {
@@ -174,6 +192,7 @@ pub fn Machine.answer(edit self, request: Request<Tag>, given: Value) -> Step<Ta
 pub fn Machine.reject(edit self, request: Request<Tag>, why: Str) -> Step<Tag> fails Misuse {
   claim succeeds == (old self).is_innermost(request)
   claim @waiting == if succeeds { (old @waiting)[..old @waiting.size - 1] } else { old @waiting }
+  claim if succeeds { @has_closed(old self, request.scope) } else { @is_as(old self) }
 
   waiting = @innermost(request)
   @end_request(waiting)
@@ -187,11 +206,18 @@ inline fn Machine.innermost(self, request: Request<Tag>) -> Waiting fails Misuse
 }
 
 inline fn Machine.end_request(edit self, waiting: Waiting) {
+  proved require @waiting.last() == waiting
+
   @boundary.handles.close(waiting.scope)
   _ = @waiting.pop()
 }
 
 inline fn Machine.advance(edit self) -> Step<Tag> {
+  claim @waits_after(old @waiting, result)
+  claim @boundary.handles.follows(old @boundary.handles)
+  claim @boundary.handles.still_holds(old @boundary.handles)
+  claim if result is :failed(_) { @is_as(old self) }
+
   stop = @thread.run(@code, edit @boundary.heap, @boundary.handles) catch fault {
     return :failed(fault)
   }
@@ -210,6 +236,10 @@ inline fn Machine.advance(edit self) -> Step<Tag> {
 
 inline fn Machine.open_request(edit self, family_number: u32, caller: Frame) -> Request<Tag>
     fails Problem {
+  claim if succeeds { @waits_after(old @waiting, :request(result)) } else { @is_as(old self) }
+  claim @boundary.handles.follows(old @boundary.handles)
+  claim @boundary.handles.still_holds(old @boundary.handles)
+
   family = @declarations.families[family_number]
   words = @thread.asked_with(family.count)
   number = if family.overloads is [only] {
@@ -234,10 +264,14 @@ inline fn Machine.open_request(edit self, family_number: u32, caller: Frame) -> 
 }
 
 fn Machine.explain_no_overload(edit self, family_number: u32) -> Problem {
+  claim @is_as(old self)
+
   family = @declarations.families[family_number]
   words = @thread.asked_with(family.count)
   var misfits = List<Misfit>()
   for number in family.overloads {
+    invariant @is_as(old self)
+
     parameters = @declarations.signatures[number].parameters
     misfit = @boundary.first_misfit(words, parameters, @declarations.layouts)
     misfits.push(misfit else panic("an overload with no fit has a misfit"))
@@ -252,6 +286,9 @@ pub fn Machine.open_scope(edit self) -> Scope { @boundary.handles.open() }
 
 // Closes a scope and any that are open inside it, so that their handles expire.
 pub fn Machine.close_scope(edit self, scope: Scope) fails Misuse {
+  claim succeeds == (old self).can_close(scope)
+  claim if succeeds { @has_closed(old self, scope) } else { @is_as(old self) }
+
   if not @boundary.handles.is_open(scope) { fail :closed_scope }
   if @waiting.last() is some(last) and last.scope.depth >= scope.depth { fail :request_waiting }
   @boundary.handles.close(scope)
@@ -259,6 +296,10 @@ pub fn Machine.close_scope(edit self, scope: Scope) fails Misuse {
 
 // Closes a scope, and returns a new handle to one value, in the scope around it.
 pub fn Machine.close_scope_except(edit self, scope: Scope, handle: Handle) -> Handle fails Misuse {
+  claim succeeds == ((old self).can_close(scope) and (old self).value_of(handle) is not none)
+  claim if succeeds { @has_closed(old self, scope) } else { @is_as(old self) }
+  claim if succeeds { identical(@value_of(result), (old self).value_of(handle)) }
+
   word = @boundary.held(handle)
   @close_scope(scope)
   @boundary.handles.hold(word)
@@ -266,11 +307,22 @@ pub fn Machine.close_scope_except(edit self, scope: Scope, handle: Handle) -> Ha
 
 // Returns a new handle to the same value, which belongs to no scope and lasts until it's released.
 pub fn Machine.keep(edit self, handle: Handle) -> Handle fails Misuse {
+  claim succeeds == ((old self).value_of(handle) is not none)
+  claim if succeeds {
+    identical(@value_of(result), @value_of(handle))
+      and every scope: Scope { not @boundary.handles.is_within(result, scope) }
+  }
+
   @boundary.handles.keep(@boundary.held(handle))
 }
 
 // Makes one handle expire.
 pub fn Machine.release(edit self, handle: Handle) fails Misuse {
+  claim succeeds == ((old self).value_of(handle) is not none) and @value_of(handle) is none
+  claim every other: Handle {
+    other == handle or @boundary.handles.reads_same(old @boundary.handles, other)
+  }
+
   if not @boundary.handles.release(handle) { fail :expired_handle }
 }
 
@@ -285,6 +337,8 @@ pub fn Machine.text(self, handle: Handle) -> Str fails Misuse {
 }
 
 pub fn Machine.new_list(edit self, items: [Value]) -> Handle fails Misfit | Misuse {
+  claim if fails { @is_as(old self) }
+
   @collect_if_needed()
   @scratch.clear()
   for i, item in items {
@@ -297,6 +351,8 @@ pub fn Machine.new_list(edit self, items: [Value]) -> Handle fails Misfit | Misu
 // Makes a record from its fields, in the layout's order.
 pub fn Machine.new_record(edit self, layout_name: Str, fields: [Value]) -> Handle
     fails BuildError | Misfit | Misuse {
+  claim if fails { @is_as(old self) }
+
   @collect_if_needed()
   layouts = @declarations.layouts
   layout = layouts[@declarations.layout_number("new_record", layout_name)]
@@ -377,4 +433,22 @@ spec fn Machine.waits_after(self, outer: [Waiting], step: Step<Tag>) -> Bool {
   } else {
     @waiting == outer
   }
+}
+
+// Returns none if the handle has expired.
+spec fn Machine.value_of(self, handle: Handle) -> Word? { @boundary.handles.get(handle) }
+
+// A scope can close if it's open, and that wouldn't take a waiting request's scope with it.
+spec fn Machine.can_close(self, scope: Scope) -> Bool {
+  @boundary.handles.is_open(scope)
+    and every request in @waiting { request.scope.depth < scope.depth }
+}
+
+spec fn Machine.has_closed(self, earlier: Machine<Tag>, scope: Scope) -> Bool {
+  @boundary.handles.is_after_closing(earlier.boundary.handles, scope)
+}
+
+// Whether the host has just the scopes, handles and requests that it had.
+spec fn Machine.is_as(self, earlier: Machine<Tag>) -> Bool {
+  @boundary.handles.is_as(earlier.boundary.handles) and @waiting == earlier.waiting
 }
