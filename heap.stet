@@ -120,3 +120,12 @@ fn Heap.sweep(edit self) -> Int {
 
   live + @vacant.size
 }
+
+// These are `words` and `shape` for claims, which need an answer for every id.
+internal spec fn Heap.items(self, id: u32) -> [Word] {
+  if id < @objects.size { @objects[id].words } else { [] }
+}
+
+internal spec fn Heap.shape_of(self, id: u32) -> Shape? {
+  if id < @objects.size { @objects[id].shape } else { none }
+}

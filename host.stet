@@ -17,14 +17,16 @@ internal data Signature { name: Text, parameters: List<Part>, result: Form }
 // The signatures that have one name and one number of parameters, in the order of declaration.
 internal data Family { name: Text, count: Size, overloads: List<u32> = [] }
 
-internal data Declarations {
-  shapes: Shapes = Shapes(),
-  layouts: List<Layout> = [],
+internal type Declarations {
+  internal readonly shapes: Shapes = Shapes(),
+  internal readonly layouts: List<Layout> = [],
   layout_numbers: Map<Text, u32> = Map(),
-  signatures: List<Signature> = [],
-  families: List<Family> = [],
-  family_numbers: Map<(Text, Int), u32> = Map(),
+  internal readonly signatures: List<Signature> = [],
+  internal readonly families: List<Family> = [],
+  internal readonly family_numbers: Map<(Text, Int), u32> = Map(),
 }
+  claim are_ordered(@layouts)
+  claim every _, number in @layout_numbers { number < @layouts.size }
 
 // The functions that a host offers to scripts. Nothing of the host's is stored for one but a tag,
 // such as a case of the host's own variant, which comes back in each request.
@@ -33,7 +35,7 @@ pub type Host<Tag: Plain> {
   internal readonly tags: List<Tag>,
 }
 
-pub fn Host.new() -> Host<Tag> { Host { declarations: Declarations {}, tags: [] } }
+pub fn Host.new() -> Host<Tag> { Host { declarations: Declarations(), tags: [] } }
 
 // Declares a layout, which later declarations can use as `:record(name)`. It takes a script's
 // records that have exactly these fields, in any order.
@@ -48,6 +50,8 @@ pub fn Host.declare(edit self, tag: Tag, name: Str, parameters: [(Str, Type)], r
   @declarations.add_function(name, parameters, result)
   @tags.push(tag)
 }
+
+internal fn Declarations.new() -> Declarations { Declarations {} }
 
 fn Declarations.add_layout(edit self, name: Str, declared: [(Str, Type)]) {
   if @layout_numbers.has(name) {
@@ -77,6 +81,10 @@ fn Declarations.add_function(edit self, name: Str, declared: [(Str, Type)], resu
 fn Signature.forms(self) -> List<Form> { @parameters.map(parameter => parameter.form) }
 
 fn Declarations.parts(self, within: Str, declared: [(Str, Type)]) -> List<Part> {
+  claim if succeeds {
+    every part in result { part.form.reach() <= @layouts.size }
+  }
+
   var parts = List<Part>()
   for (name, type) in declared { parts.push(Part { name, form: @form(within, type) }) }
 
@@ -89,6 +97,8 @@ fn Declarations.parts(self, within: Str, declared: [(Str, Type)]) -> List<Part> 
 }
 
 internal fn Declarations.form(self, within: Str, type: Type) -> Form fails BuildError {
+  claim if succeeds { result.reach() <= @layouts.size }
+
   match type {
     :list(item) => :list(@form(within, item))
     :record(name) => :record(@layout_number(within, name))
@@ -106,4 +116,31 @@ internal fn Form.describe(self, layouts: [Layout]) -> Text {
     :list(item) => "list of {item.describe(layouts)}"
     :record(layout) => layouts[layout].name
   }
+}
+
+// Whether each layout uses only those before it.
+internal spec fn are_ordered(layouts: [Layout]) -> Bool {
+  every number, layout in layouts { layout.uses_only(number) }
+}
+
+internal spec fn Layout.uses_only(self, count: Int) -> Bool {
+  every field in @fields { field.form.reach() <= count }
+}
+
+// How many layouts have to be declared before a form can be used.
+internal spec fn Form.reach(self) -> Int {
+  claim result >= 0
+
+  match self {
+    :plain(_) => 0
+    :list(item) => item.reach()
+    :record(layout) => layout + 1
+  }
+}
+
+// How many lists a form has around its innermost type.
+internal spec fn Form.nesting(self) -> Int {
+  claim result >= 0
+
+  if self is :list(item) { item.nesting() + 1 } else { 0 }
 }

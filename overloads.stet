@@ -1,12 +1,9 @@
 // Chooses among the host functions that have the same name and number of parameters.
-import ./boundary { scalar }
+import ./boundary { scalar, takes_scalar }
+import ./fitting { Fit, field_of, fits, meets }
 import ./heap { Heap }
-import ./host { Declarations, Form, Layout }
+import ./host { Declarations, Form, Layout, are_ordered }
 import ./value { Word }
-
-// How well a value fits a type, from best to worst. `resized` is an integer as another integer
-// type or a float as an f32, and `converted` is one as the other.
-internal type Fit = exact | resized | converted | partly_any | any
 
 internal type Choice = chosen(signature: u32) | none_fits | ambiguous
 
@@ -113,7 +110,13 @@ spec fn is_best(fits: [Fit], rows: Int, width: Int, row: Int) -> Bool {
 
 // Returns none just when converting the value would fail.
 inline fn fit(word: Word, wanted: Form, layouts: [Layout], heap: Heap) -> Fit? {
-  // allow(may-not-terminate): each level goes into a smaller form or an earlier layout.
+  proved require are_ordered(layouts)
+  decreases (wanted.reach(), wanted.nesting(), 1)
+
+  claim terminates
+  claim every bar: Fit { meets(result, bar) == fits(word, wanted, bar, layouts, heap) }
+
+  // allow(deep-input): it goes no deeper than the type that the host declared.
   converted = scalar(word, wanted) else return fit_other(word, wanted, layouts, heap)
   match (word, converted) {
     (:int(_), :i64(_)) | (:float(_), :f64(_)) | (:nil | :bool(_), _) => :exact
@@ -125,16 +128,32 @@ inline fn fit(word: Word, wanted: Form, layouts: [Layout], heap: Heap) -> Fit? {
 
 // A list or a record fits as well as its worst part does.
 fn fit_other(word: Word, wanted: Form, layouts: [Layout], heap: Heap) -> Fit? {
+  proved require are_ordered(layouts) and not (wanted is :plain(type) and takes_scalar(type, word))
+  decreases (wanted.reach(), wanted.nesting(), 0)
+
+  claim every bar: Fit { meets(result, bar) == fits(word, wanted, bar, layouts, heap) }
+
   var worst = Fit.exact
   match (word, wanted) {
     (_, :plain(:any)) => return :any
     (:function(_), :plain(:function)) | (:text(_), :plain(:text)) => {}
-    (:list(id), :list(item)) => for each in heap.words(id) {
+    (:list(id), :list(item)) => for done, each in heap.words(id) {
+      invariant every bar: Fit {
+        meets(worst, bar)
+          == every i in 0..done { fits(heap.items(id)[i], item, bar, layouts, heap) }
+      }
+
       worst = worse(worst, try fit(each, item, layouts, heap))
     }
     (:record(id), :record(number)) if heap.shape(id) == layouts[number].placement.shape => {
       layout = layouts[number]
       for i, field in layout.fields {
+        invariant every bar: Fit {
+          meets(worst, bar) == every j in 0..i {
+            fits(field_of(id, layout, j, heap), layout.fields[j].form, bar, layouts, heap)
+          }
+        }
+
         each = heap.words(id)[layout.placement.positions[i]]
         worst = worse(worst, try fit(each, field.form, layouts, heap))
       }

@@ -1,0 +1,81 @@
+// How well a script's value fits a declared type. Apart from `Fit`, this file is only for claims,
+// and the code that converts and chooses is proved against it.
+import ./heap { Heap }
+import ./host { Form, Layout }
+import ./number { has_equal }
+import ./value { Type, Word }
+
+// How well a value fits a type, from best to worst. `resized` is an integer as another integer
+// type or a float as an f32, and `converted` is one as the other.
+internal type Fit = exact | resized | converted | partly_any | any
+
+// Whether a value fits a type at least as well as `bar`. If that's `any`, whether it fits at all.
+internal spec fn fits(word: Word, wanted: Form, bar: Fit, layouts: [Layout], heap: Heap) -> Bool {
+  decreases (wanted.reach(), wanted.nesting())
+
+  match (word, wanted) {
+    (_, :plain(type)) => meets(plain_fit(word, type), bar)
+    (:list(id), :list(item)) => every each in heap.items(id) {
+      fits(each, item, bar.for_parts(), layouts, heap)
+    }
+    (:record(id), :record(number))
+      if has_layout(id, number, layouts, heap) => every i, field in layouts[number].fields {
+        fits(field_of(id, layouts[number], i, heap), field.form, bar.for_parts(), layouts, heap)
+      }
+    else => false
+  }
+}
+
+internal spec fn meets(found: Fit?, bar: Fit) -> Bool {
+  found is some(fit) and Int(fit) <= Int(bar)
+}
+
+// A list or a record fits as well as its worst part does, but always beats a plain `any`.
+internal spec fn Fit.for_parts(self) -> Fit {
+  if self is :partly_any { :any } else { self }
+}
+
+spec fn plain_fit(word: Word, type: Type) -> Fit? {
+  match (word, type) {
+    (_, :any) => :any
+    (:nil, :nil) | (:bool(_), :bool) | (:function(_), :function) | (:text(_), :text) => :exact
+    (:int(_), :i64) | (:float(_), :f64) => :exact
+    _ if not has_equal(type, word) => none
+    (:int(_), :f32 | :f64) => :converted
+    (:int(_), _) | (:float(_), :f32) => :resized
+    else => :converted
+  }
+}
+
+// Whether a record has a layout's fields. Every declared layout uses only earlier ones.
+internal spec fn has_layout(record: u32, number: u32, layouts: [Layout], heap: Heap) -> Bool {
+  number < layouts.size
+    and layouts[number].uses_only(number)
+    and heap.shape_of(record) == layouts[number].placement.shape
+}
+
+// A record's value for one of its layout's fields.
+internal spec fn field_of(record: u32, layout: Layout, field: Int, heap: Heap) -> Word {
+  position = layout.placement.positions.get(field) else return :nil
+  heap.items(record).get(position) else :nil
+}
+
+// Whether a value is of a type as it stands: every integer in it is wanted as an i64, every float
+// as an f64, and nothing as `any`.
+internal spec fn is_exact(word: Word, wanted: Form, layouts: [Layout], heap: Heap) -> Bool {
+  decreases (wanted.reach(), wanted.nesting())
+
+  claim result == fits(word, wanted, :exact, layouts, heap)
+
+  match (word, wanted) {
+    (:int(_), :plain(:i64)) | (:float(_), :plain(:f64)) => true
+    (:nil, :plain(:nil)) | (:bool(_), :plain(:bool)) => true
+    (:function(_), :plain(:function)) | (:text(_), :plain(:text)) => true
+    (:list(id), :list(item)) => every each in heap.items(id) { is_exact(each, item, layouts, heap) }
+    (:record(id), :record(number))
+      if has_layout(id, number, layouts, heap) => every i, field in layouts[number].fields {
+        is_exact(field_of(id, layouts[number], i, heap), field.form, layouts, heap)
+      }
+    else => false
+  }
+}
