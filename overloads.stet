@@ -1,6 +1,6 @@
 // Chooses among the host functions that have the same name and number of parameters.
 import ./boundary { scalar, takes_scalar }
-import ./fitting { Fit, field_of, fits, meets }
+import ./fitting { Fit, field_of, fits, is_exact, meets }
 import ./heap { Heap }
 import ./host { Declarations, Form, Layout, are_ordered }
 import ./value { Word }
@@ -33,11 +33,31 @@ internal fn Chooser.choose(
   host: Declarations,
   heap: Heap,
 ) -> Choice {
+  spec call = Call { args, host, heap }
+
+  claim (result is :none_fits) == every number in overloads { not call.can_go_to(number) }
+  claim if result is :chosen(chosen) {
+    overloads.first_where(number => call.is_best(number, overloads)) == chosen
+  } else {
+    every number in overloads { not call.is_best(number, overloads) }
+  }
+
+  // No argument is converted if some overload that could be called would take it as it is.
+  claim if result is :chosen(chosen) { call.converts_only_if_needed(chosen, overloads) }
+
   @viable.clear()
   @fits.clear()
-  for number in overloads {
+  for done, number in overloads {
+    invariant @viable == overloads[..done].filter(each => call.can_go_to(each))
+    invariant @fits.size == @viable.size * args.size
+    invariant call.has_rows(@viable, @fits)
+
     row_start = @fits.size
     for i, parameter in host.signatures[number].parameters {
+      invariant @fits.size == row_start + i and i <= args.size
+      invariant call.has_rows(@viable, @fits)
+      invariant every arg in 0..i { call.has_fit(number, arg, @fits[row_start + arg]) }
+
       @fits.push(fit(args[i], parameter.form, host.layouts, heap) else break)
     }
 
@@ -49,6 +69,12 @@ internal fn Chooser.choose(
   }
 
   if @viable.is_empty() { return :none_fits }
+  prove every row, number in @viable {
+    is_best(@fits, @viable.size, args.size, row) == call.is_best(number, overloads)
+  } by {
+    rows_agree(call, overloads, @viable, @fits, row)
+  }
+
   row = best_row(@fits, @viable.size, args.size) else return :ambiguous
   :chosen(@viable[row])
 }
@@ -166,4 +192,84 @@ fn fit_other(word: Word, wanted: Form, layouts: [Layout], heap: Heap) -> Fit? {
 
 fn worse(a: Fit, b: Fit) -> Fit {
   if Int(a) < Int(b) { b } else { a }
+}
+
+// A script's call of a host function, for claims.
+internal spec data Call { args: [Word], host: Declarations, heap: Heap }
+
+internal spec fn Call.form(self, overload: u32, arg: Int) -> Form? {
+  signature = try @host.signatures.get(overload)
+  (try signature.parameters.get(arg)).form
+}
+
+spec fn Call.fits(self, overload: u32, arg: Int, bar: Fit) -> Bool {
+  @args.get(arg) is some(word)
+    and @form(overload, arg) is some(form)
+    and fits(word, form, bar, @host.layouts, @heap)
+}
+
+spec fn Call.is_exact(self, overload: u32, arg: Int) -> Bool {
+  @args.get(arg) is some(word)
+    and @form(overload, arg) is some(form)
+    and is_exact(word, form, @host.layouts, @heap)
+}
+
+internal spec fn Call.can_go_to(self, overload: u32) -> Bool {
+  every arg in 0..@args.size { @fits(overload, arg, :any) }
+}
+
+// Whether an overload can be called, and no other that can is better for any argument.
+internal spec fn Call.is_best(self, overload: u32, overloads: [u32]) -> Bool {
+  @can_go_to(overload) and every other in overloads {
+    if @can_go_to(other) {
+      every arg in 0..@args.size {
+        every bar: Fit {
+          if @fits(other, arg, bar) { @fits(overload, arg, bar) }
+        }
+      }
+    }
+  }
+}
+
+internal spec fn Call.converts_only_if_needed(self, chosen: u32, overloads: [u32]) -> Bool {
+  every other in overloads {
+    every arg in 0..@args.size {
+      if @can_go_to(other) and @is_exact(other, arg) { @is_exact(chosen, arg) }
+    }
+  }
+}
+
+spec fn Call.has_fit(self, overload: u32, arg: Int, found: Fit) -> Bool {
+  every bar: Fit { meets(found, bar) == @fits(overload, arg, bar) }
+}
+
+spec fn Call.has_rows(self, viable: [u32], rows: [Fit]) -> Bool {
+  every row, overload in viable {
+    every arg in 0..@args.size {
+      rows.get(row * @args.size + arg) is some(found) and @has_fit(overload, arg, found)
+    }
+  }
+}
+
+// The best rows of the table are those of the best overloads.
+proof fn rows_agree(call: Call, overloads: [u32], viable: [u32], rows: [Fit], row: Int) {
+  require viable == overloads.filter(each => call.can_go_to(each)), 0 <= row < viable.size
+  require rows.size == viable.size * call.args.size, call.has_rows(viable, rows)
+
+  claim is_best(rows, viable.size, call.args.size, row) == call.is_best(viable[row], overloads)
+
+  width = call.args.size
+  prove every other in 0..viable.size {
+    every arg in 0..width {
+      (Int(rows[row * width + arg]) <= Int(rows[other * width + arg])) == every bar: Fit {
+        if call.fits(viable[other], arg, bar) { call.fits(viable[row], arg, bar) }
+      }
+    }
+  }
+
+  prove every other in overloads {
+    if call.can_go_to(other) { viable.has(other) }
+  }
+
+  prove every other in viable { call.can_go_to(other) and overloads.has(other) }
 }
