@@ -1,8 +1,9 @@
 // Checks and converts the values that cross between a script and its host.
 import ./errors { Misfit, Misuse, Reason }
+import ./fitting { field_of, fits }
 import ./handles { Handle, Handles, Span }
 import ./heap { Heap }
-import ./host { Form, Layout, Part }
+import ./host { Form, Layout, Part, are_ordered }
 import ./number
 import ./value { Kind, Type, Value, Word }
 
@@ -15,11 +16,19 @@ internal inline fn Boundary.convert_arguments(
   parameters: [Part],
   layouts: [Layout],
 ) -> Span fails Misfit {
+  proved require are_ordered(layouts)
+
   claim @extends(old self)
+  claim succeeds == every i, word in words {
+    i < parameters.size and fits(word, parameters[i].form, :any, layouts, @heap)
+  }
 
   span = @handles.add_cells(words.size)
   for i, word in words {
     invariant @extends(old self) and @handles.has_cells(span)
+    invariant every j in 0..i {
+      j < parameters.size and fits(words[j], parameters[j].form, :any, layouts, @heap)
+    }
 
     converted = @convert(word, parameters[i].form, layouts) catch misfit {
       fail misfit.inside(parameters[i].name)
@@ -35,9 +44,14 @@ internal inline fn Boundary.convert_arguments(
 // pays for one.
 internal inline fn Boundary.convert(edit self, word: Word, wanted: Form, layouts: [Layout]) -> Value
     fails Misfit {
-  claim @extends(old self)
+  proved require are_ordered(layouts)
+  decreases (wanted.reach(), wanted.nesting(), 2)
 
-  // allow(may-not-terminate): each level goes into a smaller form or an earlier layout.
+  claim terminates
+  claim @extends(old self)
+  claim succeeds == fits(word, wanted, :any, layouts, @heap)
+
+  // allow(deep-input): it goes no deeper than the type that the host declared.
   scalar(word, wanted) else @convert_other(word, wanted, layouts)
 }
 
@@ -68,14 +82,18 @@ internal inline fn scalar(word: Word, wanted: Form) -> Value? {
 
 fn Boundary.convert_other(edit self, word: Word, wanted: Form, layouts: [Layout]) -> Value
     fails Misfit {
+  proved require are_ordered(layouts) and not (wanted is :plain(type) and takes_scalar(type, word))
+  decreases (wanted.reach(), wanted.nesting(), 1)
+
   claim @extends(old self)
+  claim succeeds == fits(word, wanted, :any, layouts, @heap)
 
   match (word, wanted) {
     (_, :plain(:any)) | (:function(_), :plain(:function)) | (:text(_), :plain(:text)) =>
       @to_value(word)
     (:list(id), :list(item)) => :list(@handles.hold(word, @convert_items(id, item, layouts)))
     (:record(id), :record(layout)) => {
-      :record(@handles.hold(word, @convert_fields(id, layouts[layout], layouts)))
+      :record(@handles.hold(word, @convert_fields(id, layout, layouts)))
     }
     else => fail Misfit { path: "", reason: reason_against(word, wanted, layouts) }
   }
@@ -83,13 +101,18 @@ fn Boundary.convert_other(edit self, word: Word, wanted: Form, layouts: [Layout]
 
 fn Boundary.convert_items(edit self, list: u32, wanted: Form, layouts: [Layout]) -> Span
     fails Misfit {
+  proved require are_ordered(layouts)
+  decreases (wanted.reach(), wanted.nesting(), 3)
+
   claim @extends(old self)
+  claim succeeds == every each in @heap.items(list) { fits(each, wanted, :any, layouts, @heap) }
   claim if succeeds { @handles.has_cells(result) }
 
   count = @heap.words(list).size
   span = @handles.add_cells(count)
   for i in 0..count {
     invariant @extends(old self) and @handles.has_cells(span)
+    invariant every j in 0..i { fits(@heap.items(list)[j], wanted, :any, layouts, @heap) }
 
     converted = @convert(@heap.words(list)[i], wanted, layouts) catch misfit {
       fail misfit.inside("[{i}]")
@@ -101,15 +124,23 @@ fn Boundary.convert_items(edit self, list: u32, wanted: Form, layouts: [Layout])
   span
 }
 
-fn Boundary.convert_fields(edit self, record: u32, layout: Layout, layouts: [Layout]) -> Span
+fn Boundary.convert_fields(edit self, record: u32, number: u32, layouts: [Layout]) -> Span
     fails Misfit {
+  proved require are_ordered(layouts)
+  decreases (Int(number) + 1, 0, 0)
+
   claim @extends(old self)
+  claim succeeds == fits(:record(record), :record(number), :any, layouts, @heap)
   claim if succeeds { @handles.has_cells(result) }
 
+  layout = layouts[number]
   if @heap.shape(record) != layout.placement.shape { fail @wrong_shape(record, layout) }
   span = @handles.add_cells(layout.fields.size)
   for i, field in layout.fields {
     invariant @extends(old self) and @handles.has_cells(span)
+    invariant every j in 0..i {
+      fits(field_of(record, layout, j, @heap), layout.fields[j].form, :any, layouts, @heap)
+    }
 
     word = @heap.words(record)[layout.placement.positions[i]]
     converted = @convert(word, field.form, layouts) catch misfit {
@@ -156,6 +187,8 @@ internal fn Boundary.first_misfit(
   parameters: [Part],
   layouts: [Layout],
 ) -> Misfit? {
+  proved require are_ordered(layouts)
+
   claim @is_as(old self)
 
   for i, word in words {
@@ -171,7 +204,10 @@ internal fn Boundary.first_misfit(
 
 // Fails as `convert` would, but leaves no handles or cells behind.
 internal fn Boundary.check(edit self, word: Word, wanted: Form, layouts: [Layout]) fails Misfit {
+  proved require are_ordered(layouts)
+
   claim @is_as(old self)
+  claim succeeds == fits(word, wanted, :any, layouts, @heap)
 
   scope = @handles.open()
   _ = @convert(word, wanted, layouts) catch misfit {
@@ -226,6 +262,8 @@ internal inline fn Boundary.to_declared_word(
   declared: Form,
   layouts: [Layout],
 ) -> Word fails Misfit | Misuse {
+  proved require are_ordered(layouts)
+
   claim @is_as(old self)
 
   word = @to_word(given)

@@ -375,6 +375,8 @@ pub fn Machine.new_record(edit self, layout_name: Str, fields: [Value]) -> Handl
 // Checks and converts a value, such as a call's result, just as a request's argument would be.
 pub fn Machine.convert(edit self, given: Value, wanted: Type) -> Value
     fails BuildError | Misfit | Misuse {
+  claim if fails { @is_as(old self) }
+
   form = @declarations.form("convert", wanted)
   {
     word = @boundary.to_word(given)
