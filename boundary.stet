@@ -1,6 +1,8 @@
 // Checks and converts the values that cross between a script and its host.
+part proofs/boundary
+
 import ./errors { Misfit, Misuse, Reason }
-import ./fitting { field_of, fits }
+import ./fitting { field_of, fits, has_layout }
 import ./handles { Handle, Handles, Span }
 import ./heap { Heap }
 import ./host { Form, Layout, Part, are_ordered }
@@ -23,11 +25,17 @@ internal inline fn Boundary.convert_arguments(
     i < parameters.size and fits(word, parameters[i].form, :any, layouts, @heap)
   }
 
+  claim if succeeds { @delivers_arguments(result, words, parameters, layouts) }
+
   span = @handles.add_cells(words.size)
   for i, word in words {
     invariant @extends(old self) and @handles.has_cells(span)
     invariant every j in 0..i {
       j < parameters.size and fits(words[j], parameters[j].form, :any, layouts, @heap)
+    }
+
+    invariant every j in 0..i {
+      @delivers_at(span.start + j, words[j], parameters[j].form, layouts, span.end)
     }
 
     converted = @convert(word, parameters[i].form, layouts) catch misfit {
@@ -50,6 +58,9 @@ internal inline fn Boundary.convert(edit self, word: Word, wanted: Form, layouts
   claim terminates
   claim @extends(old self)
   claim succeeds == fits(word, wanted, :any, layouts, @heap)
+  claim if succeeds {
+    @delivers(result, word, wanted, layouts, (old @handles).cell_count())
+  }
 
   // allow(deep-input): it goes no deeper than the type that the host declared.
   scalar(word, wanted) else @convert_other(word, wanted, layouts)
@@ -87,6 +98,9 @@ fn Boundary.convert_other(edit self, word: Word, wanted: Form, layouts: [Layout]
 
   claim @extends(old self)
   claim succeeds == fits(word, wanted, :any, layouts, @heap)
+  claim if succeeds {
+    @delivers(result, word, wanted, layouts, (old @handles).cell_count())
+  }
 
   match (word, wanted) {
     (_, :plain(:any)) | (:function(_), :plain(:function)) | (:text(_), :plain(:text)) =>
@@ -106,13 +120,23 @@ fn Boundary.convert_items(edit self, list: u32, wanted: Form, layouts: [Layout])
 
   claim @extends(old self)
   claim succeeds == every each in @heap.items(list) { fits(each, wanted, :any, layouts, @heap) }
-  claim if succeeds { @handles.has_cells(result) }
+  claim if succeeds {
+    @handles.has_cells(result)
+      and result.start == (old @handles).cell_count()
+      and result.end - result.start == @heap.items(list).size
+      and every i, each in @heap.items(list) {
+        @delivers_at(result.start + i, each, wanted, layouts, result.end)
+      }
+  }
 
   count = @heap.words(list).size
   span = @handles.add_cells(count)
   for i in 0..count {
     invariant @extends(old self) and @handles.has_cells(span)
     invariant every j in 0..i { fits(@heap.items(list)[j], wanted, :any, layouts, @heap) }
+    invariant every j in 0..i {
+      @delivers_at(span.start + j, @heap.items(list)[j], wanted, layouts, span.end)
+    }
 
     converted = @convert(@heap.words(list)[i], wanted, layouts) catch misfit {
       fail misfit.inside("[{i}]")
@@ -131,7 +155,20 @@ fn Boundary.convert_fields(edit self, record: u32, number: u32, layouts: [Layout
 
   claim @extends(old self)
   claim succeeds == fits(:record(record), :record(number), :any, layouts, @heap)
-  claim if succeeds { @handles.has_cells(result) }
+  claim if succeeds {
+    @handles.has_cells(result)
+      and result.start == (old @handles).cell_count()
+      and result.end - result.start == layouts[number].fields.size
+      and every i, field in layouts[number].fields {
+        @delivers_at(
+          result.start + i,
+          field_of(record, layouts[number], i, @heap),
+          field.form,
+          layouts,
+          result.end,
+        )
+      }
+  }
 
   layout = layouts[number]
   if @heap.shape(record) != layout.placement.shape { fail @wrong_shape(record, layout) }
@@ -140,6 +177,16 @@ fn Boundary.convert_fields(edit self, record: u32, number: u32, layouts: [Layout
     invariant @extends(old self) and @handles.has_cells(span)
     invariant every j in 0..i {
       fits(field_of(record, layout, j, @heap), layout.fields[j].form, :any, layouts, @heap)
+    }
+
+    invariant every j in 0..i {
+      @delivers_at(
+        span.start + j,
+        field_of(record, layout, j, @heap),
+        layout.fields[j].form,
+        layouts,
+        span.end,
+      )
     }
 
     word = @heap.words(record)[layout.placement.positions[i]]
@@ -318,4 +365,67 @@ internal spec fn Boundary.extends(self, earlier: Boundary) -> Bool {
 
 internal spec fn Boundary.is_as(self, earlier: Boundary) -> Bool {
   @handles.is_as(earlier.handles) and identical(@heap, earlier.heap)
+}
+
+// Whether a host's value is a script's as a declared type, all the way down, with each number
+// unchanged. Its parts are in the cells from `first` on.
+internal spec fn Boundary.delivers(
+  self,
+  value: Value,
+  word: Word,
+  wanted: Form,
+  layouts: [Layout],
+  first: Int,
+) -> Bool {
+  decreases (wanted.reach(), wanted.nesting(), 0)
+
+  stands_for(value, word, @handles) and match (value, word, wanted) {
+    (_, _, :plain(type)) => value.arrives_as(type, word)
+    (:list(handle), :list(id), :list(item)) => @handles.span_of(handle) is some(span)
+      and span.start >= first
+      and span.end - span.start == @heap.items(id).size
+      and every i, each in @heap.items(id) {
+        @delivers_at(span.start + i, each, item, layouts, first)
+      }
+    (:record(handle), :record(id), :record(number))
+      if has_layout(id, number, layouts, @heap) => @handles.span_of(handle) is some(span)
+        and span.start >= first
+        and span.end - span.start == layouts[number].fields.size
+        and every i, field in layouts[number].fields {
+          @delivers_at(
+            span.start + i,
+            field_of(id, layouts[number], i, @heap),
+            field.form,
+            layouts,
+            first,
+          )
+        }
+    else => false
+  }
+}
+
+spec fn Boundary.delivers_at(
+  self,
+  cell: Int,
+  word: Word,
+  wanted: Form,
+  layouts: [Layout],
+  first: Int,
+) -> Bool {
+  decreases (wanted.reach(), wanted.nesting(), 1)
+
+  @handles.cell(cell) is some(value) and @delivers(value, word, wanted, layouts, first)
+}
+
+internal spec fn Boundary.delivers_arguments(
+  self,
+  span: Span,
+  words: [Word],
+  parameters: [Part],
+  layouts: [Layout],
+) -> Bool {
+  span.end - span.start == words.size and every i, word in words {
+    i < parameters.size
+      and @delivers_at(span.start + i, word, parameters[i].form, layouts, span.end)
+  }
 }

@@ -65,6 +65,18 @@ internal spec fn Value.has_type(self, type: Type) -> Bool {
     or (self, type) is (:u8(_), :u8) | (:u16(_), :u16) | (:u32(_), :u32) | (:u64(_), :u64)
 }
 
+// Whether a value is the case that a type without parts names. `any` leaves a number as it is.
+internal spec fn Value.arrives_as(self, type: Type, word: Word) -> Bool {
+  match (type, word) {
+    (:any, :int(_)) => self is :i64(_)
+    (:any, :float(_)) => self is :f64(_)
+    (:any, _) => true
+    (:text, _) => self is :text(_)
+    (:function, _) => self is :function(_)
+    else => @has_type(type)
+  }
+}
+
 // What sort of value a script has.
 pub type Kind = nil | bool | int | float | function | text | list | record
 
