@@ -209,7 +209,7 @@ internal inline fn Handles.cells_in(self, span: Span) -> [Value] { @cells[span.s
 // Returns none if the handle has expired, or wasn't held with parts.
 internal inline fn Handles.parts(self, handle: Handle) -> [Value]? {
   claim if @span_of(handle) is some(span) {
-    result is some(values) and identical(values, @cells[span.start..span.end])
+    result is some(values) and @has_at(span, values)
   } else {
     result is none
   }
@@ -244,6 +244,10 @@ internal spec fn Handles.span_of(self, handle: Handle) -> Span? {
 
 internal spec fn Handles.cell(self, at: Int) -> Value? {
   if 0 <= at < @cells.size { @cells[at] } else { none }
+}
+
+internal spec fn Handles.has_at(self, span: Span, values: [Value]) -> Bool {
+  @has_cells(span) and identical(values, @cells[span.start..span.end])
 }
 
 internal spec fn Handles.has_cells(self, span: Span) -> Bool {

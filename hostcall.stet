@@ -6,14 +6,15 @@
 
 pub module
 
-import ./boundary { Boundary }
+import ./boundary { Boundary, stands_for }
 import ./bytecode { Bytecode }
 import ./compile { compile }
 import ./errors
+import ./fitting { fits }
 import ./handles { Handles, Span }
 import ./host { Declarations }
 import ./interpreter { Frame, Thread }
-import ./overloads { Chooser }
+import ./overloads { Call, Chooser }
 import ./script
 import ./value { Word }
 
@@ -157,6 +158,9 @@ inline fn Machine.start(edit self, function: u32, args: [Value]) -> Step<Tag>
 pub fn Machine.args(self, request: Request<Tag>) -> [Value] fails Misuse {
   from self
 
+  claim succeeds == @boundary.handles.is_open(request.scope)
+  claim if succeeds { @boundary.handles.has_at(request.args, result) }
+
   if not @boundary.handles.is_open(request.scope) { fail :already_answered }
   @boundary.handles.cells_in(request.args)
 }
@@ -239,6 +243,27 @@ inline fn Machine.open_request(edit self, family_number: u32, caller: Frame) -> 
   claim if succeeds { @waits_after(old @waiting, :request(result)) } else { @is_as(old self) }
   claim @boundary.handles.follows(old @boundary.handles)
   claim @boundary.handles.still_holds(old @boundary.handles)
+
+  // A script's call becomes a request just when an overload is the best for it, even if there's
+  // only one. The request is for that overload, and has the script's own arguments.
+  spec asked = old @declarations.families[family_number]
+  spec call = Call {
+    args: (old @thread).asked_with(asked.count),
+    host: old @declarations,
+    heap: old @boundary.heap,
+  }
+
+  spec best = asked.overloads.first_where(number => call.is_best(number, asked.overloads))
+
+  claim succeeds == (best is not none)
+  claim if succeeds {
+    best is some(number) and @is_request_for(result, number, call.args)
+  }
+
+  // No argument is converted if some overload that could be called would take it as it is.
+  claim if succeeds {
+    call.converts_only_if_needed(@waiting[@waiting.size - 1].signature, asked.overloads)
+  }
 
   family = @declarations.families[family_number]
   words = @thread.asked_with(family.count)
@@ -376,6 +401,20 @@ pub fn Machine.new_record(edit self, layout_name: Str, fields: [Value]) -> Handl
 pub fn Machine.convert(edit self, given: Value, wanted: Type) -> Value
     fails BuildError | Misfit | Misuse {
   claim if fails { @is_as(old self) }
+  claim if @declarations.form("convert", wanted) returns form {
+    if (old @boundary).to_word(given) returns word {
+      succeeds == fits(word, form, :any, @declarations.layouts, @boundary.heap)
+        and if succeeds {
+          @boundary.delivers(
+            result,
+            word,
+            form,
+            @declarations.layouts,
+            (old @boundary.handles).cell_count(),
+          )
+        }
+    }
+  }
 
   form = @declarations.form("convert", wanted)
   {
@@ -390,6 +429,12 @@ pub fn Machine.convert(edit self, given: Value, wanted: Type) -> Value
 // Returns a converted list's items, or a converted record's fields in the layout's order. They're
 // as they were at the conversion, so a script that has run since can't have made one misfit.
 pub fn Machine.parts(self, handle: Handle) -> [Value] fails Misuse {
+  claim if @boundary.handles.span_of(handle) is some(span) {
+    succeeds and @boundary.handles.has_at(span, result)
+  } else {
+    fails
+  }
+
   _ = @boundary.held(handle)
   @boundary.handles.parts(handle) else fail :not_converted
 }
@@ -453,4 +498,15 @@ spec fn Machine.has_closed(self, earlier: Machine<Tag>, scope: Scope) -> Bool {
 // Whether the host has just the scopes, handles and requests that it had.
 spec fn Machine.is_as(self, earlier: Machine<Tag>) -> Bool {
   @boundary.handles.is_as(earlier.boundary.handles) and @waiting == earlier.waiting
+}
+
+// Whether the innermost request has a signature's tag, and some values as that signature's types.
+spec fn Machine.is_request_for(self, request: Request<Tag>, number: u32, words: [Word]) -> Bool {
+  @waiting.last() is some(last)
+    and last.signature == number
+    and identical(@tags.get(number), some(request.tag))
+    and @declarations.signatures.get(number) is some(signature)
+    and @boundary.delivers_arguments(
+      request.args, words, signature.parameters, @declarations.layouts,
+    )
 }
