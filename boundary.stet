@@ -267,7 +267,7 @@ internal fn Boundary.check(edit self, word: Word, wanted: Form, layouts: [Layout
 
 // Gives the host a value as it is. A handle belongs to the innermost scope.
 internal inline fn Boundary.to_value(edit self, word: Word) -> Value {
-  claim stands_for(result, word, @handles)
+  claim stands_for(result, word, @handles) and result.arrives_as(:any, word)
 
   match word {
     :nil => :nil
@@ -312,6 +312,19 @@ internal inline fn Boundary.to_declared_word(
   proved require are_ordered(layouts)
 
   claim @is_as(old self)
+  claim if succeeds { stands_for(given, result, @handles) }
+
+  // A u64 may fit its type and still be too large for a script.
+  claim if (old self).to_word(given) returns word {
+    is_too_large =
+      declared is :plain(:u64) and word is :float(x) and x >= 9_223_372_036_854_775_808.0
+    succeeds == (fits(word, declared, :any, layouts, @heap) and not is_too_large)
+  }
+
+  // A script gets a float where it was promised one, and an integer for any other type of number.
+  claim if succeeds and declared is :plain(type) and type.is_number() {
+    if type is :f32 | :f64 { result is :float(_) } else { result is :int(_) }
+  }
 
   word = @to_word(given)
   if scalar(word, declared) is some(converted) { return @to_word(converted) }

@@ -143,6 +143,13 @@ fn Machine.function_number(self, name: Str) -> u32 fails Misuse {
 
 inline fn Machine.start(edit self, function: u32, args: [Value]) -> Step<Tag>
     fails Misfit | Misuse {
+  // The script gets the values that the host gave.
+  claim before Thread.enter(thread, _, _) {
+    every i, arg in args {
+      thread.argument(i) is some(word) and stands_for(arg, word, old @boundary.handles)
+    }
+  }
+
   parameters = @code.functions[function].parameters
   if args.size != parameters.size { fail Misuse.wrong_argument_count(parameters.size, args.size) }
   edit registers = @thread.arguments(args.size)
@@ -180,6 +187,13 @@ pub fn Machine.answer(edit self, request: Request<Tag>, given: Value) -> Step<Ta
     == not (old self).is_innermost(request)
 
   claim if succeeds { @has_closed(old self, request.scope) } else { @is_as(old self) }
+
+  // The script that asked is the one that carries on, and it gets the value that the host gave.
+  claim before Thread.resume(_, caller, word) {
+    (old @waiting).last() is some(last)
+      and caller == last.caller
+      and stands_for(given, word, old @boundary.handles)
+  }
 
   waiting = @innermost(request)
   declared = @declarations.signatures[waiting.signature].result

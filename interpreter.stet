@@ -293,3 +293,8 @@ inline fn position(index: Word, size: Size) -> Size {
   if not 0 <= n < size { fail Problem.no_item(n, size) }
   n
 }
+
+// A register of the call that's about to start.
+internal spec fn Thread.argument(self, at: Int) -> Word? {
+  if 0 <= at < @stack.size - @base { @stack[@base + at] } else { none }
+}

@@ -57,6 +57,8 @@ internal inline fn from_float(x: F64, wanted: Type) -> Value? {
     is_equal(converted, :float(x)) and converted.has_type(wanted)
   }
 
+  claim if wanted is :f64 { result is some(:f64(y)) and identical(x, y) }
+
   match wanted {
     :f64 => :f64(x)
     :f32 => :f32(try exact_f32(x))
@@ -82,6 +84,7 @@ internal inline fn to_word(value: Value) -> Word? {
   claim if value is :u64(n) and n >= 1 << 63 { result is none }
   claim if result is some(word) { is_equal(value, word) }
   claim if value is :f32(_) | :f64(_) { result is some(:float(_)) }
+  claim if value is :f64(y) { result is some(:float(x)) and identical(x, y) }
 
   match value {
     :i8(n) => :int(n)
@@ -105,7 +108,7 @@ internal spec fn is_equal(value: Value, word: Word) -> Bool {
     (:int(n), :f64(y)) => whole_number(y) == n
     (:int(n), _) => integer_in(value) == n
     (:float(x), :f32(y)) => F64(y) == x or (F64(y).is_nan() and x.is_nan())
-    (:float(x), :f64(y)) => identical(x, y)
+    (:float(x), :f64(y)) => y == x or (y.is_nan() and x.is_nan())
     (:float(x), _) => whole_number(x) is some(n) and integer_in(value) == n
     else => false
   }
