@@ -181,14 +181,9 @@ internal inline fn Handles.close(edit self, scope: Scope) {
   @scopes.truncate(scope.depth)
 }
 
-internal fn Handles.each_word(self, visit: fn(Word)) {
-  for slot in @scoped {
-    if slot.word is some(word) { visit(word) }
-  }
-
-  for slot in @kept {
-    if slot.word is some(word) { visit(word) }
-  }
+// Returns what a slot holds. The scoped ones are counted first.
+internal inline fn Handles.word_in(self, slot: Size) -> Word? {
+  if slot < @scoped.size { @scoped[slot].word } else { @kept[slot - @scoped.size].word }
 }
 
 internal fn Handles.slot_count(self) -> Int { @scoped.size + @kept.size }
@@ -240,6 +235,10 @@ internal spec fn Handles.span_of(self, handle: Handle) -> Span? {
   slot = try @scoped.get(handle.index)
   is_its_own = not handle.is_kept and slot.generation == handle.generation
   if is_its_own and slot.word is not none { slot.parts } else { none }
+}
+
+internal spec fn Handles.slot_of(self, handle: Handle) -> Int {
+  handle.index + if handle.is_kept { @scoped.size } else { 0 }
 }
 
 internal spec fn Handles.cell(self, at: Int) -> Value? {

@@ -2,7 +2,9 @@
 //
 // A freed object keeps its place, and is left empty. So a stale word in a dead register is safe to
 // mark: at worst it keeps some garbage until the next collection.
-import ./handles { Handles }
+part proofs/heap
+
+import ./handles { Handle, Handles }
 import ./shapes { Placement, Shape, Shapes }
 import ./value { Word }
 
@@ -31,22 +33,36 @@ internal type Heap {
   // Tests set this, to collect before every allocation.
   internal is_stressed: Bool = false,
 }
+  // Marks only exist during a collection. One that was left would hide its object's words.
+  claim @unscanned.is_empty() and every object in @objects { not object.is_marked }
+
+  // No place is given out twice.
+  claim every id in @vacant { id < @objects.size }
+  claim every i in 0..@vacant.size {
+    every j in 0..i { @vacant[i] != @vacant[j] }
+  }
 
 internal fn Heap.new(take shapes: Shapes) -> Heap { Heap { shapes } }
 
 internal fn Heap.new_text(edit self, text: Str) -> Word {
+  claim @is_new(old self, result) and @spares_all(old self)
+
   id = @new_object(text.size / word_bytes)
   @objects[id].text.add(text)
   :text(id)
 }
 
 internal fn Heap.new_list(edit self, items: [Word]) -> Word {
+  claim @is_new(old self, result) and @spares_all(old self)
+
   id = @new_object(items.size)
   @objects[id].words.extend(items)
   :list(id)
 }
 
 internal fn Heap.new_record(edit self, placement: Placement, fields: [Word]) -> Word {
+  claim @is_new(old self, result) and @spares_all(old self)
+
   id = @new_object(fields.size)
   edit record = @objects[id]
   record.shape = placement.shape
@@ -80,32 +96,101 @@ internal fn Heap.needs_collecting(self) -> Bool { @budget <= 0 or @is_stressed }
 
 // Frees every object that can't be reached from a register, a constant or a handle.
 internal fn Heap.collect(edit self, registers: [Word], constants: [Word], handles: Handles) {
-  for word in registers { @mark(word) }
-  for word in constants { @mark(word) }
-  handles.each_word(word => @mark(word))
-  while @unscanned.pop() is some(id) {
-    for at in 0..@objects[id].words.size { @mark(@objects[id].words[at]) }
+  claim every word in registers { @spares(old self, word) }
+  claim every word in constants { @spares(old self, word) }
+  claim every handle: Handle {
+    if handles.get(handle) is some(word) { @spares(old self, word) }
   }
+
+  // What survives has all that it refers to, so the same goes for whatever can be reached from
+  // those.
+  claim every id: u32 {
+    if @is_in_use(id) {
+      every word in (old self).items(id) { @spares(old self, word) }
+    }
+  }
+
+  mark_all(edit @objects, edit @unscanned, registers)
+  mark_all(edit @objects, edit @unscanned, constants)
+  mark_held(edit @objects, edit @unscanned, handles)
+  mark_reachable(edit @objects, edit @unscanned)
 
   // The budget is as large as the work that was just done, so collecting takes a constant time for
   // each word that's allocated.
-  work = registers.size + constants.size + handles.slot_count() + @sweep()
+  work = registers.size + constants.size + handles.slot_count() + sweep(edit @objects, edit @vacant)
   @budget = max(least_budget, work)
 }
 
-inline fn Heap.mark(edit self, word: Word) {
+fn mark_all(edit objects: [Object], edit unscanned: List<u32>, words: [Word]) {
+  claim queues_new_marks(objects, unscanned, old objects, old unscanned)
+  claim every word in words { is_marked(objects, word) }
+
+  for done, word in words {
+    invariant queues_new_marks(objects, unscanned, old objects, old unscanned)
+    invariant every earlier in words[..done] { is_marked(objects, earlier) }
+
+    mark(edit objects, edit unscanned, word)
+  }
+}
+
+fn mark_held(edit objects: [Object], edit unscanned: List<u32>, handles: Handles) {
+  claim queues_new_marks(objects, unscanned, old objects, old unscanned)
+  claim every handle: Handle {
+    if handles.get(handle) is some(word) { is_marked(objects, word) }
+  }
+
+  for slot in 0..handles.slot_count() {
+    invariant queues_new_marks(objects, unscanned, old objects, old unscanned)
+    invariant every handle: Handle {
+      if handles.get(handle) is some(word) and handles.slot_of(handle) < slot {
+        is_marked(objects, word)
+      }
+    }
+
+    if handles.word_in(slot) is some(word) { mark(edit objects, edit unscanned, word) }
+  }
+}
+
+fn mark_reachable(edit objects: [Object], edit unscanned: List<u32>) {
+  proved require are_scanned_except(objects, unscanned)
+
+  claim adds_only_marks(objects, old objects)
+  claim unscanned.is_empty() and are_scanned_except(objects, [])
+
+  loop {
+    invariant adds_only_marks(objects, old objects) and are_scanned_except(objects, unscanned)
+
+    id = unscanned.pop() else break
+    spec (objects_before, unscanned_before) = (objects, unscanned)
+    for at in 0..objects[id].words.size {
+      invariant queues_new_marks(objects, unscanned, objects_before, unscanned_before)
+      invariant every word in objects_before[id].words[..at] { is_marked(objects, word) }
+
+      mark(edit objects, edit unscanned, objects[id].words[at])
+    }
+  }
+}
+
+inline fn mark(edit objects: [Object], edit unscanned: List<u32>, word: Word) {
+  claim queues_new_marks(objects, unscanned, old objects, old unscanned)
+    and is_marked(objects, word)
+
   id = word.object() else return
-  if @objects[id].is_marked { return }
-  @objects[id].is_marked = true
-  @unscanned.push(id)
+  if objects[id].is_marked { return }
+  objects[id].is_marked = true
+  unscanned.push(id)
 }
 
 // Returns the cost of what's live, plus 1 for each vacant place.
-fn Heap.sweep(edit self) -> Int {
+fn sweep(edit objects: [Object], edit vacant: List<u32>) -> Int {
+  claim is_swept_from(0, objects, vacant, old objects)
+
   var live = 0
-  @vacant.clear()
-  for id in reverse 0..@objects.size {
-    edit object = @objects[id]
+  vacant.clear()
+  for id in reverse 0..objects.size {
+    invariant is_swept_from(id, objects, vacant, old objects)
+
+    edit object = objects[id]
     cost = object.words.size + object.text.size / word_bytes
     if object.is_marked {
       object.is_marked = false
@@ -114,11 +199,11 @@ fn Heap.sweep(edit self) -> Int {
       if cost > largest_reused { object = Object {} }
       object.words.clear()
       object.text.clear()
-      @vacant.push(u32(id))
+      vacant.push(u32(id))
     }
   }
 
-  live + @vacant.size
+  live + vacant.size
 }
 
 // These are `words` and `shape` for claims, which need an answer for every id.
@@ -128,4 +213,28 @@ internal spec fn Heap.items(self, id: u32) -> [Word] {
 
 internal spec fn Heap.shape_of(self, id: u32) -> Shape? {
   if id < @objects.size { @objects[id].shape } else { none }
+}
+
+spec fn Heap.is_in_use(self, id: u32) -> Bool { id < @objects.size and not @vacant.has(id) }
+
+// Whether the object that a word refers to, if any, is in use and has what it had.
+internal spec fn Heap.spares(self, earlier: Heap, word: Word) -> Bool {
+  if word is :text(id) | :list(id) | :record(id) {
+    @is_in_use(id) and id < earlier.objects.size and identical(@objects[id], earlier.objects[id])
+  } else {
+    true
+  }
+}
+
+// Whether each object that was in use still is, and has what it had.
+spec fn Heap.spares_all(self, earlier: Heap) -> Bool {
+  every id: u32 {
+    if earlier.is_in_use(id) {
+      @is_in_use(id) and identical(@objects[id], earlier.objects[id])
+    }
+  }
+}
+
+spec fn Heap.is_new(self, earlier: Heap, word: Word) -> Bool {
+  word is :text(id) | :list(id) | :record(id) and @is_in_use(id) and not earlier.is_in_use(id)
 }

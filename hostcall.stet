@@ -472,6 +472,10 @@ pub fn Machine.field(edit self, record: Handle, name: Str) -> Value? fails Misus
 
 // Frees what no waiting script and no handle can reach. The machine also does this by itself.
 pub fn Machine.collect(edit self) {
+  claim every handle: Handle {
+    if @value_of(handle) is some(word) { @boundary.heap.spares(old @boundary.heap, word) }
+  }
+
   @boundary.heap.collect(@thread.waiting_registers(), @code.constants, @boundary.handles)
 }
 
