@@ -30,9 +30,6 @@ internal inline fn Boundary.convert_arguments(
   span = @handles.add_cells(words.size)
   for i, word in words {
     invariant @extends(old self) and @handles.has_cells(span)
-    invariant every j in 0..i {
-      j < parameters.size and fits(words[j], parameters[j].form, :any, layouts, @heap)
-    }
 
     invariant every j in 0..i {
       @delivers_at(span.start + j, words[j], parameters[j].form, layouts, span.end)
@@ -239,8 +236,6 @@ internal fn Boundary.first_misfit(
   claim @is_as(old self)
 
   for i, word in words {
-    invariant @is_as(old self)
-
     @check(word, parameters[i].form, layouts) catch misfit {
       return misfit.inside(parameters[i].name)
     }

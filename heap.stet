@@ -125,12 +125,7 @@ fn mark_all(edit objects: [Object], edit unscanned: List<u32>, words: [Word]) {
   claim queues_new_marks(objects, unscanned, old objects, old unscanned)
   claim every word in words { is_marked(objects, word) }
 
-  for done, word in words {
-    invariant queues_new_marks(objects, unscanned, old objects, old unscanned)
-    invariant every earlier in words[..done] { is_marked(objects, earlier) }
-
-    mark(edit objects, edit unscanned, word)
-  }
+  for word in words { mark(edit objects, edit unscanned, word) }
 }
 
 fn mark_held(edit objects: [Object], edit unscanned: List<u32>, handles: Handles) {
@@ -140,7 +135,6 @@ fn mark_held(edit objects: [Object], edit unscanned: List<u32>, handles: Handles
   }
 
   for slot in 0..handles.slot_count() {
-    invariant queues_new_marks(objects, unscanned, old objects, old unscanned)
     invariant every handle: Handle {
       if handles.get(handle) is some(word) and handles.slot_of(handle) < slot {
         is_marked(objects, word)

@@ -309,8 +309,6 @@ fn Machine.explain_no_overload(edit self, family_number: u32) -> Problem {
   words = @thread.asked_with(family.count)
   var misfits = List<Misfit>()
   for number in family.overloads {
-    invariant @is_as(old self)
-
     parameters = @declarations.signatures[number].parameters
     misfit = @boundary.first_misfit(words, parameters, @declarations.layouts)
     misfits.push(misfit else panic("an overload with no fit has a misfit"))

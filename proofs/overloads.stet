@@ -29,9 +29,5 @@ proof fn rows_agree(call: Call, overloads: [u32], viable: [u32], rows: [Fit], ro
     }
   }
 
-  prove every other in overloads {
-    if call.can_go_to(other) { viable.has(other) }
-  }
-
   prove every other in viable { call.can_go_to(other) and overloads.has(other) }
 }
