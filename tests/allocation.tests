@@ -130,6 +130,17 @@ test "the room that the README promises is there, for 64 crossings of 16 values 
   expect sim.bytes_allocated(() => nest(edit machine, edit requests, 64)) == 0
 }
 
+test "choosing among overloads of many arguments doesn't allocate" {
+  names = List.filled_by(100, i => "p{i}")
+  var host = Host<Int>()
+  for tag, type in [Type.u8, :f32, :i64] {
+    host.declare(tag, "wide", List.filled_by(100, i => (names[i][..], type)), :i64)
+  }
+
+  var machine = machine_for(host, :host("wide", List.filled(100, Expr.int(1))))
+  expect sim.bytes_allocated(() => echo(edit machine, :nil)) == 0
+}
+
 test "a thousand arguments cross without allocating" {
   names = List.filled_by(1000, i => "p{i}")
   var host = Host<Int>()

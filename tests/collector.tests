@@ -5,6 +5,7 @@ import ./helpers { handle_of, machine_for, request_of, value_of }
 fn litterer() -> Machine<Int> {
   var host = Host<Int>(), script = Script()
   host.declare(0, "pause", [])
+  host.layout("Empty", [])
 
   // Makes n lists that each contain themselves, and drops them.
   script.define("litter", ["n"], (edit body) => {
@@ -23,6 +24,18 @@ fn litterer() -> Machine<Int> {
     })
 
     body.return(:local("head"))
+  })
+
+  // Makes n lists of a thousand items each, and drops them.
+  script.define("grow", ["n"], (edit body) => {
+    body.while(:less(:int(0), :local("n")), (edit pass) => {
+      pass.let("list", :list([]))
+      pass.while(:less(:size(:local("list")), :int(1000)), (edit inner) => {
+        inner.push(:local("list"), :nil)
+      })
+
+      pass.set("n", :add(:local("n"), :int(-1)))
+    })
   })
 
   script.define("wait", [], (edit body) => {
@@ -76,6 +89,33 @@ test "garbage doesn't pile up, from a script or from the host" {
   }
 
   expect machine.object_count() < 5000
+}
+
+test "nor do the host's lists and records" {
+  var machine = litterer()
+  is_list = each(true, false)
+  for _ in 0..20_000 {
+    scope = machine.open_scope()
+    _ = if is_list { machine.new_list([]) } else { machine.new_record("Empty", []) }
+    machine.close_scope(scope)
+  }
+
+  expect machine.object_count() < 5000
+}
+
+test "large garbage is freed sooner, whether it was made large or grew" {
+  var machine = litterer()
+  _ = machine.call("grow", [:i64(200)])
+  expect machine.object_count() < 50
+
+  large = "x".repeat(8000)
+  for _ in 0..200 {
+    scope = machine.open_scope()
+    _ = machine.new_text(large)
+    machine.close_scope(scope)
+  }
+
+  expect machine.object_count() < 50
 }
 
 test "a long chain is marked without recursion" {

@@ -117,6 +117,50 @@ test "a handle only works as its own kind, in its own machine" {
   expect machine.call("main", [:function(text)]) fails :wrong_handle(:text, :function)
 }
 
+test "a list isn't read as a record, or a record as a list, though both have words" {
+  var machine = machine_for(Host(), :record([("x", :int(1))]))
+  record = handle_of(value_of(machine.call("main", [:nil])))
+  list = machine.new_list([:i64(2)])
+  expect machine.size(record) fails :wrong_handle(:record, :list)
+  expect machine.item(record, 0) fails :wrong_handle(:record, :list)
+  expect machine.field(list, "x") fails :wrong_handle(:list, :record)
+  expect machine.text(list) fails :wrong_handle(:list, :text)
+  expect machine.call("main", [:list(record)]) fails :wrong_handle(:record, :list)
+  expect machine.call("main", [:record(list)]) fails :wrong_handle(:list, :record)
+}
+
+test "one machine refuses another's scope" {
+  var machine = greeter(), other = greeter()
+  scope = machine.open_scope()
+  _ = other.open_scope()
+  expect other.close_scope(scope) fails :closed_scope
+}
+
+test "however a handle is made, it ends with the innermost scope" {
+  var host = Host<Int>()
+  host.layout("Named", [("name", :text)])
+  var machine = machine_for(host, :local("x"))
+  scope = machine.open_scope()
+  text = machine.new_text("a")
+  list = machine.new_list([:text(text)])
+  record = machine.new_record("Named", [:text(text)])
+  converted = handle_of(machine.convert(:record(record), :record("Named")))
+  made = [
+    text,
+    list,
+    record,
+    converted,
+    handle_of(machine.parts(converted)[0]),
+    machine.function("main"),
+    handle_of(try machine.item(list, 0)),
+    handle_of(try machine.field(record, "name")),
+    handle_of(value_of(machine.call("main", [:list(list)]))),
+  ]
+
+  machine.close_scope(scope)
+  for handle in made { expect machine.release(handle) fails :expired_handle }
+}
+
 test "the host calls a function that the script gave it, before it answers" {
   var host = Host<Int>(), script = Script()
   host.declare(0, "twice", [("action", :function), ("start", :i32)], :i32)
