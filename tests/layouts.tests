@@ -60,6 +60,7 @@ test "the host answers with a record of its own" {
   request = request_of(machine.call("main", [:nil]))
   expect machine.new_record("Point", [:i64(1), :f64(0.1)]) fails Misfit { path: "Point.y", .. }
   expect machine.new_record("Point", [:i64(1)]) fails :wrong_field_count(2, 1)
+  expect machine.new_record("Point", [:i64(1), :i64(2), :i64(3)]) fails :wrong_field_count(2, 3)
   expect machine.new_record("Dot", []) fails BuildError { mistake: :unknown_layout, .. }
 
   made = machine.new_record("Point", [:f64(7.0), :u8(8)])

@@ -80,6 +80,12 @@ test "if no overload fits, each says why" {
     == "in main: no f takes these arguments (a: wanted u8, but found record; a.x: no i64 equals 0.5)"
 }
 
+test "each names the first argument that it can't take" {
+  step = call([[:u8, :u8], [:text, :i64]], [:int(1), :int(256)])
+  expect problem_of(step) is :no_overload(_, misfits)
+    and misfits.map(misfit => misfit.path) == ["b", "a"]
+}
+
 expect call([[:u8], [:u8]], [:nil]) fails BuildError { mistake: :duplicate, name: "f", .. }
 
 // The model is a table of how well each of a few values fits each of a few types, where 0 is exact.

@@ -1,6 +1,6 @@
 // Requests, their answers, and calls back into the script.
-import hostcall { BuildError, Fault, Host, Machine, Misfit, Request, Script }
-import ./helpers { machine_for, problem_of, request_of, taker }
+import hostcall { BuildError, Fault, Host, Machine, Misfit, Request, Script, Type }
+import ./helpers { handle_of, machine_for, problem_of, request_of, taker, value_of }
 
 test "a request has its tag, and arguments of the declared types" {
   var host = Host<Int>()
@@ -36,6 +36,54 @@ test "a u64 that's too large for a script is refused" {
   var machine = taker(:nil, result: :u64)
   request = request_of(machine.call("main", [:nil]))
   expect machine.answer(request, :u64(1 << 63)) fails Misfit { path: "result", .. }
+}
+
+test "it's refused even where a float was declared" {
+  var machine = taker(:nil, result: :f64)
+  request = request_of(machine.call("main", [:nil]))
+  expect machine.answer(request, :u64(1 << 63)) fails Misfit { path: "result", .. }
+}
+
+test "negative zero keeps its sign, from the host to the script and back, twice" {
+  var machine = taker(each(Type.f32, :f64, :any), result: each(Type.f32, :f64, :any))
+  request = request_of(machine.call("main", [:f64(-0.0)]))
+  step = machine.answer(request, machine.args(request)[0])
+  expect step is :done(:f64(x)) and x.bits() == 1 << 63
+}
+
+test "a list that's given as an answer is shared, and its numbers stay as they are" {
+  var machine = taker(:nil, result: :list(:f64))
+  list = machine.new_list([:i64(2)])
+  request = request_of(machine.call("main", [:nil]))
+  returned = handle_of(value_of(machine.answer(request, :list(list))))
+  expect machine.item(returned, 0) == :i64(2)
+}
+
+test "a refusal names the function and the argument that it's about" {
+  var host = Host<Int>(), script = Script()
+  host.declare(0, "other", [])
+  host.declare(1, "plot", [("x", :u8), ("y", :u8), ("z", :u8)])
+  script.define("main", ["a", "b", "c"], (edit body) => {
+    body.run(:host("plot", [:local("a"), :local("b"), :local("c")]))
+  })
+
+  var machine = Machine(host, script)
+  expect machine.call("main", [:u8(1), :u64(1 << 63), :u8(1)]) fails Misfit { path: "b", .. }
+  expect problem_of(machine.call("main", [:u8(1), :i8(-1), :i8(-1)]))
+    == :refused("plot", Misfit { path: "y", reason: :inexact(:i64(-1), "u8") })
+
+  request = request_of(machine.call("main", [:u8(1), :u8(2), :u8(3)]))
+  expect problem_of(machine.reject(request, "full")) == :rejected("plot", "full")
+}
+
+test "a refused declaration doesn't take a later one's tag" {
+  var host = Host<Int>()
+  host.declare(0, "beep", [])
+  expect host.declare(1, "beep", []) fails BuildError { mistake: :duplicate, .. }
+  expect host.declare(2, "draw", [], :record("Dot")) fails BuildError { name: "Dot", .. }
+  host.declare(3, "boop", [])
+  var machine = machine_for(host, :host("boop", []))
+  expect request_of(machine.call("main", [:nil])).tag == 3
 }
 
 test "an answered request isn't mistaken for the next one" {

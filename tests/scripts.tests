@@ -31,6 +31,9 @@ expect evaluate(:call_value(:nil, [])) == stopped(:wrong_kind(:nil, :function))
 expect evaluate(:call_value(:function("main"), [:nil])) == stopped(:wrong_argument_count(0, 1))
 expect evaluate(trap) == stopped(:division_by_zero)
 expect evaluate(:add(greatest, :int(1))) == stopped(:overflow)
+expect evaluate(:subtract(least, :int(1))) == stopped(:overflow)
+expect evaluate(:multiply(greatest, :int(2))) == stopped(:overflow)
+expect evaluate(:add(:float(1.0), greatest)) == stopped(:inexact_operand(Int.max_value()))
 expect evaluate(:divide(least, :int(-1))) == stopped(:overflow)
 expect evaluate(:add(greatest, :float(1.0))) == stopped(:inexact_operand(Int.max_value()))
 expect evaluate(:not(:int(0))) == stopped(:wrong_kind(:int, :bool))
@@ -80,9 +83,16 @@ test "a call that's too deep fails, and the machine carries on" {
   expect machine.call("count", [:i64(9)]) == :done(:i64(9))
 }
 
+test "the limit is a million calls by default" {
+  var machine = Machine(Host<Int>(), counter())
+  expect machine.call("count", [:i64(999_999)]) == :done(:i64(999_999))
+  expect machine.call("count", [:i64(1_000_000)]) is :failed(Fault { problem: :too_deep, .. })
+}
+
 test "a call from the host is checked before it starts" {
   var machine = Machine(Host<Int>(), counter())
   expect machine.call("other", []) fails :unknown_function("other")
   expect machine.call("count", []) fails :wrong_argument_count(1, 0)
+  expect machine.call("count", [:i64(1), :i64(2)]) fails :wrong_argument_count(1, 2)
   expect machine.call("count", [:u64(1 << 63)]) fails Misfit { path: "n", .. }
 }
