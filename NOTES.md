@@ -13,10 +13,11 @@
 4. A value that I hold is never freed or swapped for another until I let it go.
 5. Requests are answered innermost first, and once each. A refused answer leaves its request waiting.
 6. A simple crossing allocates nothing.
+7. A refusal leaves no handle or scope behind.
 
 ## Other rules
 - NaN and the infinities convert to f32 and f64, and to no integer type.
-- A host's u64 of 2^63 or more is always refused, even where a float was declared, since a script's integers are i64.
+- A host's u64 of 2^63 or more is always refused, even where a float was declared, since a script's integers are i64. So is a float that large, if I give it where a u64 was declared.
 - Of equally good overloads, the first that was declared wins. One that would change a number is never a candidate, so the choice can depend on the value.
 - A list or a record fits an overload as well as its worst part does. One with an `any` inside still beats a plain `any`.
 - A list's or a record's converted parts are a snapshot, and belong to the handle from that conversion. A kept handle has none until it's converted again.

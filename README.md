@@ -68,10 +68,31 @@ bench/main.stet makes ten million of each kind of crossing. On a shared Xeon ser
 A new machine has room for 64 nested crossings of 16 values each. Past that its stacks grow, and stay grown.
 
 ## What's proved
-- A script's integer converts to an integer type exactly when it's in that type's range, and is unchanged. A host's integer reaches a script unchanged, unless it's a u64 that's too large, which is refused. Conversions that involve a float, and the paths in refusals, are only tested.
-- Given how well each argument fits each overload, the chosen one never converts an argument that another would take exactly, and one that's exact throughout is never met with a refusal. Working out those fits is only tested.
-- In the table of handles, a handle from a closed scope never reaches a value again, and any other refers to the same value until it's released or its scope closes. That the machine's calls use the table rightly, and that the collector spares what's held, are only tested.
-- Only the innermost waiting request can be answered or rejected, and it's never refused as out of turn. No call or answer disturbs the list of outer requests, and a refused answer leaves its own request waiting. That each answer resumes the right script, and that a request can't be answered twice, are only tested.
-- The interpreter's inner loop, the conversion of a number and the lookup of a handle never allocate. That a whole crossing allocates nothing is only tested, by counting the bytes.
+The proofs are about calls that return. Indexes and sums inside the machine are checked at run time where they aren't proved.
 
-The compiler, the interpreter and the collector are tested against a plain interpreter on random programs, with a collection before every allocation. Numbers, nested conversions, overloads, handles and requests each have a model too. Indexes and sums inside the machine are checked at run time where they aren't proved.
+**Numbers.**
+- A request is made with the script's own arguments, as their declared types. No number in them changes, however deep in lists and records it is. The same goes for what `convert` returns.
+- A script's call is refused only if an argument doesn't fit, or no overload is the best. A number fits an integer type or an f64 whenever that type has its equal, and an f32 whenever the nearest f32 equals it.
+- The arguments of `call` and `call_held`, and an answer, are handed to the interpreter unchanged.
+- Converting a value, and working out how well it fits, both end, even if it has a cycle.
+
+In these proofs a float equals an integer if each converts to the other, or from 2^63 up, if the float converts to it. The two zeros are equal, and so are all NaNs. A model that works on a float's bits tests that this is true equality, and that an f32 refuses nothing that it has room for. Also only tested are the paths in refusals, that a layout's or a field's name leads to the right one, that an answer is checked against its own function's result type, and the values that pass through `:done`, `item`, `field`, `new_list` and `new_record`.
+
+**Overloads.** A request has the tag of the first overload that's at least as good for every argument as each other one that could be called. So no argument is converted if one of those would take it exactly. This includes how well each value fits, and that a list or a record fits as well as its worst part does. That a script's call leads to the overloads of the right name is only tested.
+
+**Handles.**
+- No call of the machine brings back an expired handle or a closed scope, points a handle at another value, or changes its `parts`.
+- Only `release`, `close_scope`, `close_scope_except`, `answer` and `reject` make a handle expire. `release` ends just the one that it's given, and the others end just those of the scope that closes and of the scopes inside it, which never include a kept one.
+- A scope closes just when it's open and no request is waiting inside it, and for `close_scope_except`, when the handle hasn't expired. That handle's value, like the one given to `keep`, is the new handle's too.
+- A `call` or `call_held` that's refused or returns `:failed` leaves the handles, scopes and requests as they were. So does a refused `answer`, `reject`, `convert`, `new_list`, `new_record` or closing of a scope.
+
+What a handle reaches, and whether a scope is open, are here whatever the table's own lookups say, and a model tests those. Which scope each call gives its new handles to is only tested, and so is refusing another machine's handles.
+
+**The collector.** It never frees or changes an object that can be reached from the handles, registers and constants that it's given, and a new object never takes the place of one that's in use. That it's given the right ones while a script runs or waits, and that it does free garbage, are only tested.
+
+**Requests.** Only the innermost waiting request can be answered or rejected, only once, and it's never refused as out of turn. No call or answer disturbs the list of outer requests, and a refused answer leaves its own request waiting. An answer only ever resumes the place that was saved with its request. That the script's registers are intact there, and that `args` stays the same while the host makes other calls, are only tested.
+
+**Allocation.** The interpreter's inner loop, the conversion of a number and the lookup of a handle never allocate. That a whole crossing allocates nothing is only tested, by counting the bytes.
+
+## What's tested
+The compiler and the interpreter have no proofs of what they compute. They're tested against a plain interpreter on random programs, with a collection before every allocation. Numbers, nested conversions and overloads each have a model too. So does a host that mixes handles, scopes, requests and refusals, and after each of its moves the test reads every handle and counts what hasn't been freed.
