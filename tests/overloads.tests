@@ -54,6 +54,11 @@ expect beats(:list(:any), :any, :list([:int(1)]))
 expect beats(:record("Pixel"), :record("Mixed"), :record([("x", :int(1)), ("y", :int(2))]))
 expect beats(:list(:list(:i64)), :list(:list(:f64)), :list([:list([:int(1)]), :list([])]))
 
+test "an exact part beats a conversion, even if both overloads convert another part" {
+  expect beats(:record("Mixed"), :record("Point"), :record([("x", :int(1)), ("y", :int(2))]))
+  expect beats(:list(:f64), :list(:f32), :list([:int(1), :float(2.5)]))
+}
+
 test "of equally good overloads, the first that was declared wins" {
   expect request_of(call([[:u8], [:i32]], [:int(1)])).tag == 0
   expect request_of(call([[:i32], [:u8]], [:int(1)])).tag == 0
