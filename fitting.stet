@@ -79,3 +79,35 @@ internal spec fn is_exact(word: Word, wanted: Form, layouts: [Layout], heap: Hea
     else => false
   }
 }
+
+// Whether no part of a value is converted for `chosen` that `other` would take as it is.
+internal spec fn keeps_exact_parts(
+  word: Word,
+  chosen: Form,
+  other: Form,
+  layouts: [Layout],
+  heap: Heap,
+) -> Bool {
+  decreases (chosen.reach(), chosen.nesting())
+
+  (not is_exact(word, other, layouts, heap) or is_exact(word, chosen, layouts, heap))
+    and match (word, chosen, other) {
+      (:list(id), :list(a), :list(b)) => every each in heap.items(id) {
+        keeps_exact_parts(each, a, b, layouts, heap)
+      }
+      (:record(id), :record(a), :record(b))
+        if has_layout(id, a, layouts, heap)
+          and b < layouts.size => every i, field in layouts[a].fields {
+            if counterpart(layouts[a], i, layouts[b]) is some(form) {
+              keeps_exact_parts(field_of(id, layouts[a], i, heap), field.form, form, layouts, heap)
+            }
+          }
+      else => true
+    }
+}
+
+// The type that another layout with the same names gives to one of a layout's fields.
+spec fn counterpart(layout: Layout, field: Int, other: Layout) -> Form? {
+  position = try layout.placement.positions.get(field)
+  (try other.fields.get(try other.placement.positions.find(position))).form
+}

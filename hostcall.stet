@@ -274,7 +274,7 @@ inline fn Machine.open_request(edit self, family_number: u32, caller: Frame) -> 
     best is some(number) and @is_request_for(result, number, call.args)
   }
 
-  // No argument is converted if some overload that could be called would take it as it is.
+  // No argument, item or field is converted if an overload that could be called takes it as it is.
   claim if succeeds {
     call.converts_only_if_needed(@waiting[@waiting.size - 1].signature, asked.overloads)
   }

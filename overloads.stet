@@ -2,7 +2,7 @@
 part proofs/overloads
 
 import ./boundary { scalar, takes_scalar }
-import ./fitting { Fit, field_of, fits, is_exact, meets }
+import ./fitting { Fit, field_of, fits, keeps_exact_parts, meets }
 import ./heap { Heap }
 import ./host { Declarations, Form, Layout, are_ordered }
 import ./value { Word }
@@ -44,7 +44,7 @@ internal fn Chooser.choose(
     every number in overloads { not call.is_best(number, overloads) }
   }
 
-  // No argument is converted if some overload that could be called would take it as it is.
+  // No argument, item or field is converted if an overload that could be called takes it as it is.
   claim if result is :chosen(chosen) { call.converts_only_if_needed(chosen, overloads) }
 
   @viable.clear()
@@ -210,12 +210,6 @@ spec fn Call.fits(self, overload: u32, arg: Int, bar: Fit) -> Bool {
     and fits(word, form, bar, @host.layouts, @heap)
 }
 
-spec fn Call.is_exact(self, overload: u32, arg: Int) -> Bool {
-  @args.get(arg) is some(word)
-    and @form(overload, arg) is some(form)
-    and is_exact(word, form, @host.layouts, @heap)
-}
-
 internal spec fn Call.can_go_to(self, overload: u32) -> Bool {
   every arg in 0..@args.size { @fits(overload, arg, :any) }
 }
@@ -235,8 +229,12 @@ internal spec fn Call.is_best(self, overload: u32, overloads: [u32]) -> Bool {
 
 internal spec fn Call.converts_only_if_needed(self, chosen: u32, overloads: [u32]) -> Bool {
   every other in overloads {
-    every arg in 0..@args.size {
-      if @can_go_to(other) and @is_exact(other, arg) { @is_exact(chosen, arg) }
+    if other != chosen and @can_go_to(other) {
+      every arg, word in @args {
+        @form(chosen, arg) is some(a)
+          and @form(other, arg) is some(b)
+          and keeps_exact_parts(word, a, b, @host.layouts, @heap)
+      }
     }
   }
 }

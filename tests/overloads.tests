@@ -130,27 +130,24 @@ test "the choice agrees with a table" (pairs: List<(Column, Column)>, a: Sample,
   }
 }
 
-// The first of the overloads whose worst part is the best. Each has a rank for each part.
-fn best_by_worst_part(overloads: [List<Int?>]) -> Int? {
-  var viable = List<(Int, Int)>()
-  for tag, ranks in overloads {
-    if not ranks.has(none) {
-      viable.push((ranks.filter_map(rank => rank).max() else 0, tag))
-    }
-  }
-
-  viable.min().map(best => best.1)
-}
-
-fn expect_choice(step: Step<Int>, tag: Int?) {
-  if tag is none {
+// The first overload that's the best for every part has to be chosen. Each has a rank for each
+// part.
+fn expect_choice(step: Step<Int>, overloads: [List<Int?>]) {
+  viable = overloads.filter(ranks => not ranks.has(none))
+  if viable.is_empty() {
     expect problem_of(step) is :no_overload(_, _)
-  } else {
+    return
+  }
+
+  best = List.filled_by(viable[0].size, part => viable.filter_map(ranks => ranks[part]).min())
+  if overloads.find(best) is some(tag) {
     expect request_of(step).tag == tag
+  } else {
+    expect problem_of(step) == :ambiguous("f")
   }
 }
 
-test "a list fits as well as its worst item, wherever that is" {
+test "each item of a list counts as an argument would, wherever it is" {
   (one, other) = (each(Column.all), each(Column.all))
   if one == other { return }
   for a in Sample.all {
@@ -158,20 +155,13 @@ test "a list fits as well as its worst item, wherever that is" {
       for items in [[a, b, b], [b, a, b], [b, b, a]] {
         list = Expr.list(items.map(item => item.expr))
         ranks = [one, other].map(column => items.map(item => item.ranks[Int(column)]))
-        expect_choice(
-          call([[:list(one.type)], [:list(other.type)]], [list]),
-          best_by_worst_part(ranks),
-        )
+        expect_choice(call([[:list(one.type)], [:list(other.type)]], [list]), ranks)
       }
     }
   }
 }
 
-test "a record fits as well as its worst field" (
-  pairs: List<(Column, Column)>,
-  a: Sample,
-  b: Sample,
-) {
+test "so does each field of a record" (pairs: List<(Column, Column)>, a: Sample, b: Sample) {
   if pairs.size < 2 { return }
   var host = Host<Int>(), ranks = List<List<Int?>>()
   for tag, (x, y) in pairs {
@@ -183,5 +173,24 @@ test "a record fits as well as its worst field" (
   }
 
   var machine = machine_for(host, :host("f", [:record([("y", b.expr), ("x", a.expr)])]))
-  expect_choice(machine.call("main", [:nil]), best_by_worst_part(ranks))
+  expect_choice(machine.call("main", [:nil]), ranks)
+}
+
+test "so does a field of a record in a list in a record" (
+  pairs: List<(Column, Column)>,
+  points: List<(Sample, Sample)>,
+) {
+  if pairs.size < 2 { return }
+  var host = Host<Int>(), ranks = List<List<Int?>>()
+  for tag, (x, y) in pairs {
+    fields: List<(Str, Type)> = [("x", x.type), ("y", y.type)]
+    host.layout("Point {tag}", if tag % 2 == 0 { fields } else { fields.reversed() })
+    host.layout("Path {tag}", [("note", :any), ("points", :list(:record("Point {tag}")))])
+    host.declare(tag, "f", [("a", :record("Path {tag}"))])
+    ranks.push(points.flat_map(((a, b)) => copy [a.ranks[Int(x)], b.ranks[Int(y)]][..]))
+  }
+
+  list = Expr.list(points.map(((a, b)) => Expr.record([("x", a.expr), ("y", b.expr)])))
+  var machine = machine_for(host, :host("f", [:record([("points", list), ("note", :nil)])]))
+  expect_choice(machine.call("main", [:nil]), ranks)
 }
