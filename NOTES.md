@@ -1,14 +1,14 @@
 # Notes
 
 ## Open questions about the spec
-- **Which overload wins when each is exact in a different argument?** Either choice would let a conversion beat an exact match, so the call is refused as ambiguous. So is any call where no overload is the best for every argument.
+- **Which overload wins when each is exact in a different argument, item or field?** Either choice would let a conversion beat an exact match, so the call is refused as ambiguous. So is any call where no overload is the best for every one of them, such as `[1, 2.0]` between a list of i64 and a list of f64. The alternative is for the first declared to win.
 - **Is -0.0 exactly the integer 0?** It's taken to be, since the two are equal.
 - **What is a simple crossing?** It's taken to be a request and its answer, or a call from the host and its result, that makes no new script value. The machine's stacks still grow when they're needed deeper than ever before.
 - **May a record have more fields than its layout?** It's refused, so that nothing is dropped in silence.
 
 ## Rules that must always hold
 1. A number never changes as it crosses. One that would is refused, and I'm told the path to it.
-2. Among my overloads, an exact match always beats a conversion.
+2. Among my overloads, an exact match always beats a conversion, inside lists and records too.
 3. A handle from a closed scope never reaches another value.
 4. A value that I hold is never freed or swapped for another until I let it go.
 5. Requests are answered innermost first, and once each. A refused answer leaves its request waiting.
@@ -19,7 +19,7 @@
 - NaN and the infinities convert to f32 and f64, and to no integer type.
 - A host's u64 of 2^63 or more is always refused, even where a float was declared, since a script's integers are i64. So is a float that large, if I give it where a u64 was declared.
 - Of equally good overloads, the first that was declared wins. One that would change a number is never a candidate, so the choice can depend on the value.
-- A list or a record fits an overload as well as its worst part does. One with an `any` inside still beats a plain `any`.
+- Among overloads, a list or record type beats a plain `any`, even if it has an `any` inside. An empty list fits all list types equally.
 - A list's or a record's converted parts are a snapshot, and belong to the handle from that conversion. A kept handle has none until it's converted again.
 - A list or a record that the host passes is shared with the script. As an answer it's checked against the declared type, but its numbers aren't changed to that type.
 - A layout can only use layouts that were declared before it.

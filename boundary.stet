@@ -22,7 +22,7 @@ internal inline fn Boundary.convert_arguments(
 
   claim @extends(old self)
   claim succeeds == every i, word in words {
-    i < parameters.size and fits(word, parameters[i].form, :any, layouts, @heap)
+    i < parameters.size and fits(word, parameters[i].form, layouts, @heap)
   }
 
   claim if succeeds { @delivers_arguments(result, words, parameters, layouts) }
@@ -54,7 +54,7 @@ internal inline fn Boundary.convert(edit self, word: Word, wanted: Form, layouts
 
   claim terminates
   claim @extends(old self)
-  claim succeeds == fits(word, wanted, :any, layouts, @heap)
+  claim succeeds == fits(word, wanted, layouts, @heap)
   claim if succeeds {
     @delivers(result, word, wanted, layouts, (old @handles).cell_count())
   }
@@ -94,7 +94,7 @@ fn Boundary.convert_other(edit self, word: Word, wanted: Form, layouts: [Layout]
   decreases (wanted.reach(), wanted.nesting(), 1)
 
   claim @extends(old self)
-  claim succeeds == fits(word, wanted, :any, layouts, @heap)
+  claim succeeds == fits(word, wanted, layouts, @heap)
   claim if succeeds {
     @delivers(result, word, wanted, layouts, (old @handles).cell_count())
   }
@@ -116,7 +116,7 @@ fn Boundary.convert_items(edit self, list: u32, wanted: Form, layouts: [Layout])
   decreases (wanted.reach(), wanted.nesting(), 3)
 
   claim @extends(old self)
-  claim succeeds == every each in @heap.items(list) { fits(each, wanted, :any, layouts, @heap) }
+  claim succeeds == every each in @heap.items(list) { fits(each, wanted, layouts, @heap) }
   claim if succeeds {
     @handles.has_cells(result)
       and result.start == (old @handles).cell_count()
@@ -130,7 +130,7 @@ fn Boundary.convert_items(edit self, list: u32, wanted: Form, layouts: [Layout])
   span = @handles.add_cells(count)
   for i in 0..count {
     invariant @extends(old self) and @handles.has_cells(span)
-    invariant every j in 0..i { fits(@heap.items(list)[j], wanted, :any, layouts, @heap) }
+    invariant every j in 0..i { fits(@heap.items(list)[j], wanted, layouts, @heap) }
     invariant every j in 0..i {
       @delivers_at(span.start + j, @heap.items(list)[j], wanted, layouts, span.end)
     }
@@ -151,7 +151,7 @@ fn Boundary.convert_fields(edit self, record: u32, number: u32, layouts: [Layout
   decreases (Int(number) + 1, 0, 0)
 
   claim @extends(old self)
-  claim succeeds == fits(:record(record), :record(number), :any, layouts, @heap)
+  claim succeeds == fits(:record(record), :record(number), layouts, @heap)
   claim if succeeds {
     @handles.has_cells(result)
       and result.start == (old @handles).cell_count()
@@ -173,7 +173,7 @@ fn Boundary.convert_fields(edit self, record: u32, number: u32, layouts: [Layout
   for i, field in layout.fields {
     invariant @extends(old self) and @handles.has_cells(span)
     invariant every j in 0..i {
-      fits(field_of(record, layout, j, @heap), layout.fields[j].form, :any, layouts, @heap)
+      fits(field_of(record, layout, j, @heap), layout.fields[j].form, layouts, @heap)
     }
 
     invariant every j in 0..i {
@@ -249,7 +249,7 @@ internal fn Boundary.check(edit self, word: Word, wanted: Form, layouts: [Layout
   proved require are_ordered(layouts)
 
   claim @is_as(old self)
-  claim succeeds == fits(word, wanted, :any, layouts, @heap)
+  claim succeeds == fits(word, wanted, layouts, @heap)
 
   scope = @handles.open()
   _ = @convert(word, wanted, layouts) catch misfit {
@@ -313,7 +313,7 @@ internal inline fn Boundary.to_declared_word(
   claim if (old self).to_word(given) returns word {
     is_too_large =
       declared is :plain(:u64) and word is :float(x) and x >= 9_223_372_036_854_775_808.0
-    succeeds == (fits(word, declared, :any, layouts, @heap) and not is_too_large)
+    succeeds == (fits(word, declared, layouts, @heap) and not is_too_large)
   }
 
   // A script gets a float where it was promised one, and an integer for any other type of number.

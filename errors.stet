@@ -139,7 +139,7 @@ pub Fault is Shown {
       :no_overload(name, misfits) => {
         "no {name} takes these arguments ({misfits.map(misfit => misfit.text()).join("; ")})"
       }
-      :ambiguous(name) => "no {name} is the best for every argument"
+      :ambiguous(name) => "no {name} is the best for every argument, item and field"
       :rejected(name, why) => "{name} failed: {why}"
     }
 

@@ -5,37 +5,55 @@ import ./host { Form, Layout }
 import ./number { has_equal }
 import ./value { Type, Word }
 
-// How well a value fits a type, from best to worst. `resized` is an integer as another integer
-// type or a float as an f32, and `converted` is one as the other.
-internal type Fit = exact | resized | converted | partly_any | any
+// How well a value fits a type without parts, from best to worst. `resized` is an integer as
+// another integer type or a float as an f32, and `converted` is one as the other.
+internal type Fit = exact | resized | converted | any
 
-// Whether a value fits a type at least as well as `bar`. If that's `any`, whether it fits at all.
-internal spec fn fits(word: Word, wanted: Form, bar: Fit, layouts: [Layout], heap: Heap) -> Bool {
+// Whether a type can take a value.
+internal spec fn fits(word: Word, wanted: Form, layouts: [Layout], heap: Heap) -> Bool {
   decreases (wanted.reach(), wanted.nesting())
 
   match (word, wanted) {
-    (_, :plain(type)) => meets(plain_fit(word, type), bar)
-    (:list(id), :list(item)) => every each in heap.items(id) {
-      fits(each, item, bar.for_parts(), layouts, heap)
-    }
+    (_, :plain(type)) => plain_fit(word, type) is not none
+    (:list(id), :list(item)) => every each in heap.items(id) { fits(each, item, layouts, heap) }
     (:record(id), :record(number))
       if has_layout(id, number, layouts, heap) => every i, field in layouts[number].fields {
-        fits(field_of(id, layouts[number], i, heap), field.form, bar.for_parts(), layouts, heap)
+        fits(field_of(id, layouts[number], i, heap), field.form, layouts, heap)
       }
     else => false
   }
 }
 
-internal spec fn meets(found: Fit?, bar: Fit) -> Bool {
-  found is some(fit) and Int(fit) <= Int(bar)
+// Of two types that can take a value, whether `one` is at least as good for every part of it.
+internal spec fn fits_as_well(
+  word: Word,
+  one: Form,
+  other: Form,
+  layouts: [Layout],
+  heap: Heap,
+) -> Bool {
+  decreases (one.reach(), one.nesting())
+
+  match (word, one, other) {
+    (_, _, :plain(:any)) => true
+    (_, :plain(a), :plain(b)) => plain_fit(word, a) is some(fit)
+      and plain_fit(word, b) is some(rival)
+      and Int(fit) <= Int(rival)
+    (:list(id), :list(a), :list(b)) => every each in heap.items(id) {
+      fits_as_well(each, a, b, layouts, heap)
+    }
+    (:record(id), :record(a), :record(b))
+      if has_layout(id, a, layouts, heap)
+        and b < layouts.size => every i, field in layouts[a].fields {
+          if counterpart(layouts[a], i, layouts[b]) is some(form) {
+            fits_as_well(field_of(id, layouts[a], i, heap), field.form, form, layouts, heap)
+          }
+        }
+    else => false
+  }
 }
 
-// A list or a record fits as well as its worst part does, but always beats a plain `any`.
-internal spec fn Fit.for_parts(self) -> Fit {
-  if self is :partly_any { :any } else { self }
-}
-
-spec fn plain_fit(word: Word, type: Type) -> Fit? {
+internal spec fn plain_fit(word: Word, type: Type) -> Fit? {
   match (word, type) {
     (_, :any) => :any
     (:nil, :nil) | (:bool(_), :bool) | (:function(_), :function) | (:text(_), :text) => :exact
@@ -64,8 +82,6 @@ internal spec fn field_of(record: u32, layout: Layout, field: Int, heap: Heap) -
 // as an f64, and nothing as `any`.
 internal spec fn is_exact(word: Word, wanted: Form, layouts: [Layout], heap: Heap) -> Bool {
   decreases (wanted.reach(), wanted.nesting())
-
-  claim result == fits(word, wanted, :exact, layouts, heap)
 
   match (word, wanted) {
     (:int(_), :plain(:i64)) | (:float(_), :plain(:f64)) => true
@@ -107,7 +123,7 @@ internal spec fn keeps_exact_parts(
 }
 
 // The type that another layout with the same names gives to one of a layout's fields.
-spec fn counterpart(layout: Layout, field: Int, other: Layout) -> Form? {
+internal spec fn counterpart(layout: Layout, field: Int, other: Layout) -> Form? {
   position = try layout.placement.positions.get(field)
   (try other.fields.get(try other.placement.positions.find(position))).form
 }

@@ -415,7 +415,7 @@ pub fn Machine.convert(edit self, given: Value, wanted: Type) -> Value
   claim if fails { @is_as(old self) }
   claim if @declarations.form("convert", wanted) returns form {
     if (old @boundary).to_word(given) returns word {
-      succeeds == fits(word, form, :any, @declarations.layouts, @boundary.heap)
+      succeeds == fits(word, form, @declarations.layouts, @boundary.heap)
         and if succeeds {
           @boundary.delivers(
             result,

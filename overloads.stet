@@ -1,30 +1,23 @@
 // Chooses among the host functions that have the same name and number of parameters.
-part proofs/overloads
-
 import ./boundary { scalar, takes_scalar }
-import ./fitting { Fit, field_of, fits, keeps_exact_parts, meets }
+import ./fitting {
+  Fit, counterpart, field_of, fits, fits_as_well, is_exact, keeps_exact_parts, plain_fit,
+}
 import ./heap { Heap }
 import ./host { Declarations, Form, Layout, are_ordered }
-import ./value { Word }
+import ./value { Type, Word }
 
 internal type Choice = chosen(signature: u32) | none_fits | ambiguous
 
-// Its lists have room for the largest family from the start, so that choosing doesn't allocate.
 internal type Chooser {
-  // The overloads that could take the arguments.
+  // The overloads that could take the arguments. It has room for the largest family from the start,
+  // so that choosing doesn't allocate.
   viable: List<u32> = [],
-
-  // A row for each of those, with a Fit for each argument.
-  fits: List<Fit> = [],
 }
 
 internal fn Chooser.new(host: Declarations) -> Chooser {
   var chooser = Chooser {}
-  for family in host.families {
-    chooser.viable.reserve(family.overloads.size)
-    chooser.fits.reserve(family.overloads.size * family.count)
-  }
-
+  for family in host.families { chooser.viable.reserve(family.overloads.size) }
   chooser
 }
 
@@ -47,153 +40,178 @@ internal fn Chooser.choose(
   // No argument, item or field is converted if an overload that could be called takes it as it is.
   claim if result is :chosen(chosen) { call.converts_only_if_needed(chosen, overloads) }
 
+  // An overload that's exact throughout is never met with a refusal.
+  claim every number in overloads {
+    if call.can_go_to(number) and call.is_exact_for(number) { result is :chosen(_) }
+  }
+
   @viable.clear()
-  @fits.clear()
   for done, number in overloads {
     invariant @viable == overloads[..done].filter(each => call.can_go_to(each))
-    invariant @fits.size == @viable.size * args.size
-    invariant call.has_rows(@viable, @fits)
 
-    row_start = @fits.size
-    for i, parameter in host.signatures[number].parameters {
-      invariant @fits.size == row_start + i and i <= args.size
-      invariant call.has_rows(@viable, @fits)
-      invariant every arg in 0..i { call.has_fit(number, arg, @fits[row_start + arg]) }
-
-      @fits.push(fit(args[i], parameter.form, host.layouts, heap) else break)
-    }
-
-    if @fits.size == row_start + args.size {
-      @viable.push(number)
-    } else {
-      @fits.truncate(row_start)
-    }
+    if takes_all(number, args, host, heap) { @viable.push(number) }
   }
 
   if @viable.is_empty() { return :none_fits }
-  prove every row, number in @viable {
-    is_best(@fits, @viable.size, args.size, row) == call.is_best(number, overloads)
-  } by {
-    rows_agree(call, overloads, @viable, @fits, row)
+  for number in @viable {
+    if is_best(number, @viable, args, host, heap) { return :chosen(number) }
   }
 
-  row = best_row(@fits, @viable.size, args.size) else return :ambiguous
-  :chosen(@viable[row])
+  :ambiguous
 }
 
-// Returns the first row that no other row beats in any argument.
-fn best_row(fits: [Fit], rows: Size, width: Size) -> Size? {
-  require fits.size == rows * width
+inline fn takes_all(overload: u32, args: [Word], host: Declarations, heap: Heap) -> Bool {
+  claim result == Call { args, host, heap }.can_go_to(overload)
 
-  claim never allocates
-  claim (result is none) == every row in 0..rows { not is_best(fits, rows, width, row) }
-  claim if result is some(chosen) {
-    chosen < rows
-      and is_best(fits, rows, width, chosen)
-      and every row in 0..chosen { not is_best(fits, rows, width, row) }
+  parameters = host.signatures[overload].parameters
+  for i, arg in args {
+    if not takes(arg, parameters[i].form, host.layouts, heap) { return false }
   }
 
-  // No argument is converted if some overload that could be called would take it as it is.
-  claim if result is some(chosen) {
-    every row in 0..rows {
-      every arg in 0..width {
-        if fits[row * width + arg] is :exact { fits[chosen * width + arg] is :exact }
+  true
+}
+
+// Whether no other viable overload is better for any part of any argument.
+inline fn is_best(
+  overload: u32,
+  viable: [u32],
+  args: [Word],
+  host: Declarations,
+  heap: Heap,
+) -> Bool {
+  spec call = Call { args, host, heap }
+
+  proved require call.can_go_to(overload) and every other in viable { call.can_go_to(other) }
+
+  claim result == call.is_best(overload, viable)
+  claim if result { call.converts_only_if_needed(overload, viable) }
+  claim if call.is_exact_for(overload) { result }
+
+  parameters = host.signatures[overload].parameters
+  for other in viable {
+    if other == overload { continue }
+    rivals = host.signatures[other].parameters
+    for i, arg in args {
+      if not is_as_good(arg, parameters[i].form, rivals[i].form, host.layouts, heap) {
+        return false
       }
     }
   }
 
-  // An overload that's exact throughout is never met with a refusal.
-  claim every row in 0..rows {
-    if (every arg in 0..width { fits[row * width + arg] is :exact }) { result is not none }
-  }
-
-  for row in 0..rows {
-    if not is_beaten(fits, rows, width, row) { return row }
-  }
-
-  none
+  true
 }
 
-fn is_beaten(fits: [Fit], rows: Size, width: Size, row: Size) -> Bool {
-  require fits.size == rows * width, row < rows
-
-  claim result == not is_best(fits, rows, width, row)
-
-  for other in 0..rows {
-    for arg in 0..width {
-      if Int(fits[other * width + arg]) < Int(fits[row * width + arg]) { return true }
-    }
-  }
-
-  false
-}
-
-spec fn is_best(fits: [Fit], rows: Int, width: Int, row: Int) -> Bool {
-  every other in 0..rows {
-    every arg in 0..width {
-      Int(fits[row * width + arg]) <= Int(fits[other * width + arg])
-    }
-  }
-}
-
-// Returns none just when converting the value would fail.
-inline fn fit(word: Word, wanted: Form, layouts: [Layout], heap: Heap) -> Fit? {
+// Returns false just when converting the value would fail.
+inline fn takes(word: Word, wanted: Form, layouts: [Layout], heap: Heap) -> Bool {
   proved require are_ordered(layouts)
   decreases (wanted.reach(), wanted.nesting(), 1)
 
   claim terminates
-  claim every bar: Fit { meets(result, bar) == fits(word, wanted, bar, layouts, heap) }
+  claim result == fits(word, wanted, layouts, heap)
 
   // allow(deep-input): it goes no deeper than the type that the host declared.
-  converted = scalar(word, wanted) else return fit_other(word, wanted, layouts, heap)
-  match (word, converted) {
-    (:int(_), :i64(_)) | (:float(_), :f64(_)) | (:nil | :bool(_), _) => :exact
-    (:int(_), :f32(_) | :f64(_)) => :converted
-    (:int(_), _) | (_, :f32(_)) => :resized
-    else => :converted
-  }
+  scalar(word, wanted) is not none or takes_other(word, wanted, layouts, heap)
 }
 
-// A list or a record fits as well as its worst part does.
-fn fit_other(word: Word, wanted: Form, layouts: [Layout], heap: Heap) -> Fit? {
+fn takes_other(word: Word, wanted: Form, layouts: [Layout], heap: Heap) -> Bool {
   proved require are_ordered(layouts) and not (wanted is :plain(type) and takes_scalar(type, word))
   decreases (wanted.reach(), wanted.nesting(), 0)
 
-  claim every bar: Fit { meets(result, bar) == fits(word, wanted, bar, layouts, heap) }
+  claim result == fits(word, wanted, layouts, heap)
 
-  var worst = Fit.exact
   match (word, wanted) {
-    (_, :plain(:any)) => return :any
-    (:function(_), :plain(:function)) | (:text(_), :plain(:text)) => {}
+    (_, :plain(:any)) | (:function(_), :plain(:function)) | (:text(_), :plain(:text)) => {}
     (:list(id), :list(item)) => for done, each in heap.words(id) {
-      invariant every bar: Fit {
-        meets(worst, bar)
-          == every i in 0..done { fits(heap.items(id)[i], item, bar, layouts, heap) }
-      }
+      invariant every i in 0..done { fits(heap.items(id)[i], item, layouts, heap) }
 
-      worst = worse(worst, try fit(each, item, layouts, heap))
+      if not takes(each, item, layouts, heap) { return false }
     }
     (:record(id), :record(number)) if heap.shape(id) == layouts[number].placement.shape => {
       layout = layouts[number]
       for i, field in layout.fields {
-        invariant every bar: Fit {
-          meets(worst, bar) == every j in 0..i {
-            fits(field_of(id, layout, j, heap), layout.fields[j].form, bar, layouts, heap)
-          }
+        invariant every j in 0..i {
+          fits(field_of(id, layout, j, heap), layout.fields[j].form, layouts, heap)
         }
 
         each = heap.words(id)[layout.placement.positions[i]]
-        worst = worse(worst, try fit(each, field.form, layouts, heap))
+        if not takes(each, field.form, layouts, heap) { return false }
       }
     }
-    else => return none
+    else => return false
   }
 
-  if worst is :any { :partly_any } else { worst }
+  true
 }
 
-fn worse(a: Fit, b: Fit) -> Fit {
-  if Int(a) < Int(b) { b } else { a }
+// Of two types that can take a value, whether `one` is at least as good for every part of it.
+inline fn is_as_good(word: Word, one: Form, other: Form, layouts: [Layout], heap: Heap) -> Bool {
+  proved require are_ordered(layouts)
+  proved require fits(word, one, layouts, heap) and fits(word, other, layouts, heap)
+  decreases (one.reach(), one.nesting(), 1)
+
+  claim terminates
+  claim result == fits_as_well(word, one, other, layouts, heap)
+  claim if result { keeps_exact_parts(word, one, other, layouts, heap) }
+  claim if is_exact(word, one, layouts, heap) { result }
+
+  match (one, other) {
+    (:plain(a), :plain(b)) => Int(fit(word, a)) <= Int(fit(word, b))
+
+    // A list's or a record's own type beats `any`, which is the only plain type that takes one.
+    (:plain(_), _) => false
+    (_, :plain(_)) => true
+    // allow(deep-input): it goes no deeper than the type that the host declared.
+    else => is_as_good_inside(word, one, other, layouts, heap)
+  }
+}
+
+fn is_as_good_inside(word: Word, one: Form, other: Form, layouts: [Layout], heap: Heap) -> Bool {
+  proved require are_ordered(layouts) and one is not :plain(_) and other is not :plain(_)
+  proved require fits(word, one, layouts, heap) and fits(word, other, layouts, heap)
+  decreases (one.reach(), one.nesting(), 0)
+
+  claim result == fits_as_well(word, one, other, layouts, heap)
+  claim if result { keeps_exact_parts(word, one, other, layouts, heap) }
+  claim if is_exact(word, one, layouts, heap) { result }
+
+  match (word, one, other) {
+    (:list(id), :list(a), :list(b)) => for each in heap.words(id) {
+      if not is_as_good(each, a, b, layouts, heap) { return false }
+    }
+    (:record(id), :record(a), :record(b)) => for i, field in layouts[a].fields {
+      invariant if is_exact(word, other, layouts, heap) {
+        every done in 0..i {
+          is_exact(
+            field_of(id, layouts[a], done, heap),
+            layouts[a].fields[done].form,
+            layouts,
+            heap,
+          )
+        }
+      }
+
+      position = layouts[a].placement.positions[i]
+      j = layouts[b].placement.positions.find(position) else panic("they have the same names")
+      each = heap.words(id)[position]
+      if not is_as_good(each, field.form, layouts[b].fields[j].form, layouts, heap) { return false }
+    }
+    else => panic("both types can take the value")
+  }
+
+  true
+}
+
+inline fn fit(word: Word, type: Type) -> Fit {
+  claim if plain_fit(word, type) is some(expected) { result == expected }
+
+  match (word, type) {
+    (_, :any) => :any
+    (:int(_), :i64) | (:float(_), :f64) => :exact
+    (:int(_), :f32 | :f64) => :converted
+    (:int(_), _) | (:float(_), :f32) => :resized
+    (:float(_), _) => :converted
+    else => :exact
+  }
 }
 
 // A script's call of a host function, for claims.
@@ -204,24 +222,26 @@ internal spec fn Call.form(self, overload: u32, arg: Int) -> Form? {
   (try signature.parameters.get(arg)).form
 }
 
-spec fn Call.fits(self, overload: u32, arg: Int, bar: Fit) -> Bool {
-  @args.get(arg) is some(word)
-    and @form(overload, arg) is some(form)
-    and fits(word, form, bar, @host.layouts, @heap)
-}
-
 internal spec fn Call.can_go_to(self, overload: u32) -> Bool {
-  every arg in 0..@args.size { @fits(overload, arg, :any) }
+  every arg, word in @args {
+    @form(overload, arg) is some(form) and fits(word, form, @host.layouts, @heap)
+  }
 }
 
-// Whether an overload can be called, and no other that can is better for any argument.
+spec fn Call.is_exact_for(self, overload: u32) -> Bool {
+  every arg, word in @args {
+    @form(overload, arg) is some(form) and is_exact(word, form, @host.layouts, @heap)
+  }
+}
+
+// Whether an overload can be called, and no other that can is better for any part of any argument.
 internal spec fn Call.is_best(self, overload: u32, overloads: [u32]) -> Bool {
   @can_go_to(overload) and every other in overloads {
-    if @can_go_to(other) {
-      every arg in 0..@args.size {
-        every bar: Fit {
-          if @fits(other, arg, bar) { @fits(overload, arg, bar) }
-        }
+    if other != overload and @can_go_to(other) {
+      every arg, word in @args {
+        @form(overload, arg) is some(a)
+          and @form(other, arg) is some(b)
+          and fits_as_well(word, a, b, @host.layouts, @heap)
       }
     }
   }

@@ -56,6 +56,17 @@ test "so does a record that already exists, through an overload" {
   expect sim.bytes_allocated(() => echo(edit machine, :record(point))) == 0
 }
 
+test "so does one that two overloads could take" {
+  var host = Host<Int>()
+  host.layout("Pixel", [("x", :u8), ("y", :u8)])
+  host.layout("Point", [("y", :f32), ("x", :f32)])
+  host.declare(0, "plot", [("at", :record("Pixel"))], :any)
+  host.declare(1, "plot", [("at", :record("Point"))], :any)
+  var machine = machine_for(host, :host("plot", [:local("x")]))
+  point = machine.new_record("Point", [:f32(1.0), :f32(2.0)])
+  expect sim.bytes_allocated(() => echo(edit machine, :record(point))) == 0
+}
+
 test "so does a list that already exists, and reading it" {
   var machine = taker(:list(:list(:text)), :list(:any))
   text = machine.new_text("some text that's too long to be stored inline")

@@ -75,6 +75,11 @@ test "a call is refused if any choice would convert what another takes exactly" 
   expect request_of(call([[:i64, :f64], [:f64, :i64], [:i64, :i64]], args)).tag == 2
 }
 
+test "so is one where the overloads are exact in different items" {
+  step = call([[:list(:i64)], [:list(:f64)]], [:list([:int(1), :float(2.0)])])
+  expect problem_of(step) == :ambiguous("f")
+}
+
 test "if no overload fits, each says why" {
   :failed(fault) = call(
     [[:u8], [:record("Pixel")]],
