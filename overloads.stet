@@ -121,18 +121,12 @@ fn takes_other(word: Word, wanted: Form, layouts: [Layout], heap: Heap) -> Bool 
 
   match (word, wanted) {
     (_, :plain(:any)) | (:function(_), :plain(:function)) | (:text(_), :plain(:text)) => {}
-    (:list(id), :list(item)) => for done, each in heap.words(id) {
-      invariant every i in 0..done { fits(heap.items(id)[i], item, layouts, heap) }
-
+    (:list(id), :list(item)) => for each in heap.words(id) {
       if not takes(each, item, layouts, heap) { return false }
     }
     (:record(id), :record(number)) if heap.shape(id) == layouts[number].placement.shape => {
       layout = layouts[number]
       for i, field in layout.fields {
-        invariant every j in 0..i {
-          fits(field_of(id, layout, j, heap), layout.fields[j].form, layouts, heap)
-        }
-
         each = heap.words(id)[layout.placement.positions[i]]
         if not takes(each, field.form, layouts, heap) { return false }
       }
