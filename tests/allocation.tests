@@ -159,3 +159,13 @@ test "a thousand arguments cross without allocating" {
   var machine = machine_for(host, :host("wide", List.filled(1000, Expr.text("a"))))
   expect sim.bytes_allocated(() => echo(edit machine, :nil)) == 0
 }
+
+test "a host that releases each result can go on calling without allocating" {
+  var machine = machine_for(Host<Int>(), :text("a literal"))
+  expect sim.bytes_allocated(() => {
+    for _ in 0..2000 {
+      returned = handle_of(value_of(machine.call("main", [:nil])))
+      machine.release(returned)
+    }
+  }) == 0
+}
