@@ -169,3 +169,39 @@ test "a host that releases each result can go on calling without allocating" {
     }
   }) == 0
 }
+
+// The ways to get a handle without making a script value.
+type Source = result | function | item | field | convert | leave_scope
+
+test "however it gets its handles, and whether or not a request is waiting" {
+  var host = Host<Int>(), script = Script()
+  host.layout("Named", [("name", :text)])
+  host.declare(0, "wait", [])
+  script.define("wait", [], (edit body) => body.run(:host("wait", [])))
+  script.define("name", [], (edit body) => body.return(:text("a literal")))
+  var machine = Machine(host, script)
+  text = machine.new_text("a")
+  (list, record) = (machine.new_list([:text(text)]), machine.new_record("Named", [:text(text)]))
+  if each(false, true) { _ = request_of(machine.call("wait", [])) }
+  source = each(Source.all)
+
+  // Each handle is released after the next is made, so it's never the latest one.
+  var previous = machine.function("name")
+  expect sim.bytes_allocated(() => {
+    for _ in 0..2000 {
+      made = match source {
+        :result => handle_of(value_of(machine.call("name", [])))
+        :function => machine.function("name")
+        :item => handle_of(machine.item(list, 0) else panic("it has one"))
+        :field => handle_of(machine.field(record, "name") else panic("it has one"))
+        :convert => handle_of(machine.convert(:text(text), :text))
+        :leave_scope => {
+          scope = machine.open_scope()
+          machine.close_scope_except(scope, text)
+        }
+      }
+
+      machine.release(replace(edit previous, made))
+    }
+  }) == 0
+}
