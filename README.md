@@ -54,7 +54,7 @@ demo/main.stet is a longer host, with overloads, calls back into the script, and
 | Make a value | `new_text`, `new_list`, `new_record`, `function` |
 | Decide how long a handle lasts | `open_scope`, `close_scope`, `close_scope_except`, `keep`, `release` |
 
-A handle belongs to the innermost open scope. Each request has a scope that closes with its answer, so `keep` a handle that you need later. With no scope open, a handle lasts as long as the machine, so open one around calls that return texts, lists, records or functions.
+A handle belongs to the innermost open scope. Each request has a scope that closes with its answer, so `keep` a handle that you need later. With no scope open, a handle lasts as long as the machine, so open one around calls that return texts, lists, records or functions, or `release` each result. Only closing a scope frees the `parts` of what was converted in it.
 
 A script's mistake is a `:failed` step. The host's own mistake is a failure: a `BuildError` for a name, a `Misfit` with a path for a value, or a `Misuse` such as an expired handle. The machine can carry on after any of them.
 
@@ -86,7 +86,7 @@ In these proofs a float equals an integer if each converts to the other, or from
 - A scope closes just when it's open and no request is waiting inside it, and for `close_scope_except`, when the handle hasn't expired. That handle's value, like the one given to `keep`, is the new handle's too.
 - A `call` or `call_held` that's refused or returns `:failed` leaves the handles, scopes and requests as they were. So does a refused `answer`, `reject`, `convert`, `new_list`, `new_record` or closing of a scope.
 
-What a handle reaches, and whether a scope is open, are here whatever the table's own lookups say, and a model tests those. Which scope each call gives its new handles to is only tested, and so is refusing another machine's handles.
+What a handle reaches, and whether a scope is open, are here whatever the table's own lookups say, and a model tests those. That a released handle's slot is empty and in the right scope is checked each time that it's used again. That it is used again, which scope each call gives its new handles to, and refusing another machine's handles are only tested.
 
 **The collector.** It never frees or changes an object that can be reached from the handles, registers and constants that it's given, and a new object never takes the place of one that's in use. That it's given the right ones while a script runs or waits, and that it does free garbage, are only tested.
 

@@ -19,8 +19,8 @@ Scope is Equal
 
 // A slot whose handle was released has no word. A converted list or record has parts, which are in
 // the same scope as its slot.
-type Slot { generation: Int, word: Word?, parts: Span? = none }
-type OpenScope { generation: Int, first_slot: Size, first_cell: Size }
+type Slot { generation: Int, word: Word?, parts: Span? = none, next_spare: u32? = none }
+type OpenScope { generation: Int, first_slot: Size, first_cell: Size, outer_spare: u32? }
 
 // A row of cells.
 internal data Span { start: u32, end: u32 }
@@ -28,6 +28,11 @@ internal data Span { start: u32, end: u32 }
 internal type Handles {
   scoped: List<Slot> = [],
   scopes: List<OpenScope> = [],
+
+  // Each scope's released slots are linked by `next_spare`, to be used again. This is the first of
+  // the innermost scope's. While a scope is open, its `outer_spare` is that of the one around it.
+  spare: u32? = none,
+
   kept: List<Slot> = [],
   vacant: List<u32> = [],
   next_generation: Int,
@@ -102,10 +107,21 @@ internal fn Handles.hold(edit self, word: Word, parts: Span? = none) -> Handle {
     if @is_open(scope) { @is_within(result, scope) }
   }
 
-  handle = Handle { generation: @next_generation, index: u32(@scoped.size), is_kept: false }
-  @scoped.push(Slot { generation: handle.generation, word, parts })
+  slot = Slot { generation: @next_generation, word, parts }
   @next_generation += 1
-  handle
+  index = @spare else u32(@scoped.size)
+  if @spare is none {
+    @scoped.push(slot)
+  } else {
+    if not @can_reuse(index) { panic("a spare slot is an empty one in the innermost scope") }
+    @spare = replace(edit @scoped[index], slot).next_spare
+  }
+
+  Handle { generation: slot.generation, index, is_kept: false }
+}
+
+inline fn Handles.can_reuse(self, index: Int) -> Bool {
+  index >= (@scopes.last()?.first_slot else 0) and @scoped[index].word is none
 }
 
 // Holds a value until it's released, whatever scopes close.
@@ -132,7 +148,10 @@ internal fn Handles.release(edit self, handle: Handle) -> Bool {
     @kept[handle.index].word = none
     @vacant.push(handle.index)
   } else {
+    depth = @scopes.partition_point(scope => scope.first_slot <= handle.index)
+    edit spare = if depth < @scopes.size { @scopes[depth].outer_spare } else { @spare }
     @scoped[handle.index].word = none
+    @scoped[handle.index].next_spare = replace(edit spare, handle.index)
   }
 
   true
@@ -150,6 +169,7 @@ internal inline fn Handles.open(edit self) -> Scope {
     generation: scope.generation,
     first_slot: @scoped.size,
     first_cell: @cells.size,
+    outer_spare: @spare.take(),
   })
 
   @next_generation += 1
@@ -178,6 +198,7 @@ internal inline fn Handles.close(edit self, scope: Scope) {
 
   @scoped.truncate(@scopes[scope.depth].first_slot)
   @cells.truncate(@scopes[scope.depth].first_cell)
+  @spare = @scopes[scope.depth].outer_spare
   @scopes.truncate(scope.depth)
 }
 
@@ -261,18 +282,16 @@ internal spec fn Handles.extends(self, earlier: Handles) -> Bool {
     and @scoped.size >= earlier.scoped.size
     and @cells.size >= earlier.cells.size
     and (every i, slot in @scoped {
-      if i < earlier.scoped.size {
-        identical(slot, earlier.scoped[i])
-      } else {
-        slot.generation >= earlier.next_generation
-      }
+      (i < earlier.scoped.size and identical(slot, earlier.scoped[i]))
+        or ((i >= earlier.scoped.size or earlier.can_reuse(i))
+          and slot.generation >= earlier.next_generation)
     })
     and every i, cell in earlier.cells { identical(@cells[i], cell) }
 }
 
 // Whether the table has just the scopes, handles and cells that it had.
 internal spec fn Handles.is_as(self, earlier: Handles) -> Bool {
-  @extends(earlier) and @scoped.size == earlier.scoped.size and @cells.size == earlier.cells.size
+  @extends(earlier) and identical(@scoped, earlier.scoped) and @cells.size == earlier.cells.size
 }
 
 internal spec fn Handles.cell_count(self) -> Int { @cells.size }

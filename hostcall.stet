@@ -353,7 +353,8 @@ pub fn Machine.keep(edit self, handle: Handle) -> Handle fails Misuse {
   @boundary.handles.keep(@boundary.held(handle))
 }
 
-// Makes one handle expire.
+// Makes one handle expire, so that its room can be used again. Any parts that it has last until
+// their scope closes.
 pub fn Machine.release(edit self, handle: Handle) fails Misuse {
   claim succeeds == ((old self).value_of(handle) is not none) and @value_of(handle) is none
   claim every other: Handle {
