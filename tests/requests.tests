@@ -1,5 +1,5 @@
 // Requests, their answers, and calls back into the script.
-import hostcall { BuildError, Fault, Host, Machine, Misfit, Request, Script, Type }
+import hostcall { BuildError, Fault, Host, Machine, Misfit, Request, Script, Step, Type }
 import ./helpers { handle_of, machine_for, problem_of, request_of, taker, value_of }
 
 test "a request has its tag, and arguments of the declared types" {
@@ -193,4 +193,19 @@ test "a script can only call what the host has declared" {
 
   expect host.declare(1, "beep", []) fails BuildError { mistake: :duplicate, .. }
   expect host.declare(1, "f", [("x", :u8), ("x", :u8)]) fails BuildError { name: "x", .. }
+}
+
+// Serves each request by calling main again, as a host with callbacks does. A fault is passed up.
+fn call_back(edit machine: Machine<Int>) -> Step<Int> {
+  step = machine.call("main", [:nil])
+  :request(request) = step else return step
+
+  // allow(may-not-terminate): whether the machine ends it is what's being tested.
+  _ = call_back(edit machine)
+  machine.reject(request, "the call inside it failed")
+}
+
+test "a runaway recursion through the host is a fault, and not the end of the host" {
+  var machine = taker(:nil)
+  expect problem_of(call_back(edit machine)) is :rejected("take", _)
 }
