@@ -65,6 +65,7 @@ pub unique type Machine<Tag: Plain> {
   boundary: Boundary,
   chooser: Chooser,
   waiting: List<Waiting> = [],
+  max_host_depth: Size,
 
   // The parts of the list or record that the host is making.
   scratch: List<Word> = [],
@@ -74,6 +75,9 @@ pub unique type Machine<Tag: Plain> {
   claim every i in 0..@waiting.size {
     every j in 0..i { @waiting[j].scope.depth < @waiting[i].scope.depth }
   }
+
+  // A host may take some of its own stack for each waiting request.
+  claim @waiting.size <= @max_host_depth
 
   // No call brings back a handle, a scope or a request that has ended, or points a handle
   // elsewhere.
@@ -85,11 +89,14 @@ pub unique type Machine<Tag: Plain> {
   }
 
 // A call fails with `too_deep` once `max_call_depth` script calls are under way, so that a runaway
-// recursion doesn't take all of the host's memory.
+// recursion doesn't take all of the host's memory. It fails with `host_too_deep` once
+// `max_host_depth` requests are waiting, so that one that goes through the host doesn't overflow
+// the host's stack.
 pub fn Machine.new(
   offered: Host<Tag>,
   source: Script,
   max_call_depth: Size = 1_000_000,
+  max_host_depth: Size = 1000,
 ) -> Machine<Tag> fails BuildError uses Random {
   // Each machine counts generations from its own random start, so it refuses another's handles,
   // scopes and requests.
@@ -104,6 +111,7 @@ pub fn Machine.new(
     thread: Thread(max_call_depth, reserved_depth, reserved_values),
     boundary: Boundary { handles: Handles(first_generation), heap },
     chooser: Chooser(offered.declarations),
+    max_host_depth,
   }
 
   machine.waiting.reserve(reserved_depth)
