@@ -27,4 +27,5 @@
 - A handle, a scope or a request from another machine is refused as expired. That rests on a random 62-bit start, so it could fail by a very remote chance.
 - A fault or a rejection ends the host's innermost call of a script. Scripts can't catch one.
 - `max_call_depth` is a million by default, and counts the script calls in all waiting requests together.
+- `max_host_depth` is 1,000 by default. While that many requests are waiting, another call of mine is a fault, even one that wouldn't ask for anything.
 - In a script, integer overflow and integer division by zero are faults, conditions have to be bools, a local can't shadow another, and lists count from 0.

@@ -60,7 +60,7 @@ A script's mistake is a `:failed` step. The host's own mistake is a failure: a `
 
 Of the overloads that can take a call's arguments, the one that's at least as good for every argument is chosen. From best to worst, an argument fits exactly (a script's integers are i64 and its floats f64), as another size of the same kind of number, as the other kind, or as `:any`. Each item of a list and each field of a record counts as an argument does. If no overload is the best for all of them, the call is refused as ambiguous.
 
-It isn't a sandbox. `max_call_depth` stops a runaway recursion, but nothing limits a script's time or heap.
+It isn't a sandbox. `max_call_depth` stops a runaway recursion in the script, and `max_host_depth` one that goes through the host, but nothing limits a script's time or heap.
 
 ## Speed
 bench/main.stet makes ten million of each kind of crossing. On a shared Xeon server, a pass of its loop took about 10 ns with no crossing, 50 to 65 ns with a request for two numbers and its answer, 70 to 90 ns through an overload, and 75 to 105 ns with a record.
@@ -90,7 +90,7 @@ What a handle reaches, and whether a scope is open, are here whatever the table'
 
 **The collector.** It never frees or changes an object that can be reached from the handles, registers and constants that it's given, and a new object never takes the place of one that's in use. That it's given the right ones while a script runs or waits, and that it does free garbage, are only tested.
 
-**Requests.** Only the innermost waiting request can be answered or rejected, only once, and it's never refused as out of turn. No call or answer disturbs the list of outer requests, and a refused answer leaves its own request waiting. An answer only ever resumes the place that was saved with its request. That the script's registers are intact there, and that `args` stays the same while the host makes other calls, are only tested.
+**Requests.** Only the innermost waiting request can be answered or rejected, only once, and it's never refused as out of turn. No call or answer disturbs the list of outer requests, and a refused answer leaves its own request waiting. No more than `max_host_depth` requests wait at once. An answer only ever resumes the place that was saved with its request. That the script's registers are intact there, and that `args` stays the same while the host makes other calls, are only tested.
 
 **Allocation.** The interpreter's inner loop, the conversion of a number and the lookup of a handle never allocate. That a whole crossing allocates nothing is only tested, by counting the bytes.
 

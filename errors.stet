@@ -106,6 +106,7 @@ pub type Problem =
   | no_item(index: Int, size: Int)
   | no_field(Text)
   | too_deep
+  | host_too_deep
   | wrong_argument_count(wanted: Int, given: Int)
   | refused(host_function: Text, misfit: Misfit)
   // Has each overload's misfit, in the order of declaration.
@@ -134,6 +135,7 @@ pub Fault is Shown {
       :no_item(index, size) => "a list of {size} has no item {index}"
       :no_field(name) => "the record has no field named {name}"
       :too_deep => "calls are nested deeper than max_call_depth"
+      :host_too_deep => "the host's calls are nested deeper than max_host_depth"
       :wrong_argument_count(wanted, given) => count_text(wanted, given)
       :refused(name, misfit) => "{name} refused {misfit}"
       :no_overload(name, misfits) => {

@@ -165,6 +165,10 @@ inline fn Machine.start(edit self, function: u32, args: [Value]) -> Step<Tag>
     registers[i] = @boundary.to_word(arg) catch Misfit(misfit) { fail misfit.inside(parameters[i]) }
   }
 
+  if @waiting.size >= @max_host_depth {
+    return :failed(Fault { problem: :host_too_deep, function: @code.functions[function].name })
+  }
+
   @thread.enter(@code, function) catch fault { return :failed(fault) }
   @advance()
 }
@@ -239,6 +243,8 @@ inline fn Machine.end_request(edit self, waiting: Waiting) {
 }
 
 inline fn Machine.advance(edit self) -> Step<Tag> {
+  proved require @waiting.size < @max_host_depth
+
   claim @waits_after(old @waiting, result)
   claim @boundary.handles.follows(old @boundary.handles)
   claim @boundary.handles.still_holds(old @boundary.handles)
@@ -262,6 +268,8 @@ inline fn Machine.advance(edit self) -> Step<Tag> {
 
 inline fn Machine.open_request(edit self, family_number: u32, caller: Frame) -> Request<Tag>
     fails Problem {
+  proved require @waiting.size < @max_host_depth
+
   claim if succeeds { @waits_after(old @waiting, :request(result)) } else { @is_as(old self) }
   claim @boundary.handles.follows(old @boundary.handles)
   claim @boundary.handles.still_holds(old @boundary.handles)

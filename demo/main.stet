@@ -48,7 +48,7 @@ fn game_script() -> Script {
 fn Game.finish(edit self, first: Step<Call>) {
   var step = first
   while step is :request(request) {
-    // allow(may-not-terminate): it goes as deep as the script nests `repeat`, which is once.
+    // allow(may-not-terminate): `max_host_depth` limits how deep a script can nest `repeat`.
     reply = @serve(request)
     step = @machine.answer(request, reply)
   }

@@ -105,7 +105,7 @@ test "one machine refuses another's request" {
 }
 
 // main(x) returns x * 1000 + ask(x), and asks from two calls down.
-fn asker(max_call_depth: Size = 1_000_000) -> Machine<Int> {
+fn asker(max_call_depth: Size = 1_000_000, max_host_depth: Size = 1000) -> Machine<Int> {
   var host = Host<Int>(), script = Script()
   host.declare(0, "ask", [("n", :u32)], :i64)
   script.define("inner", ["x"], (edit body) => body.return(:host("ask", [:local("x")])))
@@ -113,7 +113,7 @@ fn asker(max_call_depth: Size = 1_000_000) -> Machine<Int> {
     body.return(:add(:multiply(:local("x"), :int(1000)), :call("inner", [:local("x")])))
   })
 
-  Machine(host, script, max_call_depth)
+  Machine(host, script, max_call_depth, max_host_depth)
 }
 
 test "a rejection ends only the innermost call" {
@@ -133,8 +133,8 @@ test "calls from the host count toward the depth" {
   expect machine.answer(outer, :i64(5)) == :done(:i64(1005))
 }
 
-test "requests nest 20,000 deep" {
-  var machine = asker(), requests = List<Request<Int>>()
+test "requests nest 20,000 deep, if the host allows it" {
+  var machine = asker(max_host_depth: 20_000), requests = List<Request<Int>>()
   for n in 0..20_000 { requests.push(request_of(machine.call("main", [:i64(n)]))) }
   for n, request in reverse requests {
     expect machine.answer(request, :i64(7)) == :done(:i64(n * 1000 + 7))
@@ -208,4 +208,14 @@ fn call_back(edit machine: Machine<Int>) -> Step<Int> {
 test "a runaway recursion through the host is a fault, and not the end of the host" {
   var machine = taker(:nil)
   expect problem_of(call_back(edit machine)) is :rejected("take", _)
+}
+
+test "1,000 requests may wait by default, and the machine carries on after one call too many" {
+  var machine = taker(:nil), requests = List<Request<Int>>()
+  for _ in 0..1000 { requests.push(request_of(machine.call("main", [:nil]))) }
+  :failed(fault) = machine.call("main", [:nil]) else panic("1,000 are waiting")
+  expect "{fault}" == "in main: the host's calls are nested deeper than max_host_depth"
+  expect machine.answer(try requests.pop(), :nil) == :done(:nil)
+  requests.push(request_of(machine.call("main", [:nil])))
+  for request in reverse requests { expect machine.answer(request, :nil) == :done(:nil) }
 }
