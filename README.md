@@ -56,7 +56,7 @@ demo/main.stet is a longer host, with overloads, calls back into the script, and
 
 A handle belongs to the innermost open scope. Each request has a scope that closes with its answer, so `keep` a handle that you need later. With no scope open, a handle lasts as long as the machine, so open one around calls that return texts, lists, records or functions, or `release` each result. Only closing a scope frees the `parts` of what was converted in it.
 
-A script's mistake is a `:failed` step. The host's own mistake is a failure: a `BuildError` for a name, a `Misfit` with a path for a value, or a `Misuse` such as an expired handle. The machine can carry on after any of them.
+A script's mistake is a `:failed` step. The host's own mistake is a failure: a `BuildError` for a name, a `Misfit` with a path for a value, or a `Misuse` such as an expired handle. The machine can carry on after any of them. But answer or reject every request, even when your own code fails, since those outside it wait until you do.
 
 Of the overloads that can take a call's arguments, the one that's at least as good for every argument is chosen. From best to worst, an argument fits exactly (a script's integers are i64 and its floats f64), as another size of the same kind of number, as the other kind, or as `:any`. Each item of a list and each field of a record counts as an argument does. If no overload is the best for all of them, the call is refused as ambiguous.
 
@@ -76,7 +76,7 @@ The proofs are about calls that return. Indexes and sums inside the machine are 
 - The arguments of `call` and `call_held`, and an answer, are handed to the interpreter unchanged.
 - Converting a value, and working out how well it fits, both end, even if it has a cycle.
 
-In these proofs a float equals an integer if each converts to the other, or from 2^63 up, if the float converts to it. The two zeros are equal, and so are all NaNs. A model that works on a float's bits tests that this is true equality, and that an f32 refuses nothing that it has room for. Also only tested are the paths in refusals, that a layout's or a field's name leads to the right one, that an answer is checked against its own function's result type, and the values that pass through `:done`, `item`, `field`, `new_list` and `new_record`.
+In these proofs a float equals an integer if each converts to the other, or from 2^63 up, if the float converts to it. The two zeros are equal, and so are all NaNs. A model that works on a float's bits tests that this is true equality, and that an f32 refuses nothing that it has room for. Also only tested are that the arguments are read from the right registers, that the request or the refusal is then passed on to the host, the paths in refusals, that a layout's or a field's name leads to the right one, that an answer is checked against its own function's result type, and the values that pass through `:done`, `item`, `field`, `new_list` and `new_record`.
 
 **Overloads.** A request has the tag of the first overload that's at least as good for every argument, item and field as each other one that could be called. No argument, item or field is converted if one of those would take it exactly, and a call that matches an overload exactly is never ambiguous. That a script's call leads to the overloads of the right name, and that two layouts' fields are paired by name, are only tested.
 
