@@ -1,14 +1,7 @@
 # Notes
 
 ## Open questions about the spec
-- **Which overload wins when each is exact in a different argument, item or field?** Either choice would let a conversion beat an exact match, so the call is refused as ambiguous. So is any call where no overload is the best for every one of them, such as `[1, 2.0]` between a list of i64 and a list of f64. The alternative is for the first declared to win.
-- **Is -0.0 exactly the integer 0?** It's taken to be, since the two are equal.
-- **What is a simple crossing?** It's taken to be a request and its answer, or a call from the host and its result, that makes no new script value. The machine's stacks still grow when they're needed deeper or wider than ever before, as they do to check an answer that's a long list. `convert` and `keep` aren't counted: the first allocates each time that it's given a list type, and the second when more is kept than ever before.
-- **May a record have more fields than its layout?** It's refused, so that nothing is dropped in silence.
-- **Should the numbers in a list or a record that I answer with become the declared type?** They're checked against it and left as they are, since the value is shared with the script. So if I answer `[1]` where a list of f64 was declared, the script's item / 2 is 0 and not 0.5. The alternatives are to refuse such an answer, or to hand over a converted copy.
-- **Should my u64 of 2^63 or more cross when a float equals it?** It's always refused, even where a float was declared, since a script's integers are i64. So is a float that large, if I give it where a u64 was declared. A script's 2^63 can thus reach me as a u64 that I can't hand back. The alternative is to give the script the float.
-- **Should there be a way out if I lose a request?** There's none: the requests outside it can't be answered, and the scopes around it can't close. The alternative is a call that rejects everything inside a request or a scope.
-- **Should a conversion have a limit on its size?** It has none, and a list is converted once for each place where it appears. A list that holds itself 300 times takes 1.3 GB as a list of lists of lists.
+None.
 
 ## Rules that must always hold
 1. A number never changes as it crosses. One that would is refused, and I'm told the path to it.
@@ -16,11 +9,15 @@
 3. A handle from a closed scope never reaches another value.
 4. A value that I hold is never freed or swapped for another until I let it go.
 5. Requests are answered innermost first, and once each. A refused answer leaves its request waiting.
-6. A simple crossing allocates nothing.
+6. A simple crossing allocates nothing. That's a request and its answer, or a call of mine and its result, that makes no new script value. The machine's stacks still grow when they're needed deeper or wider than ever before, and `keep` may allocate when more is kept than ever before.
 7. A refusal leaves no handle or scope behind.
 
 ## Other rules
 - NaN and the infinities convert to f32 and f64, and to no integer type.
+- -0.0 is exactly the integer 0.
+- My u64 of 2^63 or more is always refused, even where a float was declared. So is a float that large, if I give it where a u64 was declared. A script's 2^63 can thus reach me as a u64 that I can't hand back.
+- A record with more fields than its layout is refused.
+- A call is refused as ambiguous if no overload is the best for every argument, item and field, such as `[1, 2.0]` between a list of i64 and a list of f64.
 - Of equally good overloads, the first that was declared wins. One that would change a number is never a candidate, so the choice can depend on the value.
 - Among overloads, a list or record type beats a plain `any`, even if it has an `any` inside. An empty list fits all list types equally.
 - A list's or a record's converted parts are a snapshot, and belong to the handle from that conversion. A handle from `keep` or `close_scope_except` has none until it's converted again. Releasing a handle doesn't release the handles among its parts.

@@ -60,7 +60,7 @@ A script's mistake is a `:failed` step. The host's own mistake is a failure: a `
 
 Of the overloads that can take a call's arguments, the one that's at least as good for every argument is chosen. From best to worst, an argument fits exactly (a script's integers are i64 and its floats f64), as another size of the same kind of number, as the other kind, or as `:any`. Each item of a list and each field of a record counts as an argument does. If no overload is the best for all of them, the call is refused as ambiguous.
 
-It isn't a sandbox. `max_call_depth` stops a runaway recursion in the script, and `max_host_depth` one that goes through the host, but nothing limits a script's time or heap.
+It isn't a sandbox. `max_call_depth` stops a runaway recursion in the script, and `max_host_depth` one that goes through the host, but nothing limits a script's time or heap. A conversion's size is unlimited too, and a list is converted once for each place where it appears: one that holds itself 300 times takes 1.3 GB as a list of lists of lists.
 
 ## Speed
 bench/main.stet makes ten million of each kind of crossing. On a shared Xeon server, a pass of its loop took about 10 ns with no crossing, 50 to 65 ns with a request for two numbers and its answer, 70 to 90 ns through an overload, and 75 to 105 ns with a record.
