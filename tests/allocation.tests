@@ -1,7 +1,7 @@
 // A simple crossing allocates nothing, even on a machine that has never run.
-import hostcall { Expr, Host, Machine, Request, Script, Type, Value }
+import hostcall { Expr, Host, Machine, Request, Script, Step, Type, Value }
 import sim
-import ./helpers { handle_of, machine_for, request_of, taker, value_of }
+import ./helpers { halver, handle_of, machine_for, request_of, taker, value_of }
 
 // Makes a call, reads the request that it leads to, and answers with its first argument.
 fn echo(edit machine: Machine<Int>, arg: Value) {
@@ -202,6 +202,27 @@ test "however it gets its handles, and whether or not a request is waiting" {
       }
 
       machine.release(replace(edit previous, made))
+    }
+  }) == 0
+}
+
+test "answering with a list of a million floats allocates nothing" {
+  var machine = halver(), step = Step<Int>.done(:nil)
+  floats = machine.new_list(List.filled(1_000_000, Value.f64(1.0)))
+  request = request_of(machine.call("main", [:nil]))
+  expect sim.bytes_allocated(() => { step = machine.answer(request, :list(floats)) }) == 0
+  expect step == :done(:f64(0.5))
+}
+
+test "nor does converting to a list type that was built beforehand" {
+  var machine = machine_for(Host<Int>(), :nil)
+  floats = machine.new_list([:f64(1.0)])
+  wanted = Type.list(:f64)
+  expect sim.bytes_allocated(() => {
+    for _ in 0..1000 {
+      scope = machine.open_scope()
+      _ = machine.convert(:list(floats), wanted)
+      machine.close_scope(scope)
     }
   }) == 0
 }

@@ -35,3 +35,10 @@ pub fn taker(parameter: Type, result: Type = :nil, arg: Expr = :local("x")) -> M
   host.declare(0, "take", [("arg", parameter)], result)
   machine_for(host, :host("take", [arg]))
 }
+
+// A machine whose main(x) returns get()[0] / 2, where the host's get() returns a list of f64.
+pub fn halver() -> Machine<Int> {
+  var host = Host<Int>()
+  host.declare(0, "get", [], :list(:f64))
+  machine_for(host, :divide(:item(:host("get", []), :int(0)), :int(2)))
+}
