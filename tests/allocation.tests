@@ -1,7 +1,9 @@
 // A simple crossing allocates nothing, even on a machine that has never run.
 import hostcall { Expr, Host, Machine, Request, Script, Step, Type, Value }
+import random
 import sim
 import ./helpers { halver, handle_of, machine_for, request_of, taker, value_of }
+import ./samples { Pattern, draw_pattern }
 
 // Makes a call, reads the request that it leads to, and answers with its first argument.
 fn echo(edit machine: Machine<Int>, arg: Value) {
@@ -225,4 +227,24 @@ test "nor does converting to a list type that was built beforehand" {
       machine.close_scope(scope)
     }
   }) == 0
+}
+
+test "an answer of any type is checked without allocating, though it's wider than the machine" (
+  seed: u32,
+) {
+  var rng = random.new(seed)
+  item = draw_pattern(edit rng, 3)
+  var machine = Pattern.list(item).machine_with(item.draw_value(edit rng)).1
+  made = value_of(machine.call("make", []))
+  long = machine.new_list(List.filled(5000, made))
+  request = request_of(machine.call("ask", []))
+  expect sim.bytes_allocated(() => { _ = value_of(machine.answer(request, :list(long))) }) == 0
+}
+
+test "a small value converts to any type without allocating, even the first time" (seed: u32) {
+  var rng = random.new(seed)
+  pattern = draw_pattern(edit rng, 5)
+  var (type, machine) = pattern.machine_with(pattern.draw_value(edit rng))
+  made = value_of(machine.call("make", []))
+  expect sim.bytes_allocated(() => { _ = machine.convert(made, type) }) == 0
 }
