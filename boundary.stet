@@ -226,14 +226,12 @@ fn Boundary.wrong_shape(self, record: u32, layout: Layout) -> Misfit {
 
 // Says why the arguments don't fit, or returns none if they do.
 internal fn Boundary.first_misfit(
-  edit self,
+  self,
   words: [Word],
   parameters: [Part],
   layouts: [Layout],
 ) -> Misfit? {
   proved require are_ordered(layouts)
-
-  claim @is_as(old self)
 
   for i, word in words {
     @check(word, parameters[i].form, layouts) catch misfit {
@@ -244,20 +242,39 @@ internal fn Boundary.first_misfit(
   none
 }
 
-// Fails as `convert` would, but leaves no handles or cells behind.
-internal fn Boundary.check(edit self, word: Word, wanted: Form, layouts: [Layout]) fails Misfit {
+// Fails as `convert` would, but only reads, so a value that fits takes no memory.
+internal inline fn Boundary.check(self, word: Word, wanted: Form, layouts: [Layout]) fails Misfit {
   proved require are_ordered(layouts)
+  decreases (wanted.reach(), wanted.nesting(), 1)
 
-  claim @is_as(old self)
+  claim terminates
   claim succeeds == fits(word, wanted, layouts, @heap)
 
-  scope = @handles.open()
-  _ = @convert(word, wanted, layouts) catch misfit {
-    @handles.close(scope)
-    fail misfit
-  }
+  // allow(deep-input): it goes no deeper than the type that the host declared.
+  if scalar(word, wanted) is none { @check_other(word, wanted, layouts) }
+}
 
-  @handles.close(scope)
+fn Boundary.check_other(self, word: Word, wanted: Form, layouts: [Layout]) fails Misfit {
+  proved require are_ordered(layouts) and not (wanted is :plain(type) and takes_scalar(type, word))
+  decreases (wanted.reach(), wanted.nesting(), 0)
+
+  claim succeeds == fits(word, wanted, layouts, @heap)
+
+  match (word, wanted) {
+    (_, :plain(:any)) | (:function(_), :plain(:function)) | (:text(_), :plain(:text)) => {}
+    (:list(id), :list(item)) => for i, each in @heap.words(id) {
+      @check(each, item, layouts) catch misfit { fail misfit.inside("[{i}]") }
+    }
+    (:record(id), :record(number)) => {
+      layout = layouts[number]
+      if @heap.shape(id) != layout.placement.shape { fail @wrong_shape(id, layout) }
+      for i, field in layout.fields {
+        each = @heap.words(id)[layout.placement.positions[i]]
+        @check(each, field.form, layouts) catch misfit { fail misfit.inside(".{field.name}") }
+      }
+    }
+    else => fail Misfit { path: "", reason: reason_against(word, wanted, layouts) }
+  }
 }
 
 // Gives the host a value as it is. A handle belongs to the innermost scope.
@@ -299,18 +316,17 @@ internal inline fn Boundary.to_word(self, given: Value) -> Word fails Misfit | M
 // Takes a value from the host as a declared type, so that 2 becomes 2.0 where an f64 was promised.
 // A list or a record is shared with the script, so it's checked but not changed.
 internal inline fn Boundary.to_declared_word(
-  edit self,
+  self,
   given: Value,
   declared: Form,
   layouts: [Layout],
 ) -> Word fails Misfit | Misuse {
   proved require are_ordered(layouts)
 
-  claim @is_as(old self)
   claim if succeeds { stands_for(given, result, @handles) }
 
   // A u64 may fit its type and still be too large for a script.
-  claim if (old self).to_word(given) returns word {
+  claim if @to_word(given) returns word {
     is_too_large =
       declared is :plain(:u64) and word is :float(x) and x >= 9_223_372_036_854_775_808.0
     succeeds == (fits(word, declared, layouts, @heap) and not is_too_large)
@@ -369,10 +385,6 @@ internal spec fn stands_for(value: Value, word: Word, handles: Handles) -> Bool 
 // Whether nothing has changed, but for new handles and cells in the innermost scope.
 internal spec fn Boundary.extends(self, earlier: Boundary) -> Bool {
   @handles.extends(earlier.handles) and identical(@heap, earlier.heap)
-}
-
-internal spec fn Boundary.is_as(self, earlier: Boundary) -> Bool {
-  @handles.is_as(earlier.handles) and identical(@heap, earlier.heap)
 }
 
 // Whether a host's value is a script's as a declared type, all the way down, with each number

@@ -116,7 +116,7 @@ pub fn Machine.new(
 
   machine.waiting.reserve(reserved_depth)
 
-  // Checking an answer opens one more scope.
+  // The host may have a scope of its own around its calls.
   machine.boundary.handles.reserve(reserved_depth + 1, reserved_values)
   machine
 }
@@ -318,9 +318,7 @@ inline fn Machine.open_request(edit self, family_number: u32, caller: Frame) -> 
   Request { tag: @tags[number], scope, args }
 }
 
-fn Machine.explain_no_overload(edit self, family_number: u32) -> Problem {
-  claim @is_as(old self)
-
+fn Machine.explain_no_overload(self, family_number: u32) -> Problem {
   family = @declarations.families[family_number]
   words = @thread.asked_with(family.count)
   var misfits = List<Misfit>()
