@@ -102,7 +102,7 @@ fn Boundary.convert_other(edit self, word: Word, wanted: Form, layouts: [Layout]
   match (word, wanted) {
     (_, :plain(:any)) | (:function(_), :plain(:function)) | (:text(_), :plain(:text)) =>
       @to_value(word)
-    (:list(id), :list(item)) => :list(@handles.hold(word, @convert_items(id, item, layouts)))
+    (:list(id), :list(item)) => :list(@handles.hold(word, @convert_items(id, item.form(), layouts)))
     (:record(id), :record(layout)) => {
       :record(@handles.hold(word, @convert_fields(id, layout, layouts)))
     }
@@ -262,8 +262,11 @@ fn Boundary.check_other(self, word: Word, wanted: Form, layouts: [Layout]) fails
 
   match (word, wanted) {
     (_, :plain(:any)) | (:function(_), :plain(:function)) | (:text(_), :plain(:text)) => {}
-    (:list(id), :list(item)) => for i, each in @heap.words(id) {
-      @check(each, item, layouts) catch misfit { fail misfit.inside("[{i}]") }
+    (:list(id), :list(item)) => {
+      form = item.form()
+      for i, each in @heap.words(id) {
+        @check(each, form, layouts) catch misfit { fail misfit.inside("[{i}]") }
+      }
     }
     (:record(id), :record(number)) => {
       layout = layouts[number]
@@ -405,7 +408,7 @@ internal spec fn Boundary.delivers(
       and span.start >= first
       and span.end - span.start == @heap.items(id).size
       and every i, each in @heap.items(id) {
-        @delivers_at(span.start + i, each, item, layouts, first)
+        @delivers_at(span.start + i, each, item.form(), layouts, first)
       }
     (:record(handle), :record(id), :record(number))
       if has_layout(id, number, layouts, @heap) => @handles.span_of(handle) is some(span)

@@ -15,7 +15,9 @@ internal spec fn fits(word: Word, wanted: Form, layouts: [Layout], heap: Heap) -
 
   match (word, wanted) {
     (_, :plain(type)) => plain_fit(word, type) is not none
-    (:list(id), :list(item)) => every each in heap.items(id) { fits(each, item, layouts, heap) }
+    (:list(id), :list(item)) => every each in heap.items(id) {
+      fits(each, item.form(), layouts, heap)
+    }
     (:record(id), :record(number))
       if has_layout(id, number, layouts, heap) => every i, field in layouts[number].fields {
         fits(field_of(id, layouts[number], i, heap), field.form, layouts, heap)
@@ -40,7 +42,7 @@ internal spec fn fits_as_well(
       and plain_fit(word, b) is some(rival)
       and Int(fit) <= Int(rival)
     (:list(id), :list(a), :list(b)) => every each in heap.items(id) {
-      fits_as_well(each, a, b, layouts, heap)
+      fits_as_well(each, a.form(), b.form(), layouts, heap)
     }
     (:record(id), :record(a), :record(b))
       if has_layout(id, a, layouts, heap)
@@ -87,7 +89,9 @@ internal spec fn is_exact(word: Word, wanted: Form, layouts: [Layout], heap: Hea
     (:int(_), :plain(:i64)) | (:float(_), :plain(:f64)) => true
     (:nil, :plain(:nil)) | (:bool(_), :plain(:bool)) => true
     (:function(_), :plain(:function)) | (:text(_), :plain(:text)) => true
-    (:list(id), :list(item)) => every each in heap.items(id) { is_exact(each, item, layouts, heap) }
+    (:list(id), :list(item)) => every each in heap.items(id) {
+      is_exact(each, item.form(), layouts, heap)
+    }
     (:record(id), :record(number))
       if has_layout(id, number, layouts, heap) => every i, field in layouts[number].fields {
         is_exact(field_of(id, layouts[number], i, heap), field.form, layouts, heap)
@@ -109,7 +113,7 @@ internal spec fn keeps_exact_parts(
   (not is_exact(word, other, layouts, heap) or is_exact(word, chosen, layouts, heap))
     and match (word, chosen, other) {
       (:list(id), :list(a), :list(b)) => every each in heap.items(id) {
-        keeps_exact_parts(each, a, b, layouts, heap)
+        keeps_exact_parts(each, a.form(), b.form(), layouts, heap)
       }
       (:record(id), :record(a), :record(b))
         if has_layout(id, a, layouts, heap)

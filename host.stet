@@ -4,7 +4,12 @@ import ./shapes { Placement, Shapes, first_repeat }
 import ./value { Type }
 
 // A Type whose layouts have been looked up.
-internal type Form = plain(Type) | list(Form) | record(layout: u32)
+internal type Form = plain(Type) | list(Item) | record(layout: u32)
+
+// The form of a list's items. Lists inside it are counted and not boxed, so that `convert` can look
+// a type up without allocating.
+internal type Item { lists: Size, innermost: Innermost }
+type Innermost = plain(Type) | record(layout: u32)
 
 // A parameter or a field.
 internal data Part { name: Text, form: Form }
@@ -100,7 +105,7 @@ internal fn Declarations.form(self, within: Str, type: Type) -> Form fails Build
   claim if succeeds { result.reach() <= @layouts.size }
 
   match type {
-    :list(item) => :list(@form(within, item))
+    :list(item) => :list(@form(within, item).as_item())
     :record(name) => :record(@layout_number(within, name))
     else => :plain(type)
   }
@@ -110,10 +115,33 @@ internal fn Declarations.layout_number(self, within: Str, name: Str) -> u32 fail
   @layout_numbers.get(name) else fail BuildError { mistake: :unknown_layout, name, within }
 }
 
+fn Form.as_item(take self) -> Item {
+  claim result.form() == old self
+
+  match take self {
+    :plain(type) => Item { lists: 0, innermost: :plain(type) }
+    :list(item) => Item { ..item, lists: item.lists + 1 }
+    :record(layout) => Item { lists: 0, innermost: :record(layout) }
+  }
+}
+
+internal inline fn Item.form(self) -> Form {
+  if @lists > 0 { return :list(Item { ..self, lists: @lists - 1 }) }
+  match @innermost {
+    :plain(type) => :plain(type)
+    :record(layout) => :record(layout)
+  }
+}
+
 internal fn Form.describe(self, layouts: [Layout]) -> Text {
+  decreases @nesting()
+
+  claim terminates
+
   match self {
     :plain(type) => type.name
-    :list(item) => "list of {item.describe(layouts)}"
+    // allow(deep-input): it goes no deeper than the type that the host declared.
+    :list(item) => "list of {item.form().describe(layouts)}"
     :record(layout) => layouts[layout].name
   }
 }
@@ -133,7 +161,7 @@ internal spec fn Form.reach(self) -> Int {
 
   match self {
     :plain(_) => 0
-    :list(item) => item.reach()
+    :list(item) => if item.innermost is :record(layout) { layout + 1 } else { 0 }
     :record(layout) => layout + 1
   }
 }
@@ -142,5 +170,5 @@ internal spec fn Form.reach(self) -> Int {
 internal spec fn Form.nesting(self) -> Int {
   claim result >= 0
 
-  if self is :list(item) { item.nesting() + 1 } else { 0 }
+  if self is :list(item) { item.lists + 1 } else { 0 }
 }

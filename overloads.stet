@@ -121,8 +121,11 @@ fn takes_other(word: Word, wanted: Form, layouts: [Layout], heap: Heap) -> Bool 
 
   match (word, wanted) {
     (_, :plain(:any)) | (:function(_), :plain(:function)) | (:text(_), :plain(:text)) => {}
-    (:list(id), :list(item)) => for each in heap.words(id) {
-      if not takes(each, item, layouts, heap) { return false }
+    (:list(id), :list(item)) => {
+      form = item.form()
+      for each in heap.words(id) {
+        if not takes(each, form, layouts, heap) { return false }
+      }
     }
     (:record(id), :record(number)) if heap.shape(id) == layouts[number].placement.shape => {
       layout = layouts[number]
@@ -169,8 +172,11 @@ fn is_as_good_inside(word: Word, one: Form, other: Form, layouts: [Layout], heap
   claim if is_exact(word, one, layouts, heap) { result }
 
   match (word, one, other) {
-    (:list(id), :list(a), :list(b)) => for each in heap.words(id) {
-      if not is_as_good(each, a, b, layouts, heap) { return false }
+    (:list(id), :list(a), :list(b)) => {
+      (form, rival) = (a.form(), b.form())
+      for each in heap.words(id) {
+        if not is_as_good(each, form, rival, layouts, heap) { return false }
+      }
     }
     (:record(id), :record(a), :record(b)) => for i, field in layouts[a].fields {
       invariant if is_exact(word, other, layouts, heap) {

@@ -23,14 +23,14 @@ proof fn still_delivers(
   match (value, word, wanted) {
     (:list(handle), :list(id), :list(item)) => if earlier.handles.span_of(handle) is some(span) {
       prove every i, each in earlier.heap.items(id) {
-        later.delivers_at(span.start + i, each, item, layouts, lower)
+        later.delivers_at(span.start + i, each, item.form(), layouts, lower)
       } by {
         still_delivers(
           earlier,
           later,
           earlier.handles.cell(span.start + i) else :nil,
           each,
-          item,
+          item.form(),
           layouts,
           first,
           lower,
