@@ -1,0 +1,94 @@
+// The numbers inside a list or a record that the host gives have to be of their declared kinds.
+import hostcall { Expr, Host, Machine, Misfit, Request, Script, Type, Value }
+import ./helpers { halver, handle_of, machine_for, request_of, taker, value_of }
+
+fn refusal(edit machine: Machine<Int>, request: Request<Int>, given: Value) -> Text {
+  _ = machine.answer(request, given) catch Misfit(misfit) { return "{misfit}" }
+  "accepted"
+}
+
+test "an integer in a list of f64 is refused, and the request still waits" {
+  var machine = halver()
+  request = request_of(machine.call("main", [:nil]))
+  (ints, floats) = (machine.new_list([:i64(1)]), machine.new_list([:f64(1.0)]))
+  expect refusal(edit machine, request, :list(ints)) == "result[0]: wanted f64, but found int"
+  expect machine.answer(request, :list(floats)) == :done(:f64(0.5))
+}
+
+fn refusal_of_list(item: Type, items: [Value]) -> Text {
+  var machine = taker(:nil, result: :list(item))
+  request = request_of(machine.call("main", [:nil]))
+  list = machine.new_list(items)
+  refusal(edit machine, request, :list(list))
+}
+
+test "the first wrong item is named, as inexact if the type has no equal" {
+  expect refusal_of_list(:i32, [:i64(1), :f64(2.0), :f64(0.5)])
+    == "result[1]: wanted i32, but found float"
+
+  expect refusal_of_list(:i32, [:i64(1), :f64(0.5), :f64(2.0)]) == "result[1]: no i32 equals 0.5"
+  expect refusal_of_list(:any, [:i64(1), :f64(2.0)]) == "accepted"
+}
+
+test "a list that's accepted is shared with the script" {
+  var host = Host<Int>(), script = Script()
+  host.declare(0, "ids", [], :list(:i32))
+  script.define("main", [], (edit body) => body.push(:host("ids", []), :int(3)))
+  var machine = Machine(host, script)
+  request = request_of(machine.call("main", []))
+  made = machine.new_list([:i64(1), :i64(2)])
+  kept = machine.keep(made)
+  expect machine.answer(request, :list(made)) == :done(:nil)
+  expect machine.size(kept) == 3
+}
+
+const points: Expr = :list([
+  :record([("x", :float(1.0)), ("y", :float(2.0))]),
+  :record([("y", :int(4)), ("x", :int(3))]),
+])
+
+// A machine whose main() passes a Path to the host's echo.
+fn echoer() -> Machine<Int> {
+  var host = Host<Int>(), script = Script()
+  host.layout("Point", [("x", :f32), ("y", :f32)])
+  host.layout("Path", [("points", :list(:record("Point"))), ("note", :any)])
+  host.declare(0, "echo", [("p", :record("Path"))], :record("Path"))
+  script.define("main", [], (edit body) => {
+    body.let("given", :record([("points", points), ("note", :list([:int(1)]))]))
+    body.let("echoed", :host("echo", [:local("given")]))
+  })
+
+  Machine(host, script)
+}
+
+test "a script's own argument is refused as the answer, if it had to be converted" {
+  var machine = echoer()
+  request = request_of(machine.call("main", []))
+  path = machine.args(request)[0]
+  expect refusal(edit machine, request, path) == "result.points[1].x: wanted f32, but found int"
+}
+
+test "a new record's fields are checked in the same way, and its plain numbers convert" {
+  var machine = echoer()
+  request = request_of(machine.call("main", []))
+  given = machine.parts(handle_of(machine.args(request)[0]))[0]
+  expect machine.new_record("Path", [given, :nil]) fails Misfit {
+    path: "Path.points[1].x",
+    reason: :wrong_kind(:int, "f32"),
+  }
+
+  point = machine.new_record("Point", [:i64(3), :i64(4)])
+  expect machine.field(point, "x") == :f64(3.0) and machine.field(point, "y") == :f64(4.0)
+}
+
+test "one list can't be both a list of i64 and a list of f64" {
+  var host = Host<Int>()
+  host.layout("Pair", [("a", :list(:i64)), ("b", :list(:f64))])
+  host.declare(0, "echo", [("p", :any)], :record("Pair"))
+  var machine =
+    machine_for(host, :host("echo", [:record([("a", :local("x")), ("b", :local("x"))])]))
+  list = machine.new_list([:i64(1)])
+  request = request_of(machine.call("main", [:list(list)]))
+  both = machine.args(request)[0]
+  expect refusal(edit machine, request, both) == "result.b[0]: wanted f64, but found int"
+}
