@@ -26,6 +26,30 @@ internal spec fn fits(word: Word, wanted: Form, layouts: [Layout], heap: Heap) -
   }
 }
 
+// Whether a value has a float wherever an f32 or an f64 is declared, and an integer wherever
+// another type of number is.
+internal spec fn has_declared_kinds(
+  word: Word,
+  declared: Form,
+  layouts: [Layout],
+  heap: Heap,
+) -> Bool {
+  decreases (declared.reach(), declared.nesting())
+
+  match (word, declared) {
+    (_, :plain(:f32 | :f64)) => word is :float(_)
+    (_, :plain(type)) => word is :int(_) or not type.is_number()
+    (:list(id), :list(item)) => every each in heap.items(id) {
+      has_declared_kinds(each, item.form(), layouts, heap)
+    }
+    (:record(id), :record(number))
+      if has_layout(id, number, layouts, heap) => every i, field in layouts[number].fields {
+        has_declared_kinds(field_of(id, layouts[number], i, heap), field.form, layouts, heap)
+      }
+    else => false
+  }
+}
+
 // Of two types that can take a value, whether `one` is at least as good for every part of it.
 internal spec fn fits_as_well(
   word: Word,

@@ -10,9 +10,10 @@ import ./boundary { Boundary, stands_for }
 import ./bytecode { Bytecode }
 import ./compile { compile }
 import ./errors
-import ./fitting { fits }
+import ./fitting { fits, has_declared_kinds }
 import ./handles { Handles, Span }
-import ./host { Declarations }
+import ./heap { Heap }
+import ./host { Declarations, Form }
 import ./interpreter { Frame, Thread }
 import ./overloads { Call, Chooser }
 import ./script
@@ -205,6 +206,12 @@ pub fn Machine.answer(edit self, request: Request<Tag>, given: Value) -> Step<Ta
     (old @waiting).last() is some(last)
       and caller == last.caller
       and stands_for(given, word, old @boundary.handles)
+  }
+
+  // Each number in it, however deep, is of the kind that was declared for that function's result.
+  claim before Thread.resume(_, _, word) {
+    (old self).awaited_form() is some(form)
+      and has_declared_kinds(word, form, old @declarations.layouts, old @boundary.heap)
   }
 
   waiting = @innermost(request)
@@ -405,6 +412,15 @@ pub fn Machine.new_record(edit self, layout_name: Str, fields: [Value]) -> Handl
     fails BuildError | Misfit | Misuse {
   claim if fails { @is_as(old self) }
 
+  // Each number in a field, however deep, is of the kind that the layout declares.
+  claim before Heap.new_record(heap, _, words) {
+    if (old @declarations).layout_number("new_record", layout_name) returns number {
+      every i, field in (old @declarations).layouts[number].fields {
+        i < words.size and has_declared_kinds(words[i], field.form, old @declarations.layouts, heap)
+      }
+    }
+  }
+
   @collect_if_needed()
   layouts = @declarations.layouts
   layout = layouts[@declarations.layout_number("new_record", layout_name)]
@@ -502,6 +518,12 @@ pub fn Machine.object_count(self) -> Int { @boundary.heap.object_count() }
 
 spec fn Machine.is_innermost(self, request: Request<Tag>) -> Bool {
   @waiting.last() is some(last) and last.scope == request.scope
+}
+
+// The declared result of the function that the innermost request is for.
+spec fn Machine.awaited_form(self) -> Form? {
+  last = try @waiting.last()
+  (try @declarations.signatures.get(last.signature)).result
 }
 
 // The outer requests wait as they did, and if the step is a request, it's now the innermost.

@@ -1,6 +1,8 @@
 // The numbers inside a list or a record that the host gives have to be of their declared kinds.
 import hostcall { Expr, Host, Machine, Misfit, Request, Script, Type, Value }
+import random
 import ./helpers { halver, handle_of, machine_for, request_of, taker, value_of }
+import ./samples { Pattern, Refusal, draw_pattern }
 
 fn refusal(edit machine: Machine<Int>, request: Request<Int>, given: Value) -> Text {
   _ = machine.answer(request, given) catch Misfit(misfit) { return "{misfit}" }
@@ -91,4 +93,39 @@ test "one list can't be both a list of i64 and a list of f64" {
   request = request_of(machine.call("main", [:list(list)]))
   both = machine.args(request)[0]
   expect refusal(edit machine, request, both) == "result.b[0]: wanted f64, but found int"
+}
+
+// Gives a drawn list as a field and as an answer. Returns the model's refusal, if it has one.
+fn check_against_model(seed: u32) -> Refusal? {
+  var rng = random.new(seed)
+  pattern = Pattern.list(draw_pattern(edit rng, 3))
+  value = pattern.draw_value(edit rng, slips: 0.1)
+  var machine = pattern.machine_with(value).1
+  given = value_of(machine.call("make", []))
+  var as_field: Refusal? = none, as_answer: Refusal? = none
+  _ = machine.new_record("Box", [given]) catch Misfit(misfit) {
+    as_field = (misfit.path, misfit.reason.name)
+  }
+
+  request = request_of(machine.call("ask", []))
+  _ = machine.answer(request, given) catch Misfit(misfit) {
+    as_answer = (misfit.path, misfit.reason.name)
+  }
+
+  expect as_field == pattern.refusal_to_share(value, "Box.inside")
+  expect as_answer == pattern.refusal_to_share(value, "result")
+  as_answer
+}
+
+test "a value is refused just if some part is wrong, and the first is named" (seed: u32) {
+  _ = check_against_model(seed)
+}
+
+test "the drawn values are accepted, inexact and of the wrong kind, each many times" {
+  var endings = Map<Text, Int>()
+  for seed in 0..2000 {
+    endings.increment(check_against_model(u32(seed))?.1 else "accepted")
+  }
+
+  expect endings.size == 3 and endings.all((_, count) => count >= 20)
 }

@@ -1,4 +1,4 @@
-// Draws nested types, and script values for them.
+// Draws nested types and script values for them, and says what the machine should make of each.
 import hostcall { Expr, Host, Machine, Script, Type }
 import random
 
@@ -8,6 +8,27 @@ pub type Pattern = plain(Type) | list(Pattern) | pair(Pattern, Pattern)
 const integers: List<Type> = [:i8, :i16, :i32, :i64, :u8, :u16, :u32, :u64]
 const floats: List<Type> = [:f32, :f64]
 const others: List<Type> = [:nil, :bool, :text, :function, :any]
+
+const signed: List<Type> = [:i8, :i16, :i32, :i64]
+
+// Each number as an integer, if a script has one, and as a float, and the types that have it.
+table Number | int: Int?  | float: F64                  | types: List<Type> {
+  one        | 1          | 1.0                         | integers + floats
+  hundred    | 100        | 100.0                       | integers + floats
+  negative   | -3         | -3.0                        | signed + floats
+  odd        | 16_777_217 | 16_777_217.0                | [:i32, :i64, :u32, :u64, :f64]
+  half       | none       | 0.5                         | floats
+  tenth      | none       | 0.1                         | [:f64]
+  two_to_63  | none       | 9_223_372_036_854_775_808.0 | [:u64, :f32, :f64]
+}
+
+fn Number.as_kind_of(self, type: Type) -> Expr? {
+  if floats.has(type) { :float(@float) } else { :int(try @int) }
+}
+
+fn number_in(value: Expr) -> Number? {
+  Number.all.first_where(each => each.as_kind_of(:i64) == value or each.as_kind_of(:f64) == value)
+}
 
 pub fn draw_pattern(edit rng: random.Rng, depth: Size) -> Pattern {
   if depth == 0 or rng.chance(0.2) {
@@ -19,18 +40,24 @@ pub fn draw_pattern(edit rng: random.Rng, depth: Size) -> Pattern {
   if rng.chance(0.5) { :list(first) } else { :pair(first, draw_pattern(edit rng, depth - 1)) }
 }
 
-// Draws a value of the type.
-pub fn Pattern.draw_value(self, edit rng: random.Rng) -> Expr {
+// Draws a value of the type, but for the parts that are wrong, each by a chance of `slips`. A
+// number is three times as likely to be of the other kind.
+pub fn Pattern.draw_value(self, edit rng: random.Rng, slips: F64 = 0.0) -> Expr {
+  if rng.chance(slips) { return draw_pattern(edit rng, 1).draw_value(edit rng) }
   match self {
     :plain(:nil) => :nil
     :plain(:bool) => :bool(true)
     :plain(:text) => :text("a")
     :plain(:function) => :function("make")
     :plain(:any) => :list([:int(1), :float(2.0)])
-    :plain(:f32 | :f64) => :float(F64(rng.below(100)))
-    :plain(_) => :int(rng.below(100))
-    :list(item) => :list(List.filled_by(rng.below(4), _ => item.draw_value(edit rng)))
-    :pair(left, right) => pair(left.draw_value(edit rng), right.draw_value(edit rng))
+    :plain(type) => {
+      other: Type = if floats.has(type) { :i64 } else { :f64 }
+      kind = if rng.chance(3.0 * slips) { other } else { type }
+      numbers = Number.all.filter(each => each.types.has(type))
+      rng.choice(numbers.filter_map(each => each.as_kind_of(kind))) else panic("each type has 1")
+    }
+    :list(item) => :list(List.filled_by(rng.below(4), _ => item.draw_value(edit rng, slips)))
+    :pair(left, right) => pair(left.draw_value(edit rng, slips), right.draw_value(edit rng, slips))
   }
 }
 
@@ -51,15 +78,54 @@ fn Pattern.declare(self, edit host: Host<Int>, name: Str) -> Type {
 }
 
 // Returns the declared type, and a machine whose make() returns the value and whose ask() returns
-// the host's answer of that type.
+// the host's answer of that type. Its layout Box has one field of that type, named `inside`.
 pub fn Pattern.machine_with(self, value: Expr) -> (Type, Machine<Int>) {
   var host = Host<Int>(), script = Script()
 
   // With `right` named first, a pair's fields aren't stored in the layout's order either.
   host.layout("First", [("right", :nil)])
   type = @declare(edit host, "Pair")
+  host.layout("Box", [("inside", type)])
   host.declare(0, "get", [], type)
   script.define("make", [], (edit body) => body.return(value))
   script.define("ask", [], (edit body) => body.return(:host("get", [])))
   (type, Machine(host, script))
+}
+
+// A part of a value that the type doesn't look inside.
+data Leaf { path: Text, pattern: Pattern, value: Expr }
+
+// In item order, and the layout's field order.
+fn Pattern.leaves(self, value: Expr, path: Str) -> List<Leaf> {
+  match (self, value) {
+    (:list(item), :list(items)) =>
+      List.filled_by(items.size, i => item.leaves(items[i], "{path}[{i}]")).join([])
+    (:pair(left, right), :record(fields)) =>
+      left.leaves(fields[1].1, "{path}.left") + right.leaves(fields[0].1, "{path}.right")
+    else => [Leaf { path, pattern: self, value }]
+  }
+}
+
+// Where a value is refused, and the name of the reason.
+pub type Refusal = (Text, Text)
+
+fn Leaf.refusal_to_convert(self) -> Refusal? {
+  wanted = if @pattern is :plain(type) { type.name } else { @pattern.name }
+  if wanted == "any" or wanted == @value.name { return none }
+  if @pattern is :plain(type) and not others.has(type) and number_in(@value) is some(number) {
+    return if number.types.has(type) { none } else { (@path, "inexact") }
+  }
+
+  (@path, "wrong_kind")
+}
+
+fn Leaf.refusal_to_share(self) -> Refusal? {
+  if @refusal_to_convert() is some(refusal) { return refusal }
+  :plain(type) = @pattern else panic("a leaf never converts to a list or a pair")
+  is_wrong = if @value is :int(_) { floats.has(type) } else { integers.has(type) }
+  if is_wrong { (@path, "wrong_kind") } else { none }
+}
+
+pub fn Pattern.refusal_to_share(self, value: Expr, path: Str) -> Refusal? {
+  @leaves(value, path).filter_map(leaf => leaf.refusal_to_share()).first()
 }
