@@ -58,6 +58,8 @@ A handle belongs to the innermost open scope. Each request has a scope that clos
 
 A script's mistake is a `:failed` step. The host's own mistake is a failure: a `BuildError` for a name, a `Misfit` with a path for a value, or a `Misuse` such as an expired handle. The machine can carry on after any of them. But answer or reject every request, even when your own code fails, since those outside it wait until you do.
 
+A plain number that you give to `answer` or `new_record` becomes its declared type. But a list or a record is shared with the script and never changed, so it's refused unless it already has a float wherever `:f32` or `:f64` is declared, and an integer wherever an integer type is. `:any` takes both.
+
 Of the overloads that can take a call's arguments, the one that's at least as good for every argument is chosen. From best to worst, an argument fits exactly (a script's integers are i64 and its floats f64), as another size of the same kind of number, as the other kind, or as `:any`. Each item of a list and each field of a record counts as an argument does. If no overload is the best for all of them, the call is refused as ambiguous.
 
 It isn't a sandbox. `max_call_depth` stops a runaway recursion in the script, and `max_host_depth` one that goes through the host, but nothing limits a script's time or heap. A conversion's size is unlimited too, and a list is converted once for each place where it appears: one that holds itself 300 times takes 1.3 GB as a list of lists of lists.

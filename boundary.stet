@@ -2,7 +2,7 @@
 part proofs/boundary
 
 import ./errors { Misfit, Misuse, Reason }
-import ./fitting { field_of, fits, has_layout }
+import ./fitting { field_of, fits, has_declared_kinds, has_layout }
 import ./handles { Handle, Handles, Span }
 import ./heap { Heap }
 import ./host { Form, Layout, Part, are_ordered }
@@ -10,6 +10,10 @@ import ./number
 import ./value { Kind, Type, Value, Word }
 
 internal data Boundary { handles: Handles, heap: Heap }
+
+// What a value is checked for. One that's shared with a script stays as it is, so its numbers have
+// to be of their declared kinds already.
+internal type Purpose = convert | share
 
 // Converts a request's arguments, and keeps them in the innermost scope.
 internal inline fn Boundary.convert_arguments(
@@ -234,7 +238,7 @@ internal fn Boundary.first_misfit(
   proved require are_ordered(layouts)
 
   for i, word in words {
-    @check(word, parameters[i].form, layouts) catch misfit {
+    @check(word, parameters[i].form, layouts, :convert) catch misfit {
       return misfit.inside(parameters[i].name)
     }
   }
@@ -242,30 +246,41 @@ internal fn Boundary.first_misfit(
   none
 }
 
-// Fails as `convert` would, but only reads, so a value that fits takes no memory.
-internal inline fn Boundary.check(self, word: Word, wanted: Form, layouts: [Layout]) fails Misfit {
+// Fails at the first part that's wrong for the purpose. It only reads, so a value that fits takes
+// no memory.
+internal inline fn Boundary.check(
+  self,
+  word: Word,
+  wanted: Form,
+  layouts: [Layout],
+  purpose: Purpose,
+) fails Misfit {
   proved require are_ordered(layouts)
   decreases (wanted.reach(), wanted.nesting(), 1)
 
   claim terminates
-  claim succeeds == fits(word, wanted, layouts, @heap)
+  claim succeeds == @suits(word, wanted, layouts, purpose)
 
   // allow(deep-input): it goes no deeper than the type that the host declared.
-  if scalar(word, wanted) is none { @check_other(word, wanted, layouts) }
+  if scalar(word, wanted) is none { return @check_other(word, wanted, layouts, purpose) }
+  if purpose is :share and (word is :float(_)) != (wanted is :plain(:f32 | :f64)) {
+    fail Misfit { path: "", reason: :wrong_kind(word.kind(), wanted.describe(layouts)) }
+  }
 }
 
-fn Boundary.check_other(self, word: Word, wanted: Form, layouts: [Layout]) fails Misfit {
+fn Boundary.check_other(self, word: Word, wanted: Form, layouts: [Layout], purpose: Purpose)
+    fails Misfit {
   proved require are_ordered(layouts) and not (wanted is :plain(type) and takes_scalar(type, word))
   decreases (wanted.reach(), wanted.nesting(), 0)
 
-  claim succeeds == fits(word, wanted, layouts, @heap)
+  claim succeeds == @suits(word, wanted, layouts, purpose)
 
   match (word, wanted) {
     (_, :plain(:any)) | (:function(_), :plain(:function)) | (:text(_), :plain(:text)) => {}
     (:list(id), :list(item)) => {
       form = item.form()
       for i, each in @heap.words(id) {
-        @check(each, form, layouts) catch misfit { fail misfit.inside("[{i}]") }
+        @check(each, form, layouts, purpose) catch misfit { fail misfit.inside("[{i}]") }
       }
     }
     (:record(id), :record(number)) => {
@@ -273,7 +288,9 @@ fn Boundary.check_other(self, word: Word, wanted: Form, layouts: [Layout]) fails
       if @heap.shape(id) != layout.placement.shape { fail @wrong_shape(id, layout) }
       for i, field in layout.fields {
         each = @heap.words(id)[layout.placement.positions[i]]
-        @check(each, field.form, layouts) catch misfit { fail misfit.inside(".{field.name}") }
+        @check(each, field.form, layouts, purpose) catch misfit {
+          fail misfit.inside(".{field.name}")
+        }
       }
     }
     else => fail Misfit { path: "", reason: reason_against(word, wanted, layouts) }
@@ -332,17 +349,16 @@ internal inline fn Boundary.to_declared_word(
   claim if @to_word(given) returns word {
     is_too_large =
       declared is :plain(:u64) and word is :float(x) and x >= 9_223_372_036_854_775_808.0
-    succeeds == (fits(word, declared, layouts, @heap) and not is_too_large)
+    purpose: Purpose = if declared is :plain(_) { :convert } else { :share }
+    succeeds == (@suits(word, declared, layouts, purpose) and not is_too_large)
   }
 
   // A script gets a float where it was promised one, and an integer for any other type of number.
-  claim if succeeds and declared is :plain(type) and type.is_number() {
-    if type is :f32 | :f64 { result is :float(_) } else { result is :int(_) }
-  }
+  claim if succeeds { has_declared_kinds(result, declared, layouts, @heap) }
 
   word = @to_word(given)
   if scalar(word, declared) is some(converted) { return @to_word(converted) }
-  @check(word, declared, layouts)
+  @check(word, declared, layouts, :share)
   word
 }
 
@@ -359,6 +375,17 @@ internal fn Boundary.held_as(self, handle: Handle, wanted: Kind) -> Word fails M
 // Returns the position in the heap of a held text, list or record.
 internal fn Boundary.object(self, handle: Handle, wanted: Kind) -> u32 fails Misuse {
   @held_as(handle, wanted).object() else panic("only the kinds in the heap are asked for")
+}
+
+internal spec fn Boundary.suits(
+  self,
+  word: Word,
+  wanted: Form,
+  layouts: [Layout],
+  purpose: Purpose,
+) -> Bool {
+  fits(word, wanted, layouts, @heap)
+    and (purpose is :convert or has_declared_kinds(word, wanted, layouts, @heap))
 }
 
 // Whether a type has a value that needs no handle and is the same as a script's.

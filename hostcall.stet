@@ -462,7 +462,7 @@ pub fn Machine.convert(edit self, given: Value, wanted: Type) -> Value
   form = @declarations.form("convert", wanted)
   {
     word = @boundary.to_word(given)
-    @boundary.check(word, form, @declarations.layouts)
+    @boundary.check(word, form, @declarations.layouts, :convert)
     @boundary.convert(word, form, @declarations.layouts)
   } catch Misfit(misfit) {
     fail misfit.inside("value")

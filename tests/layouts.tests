@@ -51,7 +51,8 @@ test "fields arrive converted, in the layout's order" {
 
   kept = machine.keep(last)
   expect machine.parts(kept) fails :not_converted
-  _ = machine.answer(request, :record(first))
+  reply = machine.new_record("Point", [:i16(1), :f32(2.0)])
+  _ = machine.answer(request, :record(reply))
   expect machine.parts(first) fails :expired_handle
 }
 

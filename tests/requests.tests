@@ -53,10 +53,11 @@ test "negative zero keeps its sign, from the host to the script and back, twice"
 
 test "a list that's given as an answer is shared, and its numbers stay as they are" {
   var machine = taker(:nil, result: :list(:f64))
-  list = machine.new_list([:i64(2)])
+  (ints, floats) = (machine.new_list([:i64(2)]), machine.new_list([:f64(2.0)]))
   request = request_of(machine.call("main", [:nil]))
-  returned = handle_of(value_of(machine.answer(request, :list(list))))
-  expect machine.item(returned, 0) == :i64(2)
+  expect machine.answer(request, :list(ints)) fails Misfit { path: "result[0]", .. }
+  returned = handle_of(value_of(machine.answer(request, :list(floats))))
+  expect machine.item(ints, 0) == :i64(2) and machine.item(returned, 0) == :f64(2.0)
 }
 
 test "a refusal names the function and the argument that it's about" {

@@ -40,8 +40,12 @@ pub fn draw_pattern(edit rng: random.Rng, depth: Size) -> Pattern {
   if rng.chance(0.5) { :list(first) } else { :pair(first, draw_pattern(edit rng, depth - 1)) }
 }
 
-// Draws a value of the type, but for the parts that are wrong, each by a chance of `slips`. A
-// number is three times as likely to be of the other kind.
+fn draw_number(edit rng: random.Rng, numbers: [Number], kind: Type) -> Expr {
+  rng.choice(numbers.filter_map(each => each.as_kind_of(kind))) else panic("every type has 1")
+}
+
+// Draws a value of the type. Each part ignores its type by a chance of `slips`, and a number does
+// so more often.
 pub fn Pattern.draw_value(self, edit rng: random.Rng, slips: F64 = 0.0) -> Expr {
   if rng.chance(slips) { return draw_pattern(edit rng, 1).draw_value(edit rng) }
   match self {
@@ -50,12 +54,9 @@ pub fn Pattern.draw_value(self, edit rng: random.Rng, slips: F64 = 0.0) -> Expr 
     :plain(:text) => :text("a")
     :plain(:function) => :function("make")
     :plain(:any) => :list([:int(1), :float(2.0)])
-    :plain(type) => {
-      other: Type = if floats.has(type) { :i64 } else { :f64 }
-      kind = if rng.chance(3.0 * slips) { other } else { type }
-      numbers = Number.all.filter(each => each.types.has(type))
-      rng.choice(numbers.filter_map(each => each.as_kind_of(kind))) else panic("each type has 1")
-    }
+    :plain(_) if rng.chance(4.0 * slips) =>
+      draw_number(edit rng, Number.all, if rng.chance(0.5) { :i64 } else { :f64 })
+    :plain(type) => draw_number(edit rng, Number.all.filter(each => each.types.has(type)), type)
     :list(item) => :list(List.filled_by(rng.below(4), _ => item.draw_value(edit rng, slips)))
     :pair(left, right) => pair(left.draw_value(edit rng, slips), right.draw_value(edit rng, slips))
   }
