@@ -12,6 +12,7 @@ None.
 6. A simple crossing allocates nothing. That's a request and its answer, or a call of mine and its result, that makes no new script value. The machine's stacks still grow when they're needed deeper or wider than ever before, and `keep` may allocate when more is kept than ever before.
 7. A refusal leaves no handle or scope behind.
 8. When a script gets my answer, every number in it is of the kind that I declared, however deep, and equals the one that I gave.
+9. A copy made as a type is accepted as an answer of that type, and making it changes no value that already exists.
 
 ## Other rules
 - NaN and the infinities convert to f32 and f64, and to no integer type.
@@ -24,6 +25,8 @@ None.
 - A list's or a record's converted parts are a snapshot, and belong to the handle from that conversion. A handle from `keep` or `close_scope_except` has none until it's converted again. Releasing a handle doesn't release the handles among its parts.
 - A list or a record that the host passes is shared with the script.
 - A refusal names the first wrong part, in item order and the layout's field order. A number of the wrong kind inside an answer or a new record's field is refused as inexact if its type has no equal number, and otherwise as the wrong kind.
+- `copy_as` refuses what `convert` refuses, with the same misfit. Only if there's none does it refuse a float of 2^63 or more as a u64, as inexact: "no i64 equals" it, as for a plain answer.
+- `copy_as` leaves one handle at most, in the innermost scope, with no converted parts. A plain number comes back as the case that its type names, as from `convert`.
 - A layout can only use layouts that were declared before it.
 - Closing a scope, or answering a request, also closes the scopes that were left open inside it. A scope can't be closed while a request inside it is waiting.
 - A handle, a scope or a request from another machine is refused as expired. That rests on a random 62-bit start, so it could fail by a very remote chance.

@@ -51,18 +51,18 @@ demo/main.stet is a longer host, with overloads, calls back into the script, and
 | Run it | `machine.call`, or `call_held` with a handle. Each returns `:done(value)`, `:request(request)` or `:failed(fault)` |
 | Serve a request | `args`, and then `answer` or `reject`, which return the same |
 | Read a value | `text`; `parts` for a converted list or record; `size`, `item` and `field` for one as it is now; `convert` to check a result against a type |
-| Make a value | `new_text`, `new_list`, `new_record`, `function` |
+| Make a value | `new_text`, `new_list`, `new_record`, `function`; `copy_as` to copy one as a type |
 | Decide how long a handle lasts | `open_scope`, `close_scope`, `close_scope_except`, `keep`, `release` |
 
 A handle belongs to the innermost open scope. Each request has a scope that closes with its answer, so `keep` a handle that you need later. With no scope open, a handle lasts as long as the machine, so open one around calls that return texts, lists, records or functions, or `release` each result. Only closing a scope frees the `parts` of what was converted in it.
 
 A script's mistake is a `:failed` step. The host's own mistake is a failure: a `BuildError` for a name, a `Misfit` with a path for a value, or a `Misuse` such as an expired handle. The machine can carry on after any of them. But answer or reject every request, even when your own code fails, since those outside it wait until you do.
 
-A plain number that you give to `answer` or `new_record` becomes its declared type. But a list or a record is shared with the script and never changed, so it's refused unless it already has a float wherever `:f32` or `:f64` is declared, and an integer wherever an integer type is. `:any` takes both.
+A plain number that you give to `answer` or `new_record` becomes its declared type. But a list or a record is shared with the script and never changed, so it's refused unless it already has a float wherever `:f32` or `:f64` is declared, and an integer wherever an integer type is. `:any` takes both. To hand back what a script gave you, answer with `machine.copy_as(value, type)`. Each list and record that the type describes is then new, once for each place where it appears, and each number is of its declared kind. What's under an `:any` is shared.
 
 Of the overloads that can take a call's arguments, the one that's at least as good for every argument is chosen. From best to worst, an argument fits exactly (a script's integers are i64 and its floats f64), as another size of the same kind of number, as the other kind, or as `:any`. Each item of a list and each field of a record counts as an argument does. If no overload is the best for all of them, the call is refused as ambiguous.
 
-It isn't a sandbox. `max_call_depth` stops a runaway recursion in the script, and `max_host_depth` one that goes through the host, but nothing limits a script's time or heap. A conversion's size is unlimited too, and a list is converted once for each place where it appears: one that holds itself 300 times takes 1.3 GB as a list of lists of lists.
+It isn't a sandbox. `max_call_depth` stops a runaway recursion in the script, and `max_host_depth` one that goes through the host, but nothing limits a script's time or heap. A conversion's size is unlimited too, as is a copy's, and a list is converted once for each place where it appears: one that holds itself 300 times takes 1.3 GB as a list of lists of lists.
 
 ## Speed
 bench/main.stet makes ten million of each kind of crossing. On a shared Xeon server, a pass of its loop took about 10 ns with no crossing, 50 to 65 ns with a request for two numbers and its answer, 70 to 90 ns through an overload, and 75 to 105 ns with a record.

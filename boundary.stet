@@ -329,8 +329,12 @@ internal inline fn Boundary.to_word(self, given: Value) -> Word fails Misfit | M
     :text(handle) => @held_as(handle, :text)
     :list(handle) => @held_as(handle, :list)
     :record(handle) => @held_as(handle, :record)
-    else => number.to_word(given) else fail Misfit { path: "", reason: :inexact(given, "i64") }
+    else => number_to_word(given)
   }
+}
+
+internal inline fn number_to_word(given: Value) -> Word fails Misfit {
+  number.to_word(given) else fail Misfit { path: "", reason: :inexact(given, "i64") }
 }
 
 // Takes a value from the host as a declared type, so that 2 becomes 2.0 where an f64 was promised.

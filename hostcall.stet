@@ -9,6 +9,7 @@ pub module
 import ./boundary { Boundary, stands_for }
 import ./bytecode { Bytecode }
 import ./compile { compile }
+import ./copying { copy_value }
 import ./errors
 import ./fitting { fits, has_declared_kinds }
 import ./handles { Handles, Span }
@@ -465,6 +466,20 @@ pub fn Machine.convert(edit self, given: Value, wanted: Type) -> Value
     @boundary.check(word, form, @declarations.layouts, :convert)
     @boundary.convert(word, form, @declarations.layouts)
   } catch Misfit(misfit) {
+    fail misfit.inside("value")
+  }
+}
+
+// Copies a value as a type, so that it can be given as an answer or a field of that type. Each list
+// and record that the type describes is new, and each number is of its declared kind. What's under
+// an `any` is shared.
+pub fn Machine.copy_as(edit self, given: Value, wanted: Type) -> Value
+    fails BuildError | Misfit | Misuse {
+  claim if fails { @is_as(old self) }
+
+  form = @declarations.form("copy_as", wanted)
+  @collect_if_needed()
+  copy_value(edit @boundary, given, form, @declarations.layouts) catch Misfit(misfit) {
     fail misfit.inside("value")
   }
 }

@@ -9,12 +9,15 @@ fn refusal(edit machine: Machine<Int>, request: Request<Int>, given: Value) -> T
   "accepted"
 }
 
-test "an integer in a list of f64 is refused, and the request still waits" {
+test "an integer in a list of f64 is refused, and the request still waits for its copy" {
   var machine = halver()
   request = request_of(machine.call("main", [:nil]))
-  (ints, floats) = (machine.new_list([:i64(1)]), machine.new_list([:f64(1.0)]))
+  ints = machine.new_list([:i64(1)])
   expect refusal(edit machine, request, :list(ints)) == "result[0]: wanted f64, but found int"
-  expect machine.answer(request, :list(floats)) == :done(:f64(0.5))
+  floats = machine.copy_as(:list(ints), :list(:f64))
+  kept = machine.keep(ints)
+  expect machine.answer(request, floats) == :done(:f64(0.5))
+  expect machine.item(kept, 0) == :i64(1)
 }
 
 fn refusal_of_list(item: Type, items: [Value]) -> Text {
@@ -49,7 +52,9 @@ const points: Expr = :list([
   :record([("y", :int(4)), ("x", :int(3))]),
 ])
 
-// A machine whose main() passes a Path to the host's echo.
+fn point_in(path: Str, index: Int) -> Expr { :item(:field(:local(path), "points"), :int(index)) }
+
+// A machine whose main() passes a Path to the host's echo, and compares it with the answer.
 fn echoer() -> Machine<Int> {
   var host = Host<Int>(), script = Script()
   host.layout("Point", [("x", :f32), ("y", :f32)])
@@ -58,16 +63,27 @@ fn echoer() -> Machine<Int> {
   script.define("main", [], (edit body) => {
     body.let("given", :record([("points", points), ("note", :list([:int(1)]))]))
     body.let("echoed", :host("echo", [:local("given")]))
+    body.return(:list([
+      :divide(:field(point_in("echoed", 1), "x"), :int(2)),
+      :divide(:field(point_in("given", 1), "x"), :int(2)),
+      :equal(:field(:local("echoed"), "note"), :field(:local("given"), "note")),
+      :equal(point_in("echoed", 0), point_in("given", 0)),
+    ]))
   })
 
   Machine(host, script)
 }
 
-test "a script's own argument is refused as the answer, if it had to be converted" {
+test "a script's own argument has to be copied to be the answer, if it had to be converted" {
   var machine = echoer()
   request = request_of(machine.call("main", []))
   path = machine.args(request)[0]
   expect refusal(edit machine, request, path) == "result.points[1].x: wanted f32, but found int"
+
+  copied = machine.copy_as(path, :record("Path"))
+  returned = value_of(machine.answer(request, copied))
+  found = handle_of(machine.convert(returned, :list(:any)))
+  expect machine.parts(found) == [:f64(1.5), :i64(1), :bool(true), :bool(false)]
 }
 
 test "a new record's fields are checked in the same way, and its plain numbers convert" {
@@ -83,7 +99,7 @@ test "a new record's fields are checked in the same way, and its plain numbers c
   expect machine.field(point, "x") == :f64(3.0) and machine.field(point, "y") == :f64(4.0)
 }
 
-test "one list can't be both a list of i64 and a list of f64" {
+test "one list can't be both a list of i64 and a list of f64, but its copies can" {
   var host = Host<Int>()
   host.layout("Pair", [("a", :list(:i64)), ("b", :list(:f64))])
   host.declare(0, "echo", [("p", :any)], :record("Pair"))
@@ -93,6 +109,12 @@ test "one list can't be both a list of i64 and a list of f64" {
   request = request_of(machine.call("main", [:list(list)]))
   both = machine.args(request)[0]
   expect refusal(edit machine, request, both) == "result.b[0]: wanted f64, but found int"
+
+  copied = machine.copy_as(both, :record("Pair"))
+  returned = handle_of(value_of(machine.answer(request, copied)))
+  a = handle_of(try machine.field(returned, "a"))
+  b = handle_of(try machine.field(returned, "b"))
+  expect machine.item(a, 0) == :i64(1) and machine.item(b, 0) == :f64(1.0)
 }
 
 // Gives a drawn list as a field and as an answer. Returns the model's refusal, if it has one.

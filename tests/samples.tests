@@ -14,6 +14,7 @@ const signed: List<Type> = [:i8, :i16, :i32, :i64]
 // Each number as an integer, if a script has one, and as a float, and the types that have it.
 table Number | int: Int?  | float: F64                  | types: List<Type> {
   one        | 1          | 1.0                         | integers + floats
+  two        | 2          | 2.0                         | integers + floats
   hundred    | 100        | 100.0                       | integers + floats
   negative   | -3         | -3.0                        | signed + floats
   odd        | 16_777_217 | 16_777_217.0                | [:i32, :i64, :u32, :u64, :f64]
@@ -129,4 +130,23 @@ fn Leaf.refusal_to_share(self) -> Refusal? {
 
 pub fn Pattern.refusal_to_share(self, value: Expr, path: Str) -> Refusal? {
   @leaves(value, path).filter_map(leaf => leaf.refusal_to_share()).first()
+}
+
+fn Leaf.is_too_large(self) -> Bool { @pattern is :plain(:u64) and number_in(@value) == :two_to_63 }
+
+pub fn Pattern.refusal_to_copy(self, value: Expr) -> Refusal? {
+  leaves = @leaves(value, "value")
+  leaves.filter_map(leaf => leaf.refusal_to_convert()).first()
+    else ((try leaves.first_where(leaf => leaf.is_too_large())).path, "inexact")
+}
+
+pub fn Pattern.copy_of(self, value: Expr) -> Expr {
+  match (self, value) {
+    (:list(item), :list(items)) => :list(items.map(each => item.copy_of(each)))
+    (:pair(left, right), :record(fields)) =>
+      pair(left.copy_of(fields[1].1), right.copy_of(fields[0].1))
+    (:plain(type), _) if not others.has(type) =>
+      number_in(value)?.as_kind_of(type) else panic("it wasn't refused")
+    else => value
+  }
 }
