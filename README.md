@@ -76,9 +76,14 @@ The proofs are about calls that return. Indexes and sums inside the machine are 
 - A request is made with the script's own arguments, as their declared types. No number in them changes, however deep in lists and records it is. The same goes for what `convert` returns.
 - A script's call is refused only if an argument doesn't fit, or no overload is the best. A number fits an integer type or an f64 whenever that type has its equal, and an f32 whenever the nearest f32 equals it.
 - The arguments of `call` and `call_held`, and an answer, are handed to the interpreter unchanged.
-- Converting a value, and working out how well it fits, both end, even if it has a cycle.
+- Every number in an answer is of the kind that its function's result declares, however deep it is, and so is every number in the fields that `new_record` accepts. An answer to the innermost request is accepted if it fits and already has those kinds, unless it's a u64 of 2^63 or more.
+- Checking, converting or copying a value, and working out how well it fits, all end, even if it has a cycle.
 
-In these proofs a float equals an integer if each converts to the other, or from 2^63 up, if the float converts to it. The two zeros are equal, and so are all NaNs. A model that works on a float's bits tests that this is true equality, and that an f32 refuses nothing that it has room for. Also only tested are that the arguments are read from the right registers, that the request or the refusal is then passed on to the host, the paths in refusals, that a layout's or a field's name leads to the right one, that an answer is checked against its own function's result type, and the values that pass through `:done`, `item`, `field`, `new_list` and `new_record`.
+In these proofs a float equals an integer if each converts to the other, or from 2^63 up, if the float converts to it. The two zeros are equal, and so are all NaNs. A model that works on a float's bits tests that this is true equality, and that an f32 refuses nothing that it has room for. Also only tested are that the arguments are read from the right registers, that the request or the refusal is then passed on to the host, the paths in refusals, that a layout's or a field's name leads to the right one, and the values that pass through `:done`, `item`, `field`, `new_list` and `new_record`.
+
+**Copies.** In what `copy_as` makes, each list and record that the type describes is new, each number is of its declared kind and equals the original's, and the rest is shared. The copy passes the check that an answer of that type gets. A value is refused if `convert` would refuse it, and otherwise only with a misfit about a u64 of 2^63 or more. Making a copy changes no text, list or record that's in use.
+
+These proofs assume that no part of the original has been freed, and that a layout stores each field in a place of its own, which are only tested. So are that the misfit is the same as `convert`'s, that two places never share one new list or record, that just one handle is left, and that `copy_as` passes on the right type and the result. That a freed list or record is empty is checked each time that its place is used again.
 
 **Overloads.** A request has the tag of the first overload that's at least as good for every argument, item and field as each other one that could be called. No argument, item or field is converted if one of those would take it exactly, and a call that matches an overload exactly is never ambiguous. That a script's call leads to the overloads of the right name, and that two layouts' fields are paired by name, are only tested.
 

@@ -54,6 +54,7 @@ internal fn Heap.new_text(edit self, text: Str) -> Word {
 
 internal fn Heap.new_list(edit self, items: [Word]) -> Word {
   claim @is_new(old self, result) and @spares_all(old self)
+  claim result is :list(id) and identical(@items(id), items)
 
   id = @new_object(items.size)
   @objects[id].words.extend(items)
@@ -62,6 +63,13 @@ internal fn Heap.new_list(edit self, items: [Word]) -> Word {
 
 internal fn Heap.new_record(edit self, placement: Placement, fields: [Word]) -> Word {
   claim @is_new(old self, result) and @spares_all(old self)
+  claim result is :record(id)
+    and @shape_of(id) == placement.shape
+    and if placement.is_distinct() {
+      every i, field in fields {
+        placement.positions.get(i) is some(at) and identical(@items(id).get(at), some(field))
+      }
+    }
 
   id = @new_object(fields.size)
   edit record = @objects[id]
@@ -73,7 +81,11 @@ internal fn Heap.new_record(edit self, placement: Placement, fields: [Word]) -> 
 
 fn Heap.new_object(edit self, cost: Size) -> u32 {
   @budget -= object_cost + cost
-  if @vacant.pop() is some(id) { return id }
+  if @vacant.pop() is some(id) {
+    if not @objects[id].words.is_empty() { panic("nothing writes to a freed object") }
+    return id
+  }
+
   @objects.push(Object {})
   u32(@objects.size - 1)
 }
@@ -209,7 +221,9 @@ internal spec fn Heap.shape_of(self, id: u32) -> Shape? {
   if id < @objects.size { @objects[id].shape } else { none }
 }
 
-spec fn Heap.is_in_use(self, id: u32) -> Bool { id < @objects.size and not @vacant.has(id) }
+internal spec fn Heap.is_in_use(self, id: u32) -> Bool {
+  id < @objects.size and not @vacant.has(id)
+}
 
 // Whether the object that a word refers to, if any, is in use and has what it had.
 internal spec fn Heap.spares(self, earlier: Heap, word: Word) -> Bool {
@@ -221,7 +235,7 @@ internal spec fn Heap.spares(self, earlier: Heap, word: Word) -> Bool {
 }
 
 // Whether each object that was in use still is, and has what it had.
-spec fn Heap.spares_all(self, earlier: Heap) -> Bool {
+internal spec fn Heap.spares_all(self, earlier: Heap) -> Bool {
   every id: u32 {
     if earlier.is_in_use(id) {
       @is_in_use(id) and identical(@objects[id], earlier.objects[id])
@@ -229,6 +243,6 @@ spec fn Heap.spares_all(self, earlier: Heap) -> Bool {
   }
 }
 
-spec fn Heap.is_new(self, earlier: Heap, word: Word) -> Bool {
+internal spec fn Heap.is_new(self, earlier: Heap, word: Word) -> Bool {
   word is :text(id) | :list(id) | :record(id) and @is_in_use(id) and not earlier.is_in_use(id)
 }

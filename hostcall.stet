@@ -215,6 +215,13 @@ pub fn Machine.answer(edit self, request: Request<Tag>, given: Value) -> Step<Ta
       and has_declared_kinds(word, form, old @declarations.layouts, old @boundary.heap)
   }
 
+  // A value that's already of that type is accepted.
+  claim if (old @boundary).to_word(given) returns word {
+    if (old self).is_innermost(request) and (old self).awaited_form() is some(form) {
+      succeeds or not (old @boundary).suits(word, form, old @declarations.layouts, :share)
+    }
+  }
+
   waiting = @innermost(request)
   declared = @declarations.signatures[waiting.signature].result
   word = @boundary.to_declared_word(given, declared, @declarations.layouts) catch Misfit(misfit) {
@@ -476,6 +483,13 @@ pub fn Machine.convert(edit self, given: Value, wanted: Type) -> Value
 pub fn Machine.copy_as(edit self, given: Value, wanted: Type) -> Value
     fails BuildError | Misfit | Misuse {
   claim if fails { @is_as(old self) }
+  claim every handle: Handle {
+    if (old self).value_of(handle) is some(word)
+        and word.object() is some(id)
+        and (old @boundary.heap).is_in_use(id) {
+      @boundary.heap.spares(old @boundary.heap, word)
+    }
+  }
 
   form = @declarations.form("copy_as", wanted)
   @collect_if_needed()

@@ -60,3 +60,10 @@ internal fn first_repeat(names: [Text]) -> Text? {
 
   none
 }
+
+// Whether no two fields are stored in one place.
+internal spec fn Placement.is_distinct(self) -> Bool {
+  every i in 0..@positions.size {
+    every j in 0..i { @positions[i] != @positions[j] }
+  }
+}
