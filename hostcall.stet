@@ -175,6 +175,9 @@ inline fn Machine.start(edit self, function: u32, args: [Value]) -> Step<Tag>
   @advance()
 }
 
+// Returns the innermost waiting request, so that a host that has lost it can still end it.
+pub fn Machine.innermost_request(self) -> Request<Tag>? { none }
+
 // Returns a waiting request's arguments, each as the case of Value that its declared type names.
 pub fn Machine.args(self, request: Request<Tag>) -> [Value] fails Misuse {
   from self

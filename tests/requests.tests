@@ -220,3 +220,34 @@ test "1,000 requests may wait by default, and the machine carries on after one c
   requests.push(request_of(machine.call("main", [:nil])))
   for request in reverse requests { expect machine.answer(request, :nil) == :done(:nil) }
 }
+
+test "a host that loses two requests inside its own can end them and carry on, 2,000 times" {
+  var host = Host<Int>(), script = Script()
+  for tag, name in ["a", "b", "c"] {
+    host.declare(tag, name, [("n", :i32)], :i64)
+    script.define(name, ["x"], (edit body) => {
+      body.return(:add(:local("x"), :host(name, [:local("x")])))
+    })
+  }
+
+  var machine = Machine(host, script)
+  expect machine.innermost_request() is none
+  for n in 0..2000 {
+    scope = machine.open_scope()
+    own = request_of(machine.call("a", [:i64(n)]))
+    _ = machine.call("b", [:i64(-1)])
+    _ = machine.call("c", [:i64(-2)])
+    expect machine.reject(own, "stuck") fails :not_innermost
+    for (tag, name) in [(2, "c"), (1, "b")] {
+      lost = try machine.innermost_request()
+      expect lost.tag == tag and machine.args(lost) == [:i32(i32(-tag))]
+      expect problem_of(machine.reject(lost, "lost")) == :rejected(name, "lost")
+    }
+
+    found = try machine.innermost_request()
+    expect found == own
+    expect machine.answer(found, :i64(7)) == :done(:i64(n + 7))
+    expect machine.innermost_request() is none
+    machine.close_scope(scope)
+  }
+}
