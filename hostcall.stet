@@ -81,6 +81,9 @@ pub unique type Machine<Tag: Plain> {
   // A host may take some of its own stack for each waiting request.
   claim @waiting.size <= @max_host_depth
 
+  // A request that's asked for again has the tag that it had.
+  claim every pub method { identical(@tags, old @tags) }
+
   // No call brings back a handle, a scope or a request that has ended, or points a handle
   // elsewhere.
   claim every pub method { @boundary.handles.follows(old @boundary.handles) }
@@ -176,7 +179,12 @@ inline fn Machine.start(edit self, function: u32, args: [Value]) -> Step<Tag>
 }
 
 // Returns the innermost waiting request, so that a host that has lost it can still end it.
-pub fn Machine.innermost_request(self) -> Request<Tag>? { none }
+pub fn Machine.innermost_request(self) -> Request<Tag>? {
+  claim never allocates
+  claim if result is some(request) { @is_innermost(request) } else { @waiting.is_empty() }
+
+  none
+}
 
 // Returns a waiting request's arguments, each as the case of Value that its declared type names.
 pub fn Machine.args(self, request: Request<Tag>) -> [Value] fails Misuse {
@@ -552,16 +560,21 @@ spec fn Machine.is_innermost(self, request: Request<Tag>) -> Bool {
   @waiting.last() is some(last) and last.scope == request.scope
 }
 
+internal spec fn Machine.waiting_count(self) -> Int { @waiting.size }
+
 // The declared result of the function that the innermost request is for.
 spec fn Machine.awaited_form(self) -> Form? {
   last = try @waiting.last()
   (try @declarations.signatures.get(last.signature)).result
 }
 
-// The outer requests wait as they did, and if the step is a request, it's now the innermost.
+// The outer requests wait as they did, and if the step is a request, it's now the innermost, and
+// the host can have it again.
 spec fn Machine.waits_after(self, outer: [Waiting], step: Step<Tag>) -> Bool {
   if step is :request(request) {
-    @is_innermost(request) and @waiting[..@waiting.size - 1] == outer
+    @is_innermost(request)
+      and identical(@innermost_request(), some(request))
+      and @waiting[..@waiting.size - 1] == outer
   } else {
     @waiting == outer
   }

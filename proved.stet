@@ -1,5 +1,6 @@
 // Laws about several calls. This file is only here for its proofs, and users can't import it.
 import ./handles { Handle, Handles, Scope }
+import ./hostcall { Machine }
 import ./value { Word }
 
 internal type Change = hold(Word) | keep(Word) | release(Handle) | open | close(Scope)
@@ -24,4 +25,15 @@ internal fn close_then_change(edit table: Handles, word: Word, changes: [Change]
   }
 
   handle
+}
+
+// However many requests a host has lost, it can end them all.
+internal fn reject_all(edit machine: Machine<Int>) {
+  claim succeeds and machine.waiting_count() == 0
+
+  while machine.innermost_request() is some(request) {
+    decreases machine.waiting_count()
+
+    _ = machine.reject(request, "lost")
+  }
 }

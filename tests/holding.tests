@@ -231,6 +231,7 @@ fn World.check(edit self) {
     }
   }
 
+  expect @machine.innermost_request() == @waiting().last()?.request
   for asked in @asked {
     if @open.has(asked.scope) {
       expect @machine.args(asked.request) == [:record(asked.argument.handle)]
