@@ -13,6 +13,7 @@ None.
 7. A refusal leaves no handle or scope behind.
 8. When a script gets my answer, every number in it is of the kind that I declared, however deep, and equals the one that I gave.
 9. A copy made as a type is accepted as an answer of that type, and making it changes no value that already exists.
+10. However many requests I lose, I can end them all, innermost first, and carry on.
 
 ## Other rules
 - NaN and the infinities convert to f32 and f64, and to no integer type.

@@ -50,13 +50,22 @@ demo/main.stet is a longer host, with overloads, calls back into the script, and
 | Build a script | `script.define`, and in a body `let`, `set`, `set_item`, `set_field`, `push`, `run`, `if`, `if_else`, `while` and `return`. script.stet lists the expressions |
 | Run it | `machine.call`, or `call_held` with a handle. Each returns `:done(value)`, `:request(request)` or `:failed(fault)` |
 | Serve a request | `args`, and then `answer` or `reject`, which return the same |
+| Find a lost request | `innermost_request`, which is none if nothing waits |
 | Read a value | `text`; `parts` for a converted list or record; `size`, `item` and `field` for one as it is now; `convert` to check a result against a type |
 | Make a value | `new_text`, `new_list`, `new_record`, `function`; `copy_as` to copy one as a type |
 | Decide how long a handle lasts | `open_scope`, `close_scope`, `close_scope_except`, `keep`, `release` |
 
 A handle belongs to the innermost open scope. Each request has a scope that closes with its answer, so `keep` a handle that you need later. With no scope open, a handle lasts as long as the machine, so open one around calls that return texts, lists, records or functions, or `release` each result. Only closing a scope frees the `parts` of what was converted in it.
 
-A script's mistake is a `:failed` step. The host's own mistake is a failure: a `BuildError` for a name, a `Misfit` with a path for a value, or a `Misuse` such as an expired handle. The machine can carry on after any of them. But answer or reject every request, even when your own code fails, since those outside it wait until you do.
+A script's mistake is a `:failed` step. The host's own mistake is a failure: a `BuildError` for a name, a `Misfit` with a path for a value, or a `Misuse` such as an expired handle. The machine can carry on after any of them. But answer or reject every request, even when your own code fails, since those outside it wait until you do. If a handler has lost some, `innermost_request` gives them back. This rejects everything inside a request of your own that's still waiting, so that you can answer it:
+```stet
+fn reject_inside(edit machine: Machine<Call>, own: Request<Call>) {
+  while machine.innermost_request() is some(inner) and inner != own {
+    _ = machine.reject(inner, "its handler failed")
+  }
+}
+```
+At the top level, leave out `and inner != own` to reject them all.
 
 A plain number that you give to `answer` or `new_record` becomes its declared type. But a list or a record is shared with the script and never changed, so it's refused unless it already has a float wherever `:f32` or `:f64` is declared, and an integer wherever an integer type is. `:any` takes both. To hand back what a script gave you, answer with `machine.copy_as(value, type)`. Each list and record that the type describes is then new, once for each place where it appears, and each number is of its declared kind. What's under an `:any` is shared.
 
@@ -67,7 +76,7 @@ It isn't a sandbox. `max_call_depth` stops a runaway recursion in the script, an
 ## Speed
 bench/main.stet makes ten million of each kind of crossing. On a shared Xeon server, a pass of its loop took about 10 ns with no crossing, 50 to 65 ns with a request for two numbers and its answer, 70 to 90 ns through an overload, and 75 to 105 ns with a record.
 
-A new machine has room for 64 nested crossings of 16 values each. Past that its stacks grow, and stay grown.
+A new machine has room for 64 nested crossings of 16 values each. Past that its stacks grow, and stay grown. A `convert` whose parts fit in that room allocates nothing, and nor does checking an answer that fits its type, however long it is.
 
 ## What's proved
 The proofs are about calls that return. Indexes and sums inside the machine are checked at run time where they aren't proved.
@@ -97,9 +106,9 @@ What a handle reaches, and whether a scope is open, are here whatever the table'
 
 **The collector.** It never frees or changes an object that can be reached from the handles, registers and constants that it's given, and a new object never takes the place of one that's in use. That it's given the right ones while a script runs or waits, and that it does free garbage, are only tested.
 
-**Requests.** Only the innermost waiting request can be answered or rejected, only once, and it's never refused as out of turn. No call or answer disturbs the list of outer requests, and a refused answer leaves its own request waiting. No more than `max_host_depth` requests wait at once. An answer only ever resumes the place that was saved with its request. That the script's registers are intact there, and that `args` stays the same while the host makes other calls, are only tested.
+**Requests.** Only the innermost waiting request can be answered or rejected, only once, and it's never refused as out of turn. No call or answer disturbs the list of outer requests, and a refused answer leaves its own request waiting. `innermost_request` returns it as it was first given, or none just when nothing waits, and rejecting what it returns, again and again, ends every request. No more than `max_host_depth` requests wait at once. An answer only ever resumes the place that was saved with its request. That the script's registers are intact there, and that `args` stays the same while the host makes other calls, are only tested.
 
-**Allocation.** The interpreter's inner loop, the conversion of a number and the lookup of a handle never allocate. That a whole crossing allocates nothing is only tested, by counting the bytes.
+**Allocation.** The interpreter's inner loop, the conversion of a number, the lookup of a handle and `innermost_request` never allocate. That a whole crossing or a `convert` allocates nothing is only tested, by counting the bytes.
 
 ## What's tested
 The compiler and the interpreter have no proofs of what they compute. They're tested against a plain interpreter on random programs, with a collection before every allocation. Numbers, nested conversions and overloads each have a model too. So does a host that mixes handles, scopes, requests and refusals, and after each of its moves the test reads every handle and counts what hasn't been freed.

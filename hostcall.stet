@@ -57,7 +57,7 @@ pub type Request<Tag: Plain> { pub readonly tag: Tag, scope: Scope, args: Span }
 Request is Equal
 
 // A request that hasn't been answered, and where its script carries on.
-type Waiting { scope: Scope, signature: u32, caller: Frame }
+type Waiting { scope: Scope, signature: u32, args: Span, caller: Frame }
 
 pub unique type Machine<Tag: Plain> {
   code: Bytecode,
@@ -82,6 +82,7 @@ pub unique type Machine<Tag: Plain> {
   claim @waiting.size <= @max_host_depth
 
   // A request that's asked for again has the tag that it had.
+  claim every request in @waiting { request.signature < @tags.size }
   claim every pub method { identical(@tags, old @tags) }
 
   // No call brings back a handle, a scope or a request that has ended, or points a handle
@@ -181,9 +182,11 @@ inline fn Machine.start(edit self, function: u32, args: [Value]) -> Step<Tag>
 // Returns the innermost waiting request, so that a host that has lost it can still end it.
 pub fn Machine.innermost_request(self) -> Request<Tag>? {
   claim never allocates
+  claim never panics
   claim if result is some(request) { @is_innermost(request) } else { @waiting.is_empty() }
 
-  none
+  last = try @waiting.last()
+  Request { tag: @tags[last.signature], scope: last.scope, args: last.args }
 }
 
 // Returns a waiting request's arguments, each as the case of Value that its declared type names.
@@ -340,7 +343,7 @@ inline fn Machine.open_request(edit self, family_number: u32, caller: Frame) -> 
     fail :refused(family.name, misfit)
   }
 
-  @waiting.push(Waiting { scope, signature: number, caller })
+  @waiting.push(Waiting { scope, signature: number, args, caller })
   Request { tag: @tags[number], scope, args }
 }
 

@@ -29,6 +29,7 @@ internal fn close_then_change(edit table: Handles, word: Word, changes: [Change]
 
 // However many requests a host has lost, it can end them all.
 internal fn reject_all(edit machine: Machine<Int>) {
+  claim terminates
   claim succeeds and machine.waiting_count() == 0
 
   while machine.innermost_request() is some(request) {

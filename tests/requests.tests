@@ -251,3 +251,22 @@ test "a host that loses two requests inside its own can end them and carry on, 2
     machine.close_scope(scope)
   }
 }
+
+// This is the example in README.md.
+fn reject_inside(edit machine: Machine<Int>, own: Request<Int>) {
+  while machine.innermost_request() is some(inner) and inner != own {
+    _ = machine.reject(inner, "its handler failed")
+  }
+}
+
+test "a host that has lost as many requests as may wait can reject all that are inside its own" {
+  var machine = asker()
+  outer = request_of(machine.call("main", [:i64(1)]))
+  own = request_of(machine.call("main", [:i64(2)]))
+  while machine.call("main", [:i64(3)]) is :request(_) { _ = machine.open_scope() }
+  reject_inside(edit machine, own)
+  later = request_of(machine.call("main", [:i64(4)]))
+  expect machine.answer(later, :i64(7)) == :done(:i64(4007))
+  expect machine.answer(own, :i64(7)) == :done(:i64(2007))
+  expect machine.answer(outer, :i64(7)) == :done(:i64(1007))
+}
