@@ -25,7 +25,7 @@ None.
 - Among overloads, a list or record type beats a plain `any`, even if it has an `any` inside. An empty list fits all list types equally.
 - A list's or a record's converted parts are a snapshot, and belong to the handle from that conversion. A handle from `keep` or `close_scope_except` has none until it's converted again. Releasing a handle doesn't release the handles among its parts.
 - A list or a record that the host passes is shared with the script.
-- A refusal names the first wrong part, in item order and the layout's field order. A number of the wrong kind inside an answer or a new record's field is refused as inexact if its type has no equal number, and otherwise as the wrong kind.
+- A refusal names the first wrong part, in item order and the layout's field order, though a record's missing or extra field comes before what's in its fields. A number of the wrong kind inside an answer or a new record's field is refused as inexact if its type has no equal number, and otherwise as the wrong kind.
 - `copy_as` refuses what `convert` refuses, with the same misfit. Only if there's none does it refuse a float of 2^63 or more as a u64, as inexact: "no i64 equals" it, as for a plain answer.
 - `copy_as` leaves one handle at most, in the innermost scope, with no converted parts. A plain number comes back as the case that its type names, as from `convert`.
 - A layout can only use layouts that were declared before it.

@@ -85,7 +85,7 @@ The proofs are about calls that return. Indexes and sums inside the machine are 
 - A request is made with the script's own arguments, as their declared types. No number in them changes, however deep in lists and records it is. The same goes for what `convert` returns.
 - A script's call is refused only if an argument doesn't fit, or no overload is the best. A number fits an integer type or an f64 whenever that type has its equal, and an f32 whenever the nearest f32 equals it.
 - The arguments of `call` and `call_held`, and an answer, are handed to the interpreter unchanged.
-- Every number in an answer is of the kind that its function's result declares, however deep it is, and so is every number in the fields that `new_record` accepts. An answer to the innermost request is accepted if it fits and already has those kinds, unless it's a u64 of 2^63 or more.
+- An answer that reaches a script fits its own function's result type, and every number in it is of its declared kind, however deep. So is every number in the fields that `new_record` accepts. An answer to the innermost request is accepted if it fits and already has those kinds, unless it's a u64 of 2^63 or more, or its handle is expired or of the wrong kind.
 - Checking, converting or copying a value, and working out how well it fits, all end, even if it has a cycle.
 
 In these proofs a float equals an integer if each converts to the other, or from 2^63 up, if the float converts to it. The two zeros are equal, and so are all NaNs. A model that works on a float's bits tests that this is true equality, and that an f32 refuses nothing that it has room for. Also only tested are that the arguments are read from the right registers, that the request or the refusal is then passed on to the host, the paths in refusals, that a layout's or a field's name leads to the right one, and the values that pass through `:done`, `item`, `field`, `new_list` and `new_record`.
@@ -111,4 +111,4 @@ What a handle reaches, and whether a scope is open, are here whatever the table'
 **Allocation.** The interpreter's inner loop, the conversion of a number, the lookup of a handle and `innermost_request` never allocate. That a whole crossing or a `convert` allocates nothing is only tested, by counting the bytes.
 
 ## What's tested
-The compiler and the interpreter have no proofs of what they compute. They're tested against a plain interpreter on random programs, with a collection before every allocation. Numbers, nested conversions and overloads each have a model too. So does a host that mixes handles, scopes, requests and refusals, and after each of its moves the test reads every handle and counts what hasn't been freed.
+The compiler and the interpreter have no proofs of what they compute. They're tested against a plain interpreter on random programs, with a collection before every allocation. Numbers, nested conversions, answers, copies and overloads each have a model too. So does a host that mixes handles, scopes, requests and refusals, and after each of its moves the test reads every handle and counts what hasn't been freed.

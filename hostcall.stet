@@ -81,9 +81,10 @@ pub unique type Machine<Tag: Plain> {
   // A host may take some of its own stack for each waiting request.
   claim @waiting.size <= @max_host_depth
 
-  // A request that's asked for again has the tag that it had.
+  // A request that's asked for again is as it was first given.
   claim every request in @waiting { request.signature < @tags.size }
   claim every pub method { identical(@tags, old @tags) }
+  claim every pub method except [call, call_held, answer, reject] { @waiting == old @waiting }
 
   // No call brings back a handle, a scope or a request that has ended, or points a handle
   // elsewhere.
@@ -229,10 +230,14 @@ pub fn Machine.answer(edit self, request: Request<Tag>, given: Value) -> Step<Ta
       and has_declared_kinds(word, form, old @declarations.layouts, old @boundary.heap)
   }
 
-  // A value that's already of that type is accepted.
+  // A value is accepted only if it fits that type, and always if it's already of that type.
   claim if (old @boundary).to_word(given) returns word {
     if (old self).is_innermost(request) and (old self).awaited_form() is some(form) {
-      succeeds or not (old @boundary).suits(word, form, old @declarations.layouts, :share)
+      if succeeds {
+        fits(word, form, old @declarations.layouts, old @boundary.heap)
+      } else {
+        not (old @boundary).suits(word, form, old @declarations.layouts, :share)
+      }
     }
   }
 
