@@ -9,11 +9,13 @@ None.
 3. A handle from a closed scope never reaches another value.
 4. A value that I hold is never freed or swapped for another until I let it go.
 5. Requests are answered innermost first, and once each. A refused answer leaves its request waiting.
-6. A simple crossing allocates nothing. That's a request and its answer, or a call of mine and its result, that makes no new script value. The machine's stacks still grow when they're needed deeper or wider than ever before, and `keep` may allocate when more is kept than ever before.
+6. A simple crossing allocates nothing. That's a request and its answer, or a call of mine and its result, that makes no new script value. Passing an existing object either way, wrapping it again and reading it are simple crossings too. The machine's stacks still grow when they're needed deeper or wider than ever before, `keep` may allocate when more is kept than ever before, and releasing a kept handle may allocate.
 7. A refusal leaves no handle or scope behind.
 8. When a script gets my answer, every number in it is of the kind that I declared, however deep, and equals the one that I gave.
-9. A copy made as a type is accepted as an answer of that type, and making it changes no value that already exists.
+9. A copy made as a type is accepted as an answer of that type, until I revoke an object in it, and making it changes no value that already exists.
 10. However many requests I lose, I can end them all, innermost first, and carry on.
+11. An id that I read is the one that I wrapped that object with, and I haven't revoked it.
+12. When I take a report, no script or handle can reach an unrevoked object of that class and id. No object is reported twice.
 
 ## Other rules
 - NaN and the infinities convert to f32 and f64, and to no integer type.
@@ -28,7 +30,12 @@ None.
 - A refusal names the first wrong part, in item order and the layout's field order, though a record's missing or extra field comes before what's in its fields. A number of the wrong kind inside an answer or a new record's field is refused as inexact if its type has no equal number, and otherwise as the wrong kind.
 - `copy_as` refuses what `convert` refuses, with the same misfit. Only if there's none does it refuse a float of 2^63 or more as a u64, as inexact: "no i64 equals" it, as for a plain answer.
 - `copy_as` leaves one handle at most, in the innermost scope, with no converted parts. A plain number comes back as the case that its type names, as from `convert`.
-- A layout can only use layouts that were declared before it.
+- A layout can only use layouts and classes that were declared before it.
+- Classes and layouts share one set of names, but neither can stand for the other. Wrapping or revoking with a class that wasn't declared is a build error.
+- An object fits only its own class, which is an exact fit, and `any`. A revoked one fits only `any`. If its class is wrong as well, that's named instead.
+- An object that nothing can reach is still the same object if I wrap it again before it's freed, and it isn't reported.
+- An unrevoked object is reported when it's freed, even if no script ever had it. Wrapping or revoking its class and id withdraws the report.
+- Once I've collected with no request waiting, every object that no handle can reach has been freed.
 - Closing a scope, or answering a request, also closes the scopes that were left open inside it. A scope can't be closed while a request inside it is waiting.
 - A handle, a scope or a request from another machine is refused as expired. That rests on a random 62-bit start, so it could fail by a very remote chance.
 - A fault or a rejection ends the host's innermost call of a script. Scripts can't catch one.
