@@ -377,8 +377,8 @@ internal fn Boundary.held_as(self, handle: Handle, wanted: Kind) -> Word fails M
 }
 
 // Returns the position in the heap of a held text, list or record.
-internal fn Boundary.object(self, handle: Handle, wanted: Kind) -> u32 fails Misuse {
-  @held_as(handle, wanted).object() else panic("only the kinds in the heap are asked for")
+internal fn Boundary.place(self, handle: Handle, wanted: Kind) -> u32 fails Misuse {
+  @held_as(handle, wanted).place() else panic("only the kinds in the heap are asked for")
 }
 
 internal spec fn Boundary.suits(

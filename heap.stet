@@ -181,7 +181,7 @@ inline fn mark(edit objects: [Object], edit unscanned: List<u32>, word: Word) {
   claim queues_new_marks(objects, unscanned, old objects, old unscanned)
     and is_marked(objects, word)
 
-  id = word.object() else return
+  id = word.place() else return
   if objects[id].is_marked { return }
   objects[id].is_marked = true
   unscanned.push(id)

@@ -419,7 +419,7 @@ pub fn Machine.new_text(edit self, text: Str) -> Handle {
 
 // Returns a held text, without copying it.
 pub fn Machine.text(self, handle: Handle) -> Str fails Misuse {
-  @boundary.heap.text(@boundary.object(handle, :text))
+  @boundary.heap.text(@boundary.place(handle, :text))
 }
 
 pub fn Machine.new_list(edit self, items: [Value]) -> Handle fails Misfit | Misuse {
@@ -504,7 +504,7 @@ pub fn Machine.copy_as(edit self, given: Value, wanted: Type) -> Value
   claim if fails { @is_as(old self) }
   claim every handle: Handle {
     if (old self).value_of(handle) is some(word)
-        and word.object() is some(id)
+        and word.place() is some(id)
         and (old @boundary.heap).is_in_use(id) {
       @boundary.heap.spares(old @boundary.heap, word)
     }
@@ -531,18 +531,18 @@ pub fn Machine.parts(self, handle: Handle) -> [Value] fails Misuse {
 }
 
 pub fn Machine.size(self, list: Handle) -> Size fails Misuse {
-  @boundary.heap.words(@boundary.object(list, :list)).size
+  @boundary.heap.words(@boundary.place(list, :list)).size
 }
 
 // Returns an item of a held list, as it is now, or none if the index is out of range.
 pub fn Machine.item(edit self, list: Handle, index: Int) -> Value? fails Misuse {
-  word = try @boundary.heap.words(@boundary.object(list, :list)).get(index)
+  word = try @boundary.heap.words(@boundary.place(list, :list)).get(index)
   @boundary.to_value(word)
 }
 
 // Returns a field of a held record, as it is now, or none if it has no such field.
 pub fn Machine.field(edit self, record: Handle, name: Str) -> Value? fails Misuse {
-  id = @boundary.object(record, :record)
+  id = @boundary.place(record, :record)
   at = try @boundary.heap.shapes.position_of_text(@boundary.heap.shape(id), name)
   @boundary.to_value(@boundary.heap.words(id)[at])
 }

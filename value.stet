@@ -94,6 +94,6 @@ internal fn Word.kind(self) -> Kind {
 }
 
 // Returns the position of the heap's object that a word refers to.
-internal inline fn Word.object(self) -> u32? {
+internal inline fn Word.place(self) -> u32? {
   if self is :text(id) | :list(id) | :record(id) { id } else { none }
 }
