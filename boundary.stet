@@ -7,9 +7,10 @@ import ./handles { Handle, Handles, Span }
 import ./heap { Heap }
 import ./host { Form, Layout, Part, are_ordered }
 import ./number
+import ./registry { Identity }
 import ./value { Kind, Type, Value, Word }
 
-internal data Boundary { handles: Handles, heap: Heap }
+internal data Boundary { handles: Handles, heap: Heap, classes: List<Text> }
 
 // What a value is checked for. One that's shared with a script stays as it is, so its numbers have
 // to be of their declared kinds already.
@@ -310,6 +311,7 @@ internal inline fn Boundary.to_value(edit self, word: Word) -> Value {
     :text(_) => :text(@handles.hold(word))
     :list(_) => :list(@handles.hold(word))
     :record(_) => :record(@handles.hold(word))
+    :object(_) => :object(@handles.hold(word))
   }
 }
 
@@ -318,7 +320,7 @@ internal inline fn Boundary.to_word(self, given: Value) -> Word fails Misfit | M
   claim if succeeds { stands_for(given, result, @handles) }
 
   // Of the values that need no handle, only a u64 that's too large is refused.
-  claim if given is not :function(_) | :text(_) | :list(_) | :record(_) {
+  claim if given is not :function(_) | :text(_) | :list(_) | :record(_) | :object(_) {
     fails == (given is :u64(n) and n >= 1 << 63)
   }
 
@@ -329,6 +331,7 @@ internal inline fn Boundary.to_word(self, given: Value) -> Word fails Misfit | M
     :text(handle) => @held_as(handle, :text)
     :list(handle) => @held_as(handle, :list)
     :record(handle) => @held_as(handle, :record)
+    :object(handle) => @held_as(handle, :object)
     else => number_to_word(given)
   }
 }
@@ -376,9 +379,13 @@ internal fn Boundary.held_as(self, handle: Handle, wanted: Kind) -> Word fails M
   word
 }
 
-// Returns the position in the heap of a held text, list or record.
+// Returns the position in the heap of a held text, list, record or object.
 internal fn Boundary.place(self, handle: Handle, wanted: Kind) -> u32 fails Misuse {
   @held_as(handle, wanted).place() else panic("only the kinds in the heap are asked for")
+}
+
+internal fn Boundary.entry(self, place: u32) -> Identity {
+  @heap.registry.get(place) else panic("an object that can be reached hasn't been freed")
 }
 
 internal spec fn Boundary.suits(
@@ -411,7 +418,8 @@ internal spec fn stands_for(value: Value, word: Word, handles: Handles) -> Bool 
     (:function(handle), :function(_))
       | (:text(handle), :text(_))
       | (:list(handle), :list(_))
-      | (:record(handle), :record(_)) => identical(handles.get(handle), some(word))
+      | (:record(handle), :record(_))
+      | (:object(handle), :object(_)) => identical(handles.get(handle), some(word))
     else => is_same_scalar(value, word)
   }
 }

@@ -10,6 +10,7 @@ pub type Mistake =
   | unknown_function
   | unknown_host_function
   | unknown_layout
+  | unknown_class
   | wrong_argument_count
 
 pub BuildError is Shown {
@@ -20,6 +21,7 @@ pub BuildError is Shown {
       :unknown_function => "isn't a script function"
       :unknown_host_function => "isn't a host function"
       :unknown_layout => "isn't a layout that has been declared"
+      :unknown_class => "isn't a class that has been declared"
       :wrong_argument_count => "doesn't take that many arguments"
     }
 
@@ -81,7 +83,8 @@ pub Misuse is Shown {
       :not_innermost => "a request inside this one is still waiting"
       :already_answered => "the request has been answered, or is another machine's"
       :expired_handle => "the handle has expired, or is another machine's"
-      :wrong_handle(found, wanted) => "wanted a {wanted.name} handle, but found a {found.name}"
+      :wrong_handle(found, wanted) =>
+        "wanted {with_article(wanted)} handle, but found {with_article(found)}"
       :not_converted => "the handle isn't from a conversion to a list or record type"
       :wrong_field_count(wanted, given) =>
         "the layout has {wanted.with_noun("field", "fields")}, but was given {given}"
@@ -89,6 +92,10 @@ pub Misuse is Shown {
       :request_waiting => "a request inside the scope is still waiting"
     }
   }
+}
+
+fn with_article(kind: Kind) -> Text {
+  if kind is :object { "an object" } else { "a {kind.name}" }
 }
 
 fn count_text(wanted: Int, given: Int) -> Text {

@@ -5,6 +5,7 @@
 part proofs/heap
 
 import ./handles { Handle, Handles }
+import ./registry { Identity, Registry }
 import ./shapes { Placement, Shape, Shapes }
 import ./value { Word }
 
@@ -16,11 +17,12 @@ const least_budget = 1 << 15
 // A freed object keeps its buffers for the next one, unless they hold more words than this.
 const largest_reused = 16
 
-// The word that refers to an object says which of these fields it uses.
+// The word that refers to an object says which of these fields it uses. A host's uses none.
 type Object { words: List<Word> = [], shape: Shape = 0, text: Text = "", is_marked: Bool = false }
 
 internal type Heap {
   internal shapes: Shapes,
+  internal readonly registry: Registry = Registry(),
   objects: List<Object> = [],
   vacant: List<u32> = [],
 
@@ -79,6 +81,12 @@ internal fn Heap.new_record(edit self, placement: Placement, fields: [Word]) -> 
   :record(id)
 }
 
+internal fn Heap.new_host_object(edit self, identity: Identity) -> Word {
+  place = @new_object(0)
+  @registry.add(place, identity)
+  :object(place)
+}
+
 fn Heap.new_object(edit self, cost: Size) -> u32 {
   @budget -= object_cost + cost
   if @vacant.pop() is some(id) {
@@ -126,6 +134,7 @@ internal fn Heap.collect(edit self, registers: [Word], constants: [Word], handle
   mark_all(edit @objects, edit @unscanned, constants)
   mark_held(edit @objects, edit @unscanned, handles)
   mark_reachable(edit @objects, edit @unscanned)
+  free_unmarked(edit @registry, @objects)
 
   // The budget is as large as the work that was just done, so collecting takes a constant time for
   // each word that's allocated.
@@ -187,6 +196,12 @@ inline fn mark(edit objects: [Object], edit unscanned: List<u32>, word: Word) {
   unscanned.push(id)
 }
 
+fn free_unmarked(edit registry: Registry, objects: [Object]) {
+  for place in registry.all_places() {
+    if not objects[place].is_marked { registry.free(place) }
+  }
+}
+
 // Returns the cost of what's live, plus 1 for each vacant place.
 fn sweep(edit objects: [Object], edit vacant: List<u32>) -> Int {
   claim is_swept_from(0, objects, vacant, old objects)
@@ -227,7 +242,7 @@ internal spec fn Heap.is_in_use(self, id: u32) -> Bool {
 
 // Whether the object that a word refers to, if any, is in use and has what it had.
 internal spec fn Heap.spares(self, earlier: Heap, word: Word) -> Bool {
-  if word is :text(id) | :list(id) | :record(id) {
+  if word is :text(id) | :list(id) | :record(id) | :object(id) {
     @is_in_use(id) and id < earlier.objects.size and identical(@objects[id], earlier.objects[id])
   } else {
     true
@@ -244,5 +259,7 @@ internal spec fn Heap.spares_all(self, earlier: Heap) -> Bool {
 }
 
 internal spec fn Heap.is_new(self, earlier: Heap, word: Word) -> Bool {
-  word is :text(id) | :list(id) | :record(id) and @is_in_use(id) and not earlier.is_in_use(id)
+  word is :text(id) | :list(id) | :record(id) | :object(id)
+    and @is_in_use(id)
+    and not earlier.is_in_use(id)
 }

@@ -1,4 +1,5 @@
-// What the host declares: the layouts of its records, and the signatures of its functions.
+// What the host declares: its classes, the layouts of its records, and the signatures of its
+// functions.
 import ./errors { BuildError }
 import ./shapes { Placement, Shapes, first_repeat }
 import ./value { Type }
@@ -26,6 +27,8 @@ internal type Declarations {
   internal readonly shapes: Shapes = Shapes(),
   internal readonly layouts: List<Layout> = [],
   layout_numbers: Map<Text, u32> = Map(),
+  internal readonly classes: List<Text> = [],
+  class_numbers: Map<Text, u32> = Map(),
   internal readonly signatures: List<Signature> = [],
   internal readonly families: List<Family> = [],
   internal readonly family_numbers: Map<(Text, Int), u32> = Map(),
@@ -48,6 +51,9 @@ pub fn Host.layout(edit self, name: Str, fields: [(Str, Type)]) fails BuildError
   @declarations.add_layout(name, fields)
 }
 
+// Declares a class of the host's own objects.
+pub fn Host.class(edit self, name: Str) fails BuildError { @declarations.add_class(name) }
+
 // Declares a function, which scripts call as `:host(name, args)`. Several may have one name, if
 // their parameters' types differ.
 pub fn Host.declare(edit self, tag: Tag, name: Str, parameters: [(Str, Type)], result: Type = :nil)
@@ -58,11 +64,21 @@ pub fn Host.declare(edit self, tag: Tag, name: Str, parameters: [(Str, Type)], r
 
 internal fn Declarations.new() -> Declarations { Declarations {} }
 
-fn Declarations.add_layout(edit self, name: Str, declared: [(Str, Type)]) {
-  if @layout_numbers.has(name) {
+// Classes and layouts share one set of names.
+fn Declarations.check_unused(self, name: Str) {
+  if @layout_numbers.has(name) or @class_numbers.has(name) {
     fail BuildError { mistake: :duplicate, name, within: "the host" }
   }
+}
 
+fn Declarations.add_class(edit self, name: Str) {
+  @check_unused(name)
+  @class_numbers[name] = u32(@classes.size)
+  @classes.push(name)
+}
+
+fn Declarations.add_layout(edit self, name: Str, declared: [(Str, Type)]) {
+  @check_unused(name)
   fields = @parts(name, declared)
   placement = @shapes.place(fields.map(field => field.name))
   @layout_numbers[name] = u32(@layouts.size)
@@ -113,6 +129,10 @@ internal fn Declarations.form(self, within: Str, type: Type) -> Form fails Build
 
 internal fn Declarations.layout_number(self, within: Str, name: Str) -> u32 fails BuildError {
   @layout_numbers.get(name) else fail BuildError { mistake: :unknown_layout, name, within }
+}
+
+internal fn Declarations.class_number(self, within: Str, name: Str) -> u32 fails BuildError {
+  @class_numbers.get(name) else fail BuildError { mistake: :unknown_class, name, within }
 }
 
 fn Form.as_item(take self) -> Item {

@@ -17,6 +17,7 @@ import ./heap { Heap }
 import ./host { Declarations, Form }
 import ./interpreter { Frame, Thread }
 import ./overloads { Call, Chooser }
+import ./registry { Identity }
 import ./script
 import ./value { Word }
 
@@ -116,7 +117,11 @@ pub fn Machine.new(
     declarations: offered.declarations,
     tags: offered.tags,
     thread: Thread(max_call_depth, reserved_depth, reserved_values),
-    boundary: Boundary { handles: Handles(first_generation), heap },
+    boundary: Boundary {
+      handles: Handles(first_generation),
+      heap,
+      classes: offered.declarations.classes,
+    },
     chooser: Chooser(offered.declarations),
     max_host_depth,
   }
@@ -467,6 +472,26 @@ pub fn Machine.new_record(edit self, layout_name: Str, fields: [Value]) -> Handl
   @boundary.handles.hold(@boundary.heap.new_record(layout.placement, @scratch))
 }
 
+// Returns a handle to the object that stands for one of the host's things, and makes that object if
+// there's none.
+pub fn Machine.wrap(edit self, class: Str, id: u64) -> Handle fails BuildError {
+  identity = Identity { class: @declarations.class_number("wrap", class), id }
+  if @boundary.heap.registry.place_of(identity) is some(place) {
+    return @boundary.handles.hold(:object(place))
+  }
+
+  @collect_if_needed()
+  @boundary.handles.hold(@boundary.heap.new_host_object(identity))
+}
+
+pub fn Machine.class_of(self, object: Handle) -> Str fails Misuse {
+  @boundary.classes[@boundary.entry(@boundary.place(object, :object)).class]
+}
+
+pub fn Machine.id_of(self, object: Handle) -> u64 fails Misuse {
+  @boundary.entry(@boundary.place(object, :object)).id
+}
+
 // Checks and converts a value, such as a call's result, just as a request's argument would be.
 pub fn Machine.convert(edit self, given: Value, wanted: Type) -> Value
     fails BuildError | Misfit | Misuse {
@@ -560,8 +585,8 @@ fn Machine.collect_if_needed(edit self) {
   if @boundary.heap.needs_collecting() { @collect() }
 }
 
-// Counts the texts, lists and records that haven't been freed, including the script's literal
-// texts.
+// Counts the texts, lists, records and objects that haven't been freed, including the script's
+// literal texts.
 pub fn Machine.object_count(self) -> Int { @boundary.heap.object_count() }
 
 spec fn Machine.is_innermost(self, request: Request<Tag>) -> Bool {

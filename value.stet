@@ -1,8 +1,8 @@
 // The values on each side of the boundary, and the types that a host can ask for.
 import ./handles { Handle }
 
-// A value as a script has it. A function is a position in the bytecode's list, and a text, a list
-// or a record is one in the heap.
+// A value as a script has it. A function is a position in the bytecode's list, and a text, a list,
+// a record or a host's object is one in the heap.
 internal type Word =
   | nil
   | bool(Bool)
@@ -12,6 +12,7 @@ internal type Word =
   | text(u32)
   | list(u32)
   | record(u32)
+  | object(u32)
 
 // A value as the host has it.
 pub type Value =
@@ -31,6 +32,7 @@ pub type Value =
   | text(Handle)
   | list(Handle)
   | record(Handle)
+  | object(Handle)
 
 // The type of a parameter, a field or a result. A value of each type arrives as the case of Value
 // that has the same name. `any` takes every value as it is, so an integer is an i64 and a float is
@@ -78,7 +80,7 @@ internal spec fn Value.arrives_as(self, type: Type, word: Word) -> Bool {
 }
 
 // What sort of value a script has.
-pub type Kind = nil | bool | int | float | function | text | list | record
+pub type Kind = nil | bool | int | float | function | text | list | record | object
 
 internal fn Word.kind(self) -> Kind {
   match self {
@@ -90,10 +92,11 @@ internal fn Word.kind(self) -> Kind {
     :text(_) => :text
     :list(_) => :list
     :record(_) => :record
+    :object(_) => :object
   }
 }
 
 // Returns the position of the heap's object that a word refers to.
 internal inline fn Word.place(self) -> u32? {
-  if self is :text(id) | :list(id) | :record(id) { id } else { none }
+  if self is :text(id) | :list(id) | :record(id) | :object(id) { id } else { none }
 }

@@ -1,7 +1,7 @@
 part of heap
 
 spec fn is_marked(objects: [Object], word: Word) -> Bool {
-  if word is :text(id) | :list(id) | :record(id) {
+  if word is :text(id) | :list(id) | :record(id) | :object(id) {
     id < objects.size and objects[id].is_marked
   } else {
     true

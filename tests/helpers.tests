@@ -12,7 +12,7 @@ pub fn value_of(step: Step<Int>) -> Value {
 
 pub fn handle_of(value: Value) -> Handle {
   match value {
-    :function(handle) | :text(handle) | :list(handle) | :record(handle) => handle
+    :function(handle) | :text(handle) | :list(handle) | :record(handle) | :object(handle) => handle
     else => panic("expected a handle, but got {value.name}")
   }
 }
@@ -41,4 +41,19 @@ pub fn halver() -> Machine<Int> {
   var host = Host<Int>()
   host.declare(0, "get", [], :list(:f64))
   machine_for(host, :divide(:item(:host("get", []), :int(0)), :int(2)))
+}
+
+// A host whose classes are File and Entity.
+pub fn host_with_classes() -> Host<Int> {
+  var host = Host<Int>()
+  host.class("File")
+  host.class("Entity")
+  host
+}
+
+// A machine with those classes, whose main(a, b) returns whether a equals b.
+pub fn comparer() -> Machine<Int> {
+  var script = Script()
+  script.define("main", ["a", "b"], (edit body) => body.return(:equal(:local("a"), :local("b"))))
+  Machine(host_with_classes(), script)
 }

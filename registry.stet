@@ -1,0 +1,24 @@
+// The host's objects. Each has an empty place in the heap, where it's marked as any other value is.
+// What it stands for is kept here, so that texts, lists and records are no larger for it.
+
+// A class is a position in the host's list of them.
+internal data Identity { class: u32, id: u64 }
+
+internal type Registry { entries: Map<u32, Identity> = Map(), places: Map<Identity, u32> = Map() }
+
+internal fn Registry.new() -> Registry { Registry {} }
+
+internal fn Registry.get(self, place: u32) -> Identity? { @entries.get(place) }
+
+internal fn Registry.place_of(self, identity: Identity) -> u32? { @places.get(identity) }
+
+internal fn Registry.all_places(self) -> List<u32> { @entries.keys() }
+
+internal fn Registry.add(edit self, place: u32, identity: Identity) {
+  @entries[place] = identity
+  @places[identity] = place
+}
+
+internal fn Registry.free(edit self, place: u32) {
+  if @entries.swap_remove(place) is some(identity) { @places.swap_remove(identity) }
+}

@@ -1,0 +1,99 @@
+// Wrapping the host's things as objects, and what a script can do with one.
+import hostcall { BuildError, Expr, Machine, Misuse, Script }
+import ./helpers { comparer, handle_of, host_with_classes, machine_for, problem_of, value_of }
+
+test "an object equals only itself, however often it's wrapped" {
+  var machine = comparer()
+  (entity, again) = (machine.wrap("Entity", 7), machine.wrap("Entity", 7))
+  (file, next) = (machine.wrap("File", 7), machine.wrap("Entity", 8))
+  expect machine.call("main", [:object(entity), :object(again)]) == :done(:bool(true))
+  expect machine.call("main", [:object(entity), :object(file)]) == :done(:bool(false))
+  expect machine.call("main", [:object(entity), :object(next)]) == :done(:bool(false))
+  expect machine.call("main", [:object(entity), :i64(7)]) == :done(:bool(false))
+}
+
+test "a script can store and return an object, which keeps its class and id" (id: u64) {
+  var machine = machine_for(host_with_classes(), :record([("files", :list([:local("x")]))]))
+  file = machine.wrap("File", id)
+  record = handle_of(value_of(machine.call("main", [:object(file)])))
+  machine.release(file)
+  machine.collect()
+  _ = machine.wrap("Entity", 0)
+  files = handle_of(try machine.field(record, "files"))
+  :object(found) = try machine.item(files, 0) else panic("it's still an object")
+  expect machine.class_of(found) == "File" and machine.id_of(found) == id
+}
+
+const x: Expr = :local("x")
+
+test "any other use is a wrong-kind fault" {
+  misuses: List<Expr> = [
+    :add(x, :int(1)),
+    :subtract(:float(1.0), x),
+    :multiply(x, x),
+    :divide(x, :int(0)),
+    :remainder(:int(1), x),
+    :less(x, x),
+    :at_most(x, x),
+    :not(x),
+    :join(:text("a"), x),
+    :item(x, :int(0)),
+    :item(:list([:nil]), x),
+    :size(x),
+    :field(x, "id"),
+    :call_value(x, []),
+  ]
+
+  for expr in misuses {
+    var machine = machine_for(host_with_classes(), expr)
+    file = machine.wrap("File", 0)
+    expect problem_of(machine.call("main", [:object(file)])) is :wrong_kind(:object, _)
+  }
+}
+
+test "so is writing to one" {
+  var script = Script()
+  script.define("push", ["x"], (edit body) => body.push(x, :nil))
+  script.define("set_item", ["x"], (edit body) => body.set_item(x, :int(0), :nil))
+  script.define("set_field", ["x"], (edit body) => body.set_field(x, "id", :int(8)))
+  var machine = Machine(host_with_classes(), script)
+  file = machine.wrap("File", 7)
+  step = machine.call(each("push", "set_item", "set_field"), [:object(file)])
+  expect problem_of(step) is :wrong_kind(:object, _)
+}
+
+test "an object's handle ends with its scope, and its id never leads to what takes its place" {
+  var machine = comparer()
+  scope = machine.open_scope()
+  first = machine.wrap("File", 1)
+  machine.close_scope(scope)
+  machine.collect()
+  expect machine.object_count() == 0
+
+  (second, again) = (machine.wrap("File", 2), machine.wrap("File", 1))
+  expect machine.id_of(second) == 2 and machine.id_of(again) == 1
+  expect machine.id_of(first) fails :expired_handle
+  expect machine.class_of(first) fails :expired_handle
+}
+
+test "an object's handle and a list's aren't taken for each other" {
+  var machine = machine_for(host_with_classes(), x)
+  (list, file) = (machine.new_list([]), machine.wrap("File", 1))
+  expect machine.id_of(list) fails :wrong_handle(:list, :object)
+  expect machine.call("main", [:object(list)]) fails :wrong_handle(:list, :object)
+  expect machine.size(file) fails :wrong_handle(:object, :list)
+}
+
+expect "{Misuse.wrong_handle(:list, :object)}" == "wanted an object handle, but found a list"
+
+test "classes and layouts share one set of names" {
+  var host = host_with_classes()
+  host.layout("Squad", [])
+  expect host.class("Squad") fails BuildError { mistake: :duplicate, name: "Squad", .. }
+  expect host.class("File") fails BuildError { mistake: :duplicate, name: "File", .. }
+  expect host.layout("File", []) fails BuildError { mistake: :duplicate, name: "File", .. }
+
+  var machine = machine_for(host, :nil)
+  expect machine.wrap("Squad", 1) fails BuildError { mistake: :unknown_class, name: "Squad", .. }
+  expect machine.new_record("File", []) fails BuildError { mistake: :unknown_layout, .. }
+}
