@@ -111,7 +111,9 @@ fn Boundary.convert_other(edit self, word: Word, wanted: Form, layouts: [Layout]
     (:record(id), :record(layout)) => {
       :record(@handles.hold(word, @convert_fields(id, layout, layouts)))
     }
-    else => fail Misfit { path: "", reason: reason_against(word, wanted, layouts) }
+    (:object(place), :object(class)) if @heap.registry.fits(place, class) =>
+      :object(@handles.hold(word))
+    else => fail Misfit { path: "", reason: @reason_against(word, wanted, layouts) }
   }
 }
 
@@ -202,12 +204,14 @@ fn Boundary.convert_fields(edit self, record: u32, number: u32, layouts: [Layout
   span
 }
 
-fn reason_against(word: Word, wanted: Form, layouts: [Layout]) -> Reason {
-  name = wanted.describe(layouts)
+fn Boundary.reason_against(self, word: Word, wanted: Form, layouts: [Layout]) -> Reason {
+  name = wanted.describe(layouts, @classes)
   wants_number = wanted is :plain(type) and type.is_number()
   match word {
     :int(n) if wants_number => :inexact(:i64(n), name)
     :float(x) if wants_number => :inexact(:f64(x), name)
+    :object(place) if wanted is :object(_) =>
+      :wrong_kind(:object_of(@classes[@entry(place).class]), name)
     else => :wrong_kind(word.kind(), name)
   }
 }
@@ -265,7 +269,7 @@ internal inline fn Boundary.check(
   // allow(deep-input): it goes no deeper than the type that the host declared.
   if scalar(word, wanted) is none { return @check_other(word, wanted, layouts, purpose) }
   if purpose is :share and (word is :float(_)) != (wanted is :plain(:f32 | :f64)) {
-    fail Misfit { path: "", reason: :wrong_kind(word.kind(), wanted.describe(layouts)) }
+    fail Misfit { path: "", reason: :wrong_kind(word.kind(), wanted.describe(layouts, @classes)) }
   }
 }
 
@@ -294,7 +298,8 @@ fn Boundary.check_other(self, word: Word, wanted: Form, layouts: [Layout], purpo
         }
       }
     }
-    else => fail Misfit { path: "", reason: reason_against(word, wanted, layouts) }
+    (:object(place), :object(class)) if @heap.registry.fits(place, class) => {}
+    else => fail Misfit { path: "", reason: @reason_against(word, wanted, layouts) }
   }
 }
 
@@ -443,6 +448,7 @@ internal spec fn Boundary.delivers(
 
   stands_for(value, word, @handles) and match (value, word, wanted) {
     (_, _, :plain(type)) => value.arrives_as(type, word)
+    (:object(_), _, :object(_)) => true
     (:list(handle), :list(id), :list(item)) => @handles.span_of(handle) is some(span)
       and span.start >= first
       and span.end - span.start == @heap.items(id).size

@@ -137,7 +137,7 @@ spec fn is_copy(
   match (made, word, wanted) {
     (_, _, :plain(:f32 | :f64)) => made is :float(x) and is_equal(:f64(x), word)
     (_, _, :plain(type)) if type.is_number() => made is :int(n) and is_equal(:i64(n), word)
-    (_, _, :plain(_)) => identical(made, word)
+    (_, _, :plain(_) | :object(_)) => identical(made, word)
     (:list(new), :list(id), :list(item)) => heap.is_new(earlier, made)
       and heap.items(new).size == earlier.items(id).size
       and every i, each in earlier.items(id) {

@@ -46,6 +46,7 @@ pub Misfit is Shown {
   fn text(self) -> Text {
     match @reason {
       :inexact(number, wanted) => "{@path}: no {wanted} equals {number_text(number)}"
+      :wrong_kind(:object_of(class), wanted) => "{@path}: wanted {wanted}, but found {class}"
       :wrong_kind(found, wanted) => "{@path}: wanted {wanted}, but found {found.name}"
       :missing_field => "{@path}: the field is missing"
       :extra_field => "{@path}: the layout has no such field"

@@ -22,6 +22,7 @@ internal spec fn fits(word: Word, wanted: Form, layouts: [Layout], heap: Heap) -
       if has_layout(id, number, layouts, heap) => every i, field in layouts[number].fields {
         fits(field_of(id, layouts[number], i, heap), field.form, layouts, heap)
       }
+    (:object(place), :object(class)) => heap.registry.get(place)?.class == class
     else => false
   }
 }
@@ -39,6 +40,7 @@ internal spec fn has_declared_kinds(
   match (word, declared) {
     (_, :plain(:f32 | :f64)) => word is :float(_)
     (_, :plain(type)) => word is :int(_) or not type.is_number()
+    (_, :object(_)) => true
     (:list(id), :list(item)) => every each in heap.items(id) {
       has_declared_kinds(each, item.form(), layouts, heap)
     }
@@ -61,7 +63,7 @@ internal spec fn fits_as_well(
   decreases (one.reach(), one.nesting())
 
   match (word, one, other) {
-    (_, _, :plain(:any)) => true
+    (_, _, :plain(:any)) | (:object(_), :object(_), _) => true
     (_, :plain(a), :plain(b)) => plain_fit(word, a) is some(fit)
       and plain_fit(word, b) is some(rival)
       and Int(fit) <= Int(rival)
@@ -113,6 +115,7 @@ internal spec fn is_exact(word: Word, wanted: Form, layouts: [Layout], heap: Hea
     (:int(_), :plain(:i64)) | (:float(_), :plain(:f64)) => true
     (:nil, :plain(:nil)) | (:bool(_), :plain(:bool)) => true
     (:function(_), :plain(:function)) | (:text(_), :plain(:text)) => true
+    (:object(_), :object(_)) => fits(word, wanted, layouts, heap)
     (:list(id), :list(item)) => every each in heap.items(id) {
       is_exact(each, item.form(), layouts, heap)
     }

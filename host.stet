@@ -4,13 +4,13 @@ import ./errors { BuildError }
 import ./shapes { Placement, Shapes, first_repeat }
 import ./value { Type }
 
-// A Type whose layouts have been looked up.
-internal type Form = plain(Type) | list(Item) | record(layout: u32)
+// A Type whose layouts and classes have been looked up.
+internal type Form = plain(Type) | list(Item) | record(layout: u32) | object(class: u32)
 
 // The form of a list's items. Lists inside it are counted and not boxed, so that `convert` can look
 // a type up without allocating.
 internal type Item { lists: Size, innermost: Innermost }
-type Innermost = plain(Type) | record(layout: u32)
+type Innermost = plain(Type) | record(layout: u32) | object(class: u32)
 
 // A parameter or a field.
 internal data Part { name: Text, form: Form }
@@ -51,7 +51,7 @@ pub fn Host.layout(edit self, name: Str, fields: [(Str, Type)]) fails BuildError
   @declarations.add_layout(name, fields)
 }
 
-// Declares a class of the host's own objects.
+// Declares a class of the host's own objects, which later declarations can use as `:object(name)`.
 pub fn Host.class(edit self, name: Str) fails BuildError { @declarations.add_class(name) }
 
 // Declares a function, which scripts call as `:host(name, args)`. Several may have one name, if
@@ -123,6 +123,7 @@ internal fn Declarations.form(self, within: Str, type: Type) -> Form fails Build
   match type {
     :list(item) => :list(@form(within, item).as_item())
     :record(name) => :record(@layout_number(within, name))
+    :object(name) => :object(@class_number(within, name))
     else => :plain(type)
   }
 }
@@ -142,6 +143,7 @@ fn Form.as_item(take self) -> Item {
     :plain(type) => Item { lists: 0, innermost: :plain(type) }
     :list(item) => Item { ..item, lists: item.lists + 1 }
     :record(layout) => Item { lists: 0, innermost: :record(layout) }
+    :object(class) => Item { lists: 0, innermost: :object(class) }
   }
 }
 
@@ -150,10 +152,11 @@ internal inline fn Item.form(self) -> Form {
   match @innermost {
     :plain(type) => :plain(type)
     :record(layout) => :record(layout)
+    :object(class) => :object(class)
   }
 }
 
-internal fn Form.describe(self, layouts: [Layout]) -> Text {
+internal fn Form.describe(self, layouts: [Layout], classes: [Text]) -> Text {
   decreases @nesting()
 
   claim terminates
@@ -161,8 +164,9 @@ internal fn Form.describe(self, layouts: [Layout]) -> Text {
   match self {
     :plain(type) => type.name
     // allow(deep-input): it goes no deeper than the type that the host declared.
-    :list(item) => "list of {item.form().describe(layouts)}"
+    :list(item) => "list of {item.form().describe(layouts, classes)}"
     :record(layout) => layouts[layout].name
+    :object(class) => classes[class]
   }
 }
 
@@ -180,7 +184,7 @@ internal spec fn Form.reach(self) -> Int {
   claim result >= 0
 
   match self {
-    :plain(_) => 0
+    :plain(_) | :object(_) => 0
     :list(item) => if item.innermost is :record(layout) { layout + 1 } else { 0 }
     :record(layout) => layout + 1
   }

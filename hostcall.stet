@@ -523,7 +523,7 @@ pub fn Machine.convert(edit self, given: Value, wanted: Type) -> Value
 
 // Copies a value as a type, so that it can be given as an answer or a field of that type. Each list
 // and record that the type describes is new, and each number is of its declared kind. What's under
-// an `any` is shared.
+// an `any` is shared, and so are objects.
 pub fn Machine.copy_as(edit self, given: Value, wanted: Type) -> Value
     fails BuildError | Misfit | Misuse {
   claim if fails { @is_as(old self) }

@@ -134,6 +134,7 @@ fn takes_other(word: Word, wanted: Form, layouts: [Layout], heap: Heap) -> Bool 
         if not takes(each, field.form, layouts, heap) { return false }
       }
     }
+    (:object(place), :object(class)) if heap.registry.fits(place, class) => {}
     else => return false
   }
 
@@ -154,7 +155,8 @@ inline fn is_as_good(word: Word, one: Form, other: Form, layouts: [Layout], heap
   match (one, other) {
     (:plain(a), :plain(b)) => Int(fit(word, a)) <= Int(fit(word, b))
 
-    // A list's or a record's own type beats `any`, which is the only plain type that takes one.
+    // A list's, a record's or an object's own type beats `any`, which is the only plain type that
+    // takes one.
     (:plain(_), _) => false
     (_, :plain(_)) => true
     // allow(deep-input): it goes no deeper than the type that the host declared.
@@ -195,6 +197,7 @@ fn is_as_good_inside(word: Word, one: Form, other: Form, layouts: [Layout], heap
       each = heap.words(id)[position]
       if not is_as_good(each, field.form, layouts[b].fields[j].form, layouts, heap) { return false }
     }
+    (:object(_), _, _) => {}
     else => panic("both types can take the value")
   }
 

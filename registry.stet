@@ -12,6 +12,10 @@ internal fn Registry.get(self, place: u32) -> Identity? { @entries.get(place) }
 
 internal fn Registry.place_of(self, identity: Identity) -> u32? { @places.get(identity) }
 
+internal fn Registry.fits(self, place: u32, class: u32) -> Bool {
+  @entries.get(place) is some(entry) and entry.class == class
+}
+
 internal fn Registry.all_places(self) -> List<u32> { @entries.keys() }
 
 internal fn Registry.add(edit self, place: u32, identity: Identity) {

@@ -55,6 +55,7 @@ pub type Type =
   | any
   | list(Type)
   | record(layout: Text)
+  | object(class: Text)
 
 internal fn Type.is_number(self) -> Bool {
   self is :i8 | :i16 | :i32 | :i64 | :u8 | :u16 | :u32 | :u64 | :f32 | :f64
@@ -79,8 +80,18 @@ internal spec fn Value.arrives_as(self, type: Type, word: Word) -> Bool {
   }
 }
 
-// What sort of value a script has.
-pub type Kind = nil | bool | int | float | function | text | list | record | object
+// What sort of value a script has. A misfit says `object_of` where another class was wanted.
+pub type Kind =
+  | nil
+  | bool
+  | int
+  | float
+  | function
+  | text
+  | list
+  | record
+  | object
+  | object_of(class: Text)
 
 internal fn Word.kind(self) -> Kind {
   match self {

@@ -3,7 +3,7 @@ import hostcall { Expr, Host, Machine, Request, Script, Step, Type, Value }
 import random
 import sim
 import ./helpers { halver, handle_of, machine_for, request_of, taker, value_of }
-import ./samples { Pattern, draw_pattern }
+import ./samples { Pattern, draw_pattern, make_value }
 
 // Makes a call, reads the request that it leads to, and answers with its first argument.
 fn echo(edit machine: Machine<Int>, arg: Value) {
@@ -235,7 +235,7 @@ test "an answer of any type is checked without allocating, though it's wider tha
   var rng = random.new(seed)
   item = draw_pattern(edit rng, 3)
   var machine = Pattern.list(item).machine_with(item.draw_value(edit rng)).1
-  made = value_of(machine.call("make", []))
+  made = make_value(edit machine)
   long = machine.new_list(List.filled(5000, made))
   request = request_of(machine.call("ask", []))
   expect sim.bytes_allocated(() => { _ = value_of(machine.answer(request, :list(long))) }) == 0
@@ -245,6 +245,6 @@ test "a small value converts to any type without allocating, even the first time
   var rng = random.new(seed)
   pattern = draw_pattern(edit rng, 5)
   var (type, machine) = pattern.machine_with(pattern.draw_value(edit rng))
-  made = value_of(machine.call("make", []))
+  made = make_value(edit machine)
   expect sim.bytes_allocated(() => { _ = machine.convert(made, type) }) == 0
 }

@@ -2,7 +2,7 @@
 import hostcall { Expr, Host, Machine, Misfit, Request, Script, Type, Value }
 import random
 import ./helpers { halver, handle_of, machine_for, request_of, taker, value_of }
-import ./samples { Pattern, Refusal, draw_pattern }
+import ./samples { Pattern, Refusal, draw_pattern, make_value }
 
 fn refusal(edit machine: Machine<Int>, request: Request<Int>, given: Value) -> Text {
   _ = machine.answer(request, given) catch Misfit(misfit) { return "{misfit}" }
@@ -123,7 +123,7 @@ fn check_against_model(seed: u32) -> Refusal? {
   pattern = Pattern.list(draw_pattern(edit rng, 3))
   value = pattern.draw_value(edit rng, slips: 0.1)
   var machine = pattern.machine_with(value).1
-  given = value_of(machine.call("make", []))
+  given = make_value(edit machine)
   var as_field: Refusal? = none, as_answer: Refusal? = none
   _ = machine.new_record("Box", [given]) catch Misfit(misfit) {
     as_field = (misfit.path, misfit.reason.name)

@@ -2,7 +2,7 @@
 import hostcall { BuildError, Expr, Host, Machine, Misfit, Script, Type, Value }
 import random
 import ./helpers { handle_of, machine_for, request_of, value_of }
-import ./samples { Pattern, Refusal, draw_pattern, pair }
+import ./samples { Pattern, Refusal, draw_pattern, make_value, pair }
 
 // Copies a script's value, which has to be refused, and checks that nothing is left held.
 fn refusal(value: Expr, wanted: Type) -> Misfit {
@@ -99,6 +99,7 @@ fn read_back(edit machine: Machine<Int>, value: Value?) -> Expr {
     :f64(x) => :float(x)
     :function(_) => :function("make")
     :text(text) => :text(machine.text(text))
+    :object(object) => :local(machine.class_of(object))
     :list(list) => :list(List.filled_by(machine.size(list), i => {
       item = machine.item(list, i)
 
@@ -119,7 +120,7 @@ fn check_against_model(seed: u32) -> Text {
   pattern = draw_pattern(edit rng, 4)
   value = pattern.draw_value(edit rng, slips: 0.1)
   var (type, machine) = pattern.machine_with(value)
-  given = value_of(machine.call("make", []))
+  given = make_value(edit machine)
   request = request_of(machine.call("ask", []))
   made = machine.copy_as(given, type) catch Misfit(misfit) {
     expect pattern.refusal_to_copy(value) == (misfit.path, misfit.reason.name)

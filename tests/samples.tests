@@ -1,9 +1,13 @@
 // Draws nested types and script values for them, and says what the machine should make of each.
-import hostcall { Expr, Host, Machine, Script, Type }
+import hostcall { Expr, Host, Machine, Script, Type, Value }
 import random
+import ./helpers { value_of }
 
 // A type whose layouts haven't been declared yet. A pair is a record of `left` and `right`.
-pub type Pattern = plain(Type) | list(Pattern) | pair(Pattern, Pattern)
+pub type Pattern = plain(Type) | object(Class) | list(Pattern) | pair(Pattern, Pattern)
+
+// The script that makes a value is given an object of each class, in a local with the class's name.
+pub type Class = file | entity
 
 const integers: List<Type> = [:i8, :i16, :i32, :i64, :u8, :u16, :u32, :u64]
 const floats: List<Type> = [:f32, :f64]
@@ -33,6 +37,7 @@ fn number_in(value: Expr) -> Number? {
 
 pub fn draw_pattern(edit rng: random.Rng, depth: Size) -> Pattern {
   if depth == 0 or rng.chance(0.2) {
+    if rng.chance(0.15) { return :object(Class.all[rng.below(Class.all.size)]) }
     types = integers + floats + others
     return :plain(types[rng.below(types.size)])
   }
@@ -45,8 +50,8 @@ fn draw_number(edit rng: random.Rng, numbers: [Number], kind: Type) -> Expr {
   rng.choice(numbers.filter_map(each => each.as_kind_of(kind))) else panic("every type has 1")
 }
 
-// Draws a value of the type. Each part ignores its type by a chance of `slips`, and a number does
-// so more often.
+// Draws a value of the type. Each part ignores its type by a chance of `slips`, and a number or
+// an object does so more often.
 pub fn Pattern.draw_value(self, edit rng: random.Rng, slips: F64 = 0.0) -> Expr {
   if rng.chance(slips) { return draw_pattern(edit rng, 1).draw_value(edit rng) }
   match self {
@@ -58,6 +63,8 @@ pub fn Pattern.draw_value(self, edit rng: random.Rng, slips: F64 = 0.0) -> Expr 
     :plain(_) if rng.chance(4.0 * slips) =>
       draw_number(edit rng, Number.all, if rng.chance(0.5) { :i64 } else { :f64 })
     :plain(type) => draw_number(edit rng, Number.all.filter(each => each.types.has(type)), type)
+    :object(_) if rng.chance(4.0 * slips) => :local(Class.all[rng.below(Class.all.size)].name)
+    :object(class) => :local(class.name)
     :list(item) => :list(List.filled_by(rng.below(4), _ => item.draw_value(edit rng, slips)))
     :pair(left, right) => pair(left.draw_value(edit rng, slips), right.draw_value(edit rng, slips))
   }
@@ -69,6 +76,7 @@ pub fn pair(left: Expr, right: Expr) -> Expr { :record([("right", right), ("left
 fn Pattern.declare(self, edit host: Host<Int>, name: Str) -> Type {
   match self {
     :plain(type) => type
+    :object(class) => :object(class.name)
     :list(item) => :list(item.declare(edit host, name))
     :pair(left, right) => {
       left_type = left.declare(edit host, "{name}L")
@@ -79,19 +87,26 @@ fn Pattern.declare(self, edit host: Host<Int>, name: Str) -> Type {
   }
 }
 
-// Returns the declared type, and a machine whose make() returns the value and whose ask() returns
+// Returns the declared type, and a machine whose `make` returns the value and whose ask() returns
 // the host's answer of that type. Its layout Box has one field of that type, named `inside`.
 pub fn Pattern.machine_with(self, value: Expr) -> (Type, Machine<Int>) {
   var host = Host<Int>(), script = Script()
 
   // With `right` named first, a pair's fields aren't stored in the layout's order either.
   host.layout("First", [("right", :nil)])
+  for class in Class.all { host.class(class.name) }
   type = @declare(edit host, "Pair")
   host.layout("Box", [("inside", type)])
   host.declare(0, "get", [], type)
-  script.define("make", [], (edit body) => body.return(value))
+  script.define("make", ["file", "entity"], (edit body) => body.return(value))
   script.define("ask", [], (edit body) => body.return(:host("get", [])))
   (type, Machine(host, script))
+}
+
+pub fn make_value(edit machine: Machine<Int>) -> Value {
+  var objects = List<Value>()
+  for class in Class.all { objects.push(:object(machine.wrap(class.name, 1))) }
+  value_of(machine.call("make", objects))
 }
 
 // A part of a value that the type doesn't look inside.
@@ -112,6 +127,7 @@ fn Pattern.leaves(self, value: Expr, path: Str) -> List<Leaf> {
 pub type Refusal = (Text, Text)
 
 fn Leaf.refusal_to_convert(self) -> Refusal? {
+  if @pattern is :object(class) and @value == :local(class.name) { return none }
   wanted = if @pattern is :plain(type) { type.name } else { @pattern.name }
   if wanted == "any" or wanted == @value.name { return none }
   if @pattern is :plain(type) and not others.has(type) and number_in(@value) is some(number) {
@@ -123,6 +139,7 @@ fn Leaf.refusal_to_convert(self) -> Refusal? {
 
 fn Leaf.refusal_to_share(self) -> Refusal? {
   if @refusal_to_convert() is some(refusal) { return refusal }
+  if @pattern is :object(_) { return none }
   :plain(type) = @pattern else panic("a leaf never converts to a list or a pair")
   is_wrong = if @value is :int(_) { floats.has(type) } else { integers.has(type) }
   if is_wrong { (@path, "wrong_kind") } else { none }
