@@ -7,7 +7,7 @@ import ./handles { Handle, Handles, Span }
 import ./heap { Heap }
 import ./host { Form, Layout, Part, are_ordered }
 import ./number
-import ./registry { Identity }
+import ./registry { Entry }
 import ./value { Kind, Type, Value, Word }
 
 internal data Boundary { handles: Handles, heap: Heap, classes: List<Text> }
@@ -210,8 +210,10 @@ fn Boundary.reason_against(self, word: Word, wanted: Form, layouts: [Layout]) ->
   match word {
     :int(n) if wants_number => :inexact(:i64(n), name)
     :float(x) if wants_number => :inexact(:f64(x), name)
-    :object(place) if wanted is :object(_) =>
-      :wrong_kind(:object_of(@classes[@entry(place).class]), name)
+    :object(place) if wanted is :object(class) => {
+      found = @entry(place).class
+      if found == class { :revoked(name) } else { :wrong_kind(:object_of(@classes[found]), name) }
+    }
     else => :wrong_kind(word.kind(), name)
   }
 }
@@ -389,7 +391,7 @@ internal fn Boundary.place(self, handle: Handle, wanted: Kind) -> u32 fails Misu
   @held_as(handle, wanted).place() else panic("only the kinds in the heap are asked for")
 }
 
-internal fn Boundary.entry(self, place: u32) -> Identity {
+internal fn Boundary.entry(self, place: u32) -> Entry {
   @heap.registry.get(place) else panic("an object that can be reached hasn't been freed")
 }
 

@@ -38,6 +38,7 @@ pub type Reason =
   | wrong_kind(found: Kind, wanted: Text)
   | missing_field
   | extra_field
+  | revoked(class: Text)
 
 // Returns the misfit as it's seen from one level further out.
 internal fn Misfit.inside(self, step: Str) -> Misfit { Misfit { ..self, path: "{step}{@path}" } }
@@ -50,6 +51,7 @@ pub Misfit is Shown {
       :wrong_kind(found, wanted) => "{@path}: wanted {wanted}, but found {found.name}"
       :missing_field => "{@path}: the field is missing"
       :extra_field => "{@path}: the layout has no such field"
+      :revoked(class) => "{@path}: the {class} has been revoked"
     }
   }
 }
@@ -75,6 +77,7 @@ pub type Misuse =
   | wrong_field_count(wanted: Int, given: Int)
   | closed_scope
   | request_waiting
+  | revoked_object
 
 pub Misuse is Shown {
   fn text(self) -> Text {
@@ -91,6 +94,7 @@ pub Misuse is Shown {
         "the layout has {wanted.with_noun("field", "fields")}, but was given {given}"
       :closed_scope => "the scope has been closed, or is another machine's"
       :request_waiting => "a request inside the scope is still waiting"
+      :revoked_object => "the object has been revoked"
     }
   }
 }

@@ -22,7 +22,8 @@ internal spec fn fits(word: Word, wanted: Form, layouts: [Layout], heap: Heap) -
       if has_layout(id, number, layouts, heap) => every i, field in layouts[number].fields {
         fits(field_of(id, layouts[number], i, heap), field.form, layouts, heap)
       }
-    (:object(place), :object(class)) => heap.registry.get(place)?.class == class
+    (:object(place), :object(class)) =>
+      heap.registry.get(place) is some(entry) and entry.class == class and entry.id is not none
     else => false
   }
 }

@@ -103,6 +103,8 @@ internal fn Heap.push(edit self, list: u32, item: Word) {
   @objects[list].words.push(item)
 }
 
+internal fn Heap.revoke(edit self, identity: Identity) { @registry.revoke(identity) }
+
 internal fn Heap.text(self, id: u32) -> Str { @objects[id].text }
 
 // A list's items, or a record's fields in the order of its shape.

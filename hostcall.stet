@@ -488,8 +488,19 @@ pub fn Machine.class_of(self, object: Handle) -> Str fails Misuse {
   @boundary.classes[@boundary.entry(@boundary.place(object, :object)).class]
 }
 
+// Fails if the object has been revoked, even if it fitted its class when it crossed.
 pub fn Machine.id_of(self, object: Handle) -> u64 fails Misuse {
-  @boundary.entry(@boundary.place(object, :object)).id
+  @boundary.entry(@boundary.place(object, :object)).id else fail :revoked_object
+}
+
+pub fn Machine.is_revoked(self, object: Handle) -> Bool fails Misuse {
+  @boundary.entry(@boundary.place(object, :object)).id is none
+}
+
+// Says that one of the host's things is gone. Its object, if it has one, stays wherever it is, but
+// never again has an id or fits its class.
+pub fn Machine.revoke(edit self, class: Str, id: u64) fails BuildError {
+  @boundary.heap.revoke(Identity { class: @declarations.class_number("revoke", class), id })
 }
 
 // Checks and converts a value, such as a call's result, just as a request's argument would be.

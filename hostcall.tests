@@ -94,3 +94,20 @@ test "most random programs run to their end, and the rest fail in several ways" 
 
   expect (endings.get("done") else 0) > 150 and endings.size >= 4
 }
+
+// This is here because a host can't count its scopes.
+test "refusing a revoked object leaves no handle or scope behind" {
+  var offered = Host<Tag>(), source = Script()
+  offered.class("Entity")
+  offered.layout("Squad", [("members", :list(:object("Entity")))])
+  offered.declare(:report, "rally", [("s", :record("Squad"))])
+  source.define("main", ["a", "b"], (edit body) => {
+    body.run(:host("rally", [:record([("members", :list([:local("a"), :local("b")]))])]))
+  })
+
+  var machine = Machine(offered, source)
+  (a, b) = (machine.wrap("Entity", 1), machine.wrap("Entity", 2))
+  machine.revoke("Entity", 2)
+  expect machine.call("main", [:object(a), :object(b)]) is :failed(_)
+  expect machine.boundary.handles.slot_count() == 2 and machine.open_scope().depth == 0
+}

@@ -4,25 +4,35 @@
 // A class is a position in the host's list of them.
 internal data Identity { class: u32, id: u64 }
 
-internal type Registry { entries: Map<u32, Identity> = Map(), places: Map<Identity, u32> = Map() }
+// A revoked object has no id, so there's none to read or to report.
+internal data Entry { class: u32, id: u64? }
+
+// `places` has just the objects that haven't been revoked.
+internal type Registry { entries: Map<u32, Entry> = Map(), places: Map<Identity, u32> = Map() }
 
 internal fn Registry.new() -> Registry { Registry {} }
 
-internal fn Registry.get(self, place: u32) -> Identity? { @entries.get(place) }
+internal fn Registry.get(self, place: u32) -> Entry? { @entries.get(place) }
 
 internal fn Registry.place_of(self, identity: Identity) -> u32? { @places.get(identity) }
 
 internal fn Registry.fits(self, place: u32, class: u32) -> Bool {
-  @entries.get(place) is some(entry) and entry.class == class
+  @entries.get(place) is some(entry) and entry.class == class and entry.id is not none
 }
 
 internal fn Registry.all_places(self) -> List<u32> { @entries.keys() }
 
 internal fn Registry.add(edit self, place: u32, identity: Identity) {
-  @entries[place] = identity
+  @entries[place] = Entry { class: identity.class, id: identity.id }
   @places[identity] = place
 }
 
+internal fn Registry.revoke(edit self, identity: Identity) {
+  if @places.swap_remove(identity) is some(place) { @entries[place].id = none }
+}
+
 internal fn Registry.free(edit self, place: u32) {
-  if @entries.swap_remove(place) is some(identity) { @places.swap_remove(identity) }
+  entry = @entries.swap_remove(place) else return
+  id = entry.id else return
+  @places.swap_remove(Identity { class: entry.class, id })
 }

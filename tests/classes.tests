@@ -1,6 +1,7 @@
-// A class as the type of a parameter, a result, a field, an item, a conversion or a copy.
+// A class as the type of a parameter, a result, a field, an item, a conversion or a copy, and
+// what a revoked object still fits.
 import hostcall { BuildError, Expr, Host, Machine, Misfit, Request, Script, Step, Type, Value }
-import ./helpers { handle_of, host_with_classes, machine_for, request_of }
+import ./helpers { handle_of, host_with_classes, machine_for, problem_of, request_of }
 
 const entities: Type = :list(:object("Entity"))
 
@@ -85,6 +86,9 @@ test "among overloads, an object's own class is an exact fit" {
   expect choice(edit machine, :object(file)) == 1
   expect choice(edit machine, :object(entity)) == 2
   expect choice(edit machine, :i64(7)) == 0
+
+  machine.revoke("Entity", 1)
+  expect choice(edit machine, :object(entity)) == 0
 }
 
 test "so it is inside a list or a record" {
@@ -99,6 +103,20 @@ test "so it is inside a list or a record" {
   crowd = machine.new_record("Crowd", [:list(mixed)])
   expect choice(edit machine, :record(squad)) == 3
   expect choice(edit machine, :record(crowd)) == 2
+
+  machine.revoke("Entity", 2)
+  expect choice(edit machine, :list(alike)) == 0
+  expect choice(edit machine, :record(squad)) == 2
+}
+
+test "if a revoked object's class is wrong as well, that's named instead" {
+  var machine = chooser([:object("Entity"), :object("File"), :u64])
+  entity = machine.wrap("Entity", 1)
+  machine.revoke("Entity", 1)
+  :no_overload(_, misfits) =
+    problem_of(machine.call("main", [:object(entity)])) else panic("none fits")
+  expect misfits.map(misfit => misfit.reason)
+    == [:revoked("Entity"), :wrong_kind(:object_of("Entity"), "File"), :wrong_kind(:object, "u64")]
 }
 
 test "a copy of a list is new, and shares the objects in it" {
@@ -115,6 +133,49 @@ test "a copy of a list is new, and shares the objects in it" {
 
   request = request_of(machine.call("main", []))
   expect refusal(edit machine, request, copied) == "accepted"
+
+  machine.revoke("Entity", 1)
+  later = request_of(machine.call("main", []))
+  expect refusal(edit machine, later, copied) == "result[0]: the Entity has been revoked"
+  expect machine.copy_as(:list(original), entities) fails Misfit {
+    path: "value[0]",
+    reason: :revoked("Entity"),
+  }
+}
+
+// A machine whose main(a, b) rallies a squad of those two.
+fn rallier() -> Machine<Int> {
+  var script = Script()
+  script.define("main", ["a", "b"], (edit body) => {
+    body.run(:host("rally", [:record([("members", :list([:local("a"), :local("b")]))])]))
+  })
+
+  Machine(game(), script)
+}
+
+test "a revoked object is refused with its path, and nothing is left held" {
+  var machine = rallier()
+  (a, b) = (machine.wrap("Entity", 1), machine.wrap("Entity", 2))
+  machine.revoke("Entity", 2)
+  expect fault_in(machine.call("main", [:object(a), :object(b)]))
+    == "in main: rally refused s.members[1]: the Entity has been revoked"
+
+  machine.release(a)
+  machine.release(b)
+  machine.collect()
+  expect machine.object_count() == 0
+}
+
+test "one that's revoked while a request waits is still among its parts, with no id" {
+  var machine = rallier()
+  (a, b) = (machine.wrap("Entity", 1), machine.wrap("Entity", 2))
+  request = request_of(machine.call("main", [:object(a), :object(b)]))
+  machine.revoke("Entity", 2)
+  members = handle_of(machine.parts(handle_of(machine.args(request)[0]))[0])
+  [:object(first), :object(second)] = machine.parts(members) else panic("it still has two")
+  expect machine.id_of(first) == 1
+  expect machine.id_of(second) fails :revoked_object
+  expect machine.answer(request, :nil) == :done(:nil)
 }
 
 test "a class has to be declared before it's used, and a layout isn't one" {

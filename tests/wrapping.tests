@@ -1,6 +1,8 @@
 // Wrapping the host's things as objects, and what a script can do with one.
 import hostcall { BuildError, Expr, Machine, Misuse, Script }
-import ./helpers { comparer, handle_of, host_with_classes, machine_for, problem_of, value_of }
+import ./helpers {
+  comparer, handle_of, host_with_classes, machine_for, problem_of, request_of, value_of,
+}
 
 test "an object equals only itself, however often it's wrapped" {
   var machine = comparer()
@@ -74,6 +76,57 @@ test "an object's handle ends with its scope, and its id never leads to what tak
   expect machine.id_of(second) == 2 and machine.id_of(again) == 1
   expect machine.id_of(first) fails :expired_handle
   expect machine.class_of(first) fails :expired_handle
+}
+
+test "wrapping a revoked id makes a new object, and the old one stays dead" {
+  var machine = comparer()
+  (first, file) = (machine.wrap("Entity", 7), machine.wrap("File", 7))
+  machine.revoke("Entity", 7)
+  second = machine.wrap("Entity", 7)
+  expect machine.call("main", [:object(first), :object(first)]) == :done(:bool(true))
+  expect machine.call("main", [:object(first), :object(second)]) == :done(:bool(false))
+  expect machine.id_of(first) fails :revoked_object
+  expect machine.class_of(first) == "Entity" and machine.is_revoked(first)
+  expect machine.id_of(second) == 7 and not machine.is_revoked(second)
+  expect machine.id_of(file) == 7
+}
+
+test "freeing a revoked object leaves its successor alone" {
+  var machine = comparer()
+  first = machine.wrap("Entity", 7)
+  machine.revoke("Entity", 7)
+  second = machine.wrap("Entity", 7)
+  machine.release(first)
+  machine.collect()
+  again = machine.wrap("Entity", 7)
+  expect machine.call("main", [:object(second), :object(again)]) == :done(:bool(true))
+}
+
+test "revoking needs a class, but no object" {
+  var machine = comparer()
+  machine.revoke("File", 1)
+  file = machine.wrap("File", 1)
+  expect machine.id_of(file) == 1
+  expect machine.revoke("Fiel", 1) fails BuildError { mistake: :unknown_class, name: "Fiel", .. }
+}
+
+test "a revoked object still fits any, and goes wherever a value needs no type" {
+  var host = host_with_classes()
+  host.layout("Note", [("about", :any)])
+  host.declare(0, "echo", [("x", :any)], :any)
+  var machine = machine_for(host, :host("echo", [x]))
+  file = machine.wrap("File", 1)
+  machine.revoke("File", 1)
+  kept = machine.keep(file)
+  request = request_of(machine.call("main", [:object(kept)]))
+  arg = machine.args(request)[0]
+  list = machine.new_list([arg])
+  copied = handle_of(machine.copy_as(:list(list), :list(:any)))
+  item = try machine.item(copied, 0)
+  note = machine.new_record("Note", [item])
+  about = try machine.field(note, "about")
+  returned = handle_of(value_of(machine.answer(request, about)))
+  expect machine.is_revoked(returned)
 }
 
 test "an object's handle and a list's aren't taken for each other" {
