@@ -105,6 +105,8 @@ internal fn Heap.push(edit self, list: u32, item: Word) {
 
 internal fn Heap.revoke(edit self, identity: Identity) { @registry.revoke(identity) }
 
+internal fn Heap.take_dropped(edit self) -> Identity? { @registry.take_dropped() }
+
 internal fn Heap.text(self, id: u32) -> Str { @objects[id].text }
 
 // A list's items, or a record's fields in the order of its shape.

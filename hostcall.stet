@@ -57,6 +57,9 @@ pub type Step<Tag: Plain> = done(Value) | request(Request<Tag>) | failed(Fault)
 pub type Request<Tag: Plain> { pub readonly tag: Tag, scope: Scope, args: Span }
 Request is Equal
 
+// A report that an object was freed without having been revoked.
+pub data Dropped { class: Text, id: u64 }
+
 // A request that hasn't been answered, and where its script carries on.
 type Waiting { scope: Scope, signature: u32, args: Span, caller: Frame }
 
@@ -473,7 +476,7 @@ pub fn Machine.new_record(edit self, layout_name: Str, fields: [Value]) -> Handl
 }
 
 // Returns a handle to the object that stands for one of the host's things, and makes that object if
-// there's none.
+// there's none. Any report that it was dropped is withdrawn.
 pub fn Machine.wrap(edit self, class: Str, id: u64) -> Handle fails BuildError {
   identity = Identity { class: @declarations.class_number("wrap", class), id }
   if @boundary.heap.registry.place_of(identity) is some(place) {
@@ -498,9 +501,16 @@ pub fn Machine.is_revoked(self, object: Handle) -> Bool fails Misuse {
 }
 
 // Says that one of the host's things is gone. Its object, if it has one, stays wherever it is, but
-// never again has an id or fits its class.
+// never again has an id or fits its class. Any report that it was dropped is withdrawn.
 pub fn Machine.revoke(edit self, class: Str, id: u64) fails BuildError {
   @boundary.heap.revoke(Identity { class: @declarations.class_number("revoke", class), id })
+}
+
+// Takes one of the waiting reports, in no particular order. An object is only freed by a
+// collection, so call `collect` first to hear of all that have been dropped.
+pub fn Machine.take_dropped(edit self) -> Dropped? {
+  identity = try @boundary.heap.take_dropped()
+  Dropped { class: @boundary.classes[identity.class], id: identity.id }
 }
 
 // Checks and converts a value, such as a call's result, just as a request's argument would be.

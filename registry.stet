@@ -7,8 +7,15 @@ internal data Identity { class: u32, id: u64 }
 // A revoked object has no id, so there's none to read or to report.
 internal data Entry { class: u32, id: u64? }
 
-// `places` has just the objects that haven't been revoked.
-internal type Registry { entries: Map<u32, Entry> = Map(), places: Map<Identity, u32> = Map() }
+internal type Registry {
+  entries: Map<u32, Entry> = Map(),
+
+  // The objects that haven't been revoked.
+  places: Map<Identity, u32> = Map(),
+
+  // Those that were freed without being revoked, until the host is told.
+  dropped: Set<Identity> = Set(),
+}
 
 internal fn Registry.new() -> Registry { Registry {} }
 
@@ -25,14 +32,25 @@ internal fn Registry.all_places(self) -> List<u32> { @entries.keys() }
 internal fn Registry.add(edit self, place: u32, identity: Identity) {
   @entries[place] = Entry { class: identity.class, id: identity.id }
   @places[identity] = place
+  @dropped.swap_remove(identity)
 }
 
 internal fn Registry.revoke(edit self, identity: Identity) {
   if @places.swap_remove(identity) is some(place) { @entries[place].id = none }
+  @dropped.swap_remove(identity)
 }
 
 internal fn Registry.free(edit self, place: u32) {
   entry = @entries.swap_remove(place) else return
   id = entry.id else return
-  @places.swap_remove(Identity { class: entry.class, id })
+  identity = Identity { class: entry.class, id }
+  @places.swap_remove(identity)
+  @dropped.add(identity)
+}
+
+internal fn Registry.take_dropped(edit self) -> Identity? {
+  if @dropped.is_empty() { return none }
+  last = @dropped.key_at(@dropped.size - 1)
+  @dropped.swap_remove(last)
+  last
 }

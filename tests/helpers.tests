@@ -57,3 +57,10 @@ pub fn comparer() -> Machine<Int> {
   script.define("main", ["a", "b"], (edit body) => body.return(:equal(:local("a"), :local("b"))))
   Machine(host_with_classes(), script)
 }
+
+// Takes all the waiting reports, and sorts them.
+pub fn reports(edit machine: Machine<Int>) -> List<Text> {
+  var taken = List<Text>()
+  while machine.take_dropped() is some(dropped) { taken.push("{dropped.class} {dropped.id}") }
+  taken.sorted()
+}
