@@ -2,7 +2,7 @@
 import hostcall { Expr, Host, Machine, Request, Script, Step, Type, Value }
 import random
 import sim
-import ./helpers { halver, handle_of, machine_for, request_of, taker, value_of }
+import ./helpers { halver, handle_of, host_with_classes, machine_for, request_of, taker, value_of }
 import ./samples { Pattern, draw_pattern, make_value }
 
 // Makes a call, reads the request that it leads to, and answers with its first argument.
@@ -247,4 +247,44 @@ test "a small value converts to any type without allocating, even the first time
   var (type, machine) = pattern.machine_with(pattern.draw_value(edit rng))
   made = make_value(edit machine)
   expect sim.bytes_allocated(() => { _ = machine.convert(made, type) }) == 0
+}
+
+test "passing an existing object, reading it and wrapping it again allocate nothing" {
+  class = each("Entity", "a class whose name is too long to be stored inline")
+  var host = Host<Int>(), script = Script()
+  host.class(class)
+  host.declare(0, "echo", [("e", :object(class))], :object(class))
+  if each(false, true) { host.declare(1, "echo", [("e", :any)]) }
+  script.define("main", ["e", "n"], (edit body) => {
+    body.while(:less(:int(0), :local("n")), (edit pass) => {
+      pass.set("e", :host("echo", [:local("e")]))
+      pass.set("n", :add(:local("n"), :int(-1)))
+    })
+  })
+
+  var machine = Machine(host, script), count = 0
+  entity = machine.wrap(class, 1)
+  kept = machine.keep(entity)
+  expect sim.bytes_allocated(() => {
+    var step = machine.call("main", [:object(kept), :i64(1000)])
+    while step is :request(request) {
+      arg = handle_of(machine.args(request)[0])
+      if machine.class_of(arg) == class and not machine.is_revoked(arg) { count += 1 }
+      again = machine.wrap(class, machine.id_of(arg))
+      step = machine.answer(request, :object(again))
+    }
+  }) == 0
+
+  expect count == 1000
+}
+
+test "wrapping an object again never sets off a collection, or makes a table grow" {
+  var machine = machine_for(host_with_classes(), :nil)
+  for id in 0..10_000 {
+    scope = machine.open_scope()
+    file = machine.wrap("File", u64(id))
+    _ = machine.keep(file)
+    expect sim.bytes_allocated(() => { _ = machine.wrap("File", 0) }) == 0
+    machine.close_scope(scope)
+  }
 }
