@@ -44,6 +44,11 @@ internal type Heap {
     every j in 0..i { @vacant[i] != @vacant[j] }
   }
 
+  // Nothing that takes a freed object's place gets its class or id.
+  claim every place: u32 {
+    @registry.get(place) is none or (place < @objects.size and not @vacant.has(place))
+  }
+
 internal fn Heap.new(take shapes: Shapes) -> Heap { Heap { shapes } }
 
 internal fn Heap.new_text(edit self, text: Str) -> Word {
@@ -82,6 +87,10 @@ internal fn Heap.new_record(edit self, placement: Placement, fields: [Word]) -> 
 }
 
 internal fn Heap.new_host_object(edit self, identity: Identity) -> Word {
+  proved require @registry.place_of(identity) is none
+
+  claim @is_new(old self, result) and @spares_all(old self)
+
   place = @new_object(0)
   @registry.add(place, identity)
   :object(place)
@@ -133,6 +142,8 @@ internal fn Heap.collect(edit self, registers: [Word], constants: [Word], handle
       every word in (old self).items(id) { @spares(old self, word) }
     }
   }
+
+  claim @registry.owes_same(old @registry, except: none)
 
   mark_all(edit @objects, edit @unscanned, registers)
   mark_all(edit @objects, edit @unscanned, constants)
@@ -201,7 +212,19 @@ inline fn mark(edit objects: [Object], edit unscanned: List<u32>, word: Word) {
 }
 
 fn free_unmarked(edit registry: Registry, objects: [Object]) {
-  for place in registry.all_places() {
+  claim registry.owes_same(old registry, except: none)
+  claim every place: u32 {
+    registry.get(place)
+      == if is_marked(objects, :object(place)) { (old registry).get(place) } else { none }
+  }
+
+  places = registry.all_places()
+  for done, place in places {
+    invariant every each: u32 {
+      is_freed = places[..done].has(each) and not is_marked(objects, :object(each))
+      registry.get(each) == if is_freed { none } else { (old registry).get(each) }
+    }
+
     if not objects[place].is_marked { registry.free(place) }
   }
 }
@@ -247,7 +270,10 @@ internal spec fn Heap.is_in_use(self, id: u32) -> Bool {
 // Whether the object that a word refers to, if any, is in use and has what it had.
 internal spec fn Heap.spares(self, earlier: Heap, word: Word) -> Bool {
   if word is :text(id) | :list(id) | :record(id) | :object(id) {
-    @is_in_use(id) and id < earlier.objects.size and identical(@objects[id], earlier.objects[id])
+    @is_in_use(id)
+      and id < earlier.objects.size
+      and identical(@objects[id], earlier.objects[id])
+      and @registry.get(id) == earlier.registry.get(id)
   } else {
     true
   }
@@ -257,7 +283,9 @@ internal spec fn Heap.spares(self, earlier: Heap, word: Word) -> Bool {
 internal spec fn Heap.spares_all(self, earlier: Heap) -> Bool {
   every id: u32 {
     if earlier.is_in_use(id) {
-      @is_in_use(id) and identical(@objects[id], earlier.objects[id])
+      @is_in_use(id)
+        and identical(@objects[id], earlier.objects[id])
+        and @registry.get(id) == earlier.registry.get(id)
     }
   }
 }

@@ -35,6 +35,10 @@ internal type Declarations {
 }
   claim are_ordered(@layouts)
   claim every _, number in @layout_numbers { number < @layouts.size }
+  claim every name, number in @class_numbers { number < @classes.size and @classes[number] == name }
+  claim every number, name in @classes {
+    @class_numbers.get(name) is some(found) and found == number
+  }
 
 // The functions that a host offers to scripts. Nothing of the host's is stored for one but a tag,
 // such as a case of the host's own variant, which comes back in each request.

@@ -17,7 +17,7 @@ import ./heap { Heap }
 import ./host { Declarations, Form }
 import ./interpreter { Frame, Thread }
 import ./overloads { Call, Chooser }
-import ./registry { Identity }
+import ./registry { Entry, Identity }
 import ./script
 import ./value { Word }
 
@@ -97,6 +97,20 @@ pub unique type Machine<Tag: Plain> {
   // Only these calls end a handle, and each of them claims which.
   claim every pub method except [answer, reject, close_scope, close_scope_except, release] {
     @boundary.handles.still_holds(old @boundary.handles)
+  }
+
+  // Only `revoke` changes a held object's class or id, so nothing else brings one back either.
+  claim every pub method except [revoke] {
+    every handle: Handle {
+      if (old self).entry_of(handle) is some(entry) {
+        @value_of(handle) is none or @entry_of(handle) == entry
+      }
+    }
+  }
+
+  // A report is owed from a `wrap` until it's taken or revoked, so none is lost or given twice.
+  claim every pub method except [wrap, revoke, take_dropped] {
+    @boundary.heap.registry.owes_same(old @boundary.heap.registry, except: none)
   }
 
 // A call fails with `too_deep` once `max_call_depth` script calls are under way, so that a runaway
@@ -291,6 +305,7 @@ inline fn Machine.advance(edit self) -> Step<Tag> {
   claim @boundary.handles.follows(old @boundary.handles)
   claim @boundary.handles.still_holds(old @boundary.handles)
   claim if result is :failed(_) { @is_as(old self) }
+  claim @boundary.heap.registry.follows(old @boundary.heap.registry, old @boundary.handles)
 
   stop = @thread.run(@code, edit @boundary.heap, @boundary.handles) catch fault {
     return :failed(fault)
@@ -478,6 +493,21 @@ pub fn Machine.new_record(edit self, layout_name: Str, fields: [Value]) -> Handl
 // Returns a handle to the object that stands for one of the host's things, and makes that object if
 // there's none. Any report that it was dropped is withdrawn.
 pub fn Machine.wrap(edit self, class: Str, id: u64) -> Handle fails BuildError {
+  claim succeeds == @declarations.classes.has(class)
+  claim if succeeds { @reads_as(result, class, id) }
+
+  // No two unrevoked objects have one class and id.
+  claim if succeeds {
+    every other: Handle {
+      if @reads_as(other, class, id) { identical(@value_of(other), @value_of(result)) }
+    }
+  }
+
+  claim if @identity(class, id) is some(wrapped) {
+    @boundary.heap.registry.owes_report(wrapped)
+      and @boundary.heap.registry.owes_same(old @boundary.heap.registry, except: wrapped)
+  }
+
   identity = Identity { class: @declarations.class_number("wrap", class), id }
   if @boundary.heap.registry.place_of(identity) is some(place) {
     return @boundary.handles.hold(:object(place))
@@ -488,11 +518,19 @@ pub fn Machine.wrap(edit self, class: Str, id: u64) -> Handle fails BuildError {
 }
 
 pub fn Machine.class_of(self, object: Handle) -> Str fails Misuse {
-  @boundary.classes[@boundary.entry(@boundary.place(object, :object)).class]
+  claim if @entry_of(object) is some(entry) {
+    succeeds and @declarations.classes.get(entry.class) == result
+  } else {
+    fails
+  }
+
+  @declarations.classes[@boundary.entry(@boundary.place(object, :object)).class]
 }
 
 // Fails if the object has been revoked, even if it fitted its class when it crossed.
 pub fn Machine.id_of(self, object: Handle) -> u64 fails Misuse {
+  claim if @entry_of(object)?.id is some(id) { succeeds and result == id } else { fails }
+
   @boundary.entry(@boundary.place(object, :object)).id else fail :revoked_object
 }
 
@@ -503,14 +541,47 @@ pub fn Machine.is_revoked(self, object: Handle) -> Bool fails Misuse {
 // Says that one of the host's things is gone. Its object, if it has one, stays wherever it is, but
 // never again has an id or fits its class. Any report that it was dropped is withdrawn.
 pub fn Machine.revoke(edit self, class: Str, id: u64) fails BuildError {
+  claim succeeds == @declarations.classes.has(class)
+  claim not @has_unrevoked(class, id)
+
+  // Just that object loses its id.
+  claim every handle: Handle {
+    if (old self).entry_of(handle) is some(entry) {
+      @entry_of(handle)
+        == if (old self).reads_as(handle, class, id) { Entry { ..entry, id: none } } else { entry }
+    }
+  }
+
+  claim @boundary.heap.registry.owes_same(old @boundary.heap.registry, except: @identity(class, id))
+  claim if @identity(class, id) is some(revoked) {
+    not @boundary.heap.registry.owes_report(revoked)
+  }
+
   @boundary.heap.revoke(Identity { class: @declarations.class_number("revoke", class), id })
 }
 
 // Takes one of the waiting reports, in no particular order. An object is only freed by a
 // collection, so call `collect` first to hear of all that have been dropped.
 pub fn Machine.take_dropped(edit self) -> Dropped? {
+  // There's no such object anywhere, so no script or handle can reach one.
+  claim if result is some(report) { not @has_unrevoked(report.class, report.id) }
+
+  claim if result is some(report) {
+    @identity(report.class, report.id) is some(taken)
+      and (old @boundary.heap.registry).owes_report(taken)
+      and not @boundary.heap.registry.owes_report(taken)
+      and @boundary.heap.registry.owes_same(old @boundary.heap.registry, except: taken)
+  } else {
+    @boundary.heap.registry.owes_same(old @boundary.heap.registry, except: none)
+      and every owed: Identity {
+        if @boundary.heap.registry.owes_report(owed) {
+          @boundary.heap.registry.place_of(owed) is not none
+        }
+      }
+  }
+
   identity = try @boundary.heap.take_dropped()
-  Dropped { class: @boundary.classes[identity.class], id: identity.id }
+  Dropped { class: @declarations.classes[identity.class], id: identity.id }
 }
 
 // Checks and converts a value, such as a call's result, just as a request's argument would be.
@@ -636,6 +707,34 @@ spec fn Machine.waits_after(self, outer: [Waiting], step: Step<Tag>) -> Bool {
 
 // Returns none if the handle has expired.
 spec fn Machine.value_of(self, handle: Handle) -> Word? { @boundary.handles.get(handle) }
+
+// Returns none unless the handle is to an object.
+spec fn Machine.entry_of(self, handle: Handle) -> Entry? {
+  some(:object(place)) = @value_of(handle) else return none
+  @boundary.heap.registry.get(place)
+}
+
+spec fn Machine.identity(self, class: Str, id: u64) -> Identity? {
+  if @declarations.class_number("", class) returns number {
+    Identity { class: number, id }
+  } else {
+    none
+  }
+}
+
+spec fn Machine.is_unrevoked_at(self, place: u32, class: Str, id: u64) -> Bool {
+  @boundary.heap.registry.get(place) is some(entry)
+    and @declarations.classes.get(entry.class) == class
+    and entry.id == id
+}
+
+spec fn Machine.has_unrevoked(self, class: Str, id: u64) -> Bool {
+  any place: u32 { @is_unrevoked_at(place, class, id) }
+}
+
+spec fn Machine.reads_as(self, handle: Handle, class: Str, id: u64) -> Bool {
+  @value_of(handle) is some(:object(place)) and @is_unrevoked_at(place, class, id)
+}
 
 // A scope can close if it's open, and that wouldn't take a waiting request's scope with it.
 spec fn Machine.can_close(self, scope: Scope) -> Bool {

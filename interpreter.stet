@@ -53,7 +53,11 @@ internal inline fn Thread.enter(edit self, code: Bytecode, number: u32) fails Fa
 // Runs the host's innermost call until it ends or asks. If it fails, that call has been unwound.
 internal inline fn Thread.run(edit self, code: Bytecode, edit heap: Heap, handles: Handles) -> Stop
     fails Fault {
+  claim heap.registry.follows(old heap.registry, handles)
+
   loop {
+    invariant heap.registry.follows(old heap.registry, handles)
+
     {
       @execute(code, edit heap)
       match code.instructions[@next] {
@@ -75,6 +79,8 @@ internal inline fn Thread.run(edit self, code: Bytecode, edit heap: Heap, handle
 // again.
 fn Thread.step_with_memory(edit self, code: Bytecode, edit heap: Heap, handles: Handles)
     fails Problem {
+  claim heap.registry.follows(old heap.registry, handles)
+
   base = Int(@base)
   match code.instructions[@next] {
     :call(first, number) => return @make_room(base + first + code.functions[number].registers)

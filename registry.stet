@@ -1,5 +1,6 @@
 // The host's objects. Each has an empty place in the heap, where it's marked as any other value is.
 // What it stands for is kept here, so that texts, lists and records are no larger for it.
+import ./handles { Handle, Handles }
 
 // A class is a position in the host's list of them.
 internal data Identity { class: u32, id: u64 }
@@ -16,6 +17,11 @@ internal type Registry {
   // Those that were freed without being revoked, until the host is told.
   dropped: Set<Identity> = Set(),
 }
+  claim every identity: Identity, place: u32 {
+    (@places.get(identity) == place) == @stands_for(place, identity)
+  }
+
+  claim every identity in @dropped { not @places.has(identity) }
 
 internal fn Registry.new() -> Registry { Registry {} }
 
@@ -30,6 +36,8 @@ internal fn Registry.fits(self, place: u32, class: u32) -> Bool {
 internal fn Registry.all_places(self) -> List<u32> { @entries.keys() }
 
 internal fn Registry.add(edit self, place: u32, identity: Identity) {
+  proved require @get(place) is none and @place_of(identity) is none
+
   @entries[place] = Entry { class: identity.class, id: identity.id }
   @places[identity] = place
   @dropped.swap_remove(identity)
@@ -53,4 +61,27 @@ internal fn Registry.take_dropped(edit self) -> Identity? {
   last = @dropped.key_at(@dropped.size - 1)
   @dropped.swap_remove(last)
   last
+}
+
+// Whether a place has an unrevoked object of that class and id.
+internal spec fn Registry.stands_for(self, place: u32, identity: Identity) -> Bool {
+  @entries.get(place) is some(entry) and entry.class == identity.class and entry.id == identity.id
+}
+
+// Whether a report is waiting, or will be once an object is freed.
+internal spec fn Registry.owes_report(self, identity: Identity) -> Bool {
+  @places.has(identity) or @dropped.has(identity)
+}
+
+internal spec fn Registry.owes_same(self, earlier: Registry, except: Identity?) -> Bool {
+  every identity: Identity {
+    except == identity or @owes_report(identity) == earlier.owes_report(identity)
+  }
+}
+
+// Whether no report has been lost or added, and each object that has a handle is as it was.
+internal spec fn Registry.follows(self, earlier: Registry, handles: Handles) -> Bool {
+  @owes_same(earlier, except: none) and every handle: Handle {
+    if handles.get(handle) is some(:object(place)) { @get(place) == earlier.get(place) }
+  }
 }

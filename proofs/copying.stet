@@ -79,7 +79,9 @@ proof fn copy_can_be_shared(
   heap: Heap,
   earlier: Heap,
 ) {
-  require is_copy(made, word, wanted, layouts, heap, earlier), fits(word, wanted, layouts, earlier)
+  require is_copy(made, word, wanted, layouts, heap, earlier),
+    can_copy(word, wanted, layouts, earlier)
+  require heap.spares_all(earlier)
   decreases (wanted.reach(), wanted.nesting())
 
   claim fits(made, wanted, layouts, heap) and has_declared_kinds(made, wanted, layouts, heap)
