@@ -56,8 +56,6 @@ internal inline fn Thread.run(edit self, code: Bytecode, edit heap: Heap, handle
   claim heap.registry.follows(old heap.registry, handles)
 
   loop {
-    invariant heap.registry.follows(old heap.registry, handles)
-
     {
       @execute(code, edit heap)
       match code.instructions[@next] {
