@@ -43,16 +43,80 @@ in main: length refused point.y: no f32 equals 0.1
 ```
 demo/main.stet is a longer host, with overloads, calls back into the script, and a listener that it keeps.
 
+## Your own objects
+A script can hold one of your files or entities as an *object*, which is a class that you declare and an id of yours. It can store, pass, return and compare one, but can't make one or see its id. Each object's life ends in one of two ways: you revoke it, or it's freed and you get a report.
+```stet
+import local/hostcall { Host, Machine, Script }
+
+type Call = open | close
+
+fn main() {
+  var host = Host<Call>()
+  host.class("File")
+  host.declare(:open, "open", [], :object("File"))
+  host.declare(:close, "close", [("file", :object("File"))])
+
+  // The script forgets one file, and closes the other twice.
+  var script = Script()
+  script.define("main", [], (edit body) => {
+    body.let("forgotten", :host("open", []))
+    body.let("file", :host("open", []))
+    body.run(:host("close", [:local("file")]))
+    body.run(:host("close", [:local("file")]))
+  })
+
+  var machine = Machine(host, script), last_id: u64 = 0
+  var step = machine.call("main", [])
+  while step is :request(request) {
+    match (request.tag, machine.args(request)) {
+      (:open, []) => {
+        last_id += 1
+        Console.print("opened File {last_id}")
+        file = machine.wrap("File", last_id)
+        step = machine.answer(request, :object(file))
+      }
+      (:close, [:object(file)]) => {
+        id = machine.id_of(file)
+        Console.print("closed File {id}")
+        machine.revoke("File", id)
+        step = machine.answer(request, :nil)
+      }
+      else => panic("as declared")
+    }
+  }
+
+  if step is :failed(fault) { Console.print("{fault}") }
+  machine.collect()
+  while machine.take_dropped() is some(dropped) {
+    Console.print("closed {dropped.class} {dropped.id}, which the script dropped")
+  }
+}
+```
+It prints:
+```text
+opened File 1
+opened File 2
+closed File 2
+in main: close refused file: the File has been revoked
+closed File 1, which the script dropped
+```
+Wrapping a class and id again gives the same object, until that's revoked or freed. An object equals only itself, and fits only its own class and `:any`. Where another class was wanted, the reason is `:wrong_kind(:object_of("Entity"), "File")`. A copy shares the objects in it.
+
+A revoked object stays where it is, and its handles don't expire. It still fits `:any`, but its class refuses it as `:revoked`, and `id_of` fails with `:revoked_object`, even for an argument that was converted earlier. So revoke an id before you use it for something else.
+
+An object is freed by a collection, yours or the machine's own. The machine goes by memory and not by how scarce your things are, so call `collect` when you want them back. With no request waiting, that frees every object that no handle can reach. A handle from `wrap` is in the innermost scope, so if none is open, `release` it. Wrapping or revoking a class and id withdraws its report, if you haven't taken it yet.
+
 ## The calls
 | To | Call |
 |-|-|
-| Declare what the host offers | `host.layout`, `host.declare`. A type is `:nil`, `:bool`, `:i8` to `:i64`, `:u8` to `:u64`, `:f32`, `:f64`, `:text`, `:function`, `:any`, `:list(type)` or `:record(layout)` |
+| Declare what the host offers | `host.class`, `host.layout`, `host.declare`. A type is `:nil`, `:bool`, `:i8` to `:i64`, `:u8` to `:u64`, `:f32`, `:f64`, `:text`, `:function`, `:any`, `:list(type)`, `:record(layout)` or `:object(class)` |
 | Build a script | `script.define`, and in a body `let`, `set`, `set_item`, `set_field`, `push`, `run`, `if`, `if_else`, `while` and `return`. script.stet lists the expressions |
 | Run it | `machine.call`, or `call_held` with a handle. Each returns `:done(value)`, `:request(request)` or `:failed(fault)` |
 | Serve a request | `args`, and then `answer` or `reject`, which return the same |
 | Find a lost request | `innermost_request`, which is none if nothing waits |
 | Read a value | `text`; `parts` for a converted list or record; `size`, `item` and `field` for one as it is now; `convert` to check a result against a type |
 | Make a value | `new_text`, `new_list`, `new_record`, `function`; `copy_as` to copy one as a type |
+| Use your own objects | `wrap`, `class_of`, `id_of`, `is_revoked`, `revoke`; `collect` and `take_dropped` for the reports |
 | Decide how long a handle lasts | `open_scope`, `close_scope`, `close_scope_except`, `keep`, `release` |
 
 A handle belongs to the innermost open scope. Each request has a scope that closes with its answer, so `keep` a handle that you need later. With no scope open, a handle lasts as long as the machine, so open one around calls that return texts, lists, records or functions, or `release` each result. Only closing a scope frees the `parts` of what was converted in it.
@@ -69,7 +133,7 @@ At the top level, leave out `and inner != own` to reject them all.
 
 A plain number that you give to `answer` or `new_record` becomes its declared type. But a list or a record is shared with the script and never changed, so it's refused unless it already has a float wherever `:f32` or `:f64` is declared, and an integer wherever an integer type is. `:any` takes both. To hand back what a script gave you, answer with `machine.copy_as(value, type)`. Each list and record that the type describes is then new, once for each place where it appears, and each number is of its declared kind. What's under an `:any` is shared.
 
-Of the overloads that can take a call's arguments, the one that's at least as good for every argument is chosen. From best to worst, an argument fits exactly (a script's integers are i64 and its floats f64), as another size of the same kind of number, as the other kind, or as `:any`. Each item of a list and each field of a record counts as an argument does. If no overload is the best for all of them, the call is refused as ambiguous.
+Of the overloads that can take a call's arguments, the one that's at least as good for every argument is chosen. From best to worst, an argument fits exactly (a script's integers are i64, its floats f64, and an object is of its class), as another size of the same kind of number, as the other kind, or as `:any`. Each item of a list and each field of a record counts as an argument does. If no overload is the best for all of them, the call is refused as ambiguous.
 
 It isn't a sandbox. `max_call_depth` stops a runaway recursion in the script, and `max_host_depth` one that goes through the host, but nothing limits a script's time or heap. A conversion's size is unlimited too, as is a copy's, and a list is converted once for each place where it appears: one that holds itself 300 times takes 1.3 GB as a list of lists of lists.
 
@@ -77,6 +141,8 @@ It isn't a sandbox. `max_call_depth` stops a runaway recursion in the script, an
 bench/main.stet makes ten million of each kind of crossing. On a shared Xeon server, a pass of its loop took about 10 ns with no crossing, 50 to 65 ns with a request for two numbers and its answer, 70 to 90 ns through an overload, and 75 to 105 ns with a record.
 
 A new machine has room for 64 nested crossings of 16 values each. Past that its stacks grow, and stay grown. A `convert` whose parts fit in that room allocates nothing, and nor does checking an answer that fits its type, however long it is.
+
+Passing an existing object, reading it and wrapping it again allocate nothing either. Wrapping a million new objects took 0.3 s, revoking half of them 0.15 s, freeing them 0.2 s, and taking their reports 25 ms. Thirty million took about 35 times as long in all.
 
 ## What's proved
 The proofs are about calls that return. Indexes and sums inside the machine are checked at run time where they aren't proved.
@@ -90,7 +156,7 @@ The proofs are about calls that return. Indexes and sums inside the machine are 
 
 In these proofs a float equals an integer if each converts to the other, or from 2^63 up, if the float converts to it. The two zeros are equal, and so are all NaNs. A model that works on a float's bits tests that this is true equality, and that an f32 refuses nothing that it has room for. Also only tested are that the arguments are read from the right registers, that the request or the refusal is then passed on to the host, the paths in refusals, that a layout's or a field's name leads to the right one, and the values that pass through `:done`, `item`, `field`, `new_list` and `new_record`.
 
-**Copies.** In what `copy_as` makes, each list and record that the type describes is new, each number is of its declared kind and equals the original's, and the rest is shared. The copy passes the check that an answer of that type gets. A value is refused if `convert` would refuse it, and otherwise only with a misfit about a u64 of 2^63 or more. Making a copy changes no text, list or record that's in use.
+**Copies.** In what `copy_as` makes, each list and record that the type describes is new, each number is of its declared kind and equals the original's, and the rest is shared. The copy passes the check that an answer of that type gets. A value is refused if `convert` would refuse it, and otherwise only with a misfit about a u64 of 2^63 or more. Making a copy changes no text, list, record or object that's in use.
 
 These proofs assume that no part of the original has been freed, and that a layout stores each field in a place of its own, which are only tested. So are that the misfit is the same as `convert`'s, that two places never share one new list or record, that just one handle is left, and that `copy_as` passes on the right type and the result. That a freed list or record is empty is checked each time that its place is used again.
 
@@ -104,11 +170,20 @@ These proofs assume that no part of the original has been freed, and that a layo
 
 What a handle reaches, and whether a scope is open, are here whatever the table's own lookups say, and a model tests those. That a released handle's slot is empty and in the right scope is checked each time that it's used again. That it is used again, which scope each call gives its new handles to, and refusing another machine's handles are only tested.
 
-**The collector.** It never frees or changes an object that can be reached from the handles, registers and constants that it's given, and a new object never takes the place of one that's in use. That it's given the right ones while a script runs or waits, and that it does free garbage, are only tested.
+**Objects.**
+- `wrap` returns an object with the class and the id that you gave, and no other unrevoked object that you hold has both. While a handle to it lasts, `class_of` and `id_of` return those, until you revoke them.
+- `revoke` leaves no unrevoked object of that class and id, and changes no other that you hold. While a handle to a revoked object lasts, `id_of` refuses it.
+- An argument, an answer or a conversion takes an object as a class just when it's of that class and hasn't been revoked, however deep it is. The proofs about overloads count that as exact.
+- When you take a report, the machine has no unrevoked object of that class and id.
+- From a `wrap` until you revoke that class and id or take its report, either its object exists or its report waits. After that there's no report until you wrap it again. `take_dropped` returns none only if none waits.
+
+That a report isn't made while a script still has the object rests on the collector's being given the right registers, which is only tested. So is that an object keeps its id while only a script has it. Also only tested are `is_revoked`, equality and faults in scripts, which reason a refusal gives, and the time that all this takes.
+
+**The collector.** It never frees or changes a value that can be reached from the handles, registers and constants that it's given, and a new value never takes the place of one that's in use. That it's given the right ones while a script runs or waits, and that it does free garbage, are only tested.
 
 **Requests.** Only the innermost waiting request can be answered or rejected, only once, and it's never refused as out of turn. No call or answer disturbs the list of outer requests, and a refused answer leaves its own request waiting. `innermost_request` returns it as it was first given, or none just when nothing waits, and rejecting what it returns, again and again, ends every request. No more than `max_host_depth` requests wait at once. An answer only ever resumes the place that was saved with its request. That the script's registers are intact there, and that `args` stays the same while the host makes other calls, are only tested.
 
 **Allocation.** The interpreter's inner loop, the conversion of a number, the lookup of a handle and `innermost_request` never allocate. That a whole crossing or a `convert` allocates nothing is only tested, by counting the bytes.
 
 ## What's tested
-The compiler and the interpreter have no proofs of what they compute. They're tested against a plain interpreter on random programs, with a collection before every allocation. Numbers, nested conversions, answers, copies and overloads each have a model too. So does a host that mixes handles, scopes, requests and refusals, and after each of its moves the test reads every handle and counts what hasn't been freed.
+The compiler and the interpreter have no proofs of what they compute. They're tested against a plain interpreter on random programs, with a collection before every allocation. Numbers, nested conversions, answers, copies, overloads and objects' lives each have a model too. So does a host that mixes handles, scopes, requests and refusals, and after each of its moves the test reads every handle and counts what hasn't been freed.
