@@ -119,7 +119,7 @@ An object is freed by a collection, yours or the machine's own. The machine goes
 | Use your own objects | `wrap`, `class_of`, `id_of`, `is_revoked`, `revoke`; `collect` and `take_dropped` for the reports |
 | Decide how long a handle lasts | `open_scope`, `close_scope`, `close_scope_except`, `keep`, `release` |
 
-A handle belongs to the innermost open scope. Each request has a scope that closes with its answer, so `keep` a handle that you need later. With no scope open, a handle lasts as long as the machine, so open one around calls that return texts, lists, records or functions, or `release` each result. Only closing a scope frees the `parts` of what was converted in it.
+A handle belongs to the innermost open scope. Each request has a scope that closes with its answer, so `keep` a handle that you need later. With no scope open, a handle lasts as long as the machine, so open one around calls that return texts, lists, records, objects or functions, or `release` each result. Only closing a scope frees the `parts` of what was converted in it.
 
 A script's mistake is a `:failed` step. The host's own mistake is a failure: a `BuildError` for a name, a `Misfit` with a path for a value, or a `Misuse` such as an expired handle. The machine can carry on after any of them. But answer or reject every request, even when your own code fails, since those outside it wait until you do. If a handler has lost some, `innermost_request` gives them back. This rejects everything inside a request of your own that's still waiting, so that you can answer it:
 ```stet

@@ -100,6 +100,7 @@ pub unique type Machine<Tag: Plain> {
   }
 
   // Only `revoke` changes a held object's class or id, so nothing else brings one back either.
+  claim every pub method { identical(@declarations, old @declarations) }
   claim every pub method except [revoke] {
     every handle: Handle {
       if (old self).entry_of(handle) is some(entry) {
@@ -503,10 +504,8 @@ pub fn Machine.wrap(edit self, class: Str, id: u64) -> Handle fails BuildError {
     }
   }
 
-  claim if @identity(class, id) is some(wrapped) {
-    @boundary.heap.registry.owes_report(wrapped)
-      and @boundary.heap.registry.owes_same(old @boundary.heap.registry, except: wrapped)
-  }
+  claim @boundary.heap.registry.owes_same(old @boundary.heap.registry, except: @identity(class, id))
+  claim if @identity(class, id) is some(wrapped) { @boundary.heap.registry.owes_report(wrapped) }
 
   identity = Identity { class: @declarations.class_number("wrap", class), id }
   if @boundary.heap.registry.place_of(identity) is some(place) {
