@@ -37,6 +37,9 @@ internal type Instruction =
   | ask(first: Register, family: u32)
   | return(from: Register)
 
+  // Only a machine with check-ins has these. If one is due, it's like an `ask` with no arguments.
+  | count_step(first: Register)
+
 // A call from the host returns to this address, which holds `finish`.
 internal const host_address: Address = 0
 

@@ -9,6 +9,7 @@ import ./value { Word }
 
 type Compiler {
   host: read Declarations,
+  counts_steps: Bool,
   code: Bytecode = Bytecode {},
   heap: Heap,
   within: Text = "the script",
@@ -20,8 +21,12 @@ type Compiler {
 }
 
 // Returns the code, and a heap that holds its constants.
-internal fn compile(script: Script, host: Declarations) -> (Bytecode, Heap) {
-  var compiler = Compiler { host, heap: Heap(host.shapes) }
+internal fn compile(
+  script: Script,
+  host: Declarations,
+  counts_steps: Bool = false,
+) -> (Bytecode, Heap) {
+  var compiler = Compiler { host, counts_steps, heap: Heap(host.shapes) }
   for definition in script.definitions { compiler.declare(definition.name, definition.parameters) }
   for number, definition in script.definitions { compiler.function(number, definition.body) }
   (compiler.code, compiler.heap)
@@ -93,6 +98,7 @@ fn Compiler.statement(edit self, statement: Statement) {
       // The test comes last, so that each pass takes one jump.
       to_test = @emit_jump(:jump(0))
       top = @here()
+      @count_step()
       @block(body)
       @aim([to_test], @here())
       @aim(@branch(condition, when: true), top)
@@ -177,6 +183,14 @@ fn Compiler.end_row(edit self, first: Register, instruction: Instruction, to: Re
   if @free == first { _ = @claim_register() }
   @emit(instruction)
   @move(to, first)
+}
+
+// A check-in's answer goes in the first free register. The collector reads all of those below it,
+// so they must have been written by now.
+fn Compiler.count_step(edit self) {
+  if not @counts_steps { return }
+  @emit(:count_step(@free))
+  @registers = max(@registers, @free + 1)
 }
 
 // Emits code that jumps if the condition's value is `when`. Returns the jumps, to be aimed later.

@@ -12,6 +12,7 @@ pub type Mistake =
   | unknown_layout
   | unknown_class
   | wrong_argument_count
+  | below_one
 
 pub BuildError is Shown {
   fn text(self) -> Text {
@@ -23,6 +24,7 @@ pub BuildError is Shown {
       :unknown_layout => "isn't a layout that has been declared"
       :unknown_class => "isn't a class that has been declared"
       :wrong_argument_count => "doesn't take that many arguments"
+      :below_one => "has to be at least 1"
     }
 
     "in {@within}: {@name} {what}"

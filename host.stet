@@ -66,6 +66,13 @@ pub fn Host.declare(edit self, tag: Tag, name: Str, parameters: [(Str, Type)], r
   @tags.push(tag)
 }
 
+// Adds the signature that check-ins have, and returns its number.
+internal fn Host.declare_check_in(edit self, tag: Tag) -> u32 {
+  @declarations.add_check_in()
+  @tags.push(tag)
+  u32(@tags.size - 1)
+}
+
 internal fn Declarations.new() -> Declarations { Declarations {} }
 
 // Classes and layouts share one set of names.
@@ -101,6 +108,11 @@ fn Declarations.add_function(edit self, name: Str, declared: [(Str, Type)], resu
 
   overloads.push(u32(@signatures.size))
   @signatures.push(signature)
+}
+
+// It's in no family, so no script can call it.
+fn Declarations.add_check_in(edit self) {
+  @signatures.push(Signature { name: "check-in", parameters: [], result: :plain(:nil) })
 }
 
 fn Signature.forms(self) -> List<Form> { @parameters.map(parameter => parameter.form) }

@@ -19,6 +19,7 @@ import ./interpreter { Frame, Thread }
 import ./overloads { Call, Chooser }
 import ./registry { Entry, Identity }
 import ./script
+import ./steps { Interval, StepCounter }
 import ./value { Word }
 
 pub type Host<Tag: Plain> = host.Host<Tag>
@@ -52,10 +53,14 @@ const reserved_width = 16
 // over, and any requests from outer calls are still waiting.
 pub type Step<Tag: Plain> = done(Value) | request(Request<Tag>) | failed(Fault)
 
-// A script's call of the host function that was declared with `tag`. It has a scope of its own,
-// which closes when it's answered.
+// A script's call of the host function that was declared with `tag`, or a check-in. It has a scope
+// of its own, which closes when it's answered.
 pub type Request<Tag: Plain> { pub readonly tag: Tag, scope: Scope, args: Span }
 Request is Equal
+
+// Asks for a request with `tag` just before every `interval`th step that a machine's scripts take.
+// A step is a pass of a loop, or a script's call of a script function.
+pub data CheckIns<Tag: Plain> { tag: Tag, interval: Int }
 
 // A report that an object was freed without having been revoked.
 pub data Dropped { class: Text, id: u64 }
@@ -67,6 +72,7 @@ pub unique type Machine<Tag: Plain> {
   code: Bytecode,
   declarations: Declarations,
   tags: List<Tag>,
+  check_in_signature: u32?,
   thread: Thread,
   boundary: Boundary,
   chooser: Chooser,
@@ -117,24 +123,34 @@ pub unique type Machine<Tag: Plain> {
 // A call fails with `too_deep` once `max_call_depth` script calls are under way, so that a runaway
 // recursion doesn't take all of the host's memory. It fails with `host_too_deep` once
 // `max_host_depth` requests are waiting, so that one that goes through the host doesn't overflow
-// the host's stack.
+// the host's stack. Without `check_ins`, nothing stops a script that loops forever.
 pub fn Machine.new(
   offered: Host<Tag>,
   source: Script,
   max_call_depth: Size = 1_000_000,
   max_host_depth: Size = 1000,
+  check_ins: CheckIns<Tag>? = none,
 ) -> Machine<Tag> fails BuildError uses Random {
+  var declared = offered, check_in_signature: u32? = none, counter: StepCounter? = none
+  if check_ins is some(wanted) {
+    interval = Interval.of(wanted.interval)
+      else fail BuildError { mistake: :below_one, name: "interval", within: "the check-ins" }
+    counter = StepCounter(interval)
+    check_in_signature = declared.declare_check_in(wanted.tag)
+  }
+
   // Each machine counts generations from its own random start, so it refuses another's handles,
   // scopes and requests.
   first_generation = Random.below(1 << 62)
-  (code, heap) = compile(source, offered.declarations)
+  (code, heap) = compile(source, offered.declarations, counts_steps: counter is not none)
   largest_frame = code.functions.map(function => function.registers).max() else 0
   reserved_values = reserved_depth * reserved_width + largest_frame
   var machine = Machine {
     code,
-    declarations: offered.declarations,
-    tags: offered.tags,
-    thread: Thread(max_call_depth, reserved_depth, reserved_values),
+    declarations: declared.declarations,
+    tags: declared.tags,
+    check_in_signature,
+    thread: Thread(max_call_depth, reserved_depth, reserved_values, counter),
     boundary: Boundary {
       handles: Handles(first_generation),
       heap,
@@ -321,7 +337,18 @@ inline fn Machine.advance(edit self) -> Step<Tag> {
 
       :request(request)
     }
+    :checks_in(caller) => :request(@open_check_in(caller))
   }
+}
+
+fn Machine.open_check_in(edit self, caller: Frame) -> Request<Tag> {
+  proved require @waiting.size < @max_host_depth
+
+  signature = @check_in_signature else panic("only a machine with check-ins counts steps")
+  scope = @boundary.handles.open()
+  args = @boundary.handles.add_cells(0)
+  @waiting.push(Waiting { scope, signature, args, caller })
+  Request { tag: @tags[signature], scope, args }
 }
 
 inline fn Machine.open_request(edit self, family_number: u32, caller: Frame) -> Request<Tag>

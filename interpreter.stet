@@ -5,6 +5,7 @@ import ./bytecode { Address, Bytecode, Function, Register, host_address }
 import ./errors { Fault, Problem }
 import ./handles { Handles }
 import ./heap { Heap }
+import ./steps { StepCounter }
 import ./value { Word }
 
 // Where to carry on once a call returns.
@@ -18,17 +19,24 @@ internal type Thread {
   next: Address = host_address,
   base: u32 = 0,
   max_depth: Size,
+  counter: StepCounter?,
 }
 
 // Why a thread stopped. While it asks, its base is at the arguments, as in any other call.
-internal type Stop = finished(Word) | asks(family: u32, caller: Frame)
+internal type Stop = finished(Word) | asks(family: u32, caller: Frame) | checks_in(caller: Frame)
 
 // Starts with room for some calls and registers.
-internal fn Thread.new(max_depth: Size, calls: Size, registers: Size) -> Thread {
+internal fn Thread.new(
+  max_depth: Size,
+  calls: Size,
+  registers: Size,
+  counter: StepCounter?,
+) -> Thread {
   Thread {
     stack: List.filled(registers, Word.nil),
     frames: List.filled(min(calls, max_depth), Frame { next: host_address, base: 0 }),
     max_depth,
+    counter,
   }
 }
 
@@ -60,17 +68,21 @@ internal inline fn Thread.run(edit self, code: Bytecode, edit heap: Heap, handle
       @execute(code, edit heap)
       match code.instructions[@next] {
         :finish => return :finished(@stack[@base])
-        :ask(first, family) => {
-          caller = Frame { next: @next + 1, base: @base }
-          @base += first
-          return :asks(family, caller)
-        }
+        :ask(first, family) => return :asks(family, @suspend(first))
+        :count_step(first) => return :checks_in(@suspend(first))
         else => @step_with_memory(code, edit heap, handles)
       }
     } catch problem {
       fail @abandon(code, problem)
     }
   }
+}
+
+// Moves the base up to a request's arguments, and returns where to carry on once it's answered.
+inline fn Thread.suspend(edit self, first: Register) -> Frame {
+  caller = Frame { next: @next + 1, base: @base }
+  @base += first
+  caller
 }
 
 // Runs an instruction that may allocate. For a call it only makes room, and the inner loop tries
@@ -251,6 +263,10 @@ fn Thread.execute(edit self, code: Bytecode, edit heap: Heap) fails Problem {
           at = frames[depth].next
           base = frames[depth].base
           continue
+        }
+        :count_step(_) => {
+          edit counter = @counter else panic("only a machine with check-ins counts steps")
+          if counter.count() { break }
         }
       }
 

@@ -1,0 +1,180 @@
+// Check-ins, which let the host stop a script that has run too long.
+import hostcall {
+  Block, BuildError, CheckIns, Expr, Host, Machine, Misfit, Request, Script, Step, Value,
+}
+import ./helpers { request_of, value_of }
+
+const check_in_tag = 9
+const log_tag = 1
+const each_tag = 2
+
+// Adds a loop with a pass for each i from 1 to `last`.
+fn count_to(edit block: Block, last: Expr, body: fn(edit Block)) {
+  block.let("i", :int(1))
+  block.while(:at_most(:local("i"), last), (edit pass) => {
+    body(edit pass)
+    pass.set("i", :add(:local("i"), :int(1)))
+  })
+}
+
+// A machine that has `main` and sum(n). With no interval, it has no check-ins.
+fn machine_with(interval: Int?, main: fn(edit Block)) -> Machine<Int> {
+  var host = Host<Int>(), script = Script()
+  host.declare(log_tag, "log", [("i", :i64)])
+  host.declare(each_tag, "each", [])
+  script.define("main", [], main)
+  script.define("sum", ["n"], (edit body) => {
+    body.let("total", :int(0))
+    count_to(edit body, :local("n"), (edit pass) => {
+      pass.set("total", :add(:local("total"), :local("i")))
+    })
+
+    body.return(:local("total"))
+  })
+
+  Machine(host, script, check_ins: interval.map(n => CheckIns { tag: check_in_tag, interval: n }))
+}
+
+fn loop_forever(edit body: Block) {
+  body.while(:bool(true), (edit _) => {})
+}
+
+fn check_in_of(step: Step<Int>) -> Request<Int> {
+  request = request_of(step)
+  expect request.tag == check_in_tag
+  request
+}
+
+fn fault_text(step: Step<Int>) -> Text {
+  :failed(fault) = step else panic("expected a fault, but got {step.name}")
+  "{fault}"
+}
+
+// Answers a call's check-ins. Returns its result, and how many there were.
+fn finish(edit machine: Machine<Int>, name: Str, n: Int) -> (Value, Int) {
+  var step = machine.call(name, [:i64(n)]), count = 0
+  while step is :request(_) {
+    count += 1
+    step = machine.answer(check_in_of(step), :nil)
+  }
+
+  (value_of(step), count)
+}
+
+test "a loop that never ends can be stopped, and the machine carries on" {
+  var machine = machine_with(1000, loop_forever)
+  first = check_in_of(machine.call("main", []))
+  expect machine.args(first).is_empty()
+  second = check_in_of(machine.answer(first, :nil))
+  third = check_in_of(machine.answer(second, :nil))
+  expect fault_text(machine.reject(third, "too slow")) == "in main: check-in failed: too slow"
+  expect machine.innermost_request() is none
+  expect finish(edit machine, "sum", 3) == (:i64(6), 0)
+}
+
+test "the count runs on from one call to the next" {
+  var machine = machine_with(4, loop_forever)
+  expect finish(edit machine, "sum", 10) == (:i64(55), 2)
+  expect finish(edit machine, "sum", 10) == (:i64(55), 3)
+  expect finish(edit machine, "sum", 0) == (:i64(0), 0)
+  expect finish(edit machine, "sum", 3) == (:i64(6), 0)
+  expect finish(edit machine, "sum", 1) == (:i64(1), 1)
+}
+
+test "a check-in comes before its pass, and a request isn't a step" {
+  var machine = machine_with(2, (edit body) => {
+    count_to(edit body, :int(5), (edit pass) => pass.run(:host("log", [:local("i")])))
+  })
+
+  var step = machine.call("main", []), seen = List<Text>()
+  while step is :request(request) {
+    seen.push(match machine.args(request) {
+      [:i64(i)] if request.tag == log_tag => "log {i}"
+      [] if request.tag == check_in_tag => "check-in"
+      else => "something else"
+    })
+
+    step = machine.answer(request, :nil)
+  }
+
+  expect seen == ["log 1", "check-in", "log 2", "log 3", "check-in", "log 4", "log 5"]
+  expect step == :done(:nil)
+}
+
+test "nested calls share the count, and a rejected step stays in it" {
+  var machine = machine_with(3, (edit body) => {
+    count_to(edit body, :int(2), (edit pass) => pass.run(:host("each", [])))
+  })
+
+  first = request_of(machine.call("main", []))
+  check_in = check_in_of(machine.call("sum", [:i64(2)]))
+  expect fault_text(machine.reject(check_in, "stop")) == "in sum: check-in failed: stop"
+  second = request_of(machine.answer(first, :nil))
+  expect first.tag == each_tag and second.tag == each_tag
+  expect finish(edit machine, "sum", 2) == (:i64(3), 1)
+  expect machine.answer(second, :nil) == :done(:nil)
+}
+
+test "a waiting check-in's step has already been counted" {
+  var machine = machine_with(3, loop_forever)
+  third_step = check_in_of(machine.call("sum", [:i64(3)]))
+  expect finish(edit machine, "sum", 2) == (:i64(3), 0)
+  sixth_step = check_in_of(machine.call("sum", [:i64(3)]))
+  expect machine.innermost_request() == sixth_step
+  expect machine.answer(third_step, :nil) fails :not_innermost
+  expect machine.answer(sixth_step, :nil) == :done(:i64(6))
+  expect machine.answer(third_step, :nil) == :done(:i64(6))
+  expect machine.answer(third_step, :nil) fails :already_answered
+  expect finish(edit machine, "sum", 1) == (:i64(1), 1)
+}
+
+test "a pass that faults stays in the count" {
+  var machine = machine_with(2, (edit body) => {
+    body.while(:bool(true), (edit pass) => pass.run(:divide(:int(1), :int(0))))
+  })
+
+  expect fault_text(machine.call("main", [])) == "in main: an integer was divided by zero"
+  expect finish(edit machine, "sum", 1) == (:i64(1), 1)
+}
+
+test "a check-in takes only nil, and has a scope of its own" {
+  var machine = machine_with(1, loop_forever)
+  check_in = check_in_of(machine.call("sum", [:i64(1)]))
+  text = machine.new_text("held")
+  var refusal = ""
+  _ = machine.answer(check_in, :i64(1)) catch Misfit(misfit) { refusal = "{misfit}" }
+  expect refusal == "result: wanted nil, but found int" and machine.text(text) == "held"
+  expect machine.answer(check_in, :nil) == :done(:i64(1))
+  expect machine.text(text) fails :expired_handle
+}
+
+test "an interval below 1 is refused" {
+  var refusal = ""
+  _ = machine_with(each(0, -1, Int.min_value()), loop_forever) catch error { refusal = "{error}" }
+  expect refusal == "in the check-ins: interval has to be at least 1"
+}
+
+test "no interval is too long" {
+  var machine = machine_with(Int.max_value(), loop_forever)
+  expect finish(edit machine, "sum", 10) == (:i64(55), 0)
+}
+
+test "a script can't ask for a check-in, and the host can use that name" {
+  var host = Host<Int>(), script = Script()
+  script.define("main", [], (edit body) => {
+    body.while(:bool(true), (edit pass) => pass.return(:host("check-in", [])))
+  })
+
+  check_ins = CheckIns { tag: check_in_tag, interval: 1 }
+  expect Machine(host, script, check_ins: check_ins) fails BuildError {
+    mistake: :unknown_host_function,
+    name: "check-in",
+    within: "main",
+  }
+
+  host.declare(5, "check-in", [], :i64)
+  var machine = Machine(host, script, check_ins: check_ins)
+  check_in = check_in_of(machine.call("main", []))
+  own = request_of(machine.answer(check_in, :nil))
+  expect own.tag == 5 and machine.answer(own, :i64(7)) == :done(:i64(7))
+}
