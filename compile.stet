@@ -180,6 +180,7 @@ fn Compiler.call_like(edit self, operands: [Expr], instruction: Instruction, to:
 }
 
 fn Compiler.end_row(edit self, first: Register, instruction: Instruction, to: Register) {
+  if instruction is :call(_, _) | :call_value(_, _, _) { @count_step() }
   if @free == first { _ = @claim_register() }
   @emit(instruction)
   @move(to, first)

@@ -7,6 +7,7 @@ import ./helpers { request_of, value_of }
 const check_in_tag = 9
 const log_tag = 1
 const each_tag = 2
+const next_tag = 3
 
 // Adds a loop with a pass for each i from 1 to `last`.
 fn count_to(edit block: Block, last: Expr, body: fn(edit Block)) {
@@ -17,12 +18,24 @@ fn count_to(edit block: Block, last: Expr, body: fn(edit Block)) {
   })
 }
 
-// A machine that has `main` and sum(n). With no interval, it has no check-ins.
-fn machine_with(interval: Int?, main: fn(edit Block)) -> Machine<Int> {
+fn define_fib(edit script: Script, name: Str, recurse: fn(Expr) -> Expr) {
+  script.define(name, ["n"], (edit body) => {
+    body.if(:less(:local("n"), :int(2)), (edit then) => then.return(:local("n")))
+    body.return(:add(recurse(:add(:local("n"), :int(-1))), recurse(:add(:local("n"), :int(-2)))))
+  })
+}
+
+// A machine that has `main` and some other functions. With no interval, it has no check-ins.
+fn machine_with(interval: Int?, main: fn(edit Block), max_call_depth: Size = 1000) -> Machine<Int> {
   var host = Host<Int>(), script = Script()
   host.declare(log_tag, "log", [("i", :i64)])
   host.declare(each_tag, "each", [])
+  host.declare(next_tag, "next", [], :i64)
   script.define("main", [], main)
+  script.define("double", ["n"], (edit body) => body.return(:multiply(:local("n"), :int(2))))
+  script.define("call_sum", ["n"], (edit body) => body.return(:call("sum", [:local("n")])))
+  define_fib(edit script, "fib", n => :call("fib", [n]))
+  define_fib(edit script, "fib_by_value", n => :call_value(:function("fib_by_value"), [n]))
   script.define("sum", ["n"], (edit body) => {
     body.let("total", :int(0))
     count_to(edit body, :local("n"), (edit pass) => {
@@ -32,7 +45,8 @@ fn machine_with(interval: Int?, main: fn(edit Block)) -> Machine<Int> {
     body.return(:local("total"))
   })
 
-  Machine(host, script, check_ins: interval.map(n => CheckIns { tag: check_in_tag, interval: n }))
+  check_ins = interval.map(n => CheckIns { tag: check_in_tag, interval: n })
+  Machine(host, script, max_call_depth, max_host_depth: 2, check_ins: check_ins)
 }
 
 fn loop_forever(edit body: Block) {
@@ -177,4 +191,66 @@ test "a script can't ask for a check-in, and the host can use that name" {
   check_in = check_in_of(machine.call("main", []))
   own = request_of(machine.answer(check_in, :nil))
   expect own.tag == 5 and machine.answer(own, :i64(7)) == :done(:i64(7))
+}
+
+test "a script's call is a step, by name or by value, and the host's isn't" {
+  name = each("fib", "fib_by_value")
+  cases: List<(Int?, Int)> = [(1, 176), (59, 2), (none, 0)]
+  for (interval, check_ins) in cases {
+    var machine = machine_with(interval, loop_forever)
+    expect finish(edit machine, name, 10) == (:i64(55), check_ins)
+  }
+}
+
+test "a call's check-in comes after its arguments" {
+  var machine = machine_with(1, (edit body) => body.return(:call("double", [:host("next", [])])))
+  next = request_of(machine.call("main", []))
+  expect next.tag == next_tag
+  check_in = check_in_of(machine.answer(next, :i64(21)))
+  if each(true, false) {
+    expect fault_text(machine.reject(check_in, "stop")) == "in main: check-in failed: stop"
+  } else {
+    expect machine.answer(check_in, :nil) == :done(:i64(42))
+  }
+}
+
+test "a function that only returns takes no step" {
+  var machine = machine_with(1, (edit body) => body.return(:int(7)))
+  main = machine.function("main")
+  expect machine.call("main", []) == :done(:i64(7))
+  expect machine.call_held(main, []) == :done(:i64(7))
+}
+
+test "a call that faults is still a step" {
+  (call, fault) = each<(Expr, Text)>(
+    (:call_value(:int(7), []), "wanted a function, but found int"),
+    (:call_value(:function("sum"), []), "the function takes 1 argument, but was given 0"),
+    (:call("main", []), "calls are nested deeper than max_call_depth"),
+  )
+
+  var machine = machine_with(1, (edit body) => body.run(call), max_call_depth: 1)
+  check_in = check_in_of(machine.call("main", []))
+  expect fault_text(machine.answer(check_in, :nil)) == "in main: {fault}"
+}
+
+test "a call is counted once, even if the stacks have to grow for it" {
+  var machine = machine_with(1, (edit body) => body.run(:call("main", [])), max_call_depth: 300)
+  var step = machine.call("main", [])
+  for _ in 0..300 { step = machine.answer(check_in_of(step), :nil) }
+  expect fault_text(step) == "in main: calls are nested deeper than max_call_depth"
+}
+
+test "a rejection names the function that has the loop, and ends its callers too" {
+  var machine = machine_with(2, loop_forever, max_call_depth: 2)
+  for _ in 0..2 {
+    check_in = check_in_of(machine.call("call_sum", [:i64(5)]))
+    expect fault_text(machine.reject(check_in, "stop")) == "in sum: check-in failed: stop"
+  }
+}
+
+test "waiting check-ins count toward max_host_depth" {
+  var machine = machine_with(1, loop_forever)
+  for _ in 0..2 { _ = check_in_of(machine.call("main", [])) }
+  expect fault_text(machine.call("main", []))
+    == "in main: the host's calls are nested deeper than max_host_depth"
 }
