@@ -4,9 +4,9 @@ import random
 import ./tests/model { Action, Model, Variable, write }
 import ./tests/programs
 
-type Tag = report | pair
+type Tag = report | pair | check_in
 
-fn machine_for(actions: [Action]) -> Machine<Tag> {
+fn machine_for(actions: [Action], interval: Int?) -> Machine<Tag> {
   var offered = Host<Tag>(), source = Script()
   offered.declare(:report, "report", [("value", :any)])
   offered.declare(:pair, "pair", [("first", :any), ("second", :any)], :list(:any))
@@ -20,7 +20,8 @@ fn machine_for(actions: [Action]) -> Machine<Tag> {
     write(edit body, actions)
   })
 
-  var machine = Machine(offered, source)
+  check_ins = interval.map(n => CheckIns { tag: Tag.check_in, interval: n })
+  var machine = Machine(offered, source, check_ins: check_ins)
   machine.boundary.heap.is_stressed = true
   machine
 }
@@ -46,15 +47,21 @@ fn show(edit machine: Machine<Tag>, shown: Value?, depth: Int) -> Text {
   }
 }
 
-// Returns what a program reported, and how it ended.
-fn run_on_machine(actions: [Action]) -> (List<Text>, Text) {
-  var machine = machine_for(actions), reports = List<Text>()
+// Returns what a program reported, with any check-ins among that, and how it ended.
+fn run_on_machine(actions: [Action], interval: Int? = none) -> (List<Text>, Text) {
+  var machine = machine_for(actions, interval), reports = List<Text>()
   var step = machine.call("main", [:i64(1)])
   while step is :request(request) {
     args = copy machine.args(request)
     _ = machine.new_text("litter")
     if request.tag is :report {
       reports.push(show(edit machine, args[0], 3))
+      step = machine.answer(request, :nil)
+    } else if request.tag is :check_in {
+      reports.push("check-in")
+
+      // This would overwrite any of the script's registers that the check-in had left exposed.
+      _ = machine.call("pair", [:nil, :nil])
       step = machine.answer(request, :nil)
     } else {
       :done(pair) = machine.call("pair", args) else panic("pair never asks or fails")
@@ -66,8 +73,8 @@ fn run_on_machine(actions: [Action]) -> (List<Text>, Text) {
   (reports, if step is :failed(fault) { fault.problem.name } else { "done" })
 }
 
-fn run_on_model(actions: [Action]) -> (List<Text>, Text) {
-  var plain = Model()
+fn run_on_model(actions: [Action], interval: Int? = none) -> (List<Text>, Text) {
+  var plain = Model(interval)
   plain.run(actions) catch stopped { return (plain.reports, stopped.problem) }
   (plain.reports, "done")
 }
@@ -80,6 +87,14 @@ test "random programs do what the model does" (seed: u32) {
 
 test "so do programs that ignore kinds" (actions: List<Action>) {
   expect run_on_machine(actions) == run_on_model(actions)
+}
+
+test "check-ins come when the model says, and change nothing else" (seed: u32) {
+  var rng = random.new(seed)
+  actions: List<Action> = [:twice(programs.actions(edit rng, 3))]
+  for interval in [1, 2 + rng.below(6)] {
+    expect run_on_machine(actions, interval) == run_on_model(actions, interval)
+  }
 }
 
 test "most random programs run to their end, and the rest fail in several ways" {

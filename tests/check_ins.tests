@@ -2,6 +2,7 @@
 import hostcall {
   Block, BuildError, CheckIns, Expr, Host, Machine, Misfit, Request, Script, Step, Value,
 }
+import sim
 import ./helpers { request_of, value_of }
 
 const check_in_tag = 9
@@ -253,4 +254,33 @@ test "waiting check-ins count toward max_host_depth" {
   for _ in 0..2 { _ = check_in_of(machine.call("main", [])) }
   expect fault_text(machine.call("main", []))
     == "in main: the host's calls are nested deeper than max_host_depth"
+}
+
+test "a collection at a check-in keeps the call's arguments, and nothing left over above them" {
+  (call, live) = each<(Expr, Int)>((:call("main", []), 0), (:call("sum", [:list([])]), 1))
+  var machine = machine_with(1, (edit body) => {
+    body.run(:list([:list([]), :list([])]))
+    body.run(call)
+  })
+
+  _ = check_in_of(machine.call("main", []))
+  machine.collect()
+  expect machine.object_count() == live
+}
+
+test "there's room for a check-in's answer at the very top of the stack" {
+  var script = Script()
+  script.define("dive", ["n"], (edit body) => body.run(:call("dive", [:local("n")])))
+  check_ins = CheckIns { tag: check_in_tag, interval: 1 }
+  var machine = Machine(Host<Int>(), script, check_ins: check_ins)
+  var step = machine.call("dive", [:nil])
+  for _ in 0..3000 { step = machine.answer(check_in_of(step), :nil) }
+}
+
+test "a check-in and its answer allocate nothing" {
+  var machine = machine_with(3, loop_forever)
+  expect sim.bytes_allocated(() => {
+    var step = machine.call("main", [])
+    for _ in 0..2000 { step = machine.answer(request_of(step), :nil) }
+  }) == 0
 }

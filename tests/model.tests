@@ -100,13 +100,20 @@ type Datum = int(Int) | float(F64) | bool(Bool) | text(Text) | list(Int) | recor
 // The name of the problem that stopped a script.
 pub data Stopped { problem: Text }
 
-pub type Model { variables: List<Datum>, objects: List<List<Datum>>, pub reports: List<Text> = [] }
+pub type Model {
+  variables: List<Datum>,
+  objects: List<List<Datum>>,
+  check_in_interval: Int?,
+  steps: Int = 0,
+  pub reports: List<Text> = [],
+}
 
 // a is 1, b is [2, 3], and c is a record whose x is 4 and y is 5.
-pub fn Model.new() -> Model {
+pub fn Model.new(check_in_interval: Int?) -> Model {
   Model {
     variables: [:int(1), :list(0), :record(1)],
     objects: [[:int(2), :int(3)], [:int(4), :int(5)]],
+    check_in_interval,
   }
 }
 
@@ -134,9 +141,17 @@ pub fn Model.run(edit self, actions: [Action]) fails Stopped {
         @reports.push(@show(datum, 3))
       }
       :if(condition, yes, no) => if @truth(condition) { @run(yes) } else { @run(no) }
-      :twice(body) => for _ in 0..2 { @run(body) }
+      :twice(body) => for _ in 0..2 {
+        @take_step()
+        @run(body)
+      }
     }
   }
+}
+
+fn Model.take_step(edit self) {
+  @steps += 1
+  if @check_in_interval is some(interval) and @steps % interval == 0 { @reports.push("check-in") }
 }
 
 fn stop(problem: Str) -> Stopped { Stopped { problem } }
@@ -154,6 +169,7 @@ fn Model.evaluate(edit self, term: Term) -> Datum fails Stopped {
     :or(a, b) => :bool(@truth(a) or @truth(b))
     :list(a, b) | :pair(a, b) | :pair_by_value(a, b) | :pair_by_host(a, b) => {
       items: List<Datum> = [@evaluate(a), @evaluate(b)]
+      if term is :pair(_, _) | :pair_by_value(_, _) { @take_step() }
       @objects.push(items)
       :list(@objects.size - 1)
     }
