@@ -19,7 +19,7 @@ import ./interpreter { Frame, Thread }
 import ./overloads { Call, Chooser }
 import ./registry { Entry, Identity }
 import ./script
-import ./steps { Interval, StepCounter }
+import ./steps { Interval, StepCounter, has_come_due, is_short_of_due }
 import ./value { Word }
 
 pub type Host<Tag: Plain> = host.Host<Tag>
@@ -120,6 +120,19 @@ pub unique type Machine<Tag: Plain> {
     @boundary.heap.registry.owes_same(old @boundary.heap.registry, except: none)
   }
 
+  // There's one count of steps, which only moves while a script runs.
+  claim every pub method { @check_in_signature == old @check_in_signature }
+  claim every pub method except [call, call_held, answer] {
+    identical(@thread.counter, old @thread.counter)
+  }
+
+  // The host never waits for more than an interval's steps.
+  claim every pub method {
+    if old @thread.counter is some(start) {
+      @thread.counter is some(end) and end.steps() - start.steps() <= start.interval
+    }
+  }
+
 // A call fails with `too_deep` once `max_call_depth` script calls are under way, so that a runaway
 // recursion doesn't take all of the host's memory. It fails with `host_too_deep` once
 // `max_host_depth` requests are waiting, so that one that goes through the host doesn't overflow
@@ -131,6 +144,17 @@ pub fn Machine.new(
   max_host_depth: Size = 1000,
   check_ins: CheckIns<Tag>? = none,
 ) -> Machine<Tag> fails BuildError uses Random {
+  claim if succeeds {
+    if check_ins is some(wanted) {
+      result.thread.counter is some(made)
+        and made.interval == wanted.interval
+        and made.steps() == 0
+        and identical(result.check_in_tag(), some(wanted.tag))
+    } else {
+      result.thread.counter is none
+    }
+  }
+
   var declared = offered, check_in_signature: u32? = none, counter: StepCounter? = none
   if check_ins is some(wanted) {
     interval = Interval.of(wanted.interval)
@@ -171,6 +195,11 @@ pub fn Machine.new(
 pub fn Machine.call(edit self, name: Str, args: [Value]) -> Step<Tag> fails Misfit | Misuse {
   claim if succeeds { @waits_after(old @waiting, result) } else { @waiting == old @waiting }
   claim if fails or result is :failed(_) { @is_as(old self) }
+  claim if succeeds {
+    @checks_in_if_due(old self, result)
+  } else {
+    identical(@thread.counter, old @thread.counter)
+  }
 
   @start(@function_number(name), args)
 }
@@ -180,6 +209,11 @@ pub fn Machine.call_held(edit self, function: Handle, args: [Value]) -> Step<Tag
     fails Misfit | Misuse {
   claim if succeeds { @waits_after(old @waiting, result) } else { @waiting == old @waiting }
   claim if fails or result is :failed(_) { @is_as(old self) }
+  claim if succeeds {
+    @checks_in_if_due(old self, result)
+  } else {
+    identical(@thread.counter, old @thread.counter)
+  }
 
   word = @boundary.held(function)
   :function(number) = word else fail Misuse.wrong_handle(word.kind(), :function)
@@ -255,6 +289,11 @@ pub fn Machine.answer(edit self, request: Request<Tag>, given: Value) -> Step<Ta
     == not (old self).is_innermost(request)
 
   claim if succeeds { @has_closed(old self, request.scope) } else { @is_as(old self) }
+  claim if succeeds {
+    @checks_in_if_due(old self, result)
+  } else {
+    identical(@thread.counter, old @thread.counter)
+  }
 
   // The script that asked is the one that carries on, and it gets the value that the host gave.
   claim before Thread.resume(_, caller, word) {
@@ -323,6 +362,7 @@ inline fn Machine.advance(edit self) -> Step<Tag> {
   claim @boundary.handles.still_holds(old @boundary.handles)
   claim if result is :failed(_) { @is_as(old self) }
   claim @boundary.heap.registry.follows(old @boundary.heap.registry, old @boundary.handles)
+  claim @checks_in_if_due(old self, result)
 
   stop = @thread.run(@code, edit @boundary.heap, @boundary.handles) catch fault {
     return :failed(fault)
@@ -728,6 +768,19 @@ spec fn Machine.waits_after(self, outer: [Waiting], step: Step<Tag>) -> Bool {
       and @waiting[..@waiting.size - 1] == outer
   } else {
     @waiting == outer
+  }
+}
+
+spec fn Machine.check_in_tag(self) -> Tag? { @tags.get(try @check_in_signature) }
+
+// If the scripts have reached a step that needs a check-in, they stopped there and the host got it.
+spec fn Machine.checks_in_if_due(self, earlier: Machine<Tag>, step: Step<Tag>) -> Bool {
+  if has_come_due(@thread.counter, earlier.thread.counter) {
+    step is :request(request)
+      and identical(some(request.tag), @check_in_tag())
+      and request.args.start == request.args.end
+  } else {
+    is_short_of_due(@thread.counter, earlier.thread.counter)
   }
 }
 

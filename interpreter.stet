@@ -5,7 +5,7 @@ import ./bytecode { Address, Bytecode, Function, Register, host_address }
 import ./errors { Fault, Problem }
 import ./handles { Handles }
 import ./heap { Heap }
-import ./steps { StepCounter }
+import ./steps { StepCounter, has_come_due, is_short_of_due }
 import ./value { Word }
 
 // Where to carry on once a call returns.
@@ -19,7 +19,7 @@ internal type Thread {
   next: Address = host_address,
   base: u32 = 0,
   max_depth: Size,
-  counter: StepCounter?,
+  internal readonly counter: StepCounter?,
 }
 
 // Why a thread stopped. While it asks, its base is at the arguments, as in any other call.
@@ -62,8 +62,15 @@ internal inline fn Thread.enter(edit self, code: Bytecode, number: u32) fails Fa
 internal inline fn Thread.run(edit self, code: Bytecode, edit heap: Heap, handles: Handles) -> Stop
     fails Fault {
   claim heap.registry.follows(old heap.registry, handles)
+  claim if succeeds and result is :checks_in(_) {
+    has_come_due(@counter, old @counter)
+  } else {
+    is_short_of_due(@counter, old @counter)
+  }
 
   loop {
+    invariant is_short_of_due(@counter, old @counter)
+
     {
       @execute(code, edit heap)
       match code.instructions[@next] {
@@ -185,6 +192,11 @@ inline fn Thread.make_room(edit self, stack_size: Int) fails Problem {
 // `run`.
 fn Thread.execute(edit self, code: Bytecode, edit heap: Heap) fails Problem {
   claim never allocates
+  claim if succeeds and code.instructions.get(@next) is some(:count_step(_)) {
+    has_come_due(@counter, old @counter)
+  } else {
+    is_short_of_due(@counter, old @counter)
+  }
 
   instructions = code.instructions[..]
   constants = code.constants[..]
@@ -193,6 +205,8 @@ fn Thread.execute(edit self, code: Bytecode, edit heap: Heap) fails Problem {
   var at = Int(@next), base = Int(@base), depth = @depth
   {
     loop {
+      invariant is_short_of_due(@counter, old @counter)
+
       match instructions[at] {
         :finish | :ask(_, _) | :join(_) | :new_list(_, _) | :new_record(_, _) | :push(_, _) => break
         :load(to, constant) => stack[base + to] = constants[constant]
