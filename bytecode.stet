@@ -40,6 +40,8 @@ internal type Instruction =
   // Only a machine with check-ins has these. If one is due, it's like an `ask` with no arguments.
   | count_step(first: Register)
 
+internal fn Instruction.is_call(self) -> Bool { self is :call(_, _) | :call_value(_, _, _) }
+
 // A call from the host returns to this address, which holds `finish`.
 internal const host_address: Address = 0
 
@@ -61,4 +63,31 @@ internal data Bytecode {
 // Returns the function that an instruction belongs to.
 internal fn Bytecode.function_at(self, address: Address) -> read Function {
   @functions[@functions.partition_point(function => function.entry <= address) - 1]
+}
+
+// Whether there's no way to make a call or go around a loop without counting a step. A jump that
+// hasn't been aimed yet goes to `host_address`.
+internal spec fn Bytecode.counts_every_step(self) -> Bool {
+  (every function in @functions { @skips_no_count(function.entry) })
+    and every at, instruction in @instructions {
+      if instruction.target() is some(target) {
+        @skips_no_count(target) and (target > at or target == host_address or @counts_at(target))
+      } else {
+        not instruction.is_call() or @counts_at(at - 1)
+      }
+    }
+}
+
+internal spec fn Bytecode.counts_at(self, at: Int) -> Bool {
+  0 <= at < @instructions.size and @instructions[at] is :count_step(_)
+}
+
+// Going straight to a call would skip the count that's before it.
+spec fn Bytecode.skips_no_count(self, target: Address) -> Bool {
+  target == @instructions.size
+    or (target < @instructions.size and not @instructions[target].is_call())
+}
+
+internal spec fn Instruction.target(self) -> Address? {
+  if self is :jump(to) | :jump_if(_, _, to) | :jump_if_compare(_, _, _, _, to) { to } else { none }
 }

@@ -19,6 +19,11 @@ type Compiler {
   free: Register = 0,
   registers: u32 = 0,
 }
+  claim if @counts_steps { @code.counts_every_step() }
+  claim every method {
+    @counts_steps == old @counts_steps
+      and every at: Int { not (old @code).counts_at(at) or @code.counts_at(at) }
+  }
 
 // Returns the code, and a heap that holds its constants.
 internal fn compile(
@@ -26,6 +31,8 @@ internal fn compile(
   host: Declarations,
   counts_steps: Bool = false,
 ) -> (Bytecode, Heap) {
+  claim if succeeds and counts_steps { result.0.counts_every_step() }
+
   var compiler = Compiler { host, counts_steps, heap: Heap(host.shapes) }
   for definition in script.definitions { compiler.declare(definition.name, definition.parameters) }
   for number, definition in script.definitions { compiler.function(number, definition.body) }
@@ -174,15 +181,18 @@ fn Compiler.record(edit self, fields: [(Text, Expr)], to: Register) {
 
 // Emits an instruction that takes a row of operands, and leaves its result where the row starts.
 fn Compiler.call_like(edit self, operands: [Expr], instruction: Instruction, to: Register) {
+  proved require instruction.target() is none
+
   first = @free
   for operand in operands { _ = @temporary(operand) }
   @end_row(first, instruction, to)
 }
 
 fn Compiler.end_row(edit self, first: Register, instruction: Instruction, to: Register) {
-  if instruction is :call(_, _) | :call_value(_, _, _) { @count_step() }
-  if @free == first { _ = @claim_register() }
+  proved require instruction.target() is none
+
   @emit(instruction)
+  if @free == first { _ = @claim_register() }
   @move(to, first)
 }
 
@@ -190,7 +200,7 @@ fn Compiler.end_row(edit self, first: Register, instruction: Instruction, to: Re
 // so they must have been written by now.
 fn Compiler.count_step(edit self) {
   if not @counts_steps { return }
-  @emit(:count_step(@free))
+  @code.instructions.push(:count_step(@free))
   @registers = max(@registers, @free + 1)
 }
 
@@ -282,14 +292,23 @@ fn Compiler.move(edit self, to: Register, from: Register) {
 
 fn Compiler.here(self) -> Address { u32(@code.instructions.size) }
 
-fn Compiler.emit(edit self, instruction: Instruction) { @code.instructions.push(instruction) }
+fn Compiler.emit(edit self, instruction: Instruction) {
+  proved require instruction.target() is none | some(0)
+
+  if instruction.is_call() { @count_step() }
+  @code.instructions.push(instruction)
+}
 
 fn Compiler.emit_jump(edit self, jump: Instruction) -> Address {
+  proved require jump.target() == 0
+
   @emit(jump)
   @here() - 1
 }
 
 fn Compiler.aim(edit self, jumps: [Address], target: Address) {
+  proved require if @counts_steps { target == @code.instructions.size or @code.counts_at(target) }
+
   for at in jumps {
     @code.instructions[at] = match @code.instructions[at] {
       :jump(_) => :jump(target)

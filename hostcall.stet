@@ -120,6 +120,8 @@ pub unique type Machine<Tag: Plain> {
     @boundary.heap.registry.owes_same(old @boundary.heap.registry, except: none)
   }
 
+  claim if @thread.counter is not none { @code.counts_every_step() }
+
   // There's one count of steps, which only moves while a script runs.
   claim every pub method { @check_in_signature == old @check_in_signature }
   claim every pub method except [call, call_held, answer] {
