@@ -69,8 +69,6 @@ internal inline fn Thread.run(edit self, code: Bytecode, edit heap: Heap, handle
   }
 
   loop {
-    invariant is_short_of_due(@counter, old @counter)
-
     {
       @execute(code, edit heap)
       match code.instructions[@next] {
@@ -205,8 +203,6 @@ fn Thread.execute(edit self, code: Bytecode, edit heap: Heap) fails Problem {
   var at = Int(@next), base = Int(@base), depth = @depth
   {
     loop {
-      invariant is_short_of_due(@counter, old @counter)
-
       match instructions[at] {
         :finish | :ask(_, _) | :join(_) | :new_list(_, _) | :new_record(_, _) | :push(_, _) => break
         :load(to, constant) => stack[base + to] = constants[constant]
