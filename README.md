@@ -106,6 +106,42 @@ A revoked object stays where it is, and its handles don't expire. It still fits 
 
 An object is freed by a collection, yours or the machine's own. The machine goes by memory and not by how scarce your things are, so call `collect` when you want them back. With no request waiting, that frees every object that no handle can reach. A handle from `wrap` is in the innermost scope, so if none is open, `release` it. Wrapping or revoking a class and id withdraws its report, if you haven't taken it yet.
 
+## Stopping a runaway script
+Give a machine `check_ins`, and it hands control back now and then, so that you can look at the clock.
+```stet
+import local/hostcall { CheckIns, Host, Machine, Script }
+
+type Call = check_in
+
+fn main() {
+  var script = Script()
+  script.define("main", [], (edit body) => body.while(:bool(true), (edit _) => {}))
+
+  check_ins = CheckIns { tag: Call.check_in, interval: 1000 }
+  var machine = Machine(Host<Call>(), script, check_ins: check_ins)
+
+  deadline = Clock.monotonic() + 100ms
+  var step = machine.call("main", [])
+  while step is :request(request) {
+    step = match request.tag {
+      :check_in if Clock.monotonic() > deadline => machine.reject(request, "too slow")
+      :check_in => machine.answer(request, :nil)
+    }
+  }
+
+  if step is :failed(fault) { Console.print("{fault}") }
+}
+```
+After a tenth of a second, it prints:
+```text
+in main: check-in failed: too slow
+```
+The machine counts its scripts' *steps*. One is a pass of a loop, once its condition has been found true, or a script's call of a script function, once its arguments have been worked out, even if the call then faults. Your own calls aren't steps, and nor are requests. There's one count, which runs on through all your calls, nested or not.
+
+With an `interval` of N, you get a check-in just before steps N, 2N, 3N and so on. An N below 1 is a `BuildError`. A check-in is a request like any other, with your tag, no arguments and a result of nil. Answering it lets the script take that step. Rejecting it ends only your innermost call, and the step still counts. Scripts can't ask for a check-in, and you can still declare a function named "check-in".
+
+The heap and the size of a conversion are still unlimited, and so is the time that one step takes. A loop that doubles a text can use up your memory in 40 passes, before any check-in comes.
+
 ## The calls
 | To | Call |
 |-|-|
@@ -113,6 +149,7 @@ An object is freed by a collection, yours or the machine's own. The machine goes
 | Build a script | `script.define`, and in a body `let`, `set`, `set_item`, `set_field`, `push`, `run`, `if`, `if_else`, `while` and `return`. script.stet lists the expressions |
 | Run it | `machine.call`, or `call_held` with a handle. Each returns `:done(value)`, `:request(request)` or `:failed(fault)` |
 | Serve a request | `args`, and then `answer` or `reject`, which return the same |
+| Stop a runaway script | `Machine(host, script, check_ins: CheckIns { tag, interval })`, and `reject` a request that has that tag |
 | Find a lost request | `innermost_request`, which is none if nothing waits |
 | Read a value | `text`; `parts` for a converted list or record; `size`, `item` and `field` for one as it is now; `convert` to check a result against a type |
 | Make a value | `new_text`, `new_list`, `new_record`, `function`; `copy_as` to copy one as a type |
@@ -135,10 +172,12 @@ A plain number that you give to `answer` or `new_record` becomes its declared ty
 
 Of the overloads that can take a call's arguments, the one that's at least as good for every argument is chosen. From best to worst, an argument fits exactly (a script's integers are i64, its floats f64, and an object is of its class), as another size of the same kind of number, as the other kind, or as `:any`. Each item of a list and each field of a record counts as an argument does. If no overload is the best for all of them, the call is refused as ambiguous.
 
-It isn't a sandbox. `max_call_depth` stops a runaway recursion in the script, and `max_host_depth` one that goes through the host, but nothing limits a script's time or heap. A conversion's size is unlimited too, as is a copy's, and a list is converted once for each place where it appears: one that holds itself 300 times takes 1.3 GB as a list of lists of lists.
+It isn't a sandbox. `max_call_depth` stops a runaway recursion in the script, and `max_host_depth` one that goes through the host. Check-ins let you stop a script that runs too long, but nothing limits its heap. A conversion's size is unlimited too, as is a copy's, and a list is converted once for each place where it appears: one that holds itself 300 times takes 1.3 GB as a list of lists of lists.
 
 ## Speed
 bench/main.stet makes ten million of each kind of crossing. On a shared Xeon server, a pass of its loop took about 10 ns with no crossing, 50 to 65 ns with a request for two numbers and its answer, 70 to 90 ns through an overload, and 75 to 105 ns with a record.
+
+A machine without check-ins counts nothing. With them, counting a step took 1 to 4 ns, and a check-in and its answer about 25 ns.
 
 A new machine has room for 64 nested crossings of 16 values each. Past that its stacks grow, and stay grown. A `convert` whose parts fit in that room allocates nothing, and nor does checking an answer that fits its type, however long it is.
 
@@ -183,7 +222,14 @@ That a report isn't made while a script still has the object rests on the collec
 
 **Requests.** Only the innermost waiting request can be answered or rejected, only once, and it's never refused as out of turn. No call or answer disturbs the list of outer requests, and a refused answer leaves its own request waiting. `innermost_request` returns it as it was first given, or none just when nothing waits, and rejecting what it returns, again and again, ends every request. No more than `max_host_depth` requests wait at once. An answer only ever resumes the place that was saved with its request. That the script's registers are intact there, and that `args` stays the same while the host makes other calls, are only tested.
 
-**Allocation.** The interpreter's inner loop, the conversion of a number, the lookup of a handle and `innermost_request` never allocate. That a whole crossing or a `convert` allocates nothing is only tested, by counting the bytes.
+**Check-ins.** On a machine that has them:
+- The compiled code has an instruction that counts a step just before each call of a script function, and wherever a loop jumps back to. No jump leads to a call without its count.
+- The count starts at 0, never goes back, and only moves in a `call`, `call_held` or `answer` that isn't refused, by N at most.
+- The interpreter stops for a check-in just when the count reaches a multiple of N, and you then get a request with your tag and no arguments. What's proved of requests holds for it too.
+
+That scripts never take more than N steps without a check-in also needs the interpreter to follow that code and count once at each such instruction, which is only tested. So are that nothing else is counted, that the script carries on where it stopped, a rejection's fault, that only nil is an answer, and that a script can't ask for a check-in.
+
+**Allocation.** The interpreter's inner loop, the conversion of a number, the lookup of a handle and `innermost_request` never allocate. That a whole crossing, a check-in or a `convert` allocates nothing is only tested, by counting the bytes.
 
 ## What's tested
-The compiler and the interpreter have no proofs of what they compute. They're tested against a plain interpreter on random programs, with a collection before every allocation. Numbers, nested conversions, answers, copies, overloads and objects' lives each have a model too. So does a host that mixes handles, scopes, requests and refusals, and after each of its moves the test reads every handle and counts what hasn't been freed.
+The compiler and the interpreter have no proofs of what they compute. They're tested against a plain interpreter on random programs, with a collection before every allocation, and with and without check-ins. Numbers, nested conversions, answers, copies, overloads and objects' lives each have a model too. So does a host that mixes handles, scopes, requests and refusals, and after each of its moves the test reads every handle and counts what hasn't been freed.
