@@ -293,6 +293,7 @@ fn Compiler.move(edit self, to: Register, from: Register) {
 fn Compiler.here(self) -> Address { u32(@code.instructions.size) }
 
 fn Compiler.emit(edit self, instruction: Instruction) {
+  // Only `aim` gives a jump its real target.
   proved require instruction.target() is none | some(0)
 
   if instruction.is_call() { @count_step() }

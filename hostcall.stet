@@ -168,6 +168,8 @@ pub fn Machine.new(
   // Each machine counts generations from its own random start, so it refuses another's handles,
   // scopes and requests.
   first_generation = Random.below(1 << 62)
+
+  // The script is compiled against just what the host offered, which has no check-in.
   (code, heap) = compile(source, offered.declarations, counts_steps: counter is not none)
   largest_frame = code.functions.map(function => function.registers).max() else 0
   reserved_values = reserved_depth * reserved_width + largest_frame
