@@ -177,7 +177,7 @@ It isn't a sandbox. `max_call_depth` stops a runaway recursion in the script, an
 ## Speed
 bench/main.stet makes ten million of each kind of crossing. On a shared Xeon server, a pass of its loop took about 10 ns with no crossing, 50 to 65 ns with a request for two numbers and its answer, 70 to 90 ns through an overload, and 75 to 105 ns with a record.
 
-A machine without check-ins counts nothing. With them, counting a step took 1 to 4 ns, and a check-in and its answer about 25 ns.
+A machine without check-ins counts nothing. Turning them on added about 1 ns to a pass with no crossing, and a check-in and its answer took about 25 ns.
 
 A new machine has room for 64 nested crossings of 16 values each. Past that its stacks grow, and stay grown. A `convert` whose parts fit in that room allocates nothing, and nor does checking an answer that fits its type, however long it is.
 
