@@ -184,52 +184,89 @@ A new machine has room for 64 nested crossings of 16 values each. Past that its 
 Passing an existing object, reading it and wrapping it again allocate nothing either. Wrapping a million new objects took 0.3 s, revoking half of them 0.15 s, freeing them 0.2 s, and taking their reports 25 ms. Thirty million took about 35 times as long in all.
 
 ## What's proved
-The proofs are about calls that return. Indexes and sums inside the machine are checked at run time where they aren't proved.
+The proofs are about calls that return, so they don't rule out a panic. An index or a sum that isn't proved safe is checked at run time.
+
+Many of the rules below rely on three things that are only tested:
+- The machine records the types, tags and limits that you give it, and each name leads to the right function, class, layout or field.
+- A handle that you pass as a value is accepted, if it hasn't expired and is of the kind that you say.
+- The machine keeps track of a script's values while it runs or waits. That includes finding a call's arguments, and telling the collector what the script still has.
 
 **Numbers.**
-- A request is made with the script's own arguments, as their declared types. No number in them changes, however deep in lists and records it is. The same goes for what `convert` returns.
-- A script's call is refused only if an argument doesn't fit, or no overload is the best. A number fits an integer type or an f64 whenever that type has its equal, and an f32 whenever the nearest f32 equals it.
-- The arguments of `call` and `call_held`, and an answer, are handed to the interpreter unchanged.
-- An answer that reaches a script fits its own function's result type, and every number in it is of its declared kind, however deep. So is every number in the fields that `new_record` accepts. An answer to the innermost request is accepted if it fits and already has those kinds, unless it's a u64 of 2^63 or more, or its handle is expired or of the wrong kind.
+- A request has the script's own arguments, as their declared types. No number in them changes, however deep in lists and records it is. The same goes for what `convert` returns.
+- A script's call of your function is refused only if an argument doesn't fit, or no overload is the best. A number fits an integer type or an f64 whenever that type has its equal, and an f32 whenever the nearest f32 equals it.
+- The arguments of `call` and `call_held`, and your answers, are handed to the interpreter with their values unchanged.
+- An answer that reaches a script fits its function's result type, and every number in it is an integer or a float as declared, however deep. So is every number in the fields that `new_record` accepts.
+- An answer to the innermost request is accepted if it fits and its numbers are already of the declared kinds, unless it's a u64 of 2^63 or more.
 - Checking, converting or copying a value, and working out how well it fits, all end, even if it has a cycle.
 
-In these proofs a float equals an integer if each converts to the other, or from 2^63 up, if the float converts to it. The two zeros are equal, and so are all NaNs. A model that works on a float's bits tests that this is true equality, and that an f32 refuses nothing that it has room for. Also only tested are that the arguments are read from the right registers, that the request or the refusal is then passed on to the host, the paths in refusals, that a layout's or a field's name leads to the right one, and the values that pass through `:done`, `item`, `field`, `new_list` and `new_record`.
+In these proofs a float equals an integer if each converts to the other, or from 2^63 up, if the float converts to it. The two zeros are equal, and so are all NaNs.
 
-**Copies.** In what `copy_as` makes, each list and record that the type describes is new, each number is of its declared kind and equals the original's, and the rest is shared. The copy passes the check that an answer of that type gets. A value is refused if `convert` would refuse it, and otherwise only with a misfit about a u64 of 2^63 or more. Making a copy changes no text, list, record or object that's in use.
+Only tested: that this is true equality, that an f32 refuses nothing that it has room for, that the request or the refusal is then passed on to you, the paths in refusals, and the values that pass through `:done`, `item`, `field`, `new_list` and `new_record`.
 
-These proofs assume that no part of the original has been freed, and that a layout stores each field in a place of its own, which are only tested. So are that the misfit is the same as `convert`'s, that two places never share one new list or record, that just one handle is left, and that `copy_as` passes on the right type and the result. That a freed list or record is empty is checked each time that its place is used again.
+**Copies.**
+- In what `copy_as` makes, each list and record that the type describes is new, each number is of its declared kind and equals the original's, and the rest is shared.
+- The copy passes the check that an answer of that type gets.
+- A value is refused if `convert` would refuse it, and otherwise only for a u64 of 2^63 or more.
+- Making a copy changes no text, list, record or object that's in use.
 
-**Overloads.** A request has the tag of the first overload that's at least as good for every argument, item and field as each other one that could be called. No argument, item or field is converted if one of those would take it exactly, and a call that matches an overload exactly is never ambiguous. That a script's call leads to the overloads of the right name, and that two layouts' fields are paired by name, are only tested.
+These are proved of the copying itself. They assume that no part of the original has been freed, and that a layout stores each field in a place of its own.
+
+Only tested: those two assumptions, that `copy_as` copies with your type and returns that copy, that the misfit is the same as `convert`'s, that a list or record that appears twice is copied twice, and that at most one handle is left.
+
+**Overloads.**
+- A request is for the first overload that's at least as good, for every argument, item and field, as each other one that could be called.
+- No argument, item or field is converted if one of those would take it exactly.
+- A call that matches an overload exactly is never ambiguous.
+
+Only tested: that two layouts' fields are paired by name.
 
 **Handles.**
 - No call of the machine brings back an expired handle or a closed scope, points a handle at another value, or changes its `parts`.
-- Only `release`, `close_scope`, `close_scope_except`, `answer` and `reject` make a handle expire. `release` ends just the one that it's given, and the others end just those of the scope that closes and of the scopes inside it, which never include a kept one.
-- A scope closes just when it's open and no request is waiting inside it, and for `close_scope_except`, when the handle hasn't expired. That handle's value, like the one given to `keep`, is the new handle's too.
-- A `call` or `call_held` that's refused or returns `:failed` leaves the handles, scopes and requests as they were. So does a refused `answer`, `reject`, `convert`, `new_list`, `new_record` or closing of a scope.
+- Only `release`, `close_scope`, `close_scope_except`, `answer` and `reject` make a handle expire. `release` ends just the one that it's given. The others end just those of the scope that closes and of the scopes inside it, and never a kept one.
+- You can close a scope just when it's open and no request is waiting inside it. `close_scope_except` also needs a handle that hasn't expired.
+- `keep` and `close_scope_except` return a handle to the value that they were given.
+- A `call` or `call_held` that's refused or returns `:failed` leaves the handles, scopes and requests as they were. So does a refused `answer`, `reject`, `convert`, `copy_as`, `new_list`, `new_record` or closing of a scope.
 
-What a handle reaches, and whether a scope is open, are here whatever the table's own lookups say, and a model tests those. That a released handle's slot is empty and in the right scope is checked each time that it's used again. That it is used again, which scope each call gives its new handles to, and refusing another machine's handles are only tested.
+When a released handle's room is used again, the machine checks each time that it's empty and in the right scope.
+
+Only tested: that the room is used again, the lookups that say what a handle reaches and whether a scope is open, which scope each call gives its new handles to, and refusing another machine's handles.
 
 **Objects.**
-- `wrap` returns an object with the class and the id that you gave, and no other unrevoked object that you hold has both. While a handle to it lasts, `class_of` and `id_of` return those, until you revoke them.
+- `wrap` returns an object with the class and the id that you gave, and no other unrevoked object that you hold has both. While a handle to it lasts, `class_of` and `id_of` return those, until you revoke it.
 - `revoke` leaves no unrevoked object of that class and id, and changes no other that you hold. While a handle to a revoked object lasts, `id_of` refuses it.
-- An argument, an answer or a conversion takes an object as a class just when it's of that class and hasn't been revoked, however deep it is. The proofs about overloads count that as exact.
+- In a request's argument, an answer or a conversion, an object fits a class just when it's of that class and hasn't been revoked, however deep it is. Among overloads, that's an exact fit.
 - When you take a report, the machine has no unrevoked object of that class and id.
 - From a `wrap` until you revoke that class and id or take its report, either its object exists or its report waits. After that there's no report until you wrap it again. `take_dropped` returns none only if none waits.
 
-That a report isn't made while a script still has the object rests on the collector's being given the right registers, which is only tested. So is that an object keeps its id while only a script has it. Also only tested are `is_revoked`, equality and faults in scripts, which reason a refusal gives, and the time that all this takes.
+Only tested: that an object keeps its id and isn't reported while only a script has it, `is_revoked`, equality and faults in scripts, which reason a refusal gives, and the time that all this takes.
 
-**The collector.** It never frees or changes a value that can be reached from the handles, registers and constants that it's given, and a new value never takes the place of one that's in use. That it's given the right ones while a script runs or waits, and that it does free garbage, are only tested.
+**The collector.**
+- It never frees or changes a value that can be reached from a handle, or from what it's told that the scripts have.
+- A new value never takes the place of one that's in use.
 
-**Requests.** Only the innermost waiting request can be answered or rejected, only once, and it's never refused as out of turn. No call or answer disturbs the list of outer requests, and a refused answer leaves its own request waiting. `innermost_request` returns it as it was first given, or none just when nothing waits, and rejecting what it returns, again and again, ends every request. No more than `max_host_depth` requests wait at once. An answer only ever resumes the place that was saved with its request. That the script's registers are intact there, and that `args` stays the same while the host makes other calls, are only tested.
+Only tested: that it does free garbage, and so that a dropped object is ever reported.
 
-**Check-ins.** On a machine that has them:
-- The compiled code has an instruction that counts a step just before each call of a script function, and wherever a loop jumps back to. No jump leads to a call without its count.
-- The count starts at 0, never goes back, and only moves in a `call`, `call_held` or `answer` that isn't refused, by N at most.
-- The interpreter stops for a check-in just when the count reaches a multiple of N, and you then get a request with your tag and no arguments. What's proved of requests holds for it too.
+**Requests.**
+- Only the innermost waiting request can be answered or rejected, and only once. It's never refused as out of turn.
+- A call or an answer leaves the outer requests waiting in the same order, and a refused answer leaves its own waiting too.
+- `innermost_request` returns that request as it was first given, or none just when nothing waits. Rejecting what it returns, again and again, ends every request.
+- No more than `max_host_depth` requests wait at once.
+- An answer only ever resumes the place that was saved with its request.
 
-That scripts never take more than N steps without a check-in also needs the interpreter to follow that code and count once at each such instruction, which is only tested. So are that nothing else is counted, that the script carries on where it stopped, a rejection's fault, that only nil is an answer, and that a script can't ask for a check-in.
+Only tested: that the script then carries on where it stopped, and that `args` stays the same while you make other calls.
 
-**Allocation.** The interpreter's inner loop, the conversion of a number, the lookup of a handle and `innermost_request` never allocate. That a whole crossing, a check-in or a `convert` allocates nothing is only tested, by counting the bytes.
+**Check-ins.** The rule is that scripts never take more than N steps without a check-in. A step is counted when its check-in is made, but taken when you answer. So if you call scripts while check-ins wait, you may see one step more than N for each outer check-in that you then answer.
+
+These parts of the rule are proved:
+- The compiled code has an instruction to count a step before every call of a script function, and on every way around a loop.
+- The count starts at 0 and never goes back. It moves only in a `call`, `call_held` or `answer` that isn't refused, and then by N at most.
+- A script stops for a check-in just when the count reaches a multiple of N, and you then get a request with your tag and no arguments. What's proved of requests holds for it too.
+
+Only tested: that the interpreter follows that code and counts once at each such instruction, that nothing else is counted, a rejection's fault, that only nil is an answer, and that a script can't ask for a check-in.
+
+**Allocation.** Converting a number, looking up a handle and `innermost_request` never allocate. Nor does the interpreter's inner loop, which leaves out making or growing a value, growing the stacks and making a request.
+
+Only tested, by counting the bytes: that a whole crossing, a check-in or a `convert` allocates nothing.
 
 ## What's tested
 The compiler and the interpreter have no proofs of what they compute. They're tested against a plain interpreter on random programs, with a collection before every allocation, and with and without check-ins. Numbers, nested conversions, answers, copies, overloads and objects' lives each have a model too. So does a host that mixes handles, scopes, requests and refusals, and after each of its moves the test reads every handle and counts what hasn't been freed.
