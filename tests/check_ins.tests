@@ -87,6 +87,21 @@ test "a loop that never ends can be stopped, and the machine carries on" {
   expect finish(edit machine, "sum", 3) == (:i64(6), 0)
 }
 
+test "after a rejected check-in the next step gets one, even in a later call" {
+  var machine = machine_with(4, loop_forever)
+  _ = machine.reject(check_in_of(machine.call("main", [])), "stop")
+  expect finish(edit machine, "sum", 0) == (:i64(0), 0)
+  expect finish(edit machine, "sum", 3) == (:i64(6), 1)
+  expect finish(edit machine, "sum", 1) == (:i64(1), 1)
+  expect finish(edit machine, "sum", 3) == (:i64(6), 0)
+}
+
+test "rejecting any other request brings no check-in" {
+  var machine = machine_with(100, (edit body) => body.run(:host("log", [:int(1)])))
+  _ = machine.reject(request_of(machine.call("main", [])), "no")
+  expect finish(edit machine, "sum", 3) == (:i64(6), 0)
+}
+
 test "the count runs on from one call to the next" {
   var machine = machine_with(4, loop_forever)
   expect finish(edit machine, "sum", 10) == (:i64(55), 2)

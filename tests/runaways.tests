@@ -1,0 +1,63 @@
+// Scripts that would never end, and a host that stops them by rejecting check-ins.
+import hostcall { CheckIns, Expr, Host, Machine, Script, Step }
+import ./helpers { handle_of }
+
+type Tag = notify | check_in
+
+// Its `notify` calls the listener, and answers nil even if that failed. It answers the first few
+// check-ins, and rejects the rest.
+type Stopper { machine: Machine<Tag>, patience: Size, events: List<Text> = [] }
+
+type StillRunning {}
+
+fn notify(listener: Str) -> Expr { :host("notify", [:function(listener)]) }
+
+fn Stopper.new(script: Script, interval: Int, patience: Size = 0) -> Stopper {
+  var host = Host<Tag>()
+  host.declare(:notify, "notify", [("listener", :function)])
+  check_ins = CheckIns { tag: Tag.check_in, interval }
+  Stopper { machine: Machine(host, script, check_ins: check_ins), patience }
+}
+
+// Calls a function, and notes each request and each fault until that call ends.
+fn Stopper.run(edit self, name: Str) { @serve(@machine.call(name, [])) }
+
+fn Stopper.serve(edit self, take first: Step<Tag>) {
+  var step = first
+  while step is :request(request) {
+    if @events.size > 5000 { fail StillRunning {} }
+    @events.push(request.tag.name)
+    if request.tag is :notify {
+      listener = handle_of(@machine.args(request)[0])
+      @serve(@machine.call_held(listener, []))
+      step = @machine.answer(request, :nil)
+    } else if @patience > 0 {
+      @patience -= 1
+      step = @machine.answer(request, :nil)
+    } else {
+      step = @machine.reject(request, "stop")
+    }
+  }
+
+  if step is :failed(fault) { @events.push("{fault}") }
+}
+
+fn runaways() -> Script {
+  var script = Script()
+  script.define("empty", [], (edit _) => {})
+  script.define("listener", [], (edit body) => body.run(:call("empty", [])))
+  script.define("main", [], (edit body) => {
+    body.while(:bool(true), (edit pass) => pass.run(notify("listener")))
+  })
+
+  script
+}
+
+test "a loop ends after two rejections at most, even if the first falls in its listener" {
+  for interval in 1..=1000 {
+    var host = Stopper(runaways(), interval)
+    expect host.run("main") succeeds
+    expect host.events.last() == "in main: check-in failed: stop"
+    expect host.events.count(event => event == "check_in") <= 2
+  }
+}
