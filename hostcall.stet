@@ -19,7 +19,7 @@ import ./interpreter { Frame, Thread }
 import ./overloads { Call, Chooser }
 import ./registry { Entry, Identity }
 import ./script
-import ./steps { Interval, StepCounter, has_come_due, is_short_of_due }
+import ./steps { Interval, StepCounter, has_come_due, is_due_at_once, is_short_of_due }
 import ./value { Word }
 
 pub type Host<Tag: Plain> = host.Host<Tag>
@@ -120,11 +120,12 @@ pub unique type Machine<Tag: Plain> {
     @boundary.heap.registry.owes_same(old @boundary.heap.registry, except: none)
   }
 
+  claim (@thread.counter is none) == (@check_in_signature is none)
   claim if @thread.counter is not none { @code.counts_every_step() }
 
   // There's one count of steps, which only moves while a script runs.
   claim every pub method { @check_in_signature == old @check_in_signature }
-  claim every pub method except [call, call_held, answer] {
+  claim every pub method except [call, call_held, answer, reject] {
     identical(@thread.counter, old @thread.counter)
   }
 
@@ -339,6 +340,13 @@ pub fn Machine.reject(edit self, request: Request<Tag>, why: Str) -> Step<Tag> f
   claim succeeds == (old self).is_innermost(request)
   claim @waiting == if succeeds { (old @waiting)[..old @waiting.size - 1] } else { old @waiting }
   claim if succeeds { @has_closed(old self, request.scope) } else { @is_as(old self) }
+
+  // After a check-in's rejection, no script starts a step without another.
+  claim if succeeds and (old self).awaits_check_in() {
+    is_due_at_once(@thread.counter, old @thread.counter)
+  } else {
+    identical(@thread.counter, old @thread.counter)
+  }
 
   waiting = @innermost(request)
   @end_request(waiting)
@@ -777,10 +785,15 @@ spec fn Machine.waits_after(self, outer: [Waiting], step: Step<Tag>) -> Bool {
 
 spec fn Machine.check_in_tag(self) -> Tag? { @tags.get(try @check_in_signature) }
 
+spec fn Machine.awaits_check_in(self) -> Bool {
+  @waiting.last() is some(last) and last.signature == @check_in_signature
+}
+
 // If the scripts have reached a step that needs a check-in, they stopped there and the host got it.
 spec fn Machine.checks_in_if_due(self, earlier: Machine<Tag>, step: Step<Tag>) -> Bool {
   if has_come_due(@thread.counter, earlier.thread.counter) {
     step is :request(request)
+      and @awaits_check_in()
       and identical(some(request.tag), @check_in_tag())
       and request.args.start == request.args.end
   } else {

@@ -46,3 +46,11 @@ internal spec fn has_come_due(now: StepCounter?, earlier: StepCounter?) -> Bool 
     and end.interval == start.interval
     and end.steps() == start.next_due()
 }
+
+// Whether the count is where it was, and the very next step needs a check-in.
+internal spec fn is_due_at_once(now: StepCounter?, earlier: StepCounter?) -> Bool {
+  (earlier, now) is (some(start), some(end))
+    and end.interval == start.interval
+    and end.steps() == start.steps()
+    and end.next_due() == end.steps() + 1
+}
