@@ -1,7 +1,7 @@
 # Notes
 
 ## Open questions about the spec
-- If I call a script while a check-in waits, has that check-in's step been counted yet? Here it has: a step is counted as its check-in is made, so the inner call's first step is the next one. Otherwise a handler that calls a script would get another check-in at that call's first step, without end. Rule 13 goes by this count. So if several check-ins wait at once, each answer lets its own step go ahead, with no new check-in for it.
+None.
 
 ## Rules that must always hold
 1. A number never changes as it crosses. One that would is refused, and I'm told the path to it.
@@ -16,7 +16,8 @@
 10. However many requests I lose, I can end them all, innermost first, and carry on.
 11. An id that I read is the one that I wrapped that object with, and I haven't revoked it.
 12. When I take a report, no script or handle can reach an unrevoked object of that class and id. No object is reported twice.
-13. With check-ins on, scripts never take more than N steps without one.
+13. With check-ins on, scripts never take more than N steps without one. A step that gets a check-in counts when that's made, even if I answer much later.
+14. Once I reject a check-in, no script starts another step before I get another check-in.
 
 ## Other rules
 - NaN and the infinities convert to f32 and f64, and to no integer type.
@@ -43,5 +44,6 @@
 - `max_call_depth` is a million by default, and counts the script calls in all waiting requests together.
 - `max_host_depth` is 1,000 by default. While that many requests are waiting, another call of mine is a fault, even one that wouldn't ask for anything.
 - An N below 1 is a build error, which comes before any mistake in the script.
+- No step gets two check-ins. So if I reject one while an outer one waits, answering that still lets its own step go ahead, and the step after it gets the new check-in.
 - A waiting check-in counts toward `max_host_depth`, as any request does. A call that `max_call_depth` stops is still a step, and any check-in for it comes before the fault.
 - In a script, integer overflow and integer division by zero are faults, and so is `less` or `at_most` between a float and an integer that no float equals. Conditions have to be bools, a local can't shadow another, and lists count from 0.

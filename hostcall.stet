@@ -58,8 +58,9 @@ pub type Step<Tag: Plain> = done(Value) | request(Request<Tag>) | failed(Fault)
 pub type Request<Tag: Plain> { pub readonly tag: Tag, scope: Scope, args: Span }
 Request is Equal
 
-// Asks for a request with `tag` just before every `interval`th step that a machine's scripts take.
-// A step is a pass of a loop, or a script's call of a script function.
+// Asks for a request with `tag` just before every `interval`th step that a machine's scripts take,
+// and before the next step after one is rejected. A step is a pass of a loop, or a script's call of
+// a script function.
 pub data CheckIns<Tag: Plain> { tag: Tag, interval: Int }
 
 // A report that an object was freed without having been revoked.
@@ -350,6 +351,7 @@ pub fn Machine.reject(edit self, request: Request<Tag>, why: Str) -> Step<Tag> f
 
   waiting = @innermost(request)
   @end_request(waiting)
+  if waiting.signature == @check_in_signature { @thread.note_rejected_check_in() }
   name = @declarations.signatures[waiting.signature].name
   :failed(@thread.abandon_request(@code, waiting.caller, :rejected(name, why)))
 }

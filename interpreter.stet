@@ -158,6 +158,12 @@ internal inline fn Thread.resume(edit self, caller: Frame, answer: Word) {
   (@next, @base) = (caller.next, caller.base)
 }
 
+// Has the next step of any script stop for a check-in.
+internal fn Thread.note_rejected_check_in(edit self) {
+  edit counter = @counter else panic("only a machine with check-ins counts steps")
+  counter.note_rejection()
+}
+
 internal fn Thread.abandon_request(
   edit self,
   code: Bytecode,

@@ -7,29 +7,35 @@ spec data Total { steps: Int }
 
 internal type StepCounter {
   internal readonly interval: Interval,
-  since_check_in: Int = 0,
+  since_multiple: Int = 0,
+
+  // The next step needs a check-in, whatever its number.
+  follows_rejection: Bool = false,
   total: ProofOnly<Total> = proof_only(Total { steps: 0 }),
 }
-  claim @steps() >= 0 and @since_check_in == @steps() % @interval
+  claim @steps() >= 0 and @since_multiple == @steps() % @interval
 
 internal fn StepCounter.new(interval: Interval) -> StepCounter { StepCounter { interval } }
 
 // Counts a step that's about to be taken, and returns whether a check-in has to come first.
 internal inline fn StepCounter.count(edit self) -> Bool {
   claim @steps() == (old self).steps() + 1
-  claim result == (@steps() % @interval == 0)
+  claim result == (@steps() % @interval == 0 or old @follows_rejection)
 
   @total = proof_only(Total { steps: @total.steps + 1 })
-  @since_check_in += 1
-  if @since_check_in < @interval { return false }
-  @since_check_in = 0
-  true
+  @since_multiple += 1
+  if @since_multiple == @interval { @since_multiple = 0 }
+  replace(edit @follows_rejection, false) or @since_multiple == 0
 }
+
+internal fn StepCounter.note_rejection(edit self) { @follows_rejection = true }
 
 internal spec fn StepCounter.steps(self) -> Int { @total.steps }
 
-// The next of steps N, 2N, 3N and so on.
-spec fn StepCounter.next_due(self) -> Int { @steps() - @steps() % @interval + @interval }
+// The step after a rejected check-in, or else the next of steps N, 2N, 3N and so on.
+spec fn StepCounter.next_due(self) -> Int {
+  if @follows_rejection { @steps() + 1 } else { @steps() - @steps() % @interval + @interval }
+}
 
 // Whether the count has run on from an earlier one, but not as far as a step that needs a check-in.
 internal spec fn is_short_of_due(now: StepCounter?, earlier: StepCounter?) -> Bool {
@@ -40,11 +46,12 @@ internal spec fn is_short_of_due(now: StepCounter?, earlier: StepCounter?) -> Bo
     and end.next_due() == start.next_due()
 }
 
-// Whether it has run on to just the next step that needs one.
+// Whether it has run on to just the next step that needs one, which makes up for any rejection.
 internal spec fn has_come_due(now: StepCounter?, earlier: StepCounter?) -> Bool {
   (earlier, now) is (some(start), some(end))
     and end.interval == start.interval
     and end.steps() == start.next_due()
+    and not end.follows_rejection
 }
 
 // Whether the count is where it was, and the very next step needs a check-in.

@@ -84,7 +84,7 @@ test "a loop that never ends can be stopped, and the machine carries on" {
   third = check_in_of(machine.answer(second, :nil))
   expect fault_text(machine.reject(third, "too slow")) == "in main: check-in failed: too slow"
   expect machine.innermost_request() is none
-  expect finish(edit machine, "sum", 3) == (:i64(6), 0)
+  expect finish(edit machine, "sum", 3) == (:i64(6), 1)
 }
 
 test "after a rejected check-in the next step gets one, even in a later call" {
@@ -139,7 +139,8 @@ test "nested calls share the count, and a rejected step stays in it" {
   first = request_of(machine.call("main", []))
   check_in = check_in_of(machine.call("sum", [:i64(2)]))
   expect fault_text(machine.reject(check_in, "stop")) == "in sum: check-in failed: stop"
-  second = request_of(machine.answer(first, :nil))
+  fourth_step = check_in_of(machine.answer(first, :nil))
+  second = request_of(machine.answer(fourth_step, :nil))
   expect first.tag == each_tag and second.tag == each_tag
   expect finish(edit machine, "sum", 2) == (:i64(3), 1)
   expect machine.answer(second, :nil) == :done(:nil)
@@ -156,6 +157,15 @@ test "a waiting check-in's step has already been counted" {
   expect machine.answer(third_step, :nil) == :done(:i64(6))
   expect machine.answer(third_step, :nil) fails :already_answered
   expect finish(edit machine, "sum", 1) == (:i64(1), 1)
+}
+
+test "an outer check-in's step goes ahead after a rejection, and the next one checks in" {
+  var machine = machine_with(3, loop_forever)
+  third_step = check_in_of(machine.call("sum", [:i64(3)]))
+  _ = machine.reject(check_in_of(machine.call("main", [])), "stop")
+  expect machine.answer(third_step, :nil) == :done(:i64(6))
+  expect finish(edit machine, "sum", 1) == (:i64(1), 1)
+  expect finish(edit machine, "sum", 1) == (:i64(1), 0)
 }
 
 test "a pass that faults stays in the count" {
@@ -258,10 +268,13 @@ test "a call is counted once, even if the stacks have to grow for it" {
 
 test "a rejection names the function that has the loop, and ends its callers too" {
   var machine = machine_with(2, loop_forever, max_call_depth: 2)
-  for _ in 0..2 {
-    check_in = check_in_of(machine.call("call_sum", [:i64(5)]))
-    expect fault_text(machine.reject(check_in, "stop")) == "in sum: check-in failed: stop"
-  }
+  first_pass = check_in_of(machine.call("call_sum", [:i64(5)]))
+  expect fault_text(machine.reject(first_pass, "stop")) == "in sum: check-in failed: stop"
+
+  // A caller that had been left would put this past max_call_depth.
+  call = check_in_of(machine.call("call_sum", [:i64(5)]))
+  pass = check_in_of(machine.answer(call, :nil))
+  expect fault_text(machine.reject(pass, "stop")) == "in sum: check-in failed: stop"
 }
 
 test "waiting check-ins count toward max_host_depth" {
