@@ -50,6 +50,11 @@ fn runaways() -> Script {
     body.while(:bool(true), (edit pass) => pass.run(notify("listener")))
   })
 
+  script.define("twice", [], (edit body) => {
+    body.run(notify("twice"))
+    body.run(notify("twice"))
+  })
+
   script
 }
 
@@ -60,4 +65,12 @@ test "a loop ends after two rejections at most, even if the first falls in its l
     expect host.events.last() == "in main: check-in failed: stop"
     expect host.events.count(event => event == "check_in") <= 2
   }
+}
+
+test "a recursion through the host can be stopped" {
+  var host = Stopper(runaways(), 5)
+  expect host.run("twice") succeeds
+  ending: List<Text> = ["check_in", "in twice: check-in failed: stop"]
+  expect host.events == List.filled(4, Text("notify")) + List.filled(5, ending).join([])
+  expect host.machine.innermost_request() is none
 }
