@@ -73,7 +73,7 @@ internal spec fn Bytecode.counts_every_step(self) -> Bool {
       if instruction.target() is some(target) {
         @skips_no_count(target) and (target > at or target == host_address or @counts_at(target))
       } else {
-        not instruction.is_call() or @counts_at(at - 1)
+        not instruction.starts_a_function() or @counts_at(at - 1)
       }
     }
 }
@@ -85,7 +85,12 @@ internal spec fn Bytecode.counts_at(self, at: Int) -> Bool {
 // Going straight to a call would skip the count that's before it.
 spec fn Bytecode.skips_no_count(self, target: Address) -> Bool {
   target == @instructions.size
-    or (target < @instructions.size and not @instructions[target].is_call())
+    or (target < @instructions.size and not @instructions[target].starts_a_function())
+}
+
+// A host's function counts as a script's does, since it may call a script in its turn.
+spec fn Instruction.starts_a_function(self) -> Bool {
+  self is :call(_, _) | :call_value(_, _, _) | :ask(_, _)
 }
 
 internal spec fn Instruction.target(self) -> Address? {

@@ -1,5 +1,5 @@
 // Scripts that would never end, and a host that stops them by rejecting check-ins.
-import hostcall { CheckIns, Expr, Host, Machine, Script, Step }
+import hostcall { Block, CheckIns, Expr, Host, Machine, Script, Step }
 import ./helpers { handle_of }
 
 type Tag = notify | check_in
@@ -73,4 +73,43 @@ test "a recursion through the host can be stopped" {
   ending: List<Text> = ["check_in", "in twice: check-in failed: stop"]
   expect host.events == List.filled(4, Text("notify")) + List.filled(5, ending).join([])
   expect host.machine.innermost_request() is none
+}
+
+// The ways for a script to keep going.
+type Name = first | second
+type Move = call(Name) | call_value(Name) | notify(Name) | forever(List<Move>)
+type Few = Int where 1 <= it <= 9
+
+fn write(edit block: Block, moves: [Move]) {
+  for move in moves {
+    match move {
+      :call(callee) => block.run(:call(callee.name, []))
+      :call_value(callee) => block.run(:call_value(:function(callee.name), []))
+      :notify(callee) => block.run(notify(callee.name))
+      :forever(body) => block.while(:bool(true), (edit pass) => write(edit pass, body))
+    }
+  }
+}
+
+test "however a script keeps going, rejecting its check-ins stops it" (
+  first: List<Move>,
+  second: List<Move>,
+  interval: Few,
+  patience: Few,
+) {
+  var script = Script()
+  script.define("first", [], (edit body) => write(edit body, first))
+  script.define("second", [], (edit body) => write(edit body, second))
+  var host = Stopper(script, interval, patience)
+  expect host.run("first") succeeds
+  expect host.machine.innermost_request() is none
+
+  // The host is never asked for more than an interval's work without the chance to say stop, and
+  // for none once it has said so.
+  for between in host.events.split_where(event => event == "check_in") {
+    expect between.count(event => event == "notify") <= interval
+  }
+
+  rejected_at = host.events.find_where(event => event.ends_with("stop")) else host.events.size
+  expect not host.events[rejected_at..].has("notify")
 }
