@@ -136,9 +136,9 @@ After a tenth of a second, it prints:
 ```text
 in main: check-in failed: too slow
 ```
-The machine counts its scripts' *steps*. One is a pass of a loop, once its condition has been found true, or a script's call of a script function, once its arguments have been worked out, even if the call then faults. Your own calls aren't steps, and nor are requests. There's one count, which runs on through all your calls, nested or not.
+The machine counts its scripts' *steps*. One is a pass of a loop, once its condition has been found true, or a script's call of a script function or of one of yours, once its arguments have been worked out, even if the call then faults or is refused. Your own calls aren't steps. There's one count, which runs on through all your calls, nested or not.
 
-With an `interval` of N, you get a check-in just before steps N, 2N, 3N and so on. An N below 1 is a `BuildError`. A check-in is a request like any other, with your tag, no arguments and a result of nil. Answering it lets the script take that step. Rejecting it ends only your innermost call, and the step still counts. But the next step that any script takes then gets a check-in too, whatever its number, even in a later call. So if you keep rejecting them, each outer call ends at its next step. Steps N, 2N and so on still get theirs, and no step gets two. Scripts can't ask for a check-in, and you can still declare a function named "check-in".
+With an `interval` of N, you get a check-in just before steps N, 2N, 3N and so on. An N below 1 is a `BuildError`. A check-in is a request like any other, with your tag, no arguments and a result of nil. Answering it lets the script take that step, and only then are a request's arguments checked and converted. Rejecting it ends only your innermost call, and the step still counts. But the next step that any script takes then gets a check-in too, whatever its number, even in a later call. So if you keep rejecting them, each outer call ends at its next step. Steps N, 2N and so on still get theirs, and no step gets two. Scripts can't ask for a check-in, and you can still declare a function named "check-in".
 
 The heap and the size of a conversion are still unlimited, and so is the time that one step takes. A loop that doubles a text can use up your memory in 40 passes, before any check-in comes.
 
@@ -258,7 +258,7 @@ Only tested: that the script then carries on where it stopped, and that `args` s
 **Check-ins.** The rule is that scripts never take more than N steps without a check-in, and start none without one once you've rejected one. A step counts when its check-in is made, even if you answer much later. So answering an outer check-in lets a step go ahead that was counted earlier.
 
 These parts of the rule are proved:
-- The compiled code has an instruction to count a step before every call of a script function, and on every way around a loop.
+- The compiled code has an instruction to count a step before every call of a script function or of one of yours, and on every way around a loop.
 - The count starts at 0 and never goes back. It moves only in a `call`, `call_held` or `answer` that isn't refused, and then by N at most.
 - A script stops for a check-in just when the count reaches a multiple of N, or first moves after you've rejected a check-in. You then get a request with your tag and no arguments. What's proved of requests holds for it too.
 

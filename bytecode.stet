@@ -40,7 +40,9 @@ internal type Instruction =
   // Only a machine with check-ins has these. If one is due, it's like an `ask` with no arguments.
   | count_step(first: Register)
 
-internal fn Instruction.is_call(self) -> Bool { self is :call(_, _) | :call_value(_, _, _) }
+internal fn Instruction.is_call(self) -> Bool {
+  self is :call(_, _) | :call_value(_, _, _) | :ask(_, _)
+}
 
 // A call from the host returns to this address, which holds `finish`.
 internal const host_address: Address = 0

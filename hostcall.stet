@@ -60,7 +60,7 @@ Request is Equal
 
 // Asks for a request with `tag` just before every `interval`th step that a machine's scripts take,
 // and before the next step after one is rejected. A step is a pass of a loop, or a script's call of
-// a script function.
+// a function, whether a script's or the host's.
 pub data CheckIns<Tag: Plain> { tag: Tag, interval: Int }
 
 // A report that an object was freed without having been revoked.

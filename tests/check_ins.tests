@@ -1,9 +1,9 @@
 // Check-ins, which let the host stop a script that has run too long.
 import hostcall {
-  Block, BuildError, CheckIns, Expr, Host, Machine, Misfit, Request, Script, Step, Value,
+  Block, BuildError, CheckIns, Expr, Host, Machine, Misfit, Request, Script, Step, Type, Value,
 }
 import sim
-import ./helpers { request_of, value_of }
+import ./helpers { handle_of, host_with_classes, request_of, value_of }
 
 const check_in_tag = 9
 const log_tag = 1
@@ -111,9 +111,9 @@ test "the count runs on from one call to the next" {
   expect finish(edit machine, "sum", 1) == (:i64(1), 1)
 }
 
-test "a check-in comes before its pass, and a request isn't a step" {
-  var machine = machine_with(2, (edit body) => {
-    count_to(edit body, :int(5), (edit pass) => pass.run(:host("log", [:local("i")])))
+test "a check-in comes before its pass, or before its request" {
+  var machine = machine_with(3, (edit body) => {
+    count_to(edit body, :int(3), (edit pass) => pass.run(:host("log", [:local("i")])))
   })
 
   var step = machine.call("main", []), seen = List<Text>()
@@ -127,20 +127,49 @@ test "a check-in comes before its pass, and a request isn't a step" {
     step = machine.answer(request, :nil)
   }
 
-  expect seen == ["log 1", "check-in", "log 2", "log 3", "check-in", "log 4", "log 5"]
+  expect seen == ["log 1", "check-in", "log 2", "check-in", "log 3"]
   expect step == :done(:nil)
 }
 
+// A machine that checks in at every step, whose shut(f) calls the host's close(f).
+fn shutter(parameter: Type) -> Machine<Int> {
+  var host = host_with_classes(), script = Script()
+  host.declare(0, "close", [("file", parameter)])
+  script.define("shut", ["f"], (edit body) => body.run(:host("close", [:local("f")])))
+  script.define("add", ["list"], (edit body) => body.push(:local("list"), :int(7)))
+  Machine(host, script, check_ins: CheckIns { tag: check_in_tag, interval: 1 })
+}
+
+test "a request's arguments are checked after its check-in, so a refused call is a step" {
+  var machine = shutter(:object("File"))
+  file = machine.wrap("File", 1)
+  check_in = check_in_of(machine.call("shut", [:object(file)]))
+  machine.revoke("File", 1)
+  expect fault_text(machine.answer(check_in, :nil))
+    == "in shut: close refused file: the File has been revoked"
+}
+
+test "they're converted after it too, and outlast a collection" {
+  var machine = shutter(:list(:u8))
+  list = machine.new_list([])
+  check_in = check_in_of(machine.call("shut", [:list(list)]))
+  expect machine.call("add", [:list(list)]) == :done(:nil)
+  machine.release(list)
+  machine.collect()
+  close = request_of(machine.answer(check_in, :nil))
+  expect machine.parts(handle_of(machine.args(close)[0])) == [:u8(7)]
+}
+
 test "nested calls share the count, and a rejected step stays in it" {
-  var machine = machine_with(3, (edit body) => {
+  var machine = machine_with(4, (edit body) => {
     count_to(edit body, :int(2), (edit pass) => pass.run(:host("each", [])))
   })
 
   first = request_of(machine.call("main", []))
   check_in = check_in_of(machine.call("sum", [:i64(2)]))
   expect fault_text(machine.reject(check_in, "stop")) == "in sum: check-in failed: stop"
-  fourth_step = check_in_of(machine.answer(first, :nil))
-  second = request_of(machine.answer(fourth_step, :nil))
+  fifth_step = check_in_of(machine.answer(first, :nil))
+  second = request_of(machine.answer(fifth_step, :nil))
   expect first.tag == each_tag and second.tag == each_tag
   expect finish(edit machine, "sum", 2) == (:i64(3), 1)
   expect machine.answer(second, :nil) == :done(:nil)
@@ -214,8 +243,9 @@ test "a script can't ask for a check-in, and the host can use that name" {
 
   host.declare(5, "check-in", [], :i64)
   var machine = Machine(host, script, check_ins: check_ins)
-  check_in = check_in_of(machine.call("main", []))
-  own = request_of(machine.answer(check_in, :nil))
+  pass = check_in_of(machine.call("main", []))
+  call = check_in_of(machine.answer(pass, :nil))
+  own = request_of(machine.answer(call, :nil))
   expect own.tag == 5 and machine.answer(own, :i64(7)) == :done(:i64(7))
 }
 
@@ -230,7 +260,8 @@ test "a script's call is a step, by name or by value, and the host's isn't" {
 
 test "a call's check-in comes after its arguments" {
   var machine = machine_with(1, (edit body) => body.return(:call("double", [:host("next", [])])))
-  next = request_of(machine.call("main", []))
+  before_next = check_in_of(machine.call("main", []))
+  next = request_of(machine.answer(before_next, :nil))
   expect next.tag == next_tag
   check_in = check_in_of(machine.answer(next, :i64(21)))
   if each(true, false) {

@@ -138,6 +138,7 @@ pub fn Model.run(edit self, actions: [Action]) fails Stopped {
       }
       :report(value) => {
         datum = @evaluate(value)
+        @take_step()
         @reports.push(@show(datum, 3))
       }
       :if(condition, yes, no) => if @truth(condition) { @run(yes) } else { @run(no) }
@@ -169,7 +170,7 @@ fn Model.evaluate(edit self, term: Term) -> Datum fails Stopped {
     :or(a, b) => :bool(@truth(a) or @truth(b))
     :list(a, b) | :pair(a, b) | :pair_by_value(a, b) | :pair_by_host(a, b) => {
       items: List<Datum> = [@evaluate(a), @evaluate(b)]
-      if term is :pair(_, _) | :pair_by_value(_, _) { @take_step() }
+      if term is not :list(_, _) { @take_step() }
       @objects.push(items)
       :list(@objects.size - 1)
     }

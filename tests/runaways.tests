@@ -50,6 +50,10 @@ fn runaways() -> Script {
     body.while(:bool(true), (edit pass) => pass.run(notify("listener")))
   })
 
+  script.define("three_steps", [], (edit body) => {
+    for _ in 0..3 { body.run(:call("empty", [])) }
+  })
+
   script.define("twice", [], (edit body) => {
     body.run(notify("twice"))
     body.run(notify("twice"))
@@ -65,6 +69,26 @@ test "a loop ends after two rejections at most, even if the first falls in its l
     expect host.events.last() == "in main: check-in failed: stop"
     expect host.events.count(event => event == "check_in") <= 2
   }
+}
+
+test "a rejection in a listener brings the loop around it a check-in" {
+  var host = Stopper(runaways(), 3)
+  host.run("main")
+  expect host.events == [
+    "notify",
+    "check_in",
+    "in listener: check-in failed: stop",
+    "check_in",
+    "in main: check-in failed: stop",
+  ]
+
+  expect host.machine.innermost_request() is none
+
+  // These are steps 5 to 7.
+  host.patience = 3
+  host.events.clear()
+  host.run("three_steps")
+  expect host.events == ["check_in", "check_in"]
 }
 
 test "a recursion through the host can be stopped" {
