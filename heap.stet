@@ -5,6 +5,7 @@
 part proofs/heap
 
 import ./handles { Handle, Handles }
+import ./places { Places }
 import ./registry { Identity, Registry }
 import ./shapes { Placement, Shape, Shapes }
 import ./value { Word }
@@ -24,7 +25,7 @@ internal type Heap {
   internal shapes: Shapes,
   internal readonly registry: Registry = Registry(),
   objects: List<Object> = [],
-  vacant: List<u32> = [],
+  in_use: Places = Places(),
 
   // The marked objects whose words haven't been looked at yet.
   unscanned: List<u32> = [],
@@ -38,16 +39,10 @@ internal type Heap {
   // Marks only exist during a collection. One that was left would hide its object's words.
   claim @unscanned.is_empty() and every object in @objects { not object.is_marked }
 
-  // No place is given out twice.
-  claim every id in @vacant { id < @objects.size }
-  claim every i in 0..@vacant.size {
-    every j in 0..i { @vacant[i] != @vacant[j] }
-  }
+  claim @in_use.size() == @objects.size
 
   // Nothing that takes a freed object's place gets its class or id.
-  claim every place: u32 {
-    @registry.get(place) is none or (place < @objects.size and not @vacant.has(place))
-  }
+  claim every place: u32 { @registry.get(place) is none or @in_use.has(place) }
 
 internal fn Heap.new(take shapes: Shapes) -> Heap { Heap { shapes } }
 
@@ -98,13 +93,11 @@ internal fn Heap.new_host_object(edit self, identity: Identity) -> Word {
 
 fn Heap.new_object(edit self, cost: Size) -> u32 {
   @budget -= object_cost + cost
-  if @vacant.pop() is some(id) {
-    if not @objects[id].words.is_empty() { panic("nothing writes to a freed object") }
-    return id
-  }
-
-  @objects.push(Object {})
-  u32(@objects.size - 1)
+  id = @in_use.next_vacant()
+  @in_use.add(id)
+  if id == @objects.size { @objects.push(Object {}) }
+  if not @objects[id].words.is_empty() { panic("nothing writes to a freed object") }
+  id
 }
 
 internal fn Heap.push(edit self, list: u32, item: Word) {
@@ -123,7 +116,7 @@ internal fn Heap.words(self, id: u32) -> edit [Word] { @objects[id].words[..] }
 
 internal fn Heap.shape(self, record: u32) -> Shape { @objects[record].shape }
 
-internal fn Heap.object_count(self) -> Int { @objects.size - @vacant.size }
+internal fn Heap.object_count(self) -> Int { @in_use.count }
 
 internal fn Heap.needs_collecting(self) -> Bool { @budget <= 0 or @is_stressed }
 
@@ -148,12 +141,12 @@ internal fn Heap.collect(edit self, registers: [Word], constants: [Word], handle
   mark_all(edit @objects, edit @unscanned, registers)
   mark_all(edit @objects, edit @unscanned, constants)
   mark_held(edit @objects, edit @unscanned, handles)
-  mark_reachable(edit @objects, edit @unscanned)
+  mark_reachable(edit @objects, edit @unscanned, edit @in_use)
   free_unmarked(edit @registry, @objects)
 
-  // The budget is as large as the work that was just done, so collecting takes a constant time for
-  // each word that's allocated.
-  work = registers.size + constants.size + handles.slot_count() + sweep(edit @objects, edit @vacant)
+  // The budget is as large as the work that was just done on what's live, so collecting takes a
+  // constant time for each word that's allocated.
+  work = registers.size + constants.size + handles.slot_count() + sweep(edit @objects, edit @in_use)
   @budget = max(least_budget, work)
 }
 
@@ -181,16 +174,22 @@ fn mark_held(edit objects: [Object], edit unscanned: List<u32>, handles: Handles
   }
 }
 
-fn mark_reachable(edit objects: [Object], edit unscanned: List<u32>) {
+fn mark_reachable(edit objects: [Object], edit unscanned: List<u32>, edit in_use: Places) {
   proved require are_scanned_except(objects, unscanned)
+  proved require are_in_use_except(objects, in_use, unscanned)
 
   claim adds_only_marks(objects, old objects)
   claim unscanned.is_empty() and are_scanned_except(objects, [])
+  claim are_in_use_except(objects, in_use, [])
 
   loop {
     invariant adds_only_marks(objects, old objects) and are_scanned_except(objects, unscanned)
+    invariant are_in_use_except(objects, in_use, unscanned)
 
     id = unscanned.pop() else break
+
+    // A stale word puts a freed object back in use, or the sweep would miss its mark.
+    if not in_use.has(id) { in_use.add(id) }
     spec (objects_before, unscanned_before) = (objects, unscanned)
     for at in 0..objects[id].words.size {
       invariant queues_new_marks(objects, unscanned, objects_before, unscanned_before)
@@ -229,15 +228,17 @@ fn free_unmarked(edit registry: Registry, objects: [Object]) {
   }
 }
 
-// Returns the cost of what's live, plus 1 for each vacant place.
-fn sweep(edit objects: [Object], edit vacant: List<u32>) -> Int {
-  claim is_swept_from(0, objects, vacant, old objects)
+// Returns the cost of what's live.
+fn sweep(edit objects: [Object], edit in_use: Places) -> Int {
+  proved require are_in_use_except(objects, in_use, [])
+
+  claim is_swept_from(0, objects, in_use, old objects)
 
   var live = 0
-  vacant.clear()
-  for id in reverse 0..objects.size {
-    invariant is_swept_from(id, objects, vacant, old objects)
+  for rank in reverse 0..in_use.count {
+    invariant is_swept_from(rank, objects, in_use, old objects)
 
+    id = in_use.at(rank)
     edit object = objects[id]
     cost = object.words.size + object.text.size / word_bytes
     if object.is_marked {
@@ -247,11 +248,11 @@ fn sweep(edit objects: [Object], edit vacant: List<u32>) -> Int {
       if cost > largest_reused { object = Object {} }
       object.words.clear()
       object.text.clear()
-      vacant.push(u32(id))
+      in_use.remove(id)
     }
   }
 
-  live + vacant.size
+  live
 }
 
 // These are `words` and `shape` for claims, which need an answer for every id.
@@ -263,9 +264,7 @@ internal spec fn Heap.shape_of(self, id: u32) -> Shape? {
   if id < @objects.size { @objects[id].shape } else { none }
 }
 
-internal spec fn Heap.is_in_use(self, id: u32) -> Bool {
-  id < @objects.size and not @vacant.has(id)
-}
+internal spec fn Heap.is_in_use(self, id: u32) -> Bool { @in_use.has(id) }
 
 // Whether the object that a word refers to, if any, is in use and has what it had.
 internal spec fn Heap.spares(self, earlier: Heap, word: Word) -> Bool {

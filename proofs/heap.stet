@@ -38,20 +38,28 @@ spec fn are_scanned_except(objects: [Object], queue: [u32]) -> Bool {
   }
 }
 
-// Whether, from `first` on, just the unmarked objects are vacant, and the others are as they were.
-spec fn is_swept_from(first: Int, objects: [Object], vacant: [u32], earlier: [Object]) -> Bool {
+// Whether each marked object is in use, unless it's waiting to be scanned.
+spec fn are_in_use_except(objects: [Object], in_use: Places, queue: [u32]) -> Bool {
+  in_use.size() == objects.size and every id: u32 {
+    if id < objects.size and objects[id].is_marked { in_use.has(id) or queue.has(id) }
+  }
+}
+
+// Whether the objects of lower rank than `first` are as they were. Of the rest, just those that
+// were marked are in use, and have lost only the mark.
+spec fn is_swept_from(first: Int, objects: [Object], in_use: Places, earlier: [Object]) -> Bool {
   objects.size == earlier.size
-    and (every id in vacant { first <= id < objects.size and not earlier[id].is_marked })
-    and (every i in 0..vacant.size {
-      every j in 0..i { vacant[j] > vacant[i] }
-    })
-    and every id, object in objects {
-      if id < first {
-        identical(object, earlier[id])
-      } else if earlier[id].is_marked {
-        identical(object, Object { ..earlier[id], is_marked: false })
-      } else {
-        not object.is_marked and any each in vacant { each == id }
+    and in_use.size() == objects.size
+    and first <= in_use.count
+    and every id: u32 {
+      if id < objects.size {
+        if in_use.rank_of(id) < first {
+          identical(objects[id], earlier[id])
+        } else if earlier[id].is_marked {
+          in_use.has(id) and identical(objects[id], Object { ..earlier[id], is_marked: false })
+        } else {
+          not in_use.has(id) and not objects[id].is_marked
+        }
       }
     }
 }

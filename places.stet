@@ -1,0 +1,80 @@
+// Says which places of a table are in use. Those can be visited without the vacant ones, however
+// large the table once was.
+
+internal type Places {
+  // Every place that the table has, with those in use first.
+  order: List<u32> = [],
+
+  // Where each place is in that order.
+  ranks: List<u32> = [],
+  internal readonly count: Size = 0,
+}
+  claim @count <= @order.size and @order.size == @ranks.size
+  claim every rank, place in @order { place < @ranks.size and @ranks[place] == rank }
+  claim every place, rank in @ranks { rank < @order.size and @order[rank] == place }
+
+internal fn Places.new() -> Places { Places {} }
+
+internal inline fn Places.has(self, place: u32) -> Bool {
+  place < @ranks.size and @ranks[place] < @count
+}
+
+// Returns one of the places in use, whose ranks run from 0 up to `count`.
+internal inline fn Places.at(self, rank: Size) -> u32 {
+  require rank < @count
+
+  claim @has(result) and @rank_of(result) == rank
+
+  @order[rank]
+}
+
+// If none is vacant, this is the place just past the end of the table.
+internal inline fn Places.next_vacant(self) -> u32 {
+  claim not @has(result) and result <= @size()
+
+  @order.get(@count) else u32(@order.size)
+}
+
+// Puts a place in use. The table grows by one if that's just past its end.
+internal inline fn Places.add(edit self, place: u32) {
+  proved require not @has(place)
+
+  claim every each: u32 { @has(each) == (each == place or (old self).has(each)) }
+  claim @size() == max((old self).size(), place + 1)
+
+  if place == @order.size {
+    @order.push(place)
+    @ranks.push(place)
+  }
+
+  move_to(edit @order, edit @ranks, place, @count)
+  @count += 1
+}
+
+// Makes a place vacant. The last one in use takes its rank.
+internal inline fn Places.remove(edit self, place: u32) {
+  proved require @has(place)
+
+  claim every each: u32 { @has(each) == (each != place and (old self).has(each)) }
+  claim @size() == (old self).size() and @count == old @count - 1
+  claim every each: u32 {
+    if @has(each) {
+      (old self).rank_of(each) == @count and @rank_of(each) == (old self).rank_of(place)
+        or @rank_of(each) == (old self).rank_of(each)
+    }
+  }
+
+  @count -= 1
+  move_to(edit @order, edit @ranks, place, @count)
+}
+
+inline fn move_to(edit order: [u32], edit ranks: [u32], place: u32, rank: Size) {
+  other = order[rank]
+  if other == place { return }
+  order.swap(rank, ranks[place])
+  ranks.swap(place, other)
+}
+
+internal spec fn Places.size(self) -> Int { @order.size }
+
+internal spec fn Places.rank_of(self, place: u32) -> Int { @ranks.get(place) else @order.size }
