@@ -183,6 +183,8 @@ A new machine has room for 64 nested crossings of 16 values each. Past that its 
 
 Passing an existing object, reading it and wrapping it again allocate nothing either. Wrapping a million new objects took 0.3 s, revoking half of them 0.15 s, freeing them 0.2 s, and taking their reports 25 ms. Thirty million took about 35 times as long in all.
 
+A collection's time depends on what's alive and what it frees, and not on how many values or handles there once were. With one list alive, it took under a microsecond, even after a million.
+
 ## What's proved
 The proofs are about calls that return, so they don't rule out a panic. An index or a sum that isn't proved safe is checked at run time.
 
@@ -244,7 +246,7 @@ Only tested: that an object keeps its id and isn't reported while only a script 
 - It never frees or changes a value that can be reached from a handle, or from what it's told that the scripts have.
 - A new value never takes the place of one that's in use.
 
-Only tested: that it does free garbage, and so that a dropped object is ever reported.
+Only tested: that it does free garbage, and so that a dropped object is ever reported, and the time that it takes.
 
 **Requests.**
 - Only the innermost waiting request can be answered or rejected, and only once. It's never refused as out of turn.

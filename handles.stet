@@ -1,8 +1,9 @@
 // The script values that the host holds, and the nested scopes that own them.
 //
 // Every handle and every scope gets a generation that the table has never given out before. So a
-// scope closes in constant time, without visiting its slots: whatever fills them later has another
-// generation.
+// closed scope's slots can be used again: whatever fills them later has another generation.
+import ./filled { Filled }
+import ./places { Places }
 import ./value { Value, Word }
 
 // Refers to a script's value until its scope closes or it's released, and to nothing after that.
@@ -34,8 +35,11 @@ internal type Handles {
   spare: u32? = none,
 
   kept: List<Slot> = [],
-  vacant: List<u32> = [],
   next_generation: Int,
+
+  // The slots that have a word, so that the collector needn't visit the rest.
+  scoped_in_use: Filled = Filled(),
+  kept_in_use: Places = Places(),
 
   // Converted values, which last as long as the scope that they were added in.
   cells: List<Value> = [],
@@ -63,10 +67,16 @@ internal type Handles {
     }
   }
 
-  // A vacant slot is empty, and is listed only once.
-  claim every index in @vacant { index < @kept.size and @kept[index].word is none }
-  claim every i in 0..@vacant.size {
-    every j in 0..i { @vacant[i] != @vacant[j] }
+  // Just the slots that have a word are in use.
+  claim @scoped_in_use.listed_end <= @scoped.size and @kept_in_use.size() == @kept.size
+  claim every index: u32 {
+    if index < @scoped.size {
+      @scoped_in_use.has(index) == (@scoped[index].word is not none)
+    }
+  }
+
+  claim every index: u32 {
+    if index < @kept.size { @kept_in_use.has(index) == (@kept[index].word is not none) }
   }
 
   // A handle that has expired stays expired, and one that hasn't never changes its value.
@@ -85,6 +95,7 @@ internal fn Handles.new(first_generation: Int) -> Handles {
 internal fn Handles.reserve(edit self, scopes: Size, values: Size) {
   @scopes.reserve(scopes)
   @scoped.reserve(values)
+  @scoped_in_use.reserve(values)
   @cells.reserve(values)
 }
 
@@ -112,9 +123,11 @@ internal fn Handles.hold(edit self, word: Word, parts: Span? = none) -> Handle {
   index = @spare else u32(@scoped.size)
   if @spare is none {
     @scoped.push(slot)
+    @scoped_in_use.make_room(index)
   } else {
     if not @can_reuse(index) { panic("a spare slot is an empty one in the innermost scope") }
     @spare = replace(edit @scoped[index], slot).next_spare
+    @scoped_in_use.refill(index)
   }
 
   Handle { generation: slot.generation, index, is_kept: false }
@@ -133,7 +146,7 @@ internal fn Handles.keep(edit self, word: Word) -> Handle {
 
   slot = Slot { generation: @next_generation, word }
   @next_generation += 1
-  index = @vacant.pop() else u32(@kept.size)
+  index = @kept_in_use.add_any()
   if index < @kept.size { @kept[index] = slot } else { @kept.push(slot) }
   Handle { generation: slot.generation, index, is_kept: true }
 }
@@ -146,12 +159,13 @@ internal fn Handles.release(edit self, handle: Handle) -> Bool {
   if @get(handle) is none { return false }
   if handle.is_kept {
     @kept[handle.index].word = none
-    @vacant.push(handle.index)
+    @kept_in_use.remove(handle.index)
   } else {
     depth = @scopes.partition_point(scope => scope.first_slot <= handle.index)
     edit spare = if depth < @scopes.size { @scopes[depth].outer_spare } else { @spare }
     @scoped[handle.index].word = none
     @scoped[handle.index].next_spare = replace(edit spare, handle.index)
+    @scoped_in_use.empty(handle.index)
   }
 
   true
@@ -196,15 +210,32 @@ internal inline fn Handles.close(edit self, scope: Scope) {
     }
   }
 
-  @scoped.truncate(@scopes[scope.depth].first_slot)
+  first_slot = @scopes[scope.depth].first_slot
+  @scoped_in_use.truncate(first_slot)
+  @scoped.truncate(first_slot)
   @cells.truncate(@scopes[scope.depth].first_cell)
   @spare = @scopes[scope.depth].outer_spare
   @scopes.truncate(scope.depth)
 }
 
-// Returns what a slot holds. The scoped ones are counted first.
-internal inline fn Handles.word_in(self, slot: Size) -> Word? {
-  if slot < @scoped.size { @scoped[slot].word } else { @kept[slot - @scoped.size].word }
+// Counts the handles that haven't expired.
+internal fn Handles.live_count(self) -> Int { @scoped_count() + @kept_in_use.count }
+
+inline fn Handles.scoped_count(self) -> Int { @scoped_in_use.count(@scoped.size) }
+
+// Returns the value of one of those. The scoped ones are ranked first.
+internal inline fn Handles.live_word(self, rank: Size) -> Word {
+  claim every handle: Handle {
+    if @get(handle) is some(word) and @rank_of(handle) == rank { identical(result, word) }
+  }
+
+  slot = if rank < @scoped_count() {
+    @scoped[@scoped_in_use.at(rank)]
+  } else {
+    @kept[@kept_in_use.at(rank - @scoped_count())]
+  }
+
+  slot.word else panic("a slot that's in use has a word")
 }
 
 internal fn Handles.slot_count(self) -> Int { @scoped.size + @kept.size }
@@ -258,8 +289,12 @@ internal spec fn Handles.span_of(self, handle: Handle) -> Span? {
   if is_its_own and slot.word is not none { slot.parts } else { none }
 }
 
-internal spec fn Handles.slot_of(self, handle: Handle) -> Int {
-  handle.index + if handle.is_kept { @scoped.size } else { 0 }
+internal spec fn Handles.rank_of(self, handle: Handle) -> Int {
+  if handle.is_kept {
+    @scoped_count() + @kept_in_use.rank_of(handle.index)
+  } else {
+    @scoped_in_use.rank_of(handle.index)
+  }
 }
 
 internal spec fn Handles.cell(self, at: Int) -> Value? {

@@ -65,6 +65,11 @@ fn play(steps: [Step]) {
       expect table.get(each.handle) == if each.is_live { some(Word.int(number)) } else { none }
     }
 
+    // The collector is shown each live handle's value once, and nothing else.
+    shown = List.filled_by(table.live_count(), rank => table.live_word(rank))
+    expect shown.size == held.count(each => each.is_live)
+    for number, each in held { expect shown.has(:int(number)) == each.is_live }
+
     // A scope takes room for the handles that it has at once, and not for all that it ever had.
     innermost = held.count(each => each.is_live and not each.is_kept and each.scopes == open)
     peaks[open.size] = max(peaks[open.size], innermost)

@@ -93,8 +93,7 @@ internal fn Heap.new_host_object(edit self, identity: Identity) -> Word {
 
 fn Heap.new_object(edit self, cost: Size) -> u32 {
   @budget -= object_cost + cost
-  id = @in_use.next_vacant()
-  @in_use.add(id)
+  id = @in_use.add_any()
   if id == @objects.size { @objects.push(Object {}) }
   if not @objects[id].words.is_empty() { panic("nothing writes to a freed object") }
   id
@@ -146,7 +145,7 @@ internal fn Heap.collect(edit self, registers: [Word], constants: [Word], handle
 
   // The budget is as large as the work that was just done on what's live, so collecting takes a
   // constant time for each word that's allocated.
-  work = registers.size + constants.size + handles.slot_count() + sweep(edit @objects, edit @in_use)
+  work = registers.size + constants.size + handles.live_count() + sweep(edit @objects, edit @in_use)
   @budget = max(least_budget, work)
 }
 
@@ -163,14 +162,14 @@ fn mark_held(edit objects: [Object], edit unscanned: List<u32>, handles: Handles
     if handles.get(handle) is some(word) { is_marked(objects, word) }
   }
 
-  for slot in 0..handles.slot_count() {
+  for rank in 0..handles.live_count() {
     invariant every handle: Handle {
-      if handles.get(handle) is some(word) and handles.slot_of(handle) < slot {
+      if handles.get(handle) is some(word) and handles.rank_of(handle) < rank {
         is_marked(objects, word)
       }
     }
 
-    if handles.word_in(slot) is some(word) { mark(edit objects, edit unscanned, word) }
+    mark(edit objects, edit unscanned, handles.live_word(rank))
   }
 }
 

@@ -15,6 +15,11 @@ internal type Places {
 
 internal fn Places.new() -> Places { Places {} }
 
+internal fn Places.reserve(edit self, more: Size) {
+  @order.reserve(more)
+  @ranks.reserve(more)
+}
+
 internal inline fn Places.has(self, place: u32) -> Bool {
   place < @ranks.size and @ranks[place] < @count
 }
@@ -28,24 +33,36 @@ internal inline fn Places.at(self, rank: Size) -> u32 {
   @order[rank]
 }
 
-// If none is vacant, this is the place just past the end of the table.
-internal inline fn Places.next_vacant(self) -> u32 {
-  claim not @has(result) and result <= @size()
+// Gives the table one more place, a vacant one, if this is just past its end.
+internal inline fn Places.make_room(edit self, place: Size) {
+  claim every each: u32 { @has(each) == (old self).has(each) }
+  claim @size() == (old self).size() + if place == (old self).size() { 1 } else { 0 }
 
-  @order.get(@count) else u32(@order.size)
+  if place == @order.size { @grow() }
 }
 
-// Puts a place in use. The table grows by one if that's just past its end.
+fn Places.grow(edit self) {
+  place = u32(@order.size)
+  @order.push(place)
+  @ranks.push(place)
+}
+
+// Puts a vacant place in use, and returns it. If there's none, the table grows by one.
+internal inline fn Places.add_any(edit self) -> u32 {
+  claim not (old self).has(result) and result <= (old self).size()
+  claim every each: u32 { @has(each) == (each == result or (old self).has(each)) }
+  claim @size() == max((old self).size(), result + 1)
+
+  @make_room(@count)
+  @count += 1
+  @order[@count - 1]
+}
+
 internal inline fn Places.add(edit self, place: u32) {
   proved require not @has(place)
 
   claim every each: u32 { @has(each) == (each == place or (old self).has(each)) }
-  claim @size() == max((old self).size(), place + 1)
-
-  if place == @order.size {
-    @order.push(place)
-    @ranks.push(place)
-  }
+  claim @size() == (old self).size()
 
   move_to(edit @order, edit @ranks, place, @count)
   @count += 1

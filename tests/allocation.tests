@@ -172,6 +172,14 @@ test "a host that releases each result can go on calling without allocating" {
   }) == 0
 }
 
+test "releasing a scoped handle allocates nothing, however many there are" {
+  var machine = machine_for(Host<Int>(), :nil)
+  handles = List.filled_by(5000, _ => machine.function("main"))
+  expect sim.bytes_allocated(() => {
+    for handle in handles { machine.release(handle) }
+  }) == 0
+}
+
 // The ways to get a handle without making a script value.
 type Source = result | function | item | field | convert | leave_scope
 
