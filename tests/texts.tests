@@ -1,5 +1,5 @@
 // Joining texts. The bytes that are allocated stand for the time, which test/texts.stet measures.
-import hostcall { Host, Machine, Script }
+import hostcall { Block, Expr, Handle, Host, Machine, Script, Step }
 import sim
 import ./helpers { handle_of, value_of }
 
@@ -24,4 +24,124 @@ test "adding a line again and again doesn't copy all that came before" {
 
   expect machine.text(built) == line.repeat(5000)
   expect bytes < 20 * 5000 * line.size
+}
+
+// Where a script keeps the text that it's building.
+type Home = local | field | item
+
+fn Home.read(self, name: Str) -> Expr {
+  match self {
+    :local => :local(name)
+    :field => :field(:local("record"), name)
+    :item => :item(:local("list"), :int(if name == "t" { 0 } else { 1 }))
+  }
+}
+
+fn Home.write(self, edit block: Block, name: Str, value: Expr) {
+  match @read(name) {
+    :field(record, _) => block.set_field(record, name, value)
+    :item(list, index) => block.set_item(list, index, value)
+    else => block.set(name, value)
+  }
+}
+
+// How it adds a line.
+type Way = whole | in_halves | halves_first | by_call | by_host
+
+fn Way.add_line(self, text: Expr) -> Expr {
+  (first, second) = (Expr.text(line[..20]), Expr.text(line[20..]))
+  match self {
+    :whole => :join(text, :local("line"))
+    :in_halves => :join(:join(text, first), second)
+    :halves_first => :join(text, :join(first, second))
+    :by_call => :call("join", [text, :local("line")])
+    :by_host => :host("join", [text, :local("line")])
+  }
+}
+
+// What else it does in each pass.
+type Aside = nothing | keeps_each_version | builds_another
+
+// main(line, n) returns n + 1 lines.
+fn builder(home: Home, way: Way, aside: Aside) -> Machine<Int> {
+  var host = Host<Int>(), script = Script()
+  host.declare(0, "join", [("a", :text), ("b", :text)], :text)
+  script.define("join", ["a", "b"], (edit body) => body.return(:join(:local("a"), :local("b"))))
+  script.define("main", ["line", "n"], (edit body) => {
+    for name in ["t", "other"] { body.let(name, :local("line")) }
+    body.let("record", :record([("t", :local("t")), ("other", :local("t"))]))
+    body.let("list", :list([:local("t"), :local("t")]))
+    body.while(:less(:int(0), :local("n")), (edit pass) => {
+      home.write(edit pass, "t", way.add_line(home.read("t")))
+      match aside {
+        :nothing => {}
+        :keeps_each_version => pass.push(:local("list"), home.read("t"))
+        :builds_another => home.write(edit pass, "other", way.add_line(home.read("other")))
+      }
+
+      pass.set("n", :add(:local("n"), :int(-1)))
+    })
+
+    body.return(home.read("t"))
+  })
+
+  Machine(host, script)
+}
+
+test "however a text is added to, the cost is in proportion to its final length" {
+  var machine = builder(each(Home.all), each(Way.all), each(Aside.all))
+  first = machine.new_text(line)
+  var step = Step<Int>.done(:nil)
+  bytes = sim.bytes_allocated(() => {
+    step = machine.call("main", [:text(first), :i64(1999)])
+    while step is :request(request) {
+      [a, b] = machine.args(request) else panic("as declared")
+      joined = value_of(machine.call("join", [a, b]))
+      machine.collect()
+      step = machine.answer(request, joined)
+    }
+  })
+
+  expect machine.text(handle_of(value_of(step))) == line.repeat(2000)
+  expect machine.text(first) == line
+  expect bytes < 50 * 2000 * line.size
+}
+
+// A move's numbers pick from the texts that the host holds.
+type Piece = empty | short | accented | long
+type Move = make(Piece) | literal | join(u8, u8) | add_to_latest(u8) | release(u8) | collect
+
+// Each join can double a text.
+type Moves = List<Move> where it.size <= 20
+
+table Piece.text(self) -> Str {
+  :empty    => ""
+  :short    => "a"
+  :accented => "é→"
+  :long     => line
+}
+
+test "a text never changes, whatever is joined, dropped or collected" (moves: Moves) {
+  var script = Script()
+  script.define("join", ["a", "b"], (edit body) => body.return(:join(:local("a"), :local("b"))))
+  script.define("literal", [], (edit body) => body.return(:text("literal")))
+  var machine = Machine(Host<Int>(), script)
+  var held: List<(Handle, Text)> = [(machine.new_text("first"), "first")]
+
+  for move in moves {
+    match move {
+      :make(piece) => held.push((machine.new_text(piece.text()), piece.text()))
+      :literal => held.push((handle_of(value_of(machine.call("literal", []))), "literal"))
+      :join(_, right) | :add_to_latest(right) => {
+        a = held[if move is :join(left, _) { Int(left) % held.size } else { held.size - 1 }]
+        b = held[Int(right) % held.size]
+        joined = handle_of(value_of(machine.call("join", [:text(a.0), :text(b.0)])))
+        held.push((joined, a.1 + b.1))
+      }
+      :release(pick) => if held.size > 1 { machine.release(held.remove(Int(pick) % held.size).0) }
+      :collect => machine.collect()
+    }
+
+    for (handle, text) in held { expect machine.text(handle) == text }
+  }
 }
