@@ -18,6 +18,7 @@ None.
 12. When I take a report, no script or handle can reach an unrevoked object of that class and id. No object is reported twice.
 13. With check-ins on, scripts never take more than N steps without one. A step that gets a check-in counts when that's made, even if I answer much later.
 14. Once I reject a check-in, no script starts another step before I get another check-in.
+15. A text never changes, whatever is joined to it.
 
 ## Other rules
 - NaN and the infinities convert to f32 and f64, and to no integer type.

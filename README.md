@@ -183,6 +183,11 @@ A new machine has room for 64 nested crossings of 16 values each. Past that its 
 
 Passing an existing object, reading it and wrapping it again allocate nothing either. Wrapping a million new objects took 0.3 s, revoking half of them 0.15 s, freeing them 0.2 s, and taking their reports 25 ms. Thirty million took about 35 times as long in all.
 
+Adding to the end of a text again and again, as in `t = join(t, line)`, takes time in proportion to its final length, wherever the text is kept and whoever holds its earlier versions. 250,000 lines of 40 bytes took about 40 ms. Every join copies its second text, and these copy the first too, so they're slow in a loop:
+- Adding to the front, as in `t = join(line, t)`.
+- Adding to a text that has already been added to. That includes trying `join(t, word)` in each pass, dropping it, and then adding something else to `t`.
+- Adding straight to a literal, or to a text from `new_text`. The result can then be added to quickly.
+
 A collection's time depends on what's alive and what it frees, and not on how many values or handles there once were. With one list alive, it took under a microsecond, even after a million.
 
 ## What's proved

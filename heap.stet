@@ -4,6 +4,7 @@
 // mark: at worst it keeps some garbage until the next collection.
 part proofs/heap
 
+import ./buffers { Buffers, Prefix }
 import ./handles { Handle, Handles }
 import ./places { Places }
 import ./registry { Identity, Registry }
@@ -18,14 +19,25 @@ const least_budget = 1 << 15
 // A freed object keeps its buffers for the next one, unless they hold more words than this.
 const largest_reused = 16
 
+// Copying a text of up to this many bytes is cheaper than sharing a buffer.
+const longest_copied = 256
+
+type Content = own(Text) | shared(Prefix)
+
 // The word that refers to an object says which of these fields it uses. A host's uses none.
-type Object { words: List<Word> = [], shape: Shape = 0, text: Text = "", is_marked: Bool = false }
+type Object {
+  words: List<Word> = [],
+  shape: Shape = 0,
+  text: Content = :own(""),
+  is_marked: Bool = false,
+}
 
 internal type Heap {
   internal shapes: Shapes,
   internal readonly registry: Registry = Registry(),
   objects: List<Object> = [],
   in_use: Places = Places(),
+  buffers: Buffers = Buffers(),
 
   // The marked objects whose words haven't been looked at yet.
   unscanned: List<u32> = [],
@@ -48,10 +60,52 @@ internal fn Heap.new(take shapes: Shapes) -> Heap { Heap { shapes } }
 
 internal fn Heap.new_text(edit self, text: Str) -> Word {
   claim @is_new(old self, result) and @spares_all(old self)
+  claim result is :text(id) and @bytes(id) == text.bytes
 
   id = @new_object(text.size / word_bytes)
-  @objects[id].text.add(text)
+  @objects[id].text.emptied().add(text)
   :text(id)
+}
+
+// Copies `first` unless it's at the end of a buffer, as the latest version of a growing text is.
+internal fn Heap.join(edit self, first: u32, second: u32) -> Word {
+  claim @is_new(old self, result) and @spares_all(old self)
+  claim if (old self).is_in_use(first) and (old self).is_in_use(second) {
+    (old self).bytes(first) is some(start)
+      and (old self).bytes(second) is some(end)
+      and result is :text(id)
+      and @bytes(id) == start + end
+  }
+
+  if @objects[first].text is :shared(start) and @buffers.can_append(start) {
+    // This is a copy because it may be in the same buffer.
+    end = Text(@text(second))
+    id = @new_object(end.size / word_bytes)
+    @objects[id].text = :shared(@buffers.append(start, end))
+    return :text(id)
+  }
+
+  size = @text(first).size + @text(second).size
+  id = @new_object(size / word_bytes)
+  var joined = replace(edit @objects[id].text.emptied(), "")
+  joined.reserve(size)
+  joined.add(@text(first))
+  joined.add(@text(second))
+  @objects[id].text = if size <= longest_copied {
+    :own(joined)
+  } else {
+    :shared(@buffers.add(joined))
+  }
+
+  :text(id)
+}
+
+// Makes it an empty text of its own, which keeps any memory that it had.
+inline fn Content.emptied(edit self) -> edit Text {
+  if self is :shared(_) { self = :own("") }
+  :own(text) = edit self else panic("it has just been made so")
+  text.clear()
+  text
 }
 
 internal fn Heap.new_list(edit self, items: [Word]) -> Word {
@@ -108,7 +162,14 @@ internal fn Heap.revoke(edit self, identity: Identity) { @registry.revoke(identi
 
 internal fn Heap.take_dropped(edit self) -> Identity? { @registry.take_dropped() }
 
-internal fn Heap.text(self, id: u32) -> Str { @objects[id].text }
+internal fn Heap.text(self, id: u32) -> Str {
+  claim @bytes(id) == result.bytes
+
+  match @objects[id].text {
+    :own(text) => text
+    :shared(prefix) => @buffers.read(prefix)
+  }
+}
 
 // A list's items, or a record's fields in the order of its shape.
 internal fn Heap.words(self, id: u32) -> edit [Word] { @objects[id].words[..] }
@@ -145,8 +206,8 @@ internal fn Heap.collect(edit self, registers: [Word], constants: [Word], handle
 
   // The budget is as large as the work that was just done on what's live, so collecting takes a
   // constant time for each word that's allocated.
-  work = registers.size + constants.size + handles.live_count() + sweep(edit @objects, edit @in_use)
-  @budget = max(least_budget, work)
+  live = sweep(edit @objects, edit @in_use, edit @buffers) + @buffers.trim() / word_bytes
+  @budget = max(least_budget, registers.size + constants.size + handles.live_count() + live)
 }
 
 fn mark_all(edit objects: [Object], edit unscanned: List<u32>, words: [Word]) {
@@ -227,26 +288,29 @@ fn free_unmarked(edit registry: Registry, objects: [Object]) {
   }
 }
 
-// Returns the cost of what's live.
-fn sweep(edit objects: [Object], edit in_use: Places) -> Int {
+// Marks the prefixes that live texts have. Returns the cost of what's live, apart from those.
+fn sweep(edit objects: [Object], edit in_use: Places, edit buffers: Buffers) -> Int {
   proved require are_in_use_except(objects, in_use, [])
 
   claim is_swept_from(0, objects, in_use, old objects)
+  claim buffers.extends(old buffers) and marks_prefixes_from(0, objects, in_use, buffers)
 
   var live = 0
   for rank in reverse 0..in_use.count {
     invariant is_swept_from(rank, objects, in_use, old objects)
+    invariant buffers.extends(old buffers) and marks_prefixes_from(rank, objects, in_use, buffers)
 
     id = in_use.at(rank)
     edit object = objects[id]
-    cost = object.words.size + object.text.size / word_bytes
+    cost = object.words.size + if object.text is :own(text) { text.size / word_bytes } else { 0 }
     if object.is_marked {
       object.is_marked = false
+      if object.text is :shared(prefix) { buffers.mark(prefix) }
       live += object_cost + cost
     } else {
       if cost > largest_reused { object = Object {} }
       object.words.clear()
-      object.text.clear()
+      _ = object.text.emptied()
       in_use.remove(id)
     }
   }
@@ -254,7 +318,14 @@ fn sweep(edit objects: [Object], edit in_use: Places) -> Int {
   live
 }
 
-// These are `words` and `shape` for claims, which need an answer for every id.
+// These are `text`, `words` and `shape` for claims, which need an answer for every id.
+internal spec fn Heap.bytes(self, id: u32) -> [u8]? {
+  match (try @objects.get(id)).text {
+    :own(text) => text.bytes
+    :shared(prefix) => @buffers.bytes(prefix)
+  }
+}
+
 internal spec fn Heap.items(self, id: u32) -> [Word] {
   if id < @objects.size { @objects[id].words } else { [] }
 }
@@ -272,6 +343,7 @@ internal spec fn Heap.spares(self, earlier: Heap, word: Word) -> Bool {
       and id < earlier.objects.size
       and identical(@objects[id], earlier.objects[id])
       and @registry.get(id) == earlier.registry.get(id)
+      and if @objects[id].text is :shared(prefix) { @buffers.keeps(earlier.buffers, prefix) }
   } else {
     true
   }
@@ -279,7 +351,7 @@ internal spec fn Heap.spares(self, earlier: Heap, word: Word) -> Bool {
 
 // Whether each object that was in use still is, and has what it had.
 internal spec fn Heap.spares_all(self, earlier: Heap) -> Bool {
-  every id: u32 {
+  @buffers.extends(earlier.buffers) and every id: u32 {
     if earlier.is_in_use(id) {
       @is_in_use(id)
         and identical(@objects[id], earlier.objects[id])

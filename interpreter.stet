@@ -104,8 +104,7 @@ fn Thread.step_with_memory(edit self, code: Bytecode, edit heap: Heap, handles: 
     }
     :join(first) => {
       operands = @operands(first, 2, code, edit heap, handles)
-      joined = heap.text(text_id(operands[0])) + heap.text(text_id(operands[1]))
-      @stack[base + first] = heap.new_text(joined)
+      @stack[base + first] = heap.join(text_id(operands[0]), text_id(operands[1]))
     }
     :new_list(first, count) => {
       items = @operands(first, count, code, edit heap, handles)

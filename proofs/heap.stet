@@ -63,3 +63,17 @@ spec fn is_swept_from(first: Int, objects: [Object], in_use: Places, earlier: [O
       }
     }
 }
+
+// Whether each object in use, from a rank on, has had its prefix marked.
+spec fn marks_prefixes_from(
+  first: Int,
+  objects: [Object],
+  in_use: Places,
+  buffers: Buffers,
+) -> Bool {
+  every id: u32 {
+    if id < objects.size and first <= in_use.rank_of(id) < in_use.count {
+      if objects[id].text is :shared(prefix) { buffers.is_marked(prefix) }
+    }
+  }
+}

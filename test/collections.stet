@@ -7,6 +7,7 @@ const many = 1_000_000
 type Past =
   | lists
   | texts
+  | joined_texts
   | objects
   | untaken_reports
   | kept_handles
@@ -32,6 +33,7 @@ fn new_machine() -> Machine<Int> {
     body.return(:local("last"))
   })
 
+  script.define("double", ["t"], (edit body) => body.return(:join(:local("t"), :local("t"))))
   script.define("dive", [], (edit body) => body.run(:call("dive", [])))
   Machine(host, script, max_call_depth: many)
 }
@@ -50,6 +52,10 @@ fn live_through(edit machine: Machine<Int>, past: Past) -> Handle {
   match past {
     :lists => {}
     :texts => for _ in 0..many { _ = machine.new_text("a text") }
+    :joined_texts => {
+      half = machine.new_text("x".repeat(130))
+      for _ in 0..many { _ = machine.call("double", [:text(half)]) }
+    }
     :objects | :untaken_reports => for id in 0..many { _ = machine.wrap("File", u64(id)) }
     :kept_handles | :released_handles | :outer_handles => for _ in 0..many {
       handle = machine.function("hoard")

@@ -38,6 +38,14 @@ fn litterer() -> Machine<Int> {
     })
   })
 
+  // Makes n longer texts from one, and drops them.
+  script.define("repeat", ["text", "n"], (edit body) => {
+    body.while(:less(:int(0), :local("n")), (edit pass) => {
+      pass.run(:join(:join(:local("text"), :local("text")), :local("text")))
+      pass.set("n", :add(:local("n"), :int(-1)))
+    })
+  })
+
   script.define("wait", [], (edit body) => {
     body.return(:item(:list([:list([:int(42)]), :host("pause", [])]), :int(0)))
   })
@@ -115,6 +123,13 @@ test "large garbage is freed sooner, whether it was made large or grew" {
     machine.close_scope(scope)
   }
 
+  expect machine.object_count() < 50
+}
+
+test "so are large texts that were joined" {
+  var machine = litterer()
+  large = machine.new_text("x".repeat(8000))
+  _ = machine.call("repeat", [:text(large), :i64(200)])
   expect machine.object_count() < 50
 }
 

@@ -1,5 +1,6 @@
 // Joining texts. The bytes that are allocated stand for the time, which test/texts.stet measures.
 import hostcall { Block, Expr, Handle, Host, Machine, Script, Step }
+import random
 import sim
 import ./helpers { handle_of, value_of }
 
@@ -111,6 +112,9 @@ test "however a text is added to, the cost is in proportion to its final length"
 type Piece = empty | short | accented | long
 type Move = make(Piece) | literal | join(u8, u8) | add_to_latest(u8) | release(u8) | collect
 
+// It's long enough that a join with it shares a buffer.
+const long_piece: Text = line.repeat(10)
+
 // Each join can double a text.
 type Moves = List<Move> where it.size <= 20
 
@@ -118,10 +122,10 @@ table Piece.text(self) -> Str {
   :empty    => ""
   :short    => "a"
   :accented => "é→"
-  :long     => line
+  :long     => long_piece
 }
 
-test "a text never changes, whatever is joined, dropped or collected" (moves: Moves) {
+fn play(moves: [Move]) {
   var script = Script()
   script.define("join", ["a", "b"], (edit body) => body.return(:join(:local("a"), :local("b"))))
   script.define("literal", [], (edit body) => body.return(:text("literal")))
@@ -143,5 +147,41 @@ test "a text never changes, whatever is joined, dropped or collected" (moves: Mo
     }
 
     for (handle, text) in held { expect machine.text(handle) == text }
+  }
+}
+
+test "a text never changes, whatever is joined, dropped or collected" (moves: Moves) { play(moves) }
+
+test "nor in long runs, where many texts share a buffer" {
+  for seed in 0..200 {
+    var rng = random.new(seed)
+    play(List.filled_by(60, _ => {
+      (pick, other) = (u8(rng.below(256)), u8(rng.below(256)))
+      piece = Piece.all[rng.below(Piece.all.size)]
+      moves: List<Move> = [:make(piece), :join(pick, other), :add_to_latest(pick), :collect]
+      if rng.chance(0.4) { :release(pick) } else { moves[rng.below(moves.size)] }
+    }))
+  }
+}
+
+test "two texts can be made from one, and one from itself" {
+  start = each("", long_piece)
+  var script = Script()
+  script.define("main", [], (edit body) => {
+    body.let("a", :join(:text("{start}ab"), :text("c")))
+    body.let("b", :join(:local("a"), :text("d")))
+    body.let("c", :join(:local("a"), :text("e")))
+    body.let("d", :join(:local("b"), :local("b")))
+    body.if(:equal(:local("b"), :text("{start}abcd")), (edit then) => {
+      then.return(:list([:local("a"), :local("b"), :local("c"), :local("d")]))
+    })
+  })
+
+  var machine = Machine(Host<Int>(), script)
+  for _ in 0..2 {
+    made = value_of(machine.call("main", []))
+    list = handle_of(machine.convert(made, :list(:text)))
+    expect machine.parts(list).map(part => Text(machine.text(handle_of(part))))
+      == ["{start}abc", "{start}abcd", "{start}abce", "{start}abcd{start}abcd"]
   }
 }
