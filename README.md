@@ -247,6 +247,14 @@ Only tested: that the room is used again, the lookups that say what a handle rea
 
 Only tested: that an object keeps its id and isn't reported while only a script has it, `is_revoked`, equality and faults in scripts, which reason a refusal gives, and the time that all this takes.
 
+**Texts.**
+- While a handle to a text lasts, no call of the machine changes what `text` returns for it, whatever is joined to it.
+- A join makes a new text with the bytes of its first and then its second, and changes no text that's in use.
+
+These assume that the texts hadn't already been freed.
+
+Only tested: that assumption, that the interpreter joins the right two, the time that joining takes, and that the bytes of a dropped text are freed.
+
 **The collector.**
 - It never frees or changes a value that can be reached from a handle, or from what it's told that the scripts have.
 - A new value never takes the place of one that's in use.

@@ -360,6 +360,19 @@ internal spec fn Heap.spares_all(self, earlier: Heap) -> Bool {
   }
 }
 
+// Whether each text that has a handle reads as it did.
+internal spec fn Heap.keeps_texts(self, earlier: Heap, handles: Handles) -> Bool {
+  every handle: Handle {
+    if handles.get(handle) is some(:text(id)) { @keeps_text(earlier, id) }
+  }
+}
+
+internal spec fn Heap.keeps_text(self, earlier: Heap, id: u32) -> Bool {
+  if earlier.is_in_use(id) and earlier.bytes(id) is not none {
+    @is_in_use(id) and @bytes(id) == earlier.bytes(id)
+  }
+}
+
 internal spec fn Heap.is_new(self, earlier: Heap, word: Word) -> Bool {
   word is :text(id) | :list(id) | :record(id) | :object(id)
     and @is_in_use(id)

@@ -116,6 +116,15 @@ pub unique type Machine<Tag: Plain> {
     }
   }
 
+  // A text that's held never changes, whatever is joined to it.
+  claim every pub method {
+    every handle: Handle {
+      if (old self).value_of(handle) is some(:text(id)) and @value_of(handle) is not none {
+        @boundary.heap.keeps_text(old @boundary.heap, id)
+      }
+    }
+  }
+
   // A report is owed from a `wrap` until it's taken or revoked, so none is lost or given twice.
   claim every pub method except [wrap, revoke, take_dropped] {
     @boundary.heap.registry.owes_same(old @boundary.heap.registry, except: none)
@@ -376,6 +385,7 @@ inline fn Machine.advance(edit self) -> Step<Tag> {
   claim @boundary.handles.still_holds(old @boundary.handles)
   claim if result is :failed(_) { @is_as(old self) }
   claim @boundary.heap.registry.follows(old @boundary.heap.registry, old @boundary.handles)
+  claim @boundary.heap.keeps_texts(old @boundary.heap, old @boundary.handles)
   claim @checks_in_if_due(old self, result)
 
   stop = @thread.run(@code, edit @boundary.heap, @boundary.handles) catch fault {
@@ -524,6 +534,10 @@ pub fn Machine.new_text(edit self, text: Str) -> Handle {
 
 // Returns a held text, without copying it.
 pub fn Machine.text(self, handle: Handle) -> Str fails Misuse {
+  claim if succeeds {
+    @value_of(handle) is some(:text(id)) and @boundary.heap.bytes(id) == result.bytes
+  }
+
   @boundary.heap.text(@boundary.place(handle, :text))
 }
 
