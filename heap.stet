@@ -292,13 +292,15 @@ fn free_unmarked(edit registry: Registry, objects: [Object]) {
 fn sweep(edit objects: [Object], edit in_use: Places, edit buffers: Buffers) -> Int {
   proved require are_in_use_except(objects, in_use, [])
 
-  claim is_swept_from(0, objects, in_use, old objects)
-  claim buffers.extends(old buffers) and marks_prefixes_from(0, objects, in_use, buffers)
+  claim is_swept(objects, in_use, old objects, kept: in_use.count, done: objects.size)
+  claim buffers.extends(old buffers) and marks_prefixes(objects, in_use, buffers, in_use.count)
 
-  var live = 0
-  for rank in reverse 0..in_use.count {
-    invariant is_swept_from(rank, objects, in_use, old objects)
-    invariant buffers.extends(old buffers) and marks_prefixes_from(rank, objects, in_use, buffers)
+  var live = 0, kept = 0
+  for rank in 0..in_use.count {
+    invariant in_use.count == old in_use.count and 0 <= kept <= rank
+    invariant is_swept(objects, in_use, old objects, kept, done: rank)
+    invariant are_in_use_except(old objects, in_use, [])
+    invariant buffers.extends(old buffers) and marks_prefixes(objects, in_use, buffers, kept)
 
     id = in_use.at(rank)
     edit object = objects[id]
@@ -307,14 +309,16 @@ fn sweep(edit objects: [Object], edit in_use: Places, edit buffers: Buffers) -> 
       object.is_marked = false
       if object.text is :shared(prefix) { buffers.mark(prefix) }
       live += object_cost + cost
+      in_use.move(id, kept)
+      kept += 1
     } else {
       if cost > largest_reused { object = Object {} }
       object.words.clear()
       _ = object.text.emptied()
-      in_use.remove(id)
     }
   }
 
+  in_use.truncate(kept)
   live
 }
 

@@ -85,6 +85,32 @@ internal inline fn Places.remove(edit self, place: u32) {
   move_to(edit @order, edit @ranks, place, @count)
 }
 
+// Gives a place in use another rank, and the one that had that rank gets its old one.
+internal inline fn Places.move(edit self, place: u32, rank: Size) {
+  proved require @has(place) and rank < @count
+
+  claim @size() == (old self).size() and @count == old @count
+  claim every each: u32 {
+    @rank_of(each)
+      == if each == place {
+        rank
+      } else if (old self).rank_of(each) == rank {
+        (old self).rank_of(place)
+      } else {
+        (old self).rank_of(each)
+      }
+  }
+
+  move_to(edit @order, edit @ranks, place, rank)
+}
+
+// Makes the places vacant from a rank on.
+internal fn Places.truncate(edit self, count: Size) {
+  proved require count <= @count
+
+  @count = count
+}
+
 inline fn move_to(edit order: [u32], edit ranks: [u32], place: u32, rank: Size) {
   other = order[rank]
   if other == place { return }

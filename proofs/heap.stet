@@ -45,35 +45,33 @@ spec fn are_in_use_except(objects: [Object], in_use: Places, queue: [u32]) -> Bo
   }
 }
 
-// Whether the objects of lower rank than `first` are as they were. Of the rest, just those that
-// were marked are in use, and have lost only the mark.
-spec fn is_swept_from(first: Int, objects: [Object], in_use: Places, earlier: [Object]) -> Bool {
-  objects.size == earlier.size
-    and in_use.size() == objects.size
-    and first <= in_use.count
-    and every id: u32 {
-      if id < objects.size {
-        if in_use.rank_of(id) < first {
-          identical(objects[id], earlier[id])
-        } else if earlier[id].is_marked {
-          in_use.has(id) and identical(objects[id], Object { ..earlier[id], is_marked: false })
-        } else {
-          not in_use.has(id) and not objects[id].is_marked
-        }
-      }
-    }
-}
-
-// Whether each object in use, from a rank on, has had its prefix marked.
-spec fn marks_prefixes_from(
-  first: Int,
+// Whether the objects whose ranks are below `kept` have lost only their marks, the others below
+// `done` had none, and the rest are as they were.
+spec fn is_swept(
   objects: [Object],
   in_use: Places,
-  buffers: Buffers,
+  earlier: [Object],
+  kept: Int,
+  done: Int,
 ) -> Bool {
+  objects.size == earlier.size and in_use.size() == objects.size and every id: u32 {
+    if id < objects.size {
+      if in_use.rank_of(id) < kept {
+        earlier[id].is_marked and identical(objects[id], Object { ..earlier[id], is_marked: false })
+      } else if in_use.rank_of(id) < done {
+        not earlier[id].is_marked and not objects[id].is_marked
+      } else {
+        identical(objects[id], earlier[id])
+      }
+    }
+  }
+}
+
+// Whether each object whose rank is below `kept` has had its prefix marked.
+spec fn marks_prefixes(objects: [Object], in_use: Places, buffers: Buffers, kept: Int) -> Bool {
   every id: u32 {
-    if id < objects.size and first <= in_use.rank_of(id) < in_use.count {
-      if objects[id].text is :shared(prefix) { buffers.is_marked(prefix) }
+    if id < objects.size and in_use.rank_of(id) < kept and objects[id].text is :shared(prefix) {
+      buffers.is_marked(prefix)
     }
   }
 }
