@@ -19,6 +19,7 @@ None.
 13. With check-ins on, scripts never take more than N steps without one. A step that gets a check-in counts when that's made, even if I answer much later.
 14. Once I reject a check-in, no script starts another step before I get another check-in.
 15. A text never changes, whatever is joined to it.
+16. With the default `max_nesting`, no script is so deep that making a machine ends my program.
 
 ## Other rules
 - NaN and the infinities convert to f32 and f64, and to no integer type.
@@ -45,6 +46,7 @@ None.
 - `max_call_depth` is a million by default, and counts the script calls in all waiting requests together.
 - `max_host_depth` is 1,000 by default. While that many requests are waiting, another call of mine is a fault, even one that wouldn't ask for anything.
 - An N below 1 is a build error, which comes before any mistake in the script.
+- A script that nests too deep is refused for that, naming the first such function, whatever other mistakes it has.
 - No step gets two check-ins. So if I reject one while an outer one waits, answering that still lets its own step go ahead, and the step after it gets the new check-in.
 - A waiting check-in counts toward `max_host_depth`, as any request does. A call that `max_call_depth` stops is still a step, and any check-in for it comes before the fault.
 - In a script, integer overflow and integer division by zero are faults, and so is `less` or `at_most` between a float and an integer that no float equals. Conditions have to be bools, a local can't shadow another, and lists count from 0.

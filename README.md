@@ -142,6 +142,13 @@ With an `interval` of N, you get a check-in just before steps N, 2N, 3N and so o
 
 The heap and the size of a conversion are still unlimited, and so is the time that one step takes. A loop that doubles a text can use up your memory in 40 passes, before any check-in comes.
 
+## How deep a script may be
+Expressions and blocks may nest 500 deep, counted together. A deeper script is a `BuildError` that names the script function, with the mistake `:nested_too_deep`.
+
+Each expression is a level, even a literal or a local, and its operands, items, fields and arguments are one deeper. Each block of an `if` or a `while` is a level too, the same one as its condition. A function's body and a statement aren't levels. So `1 + x + x` is three deep, and five inside two `if`s. An `if` inside an `otherwise` is one deeper, so a chain of those counts, but a long block or list isn't deep.
+
+`Machine(host, script, max_nesting: n)` sets another limit. Raising it is at your own risk, since compiling takes some of your stack for each level, and overflowing that ends your program. A native build has taken 200,000 levels, but on the web 2,000 are too many.
+
 ## The calls
 | To | Call |
 |-|-|
@@ -285,3 +292,5 @@ Only tested, by counting the bytes: that a whole crossing, a check-in or a `conv
 
 ## What's tested
 The compiler and the interpreter have no proofs of what they compute. They're tested against a plain interpreter on random programs, with a collection before every allocation, and with and without check-ins. Numbers, nested conversions, answers, copies, overloads and objects' lives each have a model too. So does a host that mixes handles, scopes, requests and refusals, and after each of its moves the test reads every handle and counts what hasn't been freed.
+
+The limit on nesting is only tested. Every kind of operand, statement and block is tried at 500 levels and past them, natively, as JavaScript and as WebAssembly. The scripts in test/ also time collections and long texts.

@@ -29,9 +29,17 @@ type Compiler {
 internal fn compile(
   script: Script,
   host: Declarations,
+  max_nesting: Size,
   counts_steps: Bool = false,
 ) -> (Bytecode, Heap) {
   claim if succeeds and counts_steps { result.0.counts_every_step() }
+
+  // The compiler recurses for each level, so this has to come first.
+  for definition in script.definitions {
+    if not definition.body.nests_within(max_nesting) {
+      fail BuildError { mistake: :nested_too_deep, name: definition.name, within: definition.name }
+    }
+  }
 
   var compiler = Compiler { host, counts_steps, heap: Heap(host.shapes) }
   for definition in script.definitions { compiler.declare(definition.name, definition.parameters) }

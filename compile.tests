@@ -1,7 +1,7 @@
 fn compile_main(body: fn(edit Block)) -> Bytecode {
   var script = Script()
   script.define("main", ["n"], body)
-  compile(script, Declarations()).0
+  compile(script, Declarations(), max_nesting: 500).0
 }
 
 test "a counting loop takes two instructions for each pass" {
@@ -41,7 +41,11 @@ test "a name can't be declared twice" {
     script.define("f", [], (edit _) => {})
   }
 
-  expect compile(script, Declarations()) fails BuildError { mistake: :duplicate, name: "f", .. }
+  expect compile(script, Declarations(), max_nesting: 500) fails BuildError {
+    mistake: :duplicate,
+    name: "f",
+    ..,
+  }
 }
 
 test "a call needs a function that takes its arguments" {

@@ -13,6 +13,7 @@ pub type Mistake =
   | unknown_class
   | wrong_argument_count
   | below_one
+  | nested_too_deep
 
 pub BuildError is Shown {
   fn text(self) -> Text {
@@ -25,6 +26,7 @@ pub BuildError is Shown {
       :unknown_class => "isn't a class that has been declared"
       :wrong_argument_count => "doesn't take that many arguments"
       :below_one => "has to be at least 1"
+      :nested_too_deep => "has expressions and blocks nested deeper than max_nesting"
     }
 
     "in {@within}: {@name} {what}"

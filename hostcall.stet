@@ -150,12 +150,16 @@ pub unique type Machine<Tag: Plain> {
 // recursion doesn't take all of the host's memory. It fails with `host_too_deep` once
 // `max_host_depth` requests are waiting, so that one that goes through the host doesn't overflow
 // the host's stack. Without `check_ins`, nothing stops a script that loops forever.
+//
+// A script whose expressions and blocks nest deeper than `max_nesting` is refused. Compiling takes
+// some of the host's stack for each level, so with a higher limit, a script may overflow it.
 pub fn Machine.new(
   offered: Host<Tag>,
   source: Script,
   max_call_depth: Size = 1_000_000,
   max_host_depth: Size = 1000,
   check_ins: CheckIns<Tag>? = none,
+  max_nesting: Size = 500,
 ) -> Machine<Tag> fails BuildError uses Random {
   claim if succeeds {
     if check_ins is some(wanted) {
@@ -181,7 +185,8 @@ pub fn Machine.new(
   first_generation = Random.below(1 << 62)
 
   // The script is compiled against just what the host offered, which has no check-in.
-  (code, heap) = compile(source, offered.declarations, counts_steps: counter is not none)
+  (code, heap) =
+    compile(source, offered.declarations, max_nesting, counts_steps: counter is not none)
   largest_frame = code.functions.map(function => function.registers).max() else 0
   reserved_values = reserved_depth * reserved_width + largest_frame
   var machine = Machine {

@@ -108,3 +108,49 @@ fn block(fill: fn(edit Block)) -> Block {
   fill(edit made)
   made
 }
+
+// Whether everything in a block nests within so many levels, not counting the block itself. This
+// recurses, but never by more levels than it's given.
+internal fn Block.nests_within(self, levels: Size) -> Bool {
+  @statements.all(statement => statement.nests_within(levels))
+}
+
+fn Statement.nests_within(self, levels: Size) -> Bool {
+  match self {
+    :let(_, a) | :set(_, a) | :run(a) | :return(a) => a.nests_within(levels)
+    :set_field(a, _, b) | :push(a, b) => a.nests_within(levels) and b.nests_within(levels)
+    :set_item(a, b, c) =>
+      a.nests_within(levels) and b.nests_within(levels) and c.nests_within(levels)
+
+    // A condition is at the level of its blocks, so if it fits there's a level for them.
+    :if(condition, then, otherwise) => condition.nests_within(levels)
+      and then.nests_within(levels - 1)
+      and otherwise.nests_within(levels - 1)
+    :while(condition, body) => condition.nests_within(levels) and body.nests_within(levels - 1)
+  }
+}
+
+fn Expr.nests_within(self, levels: Size) -> Bool {
+  if levels == 0 { return false }
+  left = levels - 1
+  match self {
+    :nil | :bool(_) | :int(_) | :float(_) | :text(_) | :function(_) | :local(_) => true
+    :not(a) | :size(a) | :field(a, _) => a.nests_within(left)
+    :add(a, b)
+      | :subtract(a, b)
+      | :multiply(a, b)
+      | :divide(a, b)
+      | :remainder(a, b)
+      | :less(a, b)
+      | :at_most(a, b)
+      | :equal(a, b)
+      | :and(a, b)
+      | :or(a, b)
+      | :join(a, b)
+      | :item(a, b) => a.nests_within(left) and b.nests_within(left)
+    :list(items) | :call(_, items) | :host(_, items) => items.all(item => item.nests_within(left))
+    :record(fields) => fields.all(((_, value)) => value.nests_within(left))
+    :call_value(callee, args) =>
+      callee.nests_within(left) and args.all(arg => arg.nests_within(left))
+  }
+}

@@ -21,6 +21,14 @@ test "a much longer one is a build error that names its function" {
   }
 }
 
+test "the host can set another limit" {
+  var script = Script(), refusal = ""
+  script.define("main", ["x"], (edit body) => body.return(sum(3)))
+  expect Machine(Host<Int>(), script, max_nesting: 3) succeeds
+  _ = Machine(Host<Int>(), script, max_nesting: each(2, 0)) catch error { refusal = "{error}" }
+  expect refusal == "in main: main has expressions and blocks nested deeper than max_nesting"
+}
+
 const operand_count = 35
 
 // Puts an expression inside another, in each of the places where one can go.
@@ -104,7 +112,7 @@ fn bury(edit block: Block, empty: Block, branch: Branch, levels: Int) {
 // A function whose one statement has an expression of some levels, and is inside some blocks.
 data Nest {
   expr_levels: Int = 0,
-  operand: Int = 0,
+  operands: List<Int> = [0],
   statement: Int = 0,
   block_levels: Int = 0,
   branch: Branch = :then,
@@ -116,7 +124,7 @@ fn Nest.script(self) -> Script {
   script.define("deep", ["x"], (edit body) => {
     empty = copy body
     var expr = Expr.local("x")
-    for _ in 1..@expr_levels { expr = as_operand(@operand, expr) }
+    for level in 1..@expr_levels { expr = as_operand(@operands[level % @operands.size], expr) }
     if @expr_levels > 0 { add_statement(edit body, @statement, expr) }
     bury(edit body, empty, @branch, @block_levels)
   })
@@ -137,7 +145,16 @@ fn Nest.expect_built_within_500(self) {
 test "every kind of expression may nest 500 deep, and no deeper" {
   for operand in 0..operand_count {
     for expr_levels in [500, 501, 20_000] {
-      Nest { operand, expr_levels }.expect_built_within_500()
+      Nest { operands: [operand], expr_levels }.expect_built_within_500()
+    }
+  }
+}
+
+// Going from a condition to a value and back takes the compiler more stack than either does alone.
+test "so may any two kinds in turn" {
+  for one in 0..operand_count {
+    for other in 0..one {
+      Nest { operands: [one, other], expr_levels: 500 }.expect_built_within_500()
     }
   }
 }

@@ -89,6 +89,15 @@ test "the limit is a million calls by default" {
   expect machine.call("count", [:i64(1_000_000)]) is :failed(Fault { problem: :too_deep, .. })
 }
 
+// This isn't in nesting.tests, because only a native stack has room for it.
+test "with a higher limit on nesting, a sum of 200,000 terms runs" {
+  var script = Script(), sum = Expr.int(1)
+  for _ in 1..200_000 { sum = :add(sum, :local("x")) }
+  script.define("main", ["x"], (edit body) => body.return(sum))
+  var machine = Machine(Host<Int>(), script, max_nesting: 300_000)
+  expect machine.call("main", [:i64(1)]) == :done(:i64(200_000))
+}
+
 test "a call from the host is checked before it starts" {
   var machine = Machine(Host<Int>(), counter())
   expect machine.call("other", []) fails :unknown_function("other")
