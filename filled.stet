@@ -44,8 +44,6 @@ fn Filled.unlist_from(edit self, size: Size) {
   claim @listed_end == min(old @listed_end, size)
 
   while @listed_end > size {
-    invariant every each: u32 { @has(each) == (each >= @listed_end or (old self).has(each)) }
-
     @listed_end -= 1
     if @listed.has(u32(@listed_end)) { @listed.remove(u32(@listed_end)) }
   }

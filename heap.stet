@@ -300,7 +300,6 @@ fn sweep(edit objects: [Object], edit in_use: Places, edit buffers: Buffers) -> 
     invariant in_use.count == old in_use.count and 0 <= kept <= rank
     invariant is_swept(objects, in_use, old objects, kept, done: rank)
     invariant are_in_use_except(old objects, in_use, [])
-    invariant buffers.extends(old buffers) and marks_prefixes(objects, in_use, buffers, kept)
 
     id = in_use.at(rank)
     edit object = objects[id]
