@@ -238,6 +238,7 @@ internal inline fn Handles.live_word(self, rank: Size) -> Word {
   slot.word else panic("a slot that's in use has a word")
 }
 
+// Tests use this, to see that no room is left taken.
 internal fn Handles.slot_count(self) -> Int { @scoped.size + @kept.size }
 
 // Adds cells to the innermost scope, for the caller to fill in.

@@ -16,7 +16,7 @@ const word_bytes = 8
 const object_cost = 8
 const least_budget = 1 << 15
 
-// A freed object keeps its buffers for the next one, unless they hold more words than this.
+// A freed object keeps its memory for the next one, unless it held more words than this.
 const largest_reused = 16
 
 // Copying a text of up to this many bytes is cheaper than sharing a buffer.
