@@ -147,7 +147,7 @@ Expressions and blocks may nest 500 deep, counted together. A deeper script is a
 
 Each expression is a level, even a literal or a local, and its operands, items, fields and arguments are one deeper. Each block of an `if` or a `while` is a level too, the same one as its condition. A function's body and a statement aren't levels. So `1 + x + x` is three deep, and five inside two `if`s. An `if` inside an `otherwise` is one deeper, so a chain of those counts, but a long block or list isn't deep.
 
-`Machine(host, script, max_nesting: n)` sets another limit. Raising it is at your own risk, since compiling takes some of your stack for each level, and overflowing that ends your program. A native build has taken 200,000 levels, but on the web 2,000 are too many.
+`Machine(host, script, max_nesting: n)` sets another limit. Raising it is at your own risk, since compiling takes some of your stack for each level, and overflowing that ends your program. A native build has taken 200,000 levels, but on the web as few as 800 can be too many.
 
 ## The calls
 | To | Call |
