@@ -2,7 +2,9 @@
 import hostcall { Expr, Host, Machine, Request, Script, Step, Type, Value }
 import random
 import sim
-import ./helpers { halver, handle_of, host_with_classes, machine_for, request_of, taker, value_of }
+import ./helpers {
+  count_down, halver, handle_of, host_with_classes, machine_for, request_of, taker, value_of,
+}
 import ./samples { Pattern, draw_pattern, make_value }
 
 // Makes a call, reads the request that it leads to, and answers with its first argument.
@@ -264,10 +266,7 @@ test "passing an existing object, reading it and wrapping it again allocate noth
   host.declare(0, "echo", [("e", :object(class))], :object(class))
   if each(false, true) { host.declare(1, "echo", [("e", :any)]) }
   script.define("main", ["e", "n"], (edit body) => {
-    body.while(:less(:int(0), :local("n")), (edit pass) => {
-      pass.set("e", :host("echo", [:local("e")]))
-      pass.set("n", :add(:local("n"), :int(-1)))
-    })
+    count_down(edit body, (edit pass) => pass.set("e", :host("echo", [:local("e")])))
   })
 
   var machine = Machine(host, script), count = 0

@@ -1,19 +1,14 @@
 // The numbers inside a list or a record that the host gives have to be of their declared kinds.
-import hostcall { Expr, Host, Machine, Misfit, Request, Script, Type, Value }
+import hostcall { Expr, Host, Machine, Misfit, Script, Type, Value }
 import random
-import ./helpers { halver, handle_of, machine_for, request_of, taker, value_of }
+import ./helpers { halver, handle_of, machine_for, request_of, taker, try_answer, value_of }
 import ./samples { Pattern, Refusal, draw_pattern, make_value }
-
-fn refusal(edit machine: Machine<Int>, request: Request<Int>, given: Value) -> Text {
-  _ = machine.answer(request, given) catch Misfit(misfit) { return "{misfit}" }
-  "accepted"
-}
 
 test "an integer in a list of f64 is refused, and the request still waits for its copy" {
   var machine = halver()
   request = request_of(machine.call("main", [:nil]))
   ints = machine.new_list([:i64(1)])
-  expect refusal(edit machine, request, :list(ints)) == "result[0]: wanted f64, but found int"
+  expect try_answer(edit machine, request, :list(ints)) == "result[0]: wanted f64, but found int"
   floats = machine.copy_as(:list(ints), :list(:f64))
   kept = machine.keep(ints)
   expect machine.answer(request, floats) == :done(:f64(0.5))
@@ -24,7 +19,7 @@ fn refusal_of_list(item: Type, items: [Value]) -> Text {
   var machine = taker(:nil, result: :list(item))
   request = request_of(machine.call("main", [:nil]))
   list = machine.new_list(items)
-  refusal(edit machine, request, :list(list))
+  try_answer(edit machine, request, :list(list))
 }
 
 test "the first wrong item is named, as inexact if the type has no equal" {
@@ -78,7 +73,7 @@ test "a script's own argument has to be copied to be the answer, if it had to be
   var machine = echoer()
   request = request_of(machine.call("main", []))
   path = machine.args(request)[0]
-  expect refusal(edit machine, request, path) == "result.points[1].x: wanted f32, but found int"
+  expect try_answer(edit machine, request, path) == "result.points[1].x: wanted f32, but found int"
 
   copied = machine.copy_as(path, :record("Path"))
   returned = value_of(machine.answer(request, copied))
@@ -108,7 +103,7 @@ test "one list can't be both a list of i64 and a list of f64, but its copies can
   list = machine.new_list([:i64(1)])
   request = request_of(machine.call("main", [:list(list)]))
   both = machine.args(request)[0]
-  expect refusal(edit machine, request, both) == "result.b[0]: wanted f64, but found int"
+  expect try_answer(edit machine, request, both) == "result.b[0]: wanted f64, but found int"
 
   copied = machine.copy_as(both, :record("Pair"))
   returned = handle_of(value_of(machine.answer(request, copied)))

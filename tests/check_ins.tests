@@ -3,7 +3,7 @@ import hostcall {
   Block, BuildError, CheckIns, Expr, Host, Machine, Misfit, Request, Script, Step, Type, Value,
 }
 import sim
-import ./helpers { handle_of, host_with_classes, request_of, value_of }
+import ./helpers { fault_text, handle_of, host_with_classes, request_of, value_of }
 
 const check_in_tag = 9
 const log_tag = 1
@@ -58,11 +58,6 @@ fn check_in_of(step: Step<Int>) -> Request<Int> {
   request = request_of(step)
   expect request.tag == check_in_tag
   request
-}
-
-fn fault_text(step: Step<Int>) -> Text {
-  :failed(fault) = step else panic("expected a fault, but got {step.name}")
-  "{fault}"
 }
 
 // Answers a call's check-ins. Returns its result, and how many there were.

@@ -1,7 +1,9 @@
 // A class as the type of a parameter, a result, a field, an item, a conversion or a copy, and
 // what a revoked object still fits.
-import hostcall { BuildError, Expr, Host, Machine, Misfit, Request, Script, Step, Type, Value }
-import ./helpers { handle_of, host_with_classes, machine_for, problem_of, request_of }
+import hostcall { BuildError, Expr, Host, Machine, Misfit, Script, Type, Value }
+import ./helpers {
+  fault_text, handle_of, host_with_classes, machine_for, problem_of, request_of, try_answer,
+}
 
 const entities: Type = :list(:object("Entity"))
 
@@ -15,34 +17,26 @@ fn game() -> Host<Int> {
   host
 }
 
-fn refusal(edit machine: Machine<Int>, request: Request<Int>, given: Value) -> Text {
-  _ = machine.answer(request, given) catch Misfit(misfit) { return "{misfit}" }
-  "accepted"
-}
-
-fn fault_in(step: Step<Int>) -> Text {
-  if step is :failed(fault) { "{fault}" } else { step.name }
-}
-
 fn fault_of(expr: Expr) -> Text {
   var machine = machine_for(game(), expr)
   file = machine.wrap("File", 7)
   var step = machine.call("main", [:nil])
   if step is :request(request) { step = machine.answer(request, :object(file)) }
-  fault_in(step)
+  fault_text(step)
 }
 
 test "only a File is taken as a File, and it isn't taken as a number" {
   var machine = machine_for(game(), :host("read", [:host("open", [])]))
   opening = request_of(machine.call("main", [:nil]))
   (entity, file) = (machine.wrap("Entity", 7), machine.wrap("File", 18_446_744_073_709_551_615))
-  expect refusal(edit machine, opening, :i64(7)) == "result: wanted File, but found int"
-  expect refusal(edit machine, opening, :object(entity)) == "result: wanted File, but found Entity"
+  expect try_answer(edit machine, opening, :i64(7)) == "result: wanted File, but found int"
+  expect try_answer(edit machine, opening, :object(entity))
+    == "result: wanted File, but found Entity"
 
   reading = request_of(machine.answer(opening, :object(file)))
   [:object(arg)] = machine.args(reading) else panic("as declared")
   expect machine.class_of(arg) == "File" and machine.id_of(arg) == 18_446_744_073_709_551_615
-  expect refusal(edit machine, reading, :object(arg)) == "result: wanted i64, but found object"
+  expect try_answer(edit machine, reading, :object(arg)) == "result: wanted i64, but found object"
 }
 
 expect fault_of(:host("read", [:int(7)])) == "in main: read refused f: wanted File, but found int"
@@ -132,11 +126,11 @@ test "a copy of a list is new, and shares the objects in it" {
   expect machine.call("equal", [item, :object(entity)]) == :done(:bool(true))
 
   request = request_of(machine.call("main", []))
-  expect refusal(edit machine, request, copied) == "accepted"
+  expect try_answer(edit machine, request, copied) == "accepted"
 
   machine.revoke("Entity", 1)
   later = request_of(machine.call("main", []))
-  expect refusal(edit machine, later, copied) == "result[0]: the Entity has been revoked"
+  expect try_answer(edit machine, later, copied) == "result[0]: the Entity has been revoked"
   expect machine.copy_as(:list(original), entities) fails Misfit {
     path: "value[0]",
     reason: :revoked("Entity"),
@@ -157,7 +151,7 @@ test "a revoked object is refused with its path, and nothing is left held" {
   var machine = rallier()
   (a, b) = (machine.wrap("Entity", 1), machine.wrap("Entity", 2))
   machine.revoke("Entity", 2)
-  expect fault_in(machine.call("main", [:object(a), :object(b)]))
+  expect fault_text(machine.call("main", [:object(a), :object(b)]))
     == "in main: rally refused s.members[1]: the Entity has been revoked"
 
   machine.release(a)

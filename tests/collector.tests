@@ -1,6 +1,6 @@
 // What the collector frees, and what it leaves.
 import hostcall { Host, Machine, Script }
-import ./helpers { handle_of, machine_for, request_of, value_of }
+import ./helpers { count_down, handle_of, machine_for, request_of, value_of }
 
 fn litterer() -> Machine<Int> {
   var host = Host<Int>(), script = Script()
@@ -9,40 +9,33 @@ fn litterer() -> Machine<Int> {
 
   // Makes n lists that each contain themselves, and drops them.
   script.define("litter", ["n"], (edit body) => {
-    body.while(:less(:int(0), :local("n")), (edit pass) => {
+    count_down(edit body, (edit pass) => {
       pass.let("cycle", :list([]))
       pass.push(:local("cycle"), :local("cycle"))
-      pass.set("n", :add(:local("n"), :int(-1)))
     })
   })
 
   script.define("chain", ["n"], (edit body) => {
     body.let("head", :nil)
-    body.while(:less(:int(0), :local("n")), (edit pass) => {
-      pass.set("head", :record([("next", :local("head"))]))
-      pass.set("n", :add(:local("n"), :int(-1)))
-    })
+    count_down(edit body, (edit pass) => pass.set("head", :record([("next", :local("head"))])))
 
     body.return(:local("head"))
   })
 
   // Makes n lists of a thousand items each, and drops them.
   script.define("grow", ["n"], (edit body) => {
-    body.while(:less(:int(0), :local("n")), (edit pass) => {
+    count_down(edit body, (edit pass) => {
       pass.let("list", :list([]))
       pass.while(:less(:size(:local("list")), :int(1000)), (edit inner) => {
         inner.push(:local("list"), :nil)
       })
-
-      pass.set("n", :add(:local("n"), :int(-1)))
     })
   })
 
   // Makes n longer texts from one, and drops them.
   script.define("repeat", ["text", "n"], (edit body) => {
-    body.while(:less(:int(0), :local("n")), (edit pass) => {
+    count_down(edit body, (edit pass) => {
       pass.run(:join(:join(:local("text"), :local("text")), :local("text")))
-      pass.set("n", :add(:local("n"), :int(-1)))
     })
   })
 

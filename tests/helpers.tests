@@ -1,4 +1,7 @@
-import hostcall { Expr, Handle, Host, Machine, Problem, Request, Script, Step, Type, Value }
+// Small machines, and ways to read a step, that several test files use.
+import hostcall {
+  Block, Expr, Handle, Host, Machine, Misfit, Problem, Request, Script, Step, Type, Value,
+}
 
 pub fn request_of(step: Step<Int>) -> Request<Int> {
   :request(request) = step else panic("expected a request, but got {step.name}")
@@ -20,6 +23,25 @@ pub fn handle_of(value: Value) -> Handle {
 pub fn problem_of(step: Step<Int>) -> Problem {
   :failed(fault) = step else panic("expected a fault, but got {step.name}")
   fault.problem
+}
+
+pub fn fault_text(step: Step<Int>) -> Text {
+  :failed(fault) = step else panic("expected a fault, but got {step.name}")
+  "{fault}"
+}
+
+// Answers a request. Returns the misfit's text, or "accepted".
+pub fn try_answer(edit machine: Machine<Int>, request: Request<Int>, given: Value) -> Text {
+  _ = machine.answer(request, given) catch Misfit(misfit) { return "{misfit}" }
+  "accepted"
+}
+
+// Adds a loop that counts the local n down to 0.
+pub fn count_down(edit block: Block, body: fn(edit Block)) {
+  block.while(:less(:int(0), :local("n")), (edit pass) => {
+    body(edit pass)
+    pass.set("n", :add(:local("n"), :int(-1)))
+  })
 }
 
 // A machine whose main(x) returns an expression.

@@ -1,5 +1,6 @@
 // Scripts that run without their host's help.
 import hostcall { Block, Expr, Fault, Host, Machine, Misfit, Problem, Script, Step }
+import ./helpers { count_down }
 
 fn evaluate(expr: Expr) -> Step<Int> {
   var script = Script()
@@ -54,14 +55,12 @@ test "a loop adds up the odd numbers" {
   var script = Script()
   script.define("main", ["n"], (edit body) => {
     body.let("sum", :int(0))
-    body.while(:less(:int(0), :local("n")), (edit pass) => {
+    count_down(edit body, (edit pass) => {
       pass.if_else(
         :equal(:remainder(:local("n"), :int(2)), :int(0)),
         (edit even) => even.run(:nil),
         (edit odd) => odd.set("sum", :add(:local("sum"), :local("n"))),
       )
-
-      pass.set("n", :subtract(:local("n"), :int(1)))
     })
 
     body.return(:local("sum"))

@@ -2,7 +2,7 @@
 import hostcall { Block, Expr, Handle, Host, Machine, Script, Step }
 import random
 import sim
-import ./helpers { handle_of, value_of }
+import ./helpers { count_down, handle_of, value_of }
 
 const line = "a line of forty bytes, with its newline\n"
 
@@ -10,10 +10,7 @@ test "adding a line again and again doesn't copy all that came before" {
   var script = Script()
   script.define("main", ["n"], (edit body) => {
     body.let("t", :text(""))
-    body.while(:less(:int(0), :local("n")), (edit pass) => {
-      pass.set("t", :join(:local("t"), :text(line)))
-      pass.set("n", :add(:local("n"), :int(-1)))
-    })
+    count_down(edit body, (edit pass) => pass.set("t", :join(:local("t"), :text(line))))
 
     body.return(:local("t"))
   })
@@ -72,15 +69,13 @@ fn builder(home: Home, way: Way, aside: Aside) -> Machine<Int> {
     for name in ["t", "other"] { body.let(name, :local("line")) }
     body.let("record", :record([("t", :local("t")), ("other", :local("t"))]))
     body.let("list", :list([:local("t"), :local("t")]))
-    body.while(:less(:int(0), :local("n")), (edit pass) => {
+    count_down(edit body, (edit pass) => {
       home.write(edit pass, "t", way.add_line(home.read("t")))
       match aside {
         :nothing => {}
         :keeps_each_version => pass.push(:local("list"), home.read("t"))
         :builds_another => home.write(edit pass, "other", way.add_line(home.read("other")))
       }
-
-      pass.set("n", :add(:local("n"), :int(-1)))
     })
 
     body.return(home.read("t"))
