@@ -126,6 +126,22 @@ test "so are large texts that were joined" {
   expect machine.object_count() < 50
 }
 
+test "a large text that's added to the end of a shared one brings a collection sooner" {
+  var script = Script()
+  script.define("main", ["a", "b", "n"], (edit body) => {
+    count_down(edit body, (edit pass) => {
+      pass.run(:join(:join(:local("a"), :local("a")), :local("b")))
+    })
+  })
+
+  var machine = Machine(Host<Int>(), script)
+  (a, b) = (machine.new_text("a".repeat(200)), machine.new_text("b".repeat(8000)))
+  expect machine.call("main", [:text(a), :text(b), :i64(200)]) == :done(:nil)
+  expect machine.object_count() < 100
+  machine.collect()
+  expect machine.object_count() == 2
+}
+
 test "a long chain is marked without recursion" {
   var machine = litterer()
   _ = machine.call("chain", [:i64(200_000)])

@@ -96,6 +96,22 @@ test "revoking withdraws a report too, and only its own" {
   expect reports(edit machine) == ["Entity 1", "File 2"]
 }
 
+test "a conversion's parts hold an object until their scope closes, whatever else is released" {
+  var machine = comparer()
+  scope = machine.open_scope()
+  file = machine.wrap("File", 1)
+  list = machine.new_list([:object(file)])
+  converted = handle_of(machine.convert(:list(list), :list(:object("File"))))
+  item = handle_of(machine.parts(converted)[0])
+  for handle in [file, list, converted] { machine.release(handle) }
+  machine.collect()
+  expect machine.take_dropped() is none and machine.id_of(item) == 1
+
+  machine.close_scope(scope)
+  machine.collect()
+  expect reports(edit machine) == ["File 1"]
+}
+
 test "a collection that a script causes reports what it has dropped, and not what it holds" {
   var machine = opener((edit body) => {
     body.let("held", open(1))

@@ -1,5 +1,5 @@
 // The host's handles and scopes.
-import hostcall { Host, Machine, Script }
+import hostcall { Host, Machine, Misfit, Misuse, Script }
 import ./helpers { handle_of, machine_for, request_of, taker, value_of }
 
 fn greeter() -> Machine<Int> { machine_for(Host(), :join(:text("hello, "), :local("x"))) }
@@ -56,6 +56,36 @@ test "a scope can't close over a waiting request" {
   expect machine.text(handle_of(machine.args(request)[0])) == "hi"
   _ = machine.answer(request, :nil)
   machine.close_scope(scope)
+}
+
+fn misuse_text(attempt: fn() fails Misfit | Misuse) -> Text {
+  attempt() catch Misuse(misuse) { return "{misuse}" }
+  "allowed"
+}
+
+test "ending a request or a scope too soon or twice is refused with a text that says why" {
+  var machine = taker(:nil)
+  scope = machine.open_scope()
+  text = machine.new_text("mine")
+  outer = request_of(machine.call("main", [:nil]))
+  inner = request_of(machine.call("main", [:nil]))
+  expect misuse_text(() => { _ = machine.answer(outer, :nil) })
+    == "a request inside this one is still waiting"
+
+  expect misuse_text(() => machine.close_scope(scope))
+    == "a request inside the scope is still waiting"
+
+  expect machine.answer(inner, :nil) == :done(:nil)
+  expect misuse_text(() => { _ = machine.answer(inner, :nil) })
+    == "the request has been answered, or is another machine's"
+
+  expect machine.answer(outer, :nil) == :done(:nil)
+  machine.close_scope(scope)
+  expect misuse_text(() => machine.close_scope(scope))
+    == "the scope has been closed, or is another machine's"
+
+  expect misuse_text(() => { _ = machine.text(text) })
+    == "the handle has expired, or is another machine's"
 }
 
 test "one value can leave its scope for the one around it" {

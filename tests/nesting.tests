@@ -1,5 +1,5 @@
 // How deeply a script's expressions and blocks may nest. test/web.sh runs these for the web too.
-import hostcall { Block, BuildError, Expr, Host, Machine, Script }
+import hostcall { Block, BuildError, CheckIns, Expr, Host, Machine, Script }
 import ./helpers { machine_for }
 
 // 1 + x + x + …
@@ -27,6 +27,31 @@ test "the host can set another limit" {
   expect Machine(Host<Int>(), script, max_nesting: 3) succeeds
   _ = Machine(Host<Int>(), script, max_nesting: each(2, 0)) catch error { refusal = "{error}" }
   expect refusal == "in main: main has expressions and blocks nested deeper than max_nesting"
+}
+
+// a has an unknown local, and b and c are each three deep.
+fn first_build_error(max_nesting: Size, interval: Int? = none) -> Text {
+  var script = Script()
+  script.define("a", [], (edit body) => body.return(:local("missing")))
+  for name in ["b", "c"] {
+    script.define(name, ["x"], (edit body) => body.return(sum(3)))
+  }
+
+  check_ins = interval.map(n => CheckIns { tag: 0, interval: n })
+  _ = Machine(Host<Int>(), script, check_ins: check_ins, max_nesting: max_nesting) catch error {
+    return "{error.mistake.name}, {error}"
+  }
+
+  "built"
+}
+
+test "the first function that's too deep comes after a bad interval, and before other mistakes" {
+  expect first_build_error(max_nesting: 2)
+    == "nested_too_deep, in b: b has expressions and blocks nested deeper than max_nesting"
+
+  expect first_build_error(max_nesting: 3) == "unknown_local, in a: missing isn't a local"
+  expect first_build_error(max_nesting: 2, interval: 0)
+    == "below_one, in the check-ins: interval has to be at least 1"
 }
 
 const operand_count = 35

@@ -1,6 +1,6 @@
 // Which of several host functions with one name a call goes to.
 import hostcall { BuildError, Expr, Host, Step, Type }
-import ./helpers { machine_for, problem_of, request_of }
+import ./helpers { fault_text, machine_for, problem_of, request_of }
 
 const names: [Str; 2] = ["a", "b"]
 
@@ -78,6 +78,7 @@ test "a call is refused if any choice would convert what another takes exactly" 
 test "so is one where the overloads are exact in different items" {
   step = call([[:list(:i64)], [:list(:f64)]], [:list([:int(1), :float(2.0)])])
   expect problem_of(step) == :ambiguous("f")
+  expect fault_text(step) == "in main: no f is the best for every argument, item and field"
 }
 
 test "if no overload fits, each says why" {

@@ -1,6 +1,8 @@
 // Requests, their answers, and calls back into the script.
 import hostcall { BuildError, Fault, Host, Machine, Misfit, Request, Script, Step, Type }
-import ./helpers { handle_of, machine_for, problem_of, request_of, taker, value_of }
+import ./helpers {
+  fault_text, handle_of, machine_for, problem_of, request_of, taker, try_answer, value_of,
+}
 
 test "a request has its tag, and arguments of the declared types" {
   var host = Host<Int>()
@@ -42,6 +44,39 @@ test "it's refused even where a float was declared" {
   var machine = taker(:nil, result: :f64)
   request = request_of(machine.call("main", [:nil]))
   expect machine.answer(request, :u64(1 << 63)) fails Misfit { path: "result", .. }
+}
+
+// A machine whose main(x) returns the host's echo(v) of x.
+fn echoer(type: Type) -> Machine<Int> {
+  var host = Host<Int>()
+  host.declare(0, "echo", [("v", type)], type)
+  machine_for(host, :host("echo", [:local("x")]))
+}
+
+test "a script's 2^63 reaches the host as a u64 that it can't hand back" {
+  var machine = echoer(:u64)
+  request = request_of(machine.call("main", [:f64(9_223_372_036_854_775_808.0)]))
+  arg = machine.args(request)[0]
+  expect arg == :u64(9_223_372_036_854_775_808)
+  expect try_answer(edit machine, request, arg) == "result: no i64 equals 9223372036854775808"
+  expect machine.answer(request, :u64(1)) == :done(:i64(1))
+}
+
+test "NaN and the infinities cross as f32s, and come back as f64s" {
+  x = each(F64.nan(), F64.infinity(), -F64.infinity())
+  var machine = echoer(:f32)
+  request = request_of(machine.call("main", [:f64(x)]))
+  arg = machine.args(request)[0]
+
+  // These are compared as texts, since NaN doesn't equal itself.
+  expect arg is :f32(received) and "{received}" == "{x}"
+  expect machine.answer(request, arg) is :done(:f64(returned)) and "{returned}" == "{x}"
+}
+
+test "infinity is refused as an integer" {
+  var machine = echoer(:i64)
+  expect fault_text(machine.call("main", [:f64(F64.infinity())]))
+    == "in main: echo refused v: no i64 equals Infinity"
 }
 
 test "negative zero keeps its sign, from the host to the script and back, twice" {

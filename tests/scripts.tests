@@ -1,6 +1,6 @@
 // Scripts that run without their host's help.
 import hostcall { Block, Expr, Fault, Host, Machine, Misfit, Problem, Script, Step }
-import ./helpers { count_down }
+import ./helpers { count_down, fault_text }
 
 fn evaluate(expr: Expr) -> Step<Int> {
   var script = Script()
@@ -39,6 +39,20 @@ expect evaluate(:divide(least, :int(-1))) == stopped(:overflow)
 expect evaluate(:add(greatest, :float(1.0))) == stopped(:inexact_operand(Int.max_value()))
 expect evaluate(:not(:int(0))) == stopped(:wrong_kind(:int, :bool))
 expect evaluate(:less(:int(0), :nil)) == stopped(:wrong_kind(:nil, :number))
+
+test "a fault's text says what went wrong" {
+  (expr, text) = each<(Expr, Text)>(
+    (:add(greatest, :int(1)), "in main: an integer overflowed"),
+    (
+      :less(:float(0.5), :int(9_007_199_254_740_993)),
+      "in main: 9007199254740993 met a float, and no float equals it",
+    ),
+    (:item(:list([:nil]), :int(-1)), "in main: a list of 1 has no item -1"),
+    (:field(:record([("x", :nil)]), "y"), "in main: the record has no field named y"),
+  )
+
+  expect fault_text(evaluate(expr)) == text
+}
 
 // count(n) returns n, by a recursion that's n + 1 calls deep.
 fn counter() -> Script {
@@ -86,6 +100,23 @@ test "the limit is a million calls by default" {
   var machine = Machine(Host<Int>(), counter())
   expect machine.call("count", [:i64(999_999)]) == :done(:i64(999_999))
   expect machine.call("count", [:i64(1_000_000)]) is :failed(Fault { problem: :too_deep, .. })
+}
+
+fn call_with_limits(max_call_depth: Size = 1_000_000, max_host_depth: Size = 1000) -> Step<Int> {
+  var script = Script()
+  script.define("main", [], (edit body) => body.return(:int(7)))
+  var machine = Machine(Host<Int>(), script, max_call_depth, max_host_depth)
+  machine.call("main", [])
+}
+
+test "a depth limit of 0 allows no call, and the host's is checked first" {
+  host_too_deep = "in main: the host's calls are nested deeper than max_host_depth"
+  expect fault_text(call_with_limits(max_call_depth: 0))
+    == "in main: calls are nested deeper than max_call_depth"
+
+  expect fault_text(call_with_limits(max_host_depth: 0)) == host_too_deep
+  expect fault_text(call_with_limits(max_call_depth: 0, max_host_depth: 0)) == host_too_deep
+  expect call_with_limits(max_call_depth: 1, max_host_depth: 1) == :done(:i64(7))
 }
 
 // This isn't in nesting.tests, because only a native stack has room for it.
