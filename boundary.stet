@@ -107,9 +107,10 @@ fn Boundary.convert_other(edit self, word: Word, wanted: Form, layouts: [Layout]
   match (word, wanted) {
     (_, :plain(:any)) | (:function(_), :plain(:function)) | (:text(_), :plain(:text)) =>
       @to_value(word)
-    (:list(id), :list(item)) => :list(@handles.hold(word, @convert_items(id, item.form(), layouts)))
-    (:record(id), :record(layout)) => {
-      :record(@handles.hold(word, @convert_fields(id, layout, layouts)))
+    (:list(place), :list(item)) =>
+      :list(@handles.hold(word, @convert_items(place, item.form(), layouts)))
+    (:record(place), :record(layout)) => {
+      :record(@handles.hold(word, @convert_fields(place, layout, layouts)))
     }
     (:object(place), :object(class)) if @heap.registry.fits(place, class) =>
       :object(@handles.hold(word))
@@ -284,17 +285,17 @@ fn Boundary.check_other(self, word: Word, wanted: Form, layouts: [Layout], purpo
 
   match (word, wanted) {
     (_, :plain(:any)) | (:function(_), :plain(:function)) | (:text(_), :plain(:text)) => {}
-    (:list(id), :list(item)) => {
+    (:list(place), :list(item)) => {
       form = item.form()
-      for i, each in @heap.words(id) {
+      for i, each in @heap.words(place) {
         @check(each, form, layouts, purpose) catch misfit { fail misfit.inside("[{i}]") }
       }
     }
-    (:record(id), :record(number)) => {
+    (:record(place), :record(number)) => {
       layout = layouts[number]
-      if @heap.shape(id) != layout.placement.shape { fail @wrong_shape(id, layout) }
+      if @heap.shape(place) != layout.placement.shape { fail @wrong_shape(place, layout) }
       for i, field in layout.fields {
-        each = @heap.words(id)[layout.placement.positions[i]]
+        each = @heap.words(place)[layout.placement.positions[i]]
         @check(each, field.form, layouts, purpose) catch misfit {
           fail misfit.inside(".{field.name}")
         }
@@ -386,7 +387,7 @@ internal fn Boundary.held_as(self, handle: Handle, wanted: Kind) -> Word fails M
   word
 }
 
-// Returns the position in the heap of a held text, list, record or object.
+// Returns the place in the heap of a held text, list, record or object.
 internal fn Boundary.place(self, handle: Handle, wanted: Kind) -> u32 fails Misuse {
   @held_as(handle, wanted).place() else panic("only the kinds in the heap are asked for")
 }
@@ -451,20 +452,20 @@ internal spec fn Boundary.delivers(
   stands_for(value, word, @handles) and match (value, word, wanted) {
     (_, _, :plain(type)) => value.arrives_as(type, word)
     (:object(_), _, :object(_)) => true
-    (:list(handle), :list(id), :list(item)) => @handles.span_of(handle) is some(span)
+    (:list(handle), :list(place), :list(item)) => @handles.span_of(handle) is some(span)
       and span.start >= first
-      and span.end - span.start == @heap.items(id).size
-      and every i, each in @heap.items(id) {
+      and span.end - span.start == @heap.items(place).size
+      and every i, each in @heap.items(place) {
         @delivers_at(span.start + i, each, item.form(), layouts, first)
       }
-    (:record(handle), :record(id), :record(number))
-      if has_layout(id, number, layouts, @heap) => @handles.span_of(handle) is some(span)
+    (:record(handle), :record(place), :record(number))
+      if has_layout(place, number, layouts, @heap) => @handles.span_of(handle) is some(span)
         and span.start >= first
         and span.end - span.start == layouts[number].fields.size
         and every i, field in layouts[number].fields {
           @delivers_at(
             span.start + i,
-            field_of(id, layouts[number], i, @heap),
+            field_of(place, layouts[number], i, @heap),
             field.form,
             layouts,
             first,

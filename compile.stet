@@ -181,7 +181,7 @@ fn Compiler.record(edit self, fields: [(Text, Expr)], to: Register) {
   names = fields.map(((name, _)) => name)
   if first_repeat(names) is some(name) { fail @error(:duplicate, name) }
   placement = u32(@code.placements.size)
-  @code.placements.push(@heap.shapes.place(names))
+  @code.placements.push(@heap.shapes.add_shape(names))
   first = @free
   for (_, value) in fields { _ = @temporary(value) }
   @end_row(first, :new_record(first, placement), to)

@@ -69,19 +69,19 @@ fn copy_word(word: Word, wanted: Form, layouts: [Layout], edit heap: Heap) -> Wo
 
   match (word, wanted) {
     (:int(_) | :float(_), _) if scalar(word, wanted) is some(converted) => number_to_word(converted)
-    (:list(id), :list(item)) => {
+    (:list(place), :list(item)) => {
       form = item.form()
       var items = List<Word>()
-      for i in 0..heap.words(id).size {
+      for i in 0..heap.words(place).size {
         invariant heap.spares_all(old heap) and items.size == i
         invariant if can_copy(word, wanted, layouts, old heap) {
           every j in 0..i {
-            is_copy(items[j], (old heap).items(id)[j], form, layouts, heap, old heap)
+            is_copy(items[j], (old heap).items(place)[j], form, layouts, heap, old heap)
           }
         }
 
         // allow(deep-input): it goes no deeper than the type that the host declared.
-        made = copy_word(heap.words(id)[i], form, layouts, edit heap) catch misfit {
+        made = copy_word(heap.words(place)[i], form, layouts, edit heap) catch misfit {
           fail misfit.inside("[{i}]")
         }
 
@@ -90,7 +90,7 @@ fn copy_word(word: Word, wanted: Form, layouts: [Layout], edit heap: Heap) -> Wo
 
       heap.new_list(items)
     }
-    (:record(id), :record(number)) => {
+    (:record(place), :record(number)) => {
       layout = layouts[number]
       var fields = List<Word>()
       for i, field in layout.fields {
@@ -99,7 +99,7 @@ fn copy_word(word: Word, wanted: Form, layouts: [Layout], edit heap: Heap) -> Wo
           every j in 0..i {
             is_copy(
               fields[j],
-              field_of(id, layout, j, old heap),
+              field_of(place, layout, j, old heap),
               layout.fields[j].form,
               layouts,
               heap,
@@ -108,7 +108,7 @@ fn copy_word(word: Word, wanted: Form, layouts: [Layout], edit heap: Heap) -> Wo
           }
         }
 
-        each = heap.words(id)[layout.placement.positions[i]]
+        each = heap.words(place)[layout.placement.positions[i]]
         made = copy_word(each, field.form, layouts, edit heap) catch misfit {
           fail misfit.inside(".{field.name}")
         }
@@ -138,15 +138,15 @@ spec fn is_copy(
     (_, _, :plain(:f32 | :f64)) => made is :float(x) and is_equal(:f64(x), word)
     (_, _, :plain(type)) if type.is_number() => made is :int(n) and is_equal(:i64(n), word)
     (_, _, :plain(_) | :object(_)) => identical(made, word)
-    (:list(new), :list(id), :list(item)) => heap.is_new(earlier, made)
-      and heap.items(new).size == earlier.items(id).size
-      and every i, each in earlier.items(id) {
+    (:list(new), :list(place), :list(item)) => heap.is_new(earlier, made)
+      and heap.items(new).size == earlier.items(place).size
+      and every i, each in earlier.items(place) {
         is_copy(heap.items(new)[i], each, item.form(), layouts, heap, earlier)
       }
-    (:record(new), :record(id), :record(number)) if has_layout(new, number, layouts, heap) => {
+    (:record(new), :record(place), :record(number)) if has_layout(new, number, layouts, heap) => {
       layout = layouts[number]
       heap.is_new(earlier, made) and every i, field in layout.fields {
-        each = field_of(id, layout, i, earlier)
+        each = field_of(place, layout, i, earlier)
         is_copy(field_of(new, layout, i, heap), each, field.form, layouts, heap, earlier)
       }
     }
@@ -154,18 +154,18 @@ spec fn is_copy(
   }
 }
 
-// Whether no list or record that the type describes has been freed, and each field has a place of
-// its own. That this is so of whatever a host holds is only tested.
+// Whether no list or record that the type describes has been freed, and each field has a position
+// of its own. That this is so of whatever a host holds is only tested.
 spec fn is_intact(word: Word, wanted: Form, layouts: [Layout], heap: Heap) -> Bool {
   decreases (wanted.reach(), wanted.nesting())
 
   match (word, wanted) {
-    (:list(id), :list(item)) => heap.is_in_use(id)
-      and every each in heap.items(id) { is_intact(each, item.form(), layouts, heap) }
-    (:record(id), :record(number)) => heap.is_in_use(id)
-      and if has_layout(id, number, layouts, heap) {
+    (:list(place), :list(item)) => heap.is_in_use(place)
+      and every each in heap.items(place) { is_intact(each, item.form(), layouts, heap) }
+    (:record(place), :record(number)) => heap.is_in_use(place)
+      and if has_layout(place, number, layouts, heap) {
         layouts[number].placement.is_distinct() and every i, field in layouts[number].fields {
-          is_intact(field_of(id, layouts[number], i, heap), field.form, layouts, heap)
+          is_intact(field_of(place, layouts[number], i, heap), field.form, layouts, heap)
         }
       }
     else => true

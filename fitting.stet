@@ -15,12 +15,12 @@ internal spec fn fits(word: Word, wanted: Form, layouts: [Layout], heap: Heap) -
 
   match (word, wanted) {
     (_, :plain(type)) => plain_fit(word, type) is not none
-    (:list(id), :list(item)) => every each in heap.items(id) {
+    (:list(place), :list(item)) => every each in heap.items(place) {
       fits(each, item.form(), layouts, heap)
     }
-    (:record(id), :record(number))
-      if has_layout(id, number, layouts, heap) => every i, field in layouts[number].fields {
-        fits(field_of(id, layouts[number], i, heap), field.form, layouts, heap)
+    (:record(place), :record(number))
+      if has_layout(place, number, layouts, heap) => every i, field in layouts[number].fields {
+        fits(field_of(place, layouts[number], i, heap), field.form, layouts, heap)
       }
     (:object(place), :object(class)) =>
       heap.registry.get(place) is some(entry) and entry.class == class and entry.id is not none
@@ -42,12 +42,12 @@ internal spec fn has_declared_kinds(
     (_, :plain(:f32 | :f64)) => word is :float(_)
     (_, :plain(type)) => word is :int(_) or not type.is_number()
     (_, :object(_)) => true
-    (:list(id), :list(item)) => every each in heap.items(id) {
+    (:list(place), :list(item)) => every each in heap.items(place) {
       has_declared_kinds(each, item.form(), layouts, heap)
     }
-    (:record(id), :record(number))
-      if has_layout(id, number, layouts, heap) => every i, field in layouts[number].fields {
-        has_declared_kinds(field_of(id, layouts[number], i, heap), field.form, layouts, heap)
+    (:record(place), :record(number))
+      if has_layout(place, number, layouts, heap) => every i, field in layouts[number].fields {
+        has_declared_kinds(field_of(place, layouts[number], i, heap), field.form, layouts, heap)
       }
     else => false
   }
@@ -68,14 +68,14 @@ internal spec fn fits_as_well(
     (_, :plain(a), :plain(b)) => plain_fit(word, a) is some(fit)
       and plain_fit(word, b) is some(rival)
       and Int(fit) <= Int(rival)
-    (:list(id), :list(a), :list(b)) => every each in heap.items(id) {
+    (:list(place), :list(a), :list(b)) => every each in heap.items(place) {
       fits_as_well(each, a.form(), b.form(), layouts, heap)
     }
-    (:record(id), :record(a), :record(b))
-      if has_layout(id, a, layouts, heap)
+    (:record(place), :record(a), :record(b))
+      if has_layout(place, a, layouts, heap)
         and b < layouts.size => every i, field in layouts[a].fields {
           if counterpart(layouts[a], i, layouts[b]) is some(form) {
-            fits_as_well(field_of(id, layouts[a], i, heap), field.form, form, layouts, heap)
+            fits_as_well(field_of(place, layouts[a], i, heap), field.form, form, layouts, heap)
           }
         }
     else => false
@@ -117,12 +117,12 @@ internal spec fn is_exact(word: Word, wanted: Form, layouts: [Layout], heap: Hea
     (:nil, :plain(:nil)) | (:bool(_), :plain(:bool)) => true
     (:function(_), :plain(:function)) | (:text(_), :plain(:text)) => true
     (:object(_), :object(_)) => fits(word, wanted, layouts, heap)
-    (:list(id), :list(item)) => every each in heap.items(id) {
+    (:list(place), :list(item)) => every each in heap.items(place) {
       is_exact(each, item.form(), layouts, heap)
     }
-    (:record(id), :record(number))
-      if has_layout(id, number, layouts, heap) => every i, field in layouts[number].fields {
-        is_exact(field_of(id, layouts[number], i, heap), field.form, layouts, heap)
+    (:record(place), :record(number))
+      if has_layout(place, number, layouts, heap) => every i, field in layouts[number].fields {
+        is_exact(field_of(place, layouts[number], i, heap), field.form, layouts, heap)
       }
     else => false
   }
@@ -140,14 +140,20 @@ internal spec fn keeps_exact_parts(
 
   (not is_exact(word, other, layouts, heap) or is_exact(word, chosen, layouts, heap))
     and match (word, chosen, other) {
-      (:list(id), :list(a), :list(b)) => every each in heap.items(id) {
+      (:list(place), :list(a), :list(b)) => every each in heap.items(place) {
         keeps_exact_parts(each, a.form(), b.form(), layouts, heap)
       }
-      (:record(id), :record(a), :record(b))
-        if has_layout(id, a, layouts, heap)
+      (:record(place), :record(a), :record(b))
+        if has_layout(place, a, layouts, heap)
           and b < layouts.size => every i, field in layouts[a].fields {
             if counterpart(layouts[a], i, layouts[b]) is some(form) {
-              keeps_exact_parts(field_of(id, layouts[a], i, heap), field.form, form, layouts, heap)
+              keeps_exact_parts(
+                field_of(place, layouts[a], i, heap),
+                field.form,
+                form,
+                layouts,
+                heap,
+              )
             }
           }
       else => true

@@ -91,7 +91,7 @@ fn Declarations.add_class(edit self, name: Str) {
 fn Declarations.add_layout(edit self, name: Str, declared: [(Str, Type)]) {
   @check_unused(name)
   fields = @parts(name, declared)
-  placement = @shapes.place(fields.map(field => field.name))
+  placement = @shapes.add_shape(fields.map(field => field.name))
   @layout_numbers[name] = u32(@layouts.size)
   @layouts.push(Layout { name, fields, placement })
 }

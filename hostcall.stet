@@ -119,8 +119,8 @@ pub unique type Machine<Tag: Plain> {
   // A text that's held never changes, whatever is joined to it.
   claim every pub method {
     every handle: Handle {
-      if (old self).value_of(handle) is some(:text(id)) and @value_of(handle) is not none {
-        @boundary.heap.keeps_text(old @boundary.heap, id)
+      if (old self).value_of(handle) is some(:text(place)) and @value_of(handle) is not none {
+        @boundary.heap.keeps_text(old @boundary.heap, place)
       }
     }
   }
@@ -540,7 +540,7 @@ pub fn Machine.new_text(edit self, text: Str) -> Handle {
 // Returns a held text, without copying it.
 pub fn Machine.text(self, handle: Handle) -> Str fails Misuse {
   claim if succeeds {
-    @value_of(handle) is some(:text(id)) and @boundary.heap.bytes(id) == result.bytes
+    @value_of(handle) is some(:text(place)) and @boundary.heap.bytes(place) == result.bytes
   }
 
   @boundary.heap.text(@boundary.place(handle, :text))
@@ -613,7 +613,7 @@ pub fn Machine.wrap(edit self, class: Str, id: u64) -> Handle fails BuildError {
   }
 
   @collect_if_needed()
-  @boundary.handles.hold(@boundary.heap.new_host_object(identity))
+  @boundary.handles.hold(@boundary.heap.new_object(identity))
 }
 
 pub fn Machine.class_of(self, object: Handle) -> Str fails Misuse {
@@ -720,8 +720,8 @@ pub fn Machine.copy_as(edit self, given: Value, wanted: Type) -> Value
   claim if fails { @is_as(old self) }
   claim every handle: Handle {
     if (old self).value_of(handle) is some(word)
-        and word.place() is some(id)
-        and (old @boundary.heap).is_in_use(id) {
+        and word.place() is some(place)
+        and (old @boundary.heap).is_in_use(place) {
       @boundary.heap.spares(old @boundary.heap, word)
     }
   }
@@ -758,9 +758,9 @@ pub fn Machine.item(edit self, list: Handle, index: Int) -> Value? fails Misuse 
 
 // Returns a field of a held record, as it is now, or none if it has no such field.
 pub fn Machine.field(edit self, record: Handle, name: Str) -> Value? fails Misuse {
-  id = @boundary.place(record, :record)
-  at = try @boundary.heap.shapes.position_of_text(@boundary.heap.shape(id), name)
-  @boundary.to_value(@boundary.heap.words(id)[at])
+  place = @boundary.place(record, :record)
+  at = try @boundary.heap.shapes.position_of_text(@boundary.heap.shape(place), name)
+  @boundary.to_value(@boundary.heap.words(place)[at])
 }
 
 // Frees what no waiting script and no handle can reach. The machine also does this by itself.
@@ -778,7 +778,7 @@ fn Machine.collect_if_needed(edit self) {
 
 // Counts the texts, lists, records and objects that haven't been freed, including the script's
 // literal texts.
-pub fn Machine.object_count(self) -> Int { @boundary.heap.object_count() }
+pub fn Machine.object_count(self) -> Int { @boundary.heap.node_count() }
 
 spec fn Machine.is_innermost(self, request: Request<Tag>) -> Bool {
   @waiting.last() is some(last) and last.scope == request.scope

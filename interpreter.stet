@@ -104,7 +104,7 @@ fn Thread.step_with_memory(edit self, code: Bytecode, edit heap: Heap, handles: 
     }
     :join(first) => {
       operands = @operands(first, 2, code, edit heap, handles)
-      @stack[base + first] = heap.join(text_id(operands[0]), text_id(operands[1]))
+      @stack[base + first] = heap.join(text_place(operands[0]), text_place(operands[1]))
     }
     :new_list(first, count) => {
       items = @operands(first, count, code, edit heap, handles)
@@ -115,7 +115,7 @@ fn Thread.step_with_memory(edit self, code: Bytecode, edit heap: Heap, handles: 
       fields = @operands(first, placement.positions.size, code, edit heap, handles)
       @stack[base + first] = heap.new_record(placement, fields)
     }
-    :push(list, from) => heap.push(list_id(@stack[base + list]), @stack[base + from])
+    :push(list, from) => heap.push(list_place(@stack[base + list]), @stack[base + from])
 
     // The inner loop only leaves these when the field is missing, since the problem owns its name.
     :get_field(_, _, name) | :set_field(_, name, _) => fail :no_field(heap.shapes.name(name))
@@ -125,7 +125,7 @@ fn Thread.step_with_memory(edit self, code: Bytecode, edit heap: Heap, handles: 
   @next += 1
 }
 
-// Returns the operands of an instruction that makes an object, and collects first if it's time to.
+// Returns the operands of an instruction that makes a node, and collects first if it's time to.
 // Nothing above them on the stack is live.
 inline fn Thread.operands(
   self,
@@ -195,7 +195,7 @@ inline fn Thread.make_room(edit self, stack_size: Int) fails Problem {
 // `run`.
 fn Thread.execute(edit self, code: Bytecode, edit heap: Heap) fails Problem {
   claim never allocates
-  claim every id: u32 { heap.keeps_text(old heap, id) }
+  claim every place: u32 { heap.keeps_text(old heap, place) }
   claim if succeeds and code.instructions.get(@next) is some(:count_step(_)) {
     has_come_due(@counter, old @counter)
   } else {
@@ -222,24 +222,24 @@ fn Thread.execute(edit self, code: Bytecode, edit heap: Heap) fails Problem {
         :divide(to, a, b) => stack[base + to] = arithmetic.divide(stack[base + a], stack[base + b])
         :remainder(to, a, b) =>
           stack[base + to] = arithmetic.remainder(stack[base + a], stack[base + b])
-        :size(to, list) => stack[base + to] = :int(heap.words(list_id(stack[base + list])).size)
+        :size(to, list) => stack[base + to] = :int(heap.words(list_place(stack[base + list])).size)
         :get_item(to, list, index) => {
-          items = heap.words(list_id(stack[base + list]))
+          items = heap.words(list_place(stack[base + list]))
           stack[base + to] = items[position(stack[base + index], items.size)]
         }
         :set_item(list, index, from) => {
-          edit items = heap.words(list_id(stack[base + list]))
+          edit items = heap.words(list_place(stack[base + list]))
           items[position(stack[base + index], items.size)] = stack[base + from]
         }
         :get_field(to, record, name) => {
-          id = record_id(stack[base + record])
-          field = heap.shapes.position(heap.shape(id), name) else break
-          stack[base + to] = heap.words(id)[field]
+          place = record_place(stack[base + record])
+          field = heap.shapes.position(heap.shape(place), name) else break
+          stack[base + to] = heap.words(place)[field]
         }
         :set_field(record, name, from) => {
-          id = record_id(stack[base + record])
-          field = heap.shapes.position(heap.shape(id), name) else break
-          heap.words(id)[field] = stack[base + from]
+          place = record_place(stack[base + record])
+          field = heap.shapes.position(heap.shape(place), name) else break
+          heap.words(place)[field] = stack[base + from]
         }
         :jump(target) => {
           at = target
@@ -309,19 +309,19 @@ inline fn callee(code: Bytecode, word: Word, count: u32) -> read Function {
   function
 }
 
-fn text_id(word: Word) -> u32 {
-  :text(id) = word else fail Problem.wrong_kind(word.kind(), :text)
-  id
+fn text_place(word: Word) -> u32 {
+  :text(place) = word else fail Problem.wrong_kind(word.kind(), :text)
+  place
 }
 
-inline fn list_id(word: Word) -> u32 {
-  :list(id) = word else fail Problem.wrong_kind(word.kind(), :list)
-  id
+inline fn list_place(word: Word) -> u32 {
+  :list(place) = word else fail Problem.wrong_kind(word.kind(), :list)
+  place
 }
 
-inline fn record_id(word: Word) -> u32 {
-  :record(id) = word else fail Problem.wrong_kind(word.kind(), :record)
-  id
+inline fn record_place(word: Word) -> u32 {
+  :record(place) = word else fail Problem.wrong_kind(word.kind(), :record)
+  place
 }
 
 inline fn position(index: Word, size: Size) -> Size {

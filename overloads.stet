@@ -121,16 +121,16 @@ fn takes_other(word: Word, wanted: Form, layouts: [Layout], heap: Heap) -> Bool 
 
   match (word, wanted) {
     (_, :plain(:any)) | (:function(_), :plain(:function)) | (:text(_), :plain(:text)) => {}
-    (:list(id), :list(item)) => {
+    (:list(place), :list(item)) => {
       form = item.form()
-      for each in heap.words(id) {
+      for each in heap.words(place) {
         if not takes(each, form, layouts, heap) { return false }
       }
     }
-    (:record(id), :record(number)) if heap.shape(id) == layouts[number].placement.shape => {
+    (:record(place), :record(number)) if heap.shape(place) == layouts[number].placement.shape => {
       layout = layouts[number]
       for i, field in layout.fields {
-        each = heap.words(id)[layout.placement.positions[i]]
+        each = heap.words(place)[layout.placement.positions[i]]
         if not takes(each, field.form, layouts, heap) { return false }
       }
     }
@@ -174,17 +174,17 @@ fn is_as_good_inside(word: Word, one: Form, other: Form, layouts: [Layout], heap
   claim if is_exact(word, one, layouts, heap) { result }
 
   match (word, one, other) {
-    (:list(id), :list(a), :list(b)) => {
+    (:list(place), :list(a), :list(b)) => {
       (form, rival) = (a.form(), b.form())
-      for each in heap.words(id) {
+      for each in heap.words(place) {
         if not is_as_good(each, form, rival, layouts, heap) { return false }
       }
     }
-    (:record(id), :record(a), :record(b)) => for i, field in layouts[a].fields {
+    (:record(place), :record(a), :record(b)) => for i, field in layouts[a].fields {
       invariant if is_exact(word, other, layouts, heap) {
         every done in 0..i {
           is_exact(
-            field_of(id, layouts[a], done, heap),
+            field_of(place, layouts[a], done, heap),
             layouts[a].fields[done].form,
             layouts,
             heap,
@@ -194,7 +194,7 @@ fn is_as_good_inside(word: Word, one: Form, other: Form, layouts: [Layout], heap
 
       position = layouts[a].placement.positions[i]
       j = layouts[b].placement.positions.find(position) else panic("they have the same names")
-      each = heap.words(id)[position]
+      each = heap.words(place)[position]
       if not is_as_good(each, field.form, layouts[b].fields[j].form, layouts, heap) { return false }
     }
     (:object(_), _, _) => {}

@@ -1,4 +1,4 @@
-// The host's objects. Each has an empty place in the heap, where it's marked as any other value is.
+// The host's objects. Each has an empty node in the heap, which is marked as any other is.
 // What it stands for is kept here, so that texts, lists and records are no larger for it.
 import ./handles { Handle, Handles }
 

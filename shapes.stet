@@ -25,8 +25,9 @@ internal fn Shapes.add_name(edit self, name: Str) -> FieldName {
   added
 }
 
-// The names have to be different.
-internal fn Shapes.place(edit self, names: [Text]) -> Placement {
+// Adds the shape that has these names, if it's new, and returns where each is stored. The names
+// have to be different.
+internal fn Shapes.add_shape(edit self, names: [Text]) -> Placement {
   written = names.map(name => @add_name(name))
   sorted = written.sorted()
   shape = @shape_numbers.get_or_insert(sorted, Shape(u32(@fields.size)))
@@ -61,7 +62,7 @@ internal fn first_repeat(names: [Text]) -> Text? {
   none
 }
 
-// Whether no two fields are stored in one place.
+// Whether no two fields are stored at one position.
 internal spec fn Placement.is_distinct(self) -> Bool {
   every i in 0..@positions.size {
     every j in 0..i { @positions[i] != @positions[j] }

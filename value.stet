@@ -2,7 +2,7 @@
 import ./handles { Handle }
 
 // A value as a script has it. A function is a position in the bytecode's list, and a text, a list,
-// a record or a host's object is one in the heap.
+// a record or an object is the place of its node in the heap.
 internal type Word =
   | nil
   | bool(Bool)
@@ -107,7 +107,7 @@ internal fn Word.kind(self) -> Kind {
   }
 }
 
-// Returns the position of the heap's object that a word refers to.
+// Returns the place of the node that a word refers to.
 internal inline fn Word.place(self) -> u32? {
-  if self is :text(id) | :list(id) | :record(id) | :object(id) { id } else { none }
+  if self is :text(place) | :list(place) | :record(place) | :object(place) { place } else { none }
 }

@@ -21,8 +21,8 @@ proof fn still_delivers(
   claim later.delivers(value, word, wanted, layouts, lower)
 
   match (value, word, wanted) {
-    (:list(handle), :list(id), :list(item)) => if earlier.handles.span_of(handle) is some(span) {
-      prove every i, each in earlier.heap.items(id) {
+    (:list(handle), :list(place), :list(item)) => if earlier.handles.span_of(handle) is some(span) {
+      prove every i, each in earlier.heap.items(place) {
         later.delivers_at(span.start + i, each, item.form(), layouts, lower)
       } by {
         still_delivers(
@@ -37,12 +37,12 @@ proof fn still_delivers(
         )
       }
     }
-    (:record(handle), :record(id), :record(number)) => if earlier.handles.span_of(handle)
+    (:record(handle), :record(place), :record(number)) => if earlier.handles.span_of(handle)
         is some(span) {
       prove every i, field in layouts[number].fields {
         later.delivers_at(
           span.start + i,
-          field_of(id, layouts[number], i, earlier.heap),
+          field_of(place, layouts[number], i, earlier.heap),
           field.form,
           layouts,
           lower,
@@ -52,7 +52,7 @@ proof fn still_delivers(
           earlier,
           later,
           earlier.handles.cell(span.start + i) else :nil,
-          field_of(id, layouts[number], i, earlier.heap),
+          field_of(place, layouts[number], i, earlier.heap),
           field.form,
           layouts,
           first,

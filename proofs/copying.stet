@@ -1,6 +1,6 @@
 part of copying
 
-// Making new objects doesn't disturb what's left to copy.
+// Making new nodes doesn't disturb what's left to copy.
 proof fn can_still_copy(word: Word, wanted: Form, layouts: [Layout], earlier: Heap, later: Heap) {
   require can_copy(word, wanted, layouts, earlier), later.spares_all(earlier)
   decreases (wanted.reach(), wanted.nesting())
@@ -10,24 +10,24 @@ proof fn can_still_copy(word: Word, wanted: Form, layouts: [Layout], earlier: He
   claim can_copy(word, wanted, layouts, later)
 
   match (word, wanted) {
-    (:list(id), :list(item)) => {
-      prove every each in earlier.items(id) { can_copy(each, item.form(), layouts, later) } by {
+    (:list(place), :list(item)) => {
+      prove every each in earlier.items(place) { can_copy(each, item.form(), layouts, later) } by {
         can_still_copy(each, item.form(), layouts, earlier, later)
       }
     }
-    (:record(id), :record(number)) => {
+    (:record(place), :record(number)) => {
       layout = layouts[number]
       prove every i, field in layout.fields {
-        can_copy(field_of(id, layout, i, later), field.form, layouts, later)
+        can_copy(field_of(place, layout, i, later), field.form, layouts, later)
       } by {
-        can_still_copy(field_of(id, layout, i, earlier), field.form, layouts, earlier, later)
+        can_still_copy(field_of(place, layout, i, earlier), field.form, layouts, earlier, later)
       }
     }
     else => {}
   }
 }
 
-// A copy that was made between `start` and `end` is one over any longer time in which objects are
+// A copy that was made between `start` and `end` is one over any longer time in which nodes are
 // only added.
 proof fn still_a_copy(
   made: Word,
@@ -49,20 +49,20 @@ proof fn still_a_copy(
   claim is_copy(made, word, wanted, layouts, later, earlier)
 
   match (made, word, wanted) {
-    (:list(new), :list(id), :list(item)) => {
-      prove every i, each in earlier.items(id) {
+    (:list(new), :list(place), :list(item)) => {
+      prove every i, each in earlier.items(place) {
         is_copy(later.items(new)[i], each, item.form(), layouts, later, earlier)
       } by {
         still_a_copy(end.items(new)[i], each, item.form(), layouts, earlier, start, end, later)
       }
     }
-    (:record(new), :record(id), :record(number)) => {
+    (:record(new), :record(place), :record(number)) => {
       layout = layouts[number]
       prove every i, field in layout.fields {
-        each = field_of(id, layout, i, earlier)
+        each = field_of(place, layout, i, earlier)
         is_copy(field_of(new, layout, i, later), each, field.form, layouts, later, earlier)
       } by {
-        (part, original) = (field_of(new, layout, i, end), field_of(id, layout, i, start))
+        (part, original) = (field_of(new, layout, i, end), field_of(place, layout, i, start))
         still_a_copy(part, original, field.form, layouts, earlier, start, end, later)
       }
     }
@@ -87,22 +87,22 @@ proof fn copy_can_be_shared(
   claim fits(made, wanted, layouts, heap) and has_declared_kinds(made, wanted, layouts, heap)
 
   match (made, word, wanted) {
-    (:list(new), :list(id), :list(item)) => {
+    (:list(new), :list(place), :list(item)) => {
       form = item.form()
       prove every i, each in heap.items(new) {
         fits(each, form, layouts, heap) and has_declared_kinds(each, form, layouts, heap)
       } by {
-        copy_can_be_shared(each, earlier.items(id)[i], form, layouts, heap, earlier)
+        copy_can_be_shared(each, earlier.items(place)[i], form, layouts, heap, earlier)
       }
     }
-    (:record(new), :record(id), :record(number)) => {
+    (:record(new), :record(place), :record(number)) => {
       layout = layouts[number]
       prove every i, field in layout.fields {
         each = field_of(new, layout, i, heap)
         fits(each, field.form, layouts, heap)
           and has_declared_kinds(each, field.form, layouts, heap)
       } by {
-        (part, original) = (field_of(new, layout, i, heap), field_of(id, layout, i, earlier))
+        (part, original) = (field_of(new, layout, i, heap), field_of(place, layout, i, earlier))
         copy_can_be_shared(part, original, field.form, layouts, heap, earlier)
       }
     }

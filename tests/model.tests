@@ -102,7 +102,7 @@ pub data Stopped { problem: Text }
 
 pub type Model {
   variables: List<Datum>,
-  objects: List<List<Datum>>,
+  nodes: List<List<Datum>>,
   check_in_interval: Int?,
   steps: Int = 0,
   pub reports: List<Text> = [],
@@ -112,7 +112,7 @@ pub type Model {
 pub fn Model.new(check_in_interval: Int?) -> Model {
   Model {
     variables: [:int(1), :list(0), :record(1)],
-    objects: [[:int(2), :int(3)], [:int(4), :int(5)]],
+    nodes: [[:int(2), :int(3)], [:int(4), :int(5)]],
     check_in_interval,
   }
 }
@@ -123,18 +123,18 @@ pub fn Model.run(edit self, actions: [Action]) fails Stopped {
       :set(variable, value) => @variables[Int(variable)] = @evaluate(value)
       :set_item(list, index, value) => {
         (target, position, new) = (@evaluate(list), @evaluate(index), @evaluate(value))
-        (id, at) = @locate(target, position)
-        @objects[id][at] = new
+        (place, at) = @locate(target, position)
+        @nodes[place][at] = new
       }
       :set_field(record, field, value) => {
         (target, new) = (@evaluate(record), @evaluate(value))
-        :record(id) = target else fail stop("wrong_kind")
-        @objects[id][Int(field)] = new
+        :record(place) = target else fail stop("wrong_kind")
+        @nodes[place][Int(field)] = new
       }
       :push(list, value) => {
         (target, new) = (@evaluate(list), @evaluate(value))
-        :list(id) = target else fail stop("wrong_kind")
-        @objects[id].push(new)
+        :list(place) = target else fail stop("wrong_kind")
+        @nodes[place].push(new)
       }
       :report(value) => {
         datum = @evaluate(value)
@@ -171,26 +171,26 @@ fn Model.evaluate(edit self, term: Term) -> Datum fails Stopped {
     :list(a, b) | :pair(a, b) | :pair_by_value(a, b) | :pair_by_host(a, b) => {
       items: List<Datum> = [@evaluate(a), @evaluate(b)]
       if term is not :list(_, _) { @take_step() }
-      @objects.push(items)
-      :list(@objects.size - 1)
+      @nodes.push(items)
+      :list(@nodes.size - 1)
     }
     :item(a, b) => {
       (list, index) = (@evaluate(a), @evaluate(b))
-      (id, at) = @locate(list, index)
-      @objects[id][at]
+      (place, at) = @locate(list, index)
+      @nodes[place][at]
     }
     :size(a) => {
-      :list(id) = @evaluate(a) else fail stop("wrong_kind")
-      :int(@objects[id].size)
+      :list(place) = @evaluate(a) else fail stop("wrong_kind")
+      :int(@nodes[place].size)
     }
     :record(y, x) => {
       (second, first) = (@evaluate(y), @evaluate(x))
-      @objects.push([first, second])
-      :record(@objects.size - 1)
+      @nodes.push([first, second])
+      :record(@nodes.size - 1)
     }
     :field(a, field) => {
-      :record(id) = @evaluate(a) else fail stop("wrong_kind")
-      @objects[id][Int(field)]
+      :record(place) = @evaluate(a) else fail stop("wrong_kind")
+      @nodes[place][Int(field)]
     }
   }
 }
@@ -201,9 +201,9 @@ fn Model.truth(edit self, term: Term) -> Bool fails Stopped {
 }
 
 fn Model.locate(self, list: Datum, index: Datum) -> (Int, Int) {
-  (:list(id), :int(at)) = (list, index) else fail stop("wrong_kind")
-  if at < 0 or at >= @objects[id].size { fail stop("no_item") }
-  (id, at)
+  (:list(place), :int(at)) = (list, index) else fail stop("wrong_kind")
+  if at < 0 or at >= @nodes[place].size { fail stop("no_item") }
+  (place, at)
 }
 
 fn apply(operator: Operator, a: Datum, b: Datum) -> Datum {
@@ -265,7 +265,7 @@ fn Model.show(self, datum: Datum, depth: Int) -> Text {
     :bool(truth) => "bool({truth})"
     :text(text) => "'{text}'"
     _ if depth == 0 => "..."
-    :list(id) => "[{@objects[id].map(item => @show(item, depth - 1)).join(" ")}]"
-    :record(id) => "({@objects[id].map(item => @show(item, depth - 1)).join(" ")})"
+    :list(place) => "[{@nodes[place].map(item => @show(item, depth - 1)).join(" ")}]"
+    :record(place) => "({@nodes[place].map(item => @show(item, depth - 1)).join(" ")})"
   }
 }
