@@ -25,7 +25,7 @@ internal inline fn Boundary.convert_arguments(
 ) -> Span fails Misfit {
   proved require are_ordered(layouts)
 
-  claim @extends(old self)
+  claim @only_adds_to(old self)
   claim succeeds == every i, word in words {
     i < parameters.size and fits(word, parameters[i].form, layouts, @heap)
   }
@@ -34,7 +34,7 @@ internal inline fn Boundary.convert_arguments(
 
   span = @handles.add_cells(words.size)
   for i, word in words {
-    invariant @extends(old self) and @handles.has_cells(span)
+    invariant @only_adds_to(old self) and @handles.has_cells(span)
 
     invariant every j in 0..i {
       @delivers_at(span.start + j, words[j], parameters[j].form, layouts, span.end)
@@ -58,7 +58,7 @@ internal inline fn Boundary.convert(edit self, word: Word, wanted: Form, layouts
   decreases (wanted.reach(), wanted.nesting(), 2)
 
   claim terminates
-  claim @extends(old self)
+  claim @only_adds_to(old self)
   claim succeeds == fits(word, wanted, layouts, @heap)
   claim if succeeds {
     @delivers(result, word, wanted, layouts, (old @handles).cell_count())
@@ -98,7 +98,7 @@ fn Boundary.convert_other(edit self, word: Word, wanted: Form, layouts: [Layout]
   proved require are_ordered(layouts) and not (wanted is :plain(type) and takes_scalar(type, word))
   decreases (wanted.reach(), wanted.nesting(), 1)
 
-  claim @extends(old self)
+  claim @only_adds_to(old self)
   claim succeeds == fits(word, wanted, layouts, @heap)
   claim if succeeds {
     @delivers(result, word, wanted, layouts, (old @handles).cell_count())
@@ -123,7 +123,7 @@ fn Boundary.convert_items(edit self, list: u32, wanted: Form, layouts: [Layout])
   proved require are_ordered(layouts)
   decreases (wanted.reach(), wanted.nesting(), 3)
 
-  claim @extends(old self)
+  claim @only_adds_to(old self)
   claim succeeds == every each in @heap.items(list) { fits(each, wanted, layouts, @heap) }
   claim if succeeds {
     @handles.has_cells(result)
@@ -137,7 +137,7 @@ fn Boundary.convert_items(edit self, list: u32, wanted: Form, layouts: [Layout])
   count = @heap.words(list).size
   span = @handles.add_cells(count)
   for i in 0..count {
-    invariant @extends(old self) and @handles.has_cells(span)
+    invariant @only_adds_to(old self) and @handles.has_cells(span)
     invariant every j in 0..i { fits(@heap.items(list)[j], wanted, layouts, @heap) }
     invariant every j in 0..i {
       @delivers_at(span.start + j, @heap.items(list)[j], wanted, layouts, span.end)
@@ -158,7 +158,7 @@ fn Boundary.convert_fields(edit self, record: u32, number: u32, layouts: [Layout
   proved require are_ordered(layouts)
   decreases (Int(number) + 1, 0, 0)
 
-  claim @extends(old self)
+  claim @only_adds_to(old self)
   claim succeeds == fits(:record(record), :record(number), layouts, @heap)
   claim if succeeds {
     @handles.has_cells(result)
@@ -179,7 +179,7 @@ fn Boundary.convert_fields(edit self, record: u32, number: u32, layouts: [Layout
   if @heap.shape(record) != layout.placement.shape { fail @wrong_shape(record, layout) }
   span = @handles.add_cells(layout.fields.size)
   for i, field in layout.fields {
-    invariant @extends(old self) and @handles.has_cells(span)
+    invariant @only_adds_to(old self) and @handles.has_cells(span)
     invariant every j in 0..i {
       fits(field_of(record, layout, j, @heap), layout.fields[j].form, layouts, @heap)
     }
@@ -433,8 +433,8 @@ internal spec fn stands_for(value: Value, word: Word, handles: Handles) -> Bool 
 }
 
 // Whether nothing has changed, but for new handles and cells in the innermost scope.
-internal spec fn Boundary.extends(self, earlier: Boundary) -> Bool {
-  @handles.extends(earlier.handles) and identical(@heap, earlier.heap)
+internal spec fn Boundary.only_adds_to(self, earlier: Boundary) -> Bool {
+  @handles.only_adds_to(earlier.handles) and identical(@heap, earlier.heap)
 }
 
 // Whether a host's value is a script's as a declared type, all the way down, with each number

@@ -23,7 +23,7 @@ internal fn Buffers.read(self, prefix: Prefix) -> Str {
 }
 
 internal fn Buffers.add(edit self, take text: Text) -> Prefix {
-  claim @extends(old self) and @bytes(result) == (old text).bytes
+  claim @preserves_all_prefixes(old self) and @bytes(result) == (old text).bytes
 
   prefix = Prefix { buffer: @in_use.add_any(), size: text.size }
   if prefix.buffer == @all.size { @all.push(Buffer {}) }
@@ -39,16 +39,16 @@ internal fn Buffers.can_append(self, start: Prefix) -> Bool {
 internal fn Buffers.append(edit self, start: Prefix, end: Str) -> Prefix {
   require @can_append(start)
 
-  claim @extends(old self)
+  claim @preserves_all_prefixes(old self)
   claim (old self).bytes(start) is some(bytes) and @bytes(result) == bytes + end.bytes
 
   @all[start.buffer].text.add(end)
   Prefix { ..start, size: start.size + end.size }
 }
 
-// Has the next `trim` spare a prefix.
+// Has the next `trim` preserve a prefix.
 internal fn Buffers.mark(edit self, prefix: Prefix) {
-  claim @extends(old self) and @is_marked(prefix)
+  claim @preserves_all_prefixes(old self) and @is_marked(prefix)
   claim every other: Prefix { not (old self).is_marked(other) or @is_marked(other) }
 
   edit buffer = @all[prefix.buffer]
@@ -58,7 +58,9 @@ internal fn Buffers.mark(edit self, prefix: Prefix) {
 // Cuts each buffer down to its longest marked prefix, so that a short text never keeps the bytes of
 // a long one. Returns how many bytes are left.
 internal fn Buffers.trim(edit self) -> Int {
-  claim every prefix: Prefix { not (old self).is_marked(prefix) or @keeps(old self, prefix) }
+  claim every prefix: Prefix {
+    not (old self).is_marked(prefix) or @preserves_prefix(old self, prefix)
+  }
 
   var live = 0
   for rank in reverse 0..@in_use.count {
@@ -69,7 +71,9 @@ internal fn Buffers.trim(edit self) -> Int {
       }
     }
 
-    invariant every prefix: Prefix { not (old self).is_marked(prefix) or @keeps(old self, prefix) }
+    invariant every prefix: Prefix {
+      not (old self).is_marked(prefix) or @preserves_prefix(old self, prefix)
+    }
 
     number = @in_use.at(rank)
     edit buffer = @all[number]
@@ -97,10 +101,10 @@ internal spec fn Buffers.is_marked(self, prefix: Prefix) -> Bool {
 }
 
 // Whether a prefix that could be read still reads the same.
-internal spec fn Buffers.keeps(self, earlier: Buffers, prefix: Prefix) -> Bool {
+internal spec fn Buffers.preserves_prefix(self, earlier: Buffers, prefix: Prefix) -> Bool {
   earlier.bytes(prefix) is none or @bytes(prefix) == earlier.bytes(prefix)
 }
 
-internal spec fn Buffers.extends(self, earlier: Buffers) -> Bool {
-  every prefix: Prefix { @keeps(earlier, prefix) }
+internal spec fn Buffers.preserves_all_prefixes(self, earlier: Buffers) -> Bool {
+  every prefix: Prefix { @preserves_prefix(earlier, prefix) }
 }

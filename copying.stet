@@ -18,7 +18,7 @@ internal fn copy_value(
 ) -> Value fails Misfit | Misuse {
   proved require are_ordered(layouts)
 
-  claim boundary.heap.spares_all(old boundary.heap)
+  claim boundary.heap.preserves_all_nodes(old boundary.heap)
 
   // What it returns is a copy, and passes the check that an answer gets.
   claim if (old boundary).to_word(given) returns word {
@@ -58,7 +58,7 @@ fn copy_word(word: Word, wanted: Form, layouts: [Layout], edit heap: Heap) -> Wo
   decreases (wanted.reach(), wanted.nesting())
 
   claim terminates
-  claim heap.spares_all(old heap)
+  claim heap.preserves_all_nodes(old heap)
   claim if can_copy(word, wanted, layouts, old heap) {
     if succeeds {
       is_copy(result, word, wanted, layouts, heap, old heap)
@@ -73,7 +73,7 @@ fn copy_word(word: Word, wanted: Form, layouts: [Layout], edit heap: Heap) -> Wo
       form = item.form()
       var items = List<Word>()
       for i in 0..heap.words(place).size {
-        invariant heap.spares_all(old heap) and items.size == i
+        invariant heap.preserves_all_nodes(old heap) and items.size == i
         invariant if can_copy(word, wanted, layouts, old heap) {
           every j in 0..i {
             is_copy(items[j], (old heap).items(place)[j], form, layouts, heap, old heap)
@@ -94,7 +94,7 @@ fn copy_word(word: Word, wanted: Form, layouts: [Layout], edit heap: Heap) -> Wo
       layout = layouts[number]
       var fields = List<Word>()
       for i, field in layout.fields {
-        invariant heap.spares_all(old heap) and fields.size == i
+        invariant heap.preserves_all_nodes(old heap) and fields.size == i
         invariant if can_copy(word, wanted, layouts, old heap) {
           every j in 0..i {
             is_copy(

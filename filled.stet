@@ -12,13 +12,15 @@ internal fn Filled.reserve(edit self, more: Size) { @listed.reserve(more) }
 // Call this as a slot is pushed, so that emptying it won't allocate.
 internal inline fn Filled.make_room(edit self, slot: Size) { @listed.make_room(slot) }
 
-internal inline fn Filled.refill(edit self, slot: u32) {
+// Notes that an emptied slot has been filled again.
+internal inline fn Filled.add(edit self, slot: u32) {
   proved require not @has(slot)
 
   @listed.add(slot)
 }
 
-internal inline fn Filled.empty(edit self, slot: u32) {
+// Notes that a slot has been emptied.
+internal inline fn Filled.remove(edit self, slot: u32) {
   proved require @has(slot)
 
   claim every each: u32 { @has(each) == (each != slot and (old self).has(each)) }

@@ -83,7 +83,7 @@ internal type Handles {
   claim every method {
     every handle: Handle {
       if (old self).gave_out(handle) {
-        @gave_out(handle) and (@get(handle) is none or @holds_same(old self, handle))
+        @gave_out(handle) and (@get(handle) is none or @preserves_value(old self, handle))
       }
     }
   }
@@ -113,7 +113,7 @@ internal fn Handles.hold(edit self, word: Word, parts: Span? = none) -> Handle {
 
   claim identical(@get(result), some(word)) and @gave_out(result)
   claim @span_of(result) == parts
-  claim every other: Handle { other == result or @holds_same(old self, other) }
+  claim every other: Handle { other == result or @preserves_value(old self, other) }
   claim every scope: Scope {
     if @is_open(scope) { @is_within(result, scope) }
   }
@@ -127,7 +127,7 @@ internal fn Handles.hold(edit self, word: Word, parts: Span? = none) -> Handle {
   } else {
     if not @can_reuse(index) { panic("a spare slot is an empty one in the innermost scope") }
     @spare = replace(edit @scoped[index], slot).next_spare
-    @scoped_in_use.refill(index)
+    @scoped_in_use.add(index)
   }
 
   Handle { generation: slot.generation, index, is_kept: false }
@@ -140,7 +140,7 @@ inline fn Handles.can_reuse(self, index: Int) -> Bool {
 // Holds a value until it's released, whatever scopes close.
 internal fn Handles.keep(edit self, word: Word) -> Handle {
   claim identical(@get(result), some(word)) and @gave_out(result)
-  claim every other: Handle { other == result or @holds_same(old self, other) }
+  claim every other: Handle { other == result or @preserves_value(old self, other) }
   claim every scope: Scope { not @is_within(result, scope) }
   claim @parts(result) is none
 
@@ -154,7 +154,7 @@ internal fn Handles.keep(edit self, word: Word) -> Handle {
 // Returns false if the handle had already expired.
 internal fn Handles.release(edit self, handle: Handle) -> Bool {
   claim result == ((old self).get(handle) is not none) and @get(handle) is none
-  claim every other: Handle { other == handle or @holds_same(old self, other) }
+  claim every other: Handle { other == handle or @preserves_value(old self, other) }
 
   if @get(handle) is none { return false }
   if handle.is_kept {
@@ -165,7 +165,7 @@ internal fn Handles.release(edit self, handle: Handle) -> Bool {
     edit spare = if depth < @scopes.size { @scopes[depth].outer_spare } else { @spare }
     @scoped[handle.index].word = none
     @scoped[handle.index].next_spare = replace(edit spare, handle.index)
-    @scoped_in_use.empty(handle.index)
+    @scoped_in_use.remove(handle.index)
   }
 
   true
@@ -173,7 +173,7 @@ internal fn Handles.release(edit self, handle: Handle) -> Bool {
 
 internal inline fn Handles.open(edit self) -> Scope {
   claim @is_open(result) and not (old self).is_open(result)
-  claim every handle: Handle { @holds_same(old self, handle) }
+  claim every handle: Handle { @preserves_value(old self, handle) }
   claim every handle: Handle {
     if @get(handle) is not none { not @is_within(handle, result) }
   }
@@ -206,7 +206,7 @@ internal inline fn Handles.close(edit self, scope: Scope) {
     if (old self).is_within(handle, scope) {
       @get(handle) is none
     } else {
-      @reads_same(old self, handle)
+      @preserves_value_and_parts(old self, handle)
     }
   }
 
@@ -271,18 +271,6 @@ internal spec fn Handles.gave_out(self, handle: Handle) -> Bool {
   handle.generation < @next_generation
 }
 
-internal spec fn Handles.holds_same(self, earlier: Handles, handle: Handle) -> Bool {
-  identical(@get(handle), earlier.get(handle)) and @span_of(handle) == earlier.span_of(handle)
-}
-
-// Whether a handle has the same value as it had, and the same parts too.
-internal spec fn Handles.reads_same(self, earlier: Handles, handle: Handle) -> Bool {
-  @holds_same(earlier, handle)
-    and if @span_of(handle) is some(span) {
-      every at in Int(span.start)..Int(span.end) { identical(@cell(at), earlier.cell(at)) }
-    }
-}
-
 // Where a handle's parts are. Only the slot that was made for it can say.
 internal spec fn Handles.span_of(self, handle: Handle) -> Span? {
   slot = try @scoped.get(handle.index)
@@ -310,8 +298,67 @@ internal spec fn Handles.has_cells(self, span: Span) -> Bool {
   span.start <= span.end <= @cells.size
 }
 
+internal spec fn Handles.cell_count(self) -> Int { @cells.size }
+
+// Whether a handle belongs to an open scope, or to one inside it.
+internal spec fn Handles.is_within(self, handle: Handle, scope: Scope) -> Bool {
+  not handle.is_kept
+    and scope.depth < @scopes.size
+    and handle.index >= @scopes[scope.depth].first_slot
+}
+
+// Whether a scope was opened in this table, and has since been closed.
+internal spec fn Handles.has_closed(self, scope: Scope) -> Bool {
+  scope.generation < @next_generation and not @is_open(scope)
+}
+
+// Whether a handle has the value that it had. Any parts are in the same cells, but this says
+// nothing of what's in those.
+internal spec fn Handles.preserves_value(self, earlier: Handles, handle: Handle) -> Bool {
+  identical(@get(handle), earlier.get(handle)) and @span_of(handle) == earlier.span_of(handle)
+}
+
+// Whether a handle has the value that it had, and the same parts too.
+internal spec fn Handles.preserves_value_and_parts(self, earlier: Handles, handle: Handle) -> Bool {
+  @preserves_value(earlier, handle)
+    and if @span_of(handle) is some(span) {
+      every at in Int(span.start)..Int(span.end) { identical(@cell(at), earlier.cell(at)) }
+    }
+}
+
+// Whether what had expired or closed still has, and every other handle that was given out either
+// reads as it did or has expired since.
+internal spec fn Handles.preserves_or_expires_handles(self, earlier: Handles) -> Bool {
+  (every scope: Scope { not earlier.has_closed(scope) or @has_closed(scope) })
+    and every handle: Handle {
+      if earlier.gave_out(handle) {
+        @gave_out(handle) and (@get(handle) is none or @preserves_value_and_parts(earlier, handle))
+      }
+    }
+}
+
+// Whether a scope has closed, and taken just its own handles with it.
+internal spec fn Handles.is_after_closing(self, earlier: Handles, scope: Scope) -> Bool {
+  @has_closed(scope) and every handle: Handle {
+    if earlier.get(handle) is not none {
+      if earlier.is_within(handle, scope) {
+        @get(handle) is none
+      } else {
+        @preserves_value_and_parts(earlier, handle)
+      }
+    }
+  }
+}
+
+// Whether no handle has expired or changed. It says nothing of those that had expired already.
+internal spec fn Handles.preserves_all_handles(self, earlier: Handles) -> Bool {
+  every handle: Handle {
+    earlier.get(handle) is none or @preserves_value_and_parts(earlier, handle)
+  }
+}
+
 // Whether the table is as it was, but for new handles and cells in its innermost scope.
-internal spec fn Handles.extends(self, earlier: Handles) -> Bool {
+internal spec fn Handles.only_adds_to(self, earlier: Handles) -> Bool {
   @scopes == earlier.scopes
     and identical(@kept, earlier.kept)
     and @next_generation >= earlier.next_generation
@@ -327,48 +374,7 @@ internal spec fn Handles.extends(self, earlier: Handles) -> Bool {
 
 // Whether the table has just the scopes, handles and cells that it had.
 internal spec fn Handles.is_as(self, earlier: Handles) -> Bool {
-  @extends(earlier) and identical(@scoped, earlier.scoped) and @cells.size == earlier.cells.size
-}
-
-internal spec fn Handles.cell_count(self) -> Int { @cells.size }
-
-// Whether a handle belongs to an open scope, or to one inside it.
-internal spec fn Handles.is_within(self, handle: Handle, scope: Scope) -> Bool {
-  not handle.is_kept
-    and scope.depth < @scopes.size
-    and handle.index >= @scopes[scope.depth].first_slot
-}
-
-// Whether a scope was opened in this table, and has since been closed.
-internal spec fn Handles.has_closed(self, scope: Scope) -> Bool {
-  scope.generation < @next_generation and not @is_open(scope)
-}
-
-// Whether what had expired or closed still has, and every other handle that was given out either
-// reads as it did or has expired since.
-internal spec fn Handles.follows(self, earlier: Handles) -> Bool {
-  (every scope: Scope { not earlier.has_closed(scope) or @has_closed(scope) })
-    and every handle: Handle {
-      if earlier.gave_out(handle) {
-        @gave_out(handle) and (@get(handle) is none or @reads_same(earlier, handle))
-      }
-    }
-}
-
-// Whether no handle has expired.
-internal spec fn Handles.still_holds(self, earlier: Handles) -> Bool {
-  every handle: Handle { earlier.get(handle) is none or @reads_same(earlier, handle) }
-}
-
-// Whether a scope has closed, and taken just its own handles with it.
-internal spec fn Handles.is_after_closing(self, earlier: Handles, scope: Scope) -> Bool {
-  @has_closed(scope) and every handle: Handle {
-    if earlier.get(handle) is not none {
-      if earlier.is_within(handle, scope) {
-        @get(handle) is none
-      } else {
-        @reads_same(earlier, handle)
-      }
-    }
-  }
+  @only_adds_to(earlier)
+    and identical(@scoped, earlier.scoped)
+    and @cells.size == earlier.cells.size
 }

@@ -60,7 +60,7 @@ internal type Heap {
 internal fn Heap.new(take shapes: Shapes) -> Heap { Heap { shapes } }
 
 internal fn Heap.new_text(edit self, text: Str) -> Word {
-  claim @is_new(old self, result) and @spares_all(old self)
+  claim @is_new(old self, result) and @preserves_all_nodes(old self)
   claim result is :text(place) and @bytes(place) == text.bytes
 
   place = @new_node(text.size / word_bytes)
@@ -70,7 +70,7 @@ internal fn Heap.new_text(edit self, text: Str) -> Word {
 
 // Copies `first` unless it's at the end of a buffer, as the latest version of a growing text is.
 internal fn Heap.join(edit self, first: u32, second: u32) -> Word {
-  claim @is_new(old self, result) and @spares_all(old self)
+  claim @is_new(old self, result) and @preserves_all_nodes(old self)
   claim if (old self).is_in_use(first) and (old self).is_in_use(second) {
     (old self).bytes(first) is some(start)
       and (old self).bytes(second) is some(end)
@@ -110,7 +110,7 @@ inline fn Content.emptied(edit self) -> edit Text {
 }
 
 internal fn Heap.new_list(edit self, items: [Word]) -> Word {
-  claim @is_new(old self, result) and @spares_all(old self)
+  claim @is_new(old self, result) and @preserves_all_nodes(old self)
   claim result is :list(place) and identical(@items(place), items)
 
   place = @new_node(items.size)
@@ -119,7 +119,7 @@ internal fn Heap.new_list(edit self, items: [Word]) -> Word {
 }
 
 internal fn Heap.new_record(edit self, placement: Placement, fields: [Word]) -> Word {
-  claim @is_new(old self, result) and @spares_all(old self)
+  claim @is_new(old self, result) and @preserves_all_nodes(old self)
   claim result is :record(place)
     and @shape_of(place) == placement.shape
     and if placement.is_distinct() {
@@ -139,7 +139,7 @@ internal fn Heap.new_record(edit self, placement: Placement, fields: [Word]) -> 
 internal fn Heap.new_object(edit self, identity: Identity) -> Word {
   proved require @registry.place_of(identity) is none
 
-  claim @is_new(old self, result) and @spares_all(old self)
+  claim @is_new(old self, result) and @preserves_all_nodes(old self)
 
   place = @new_node(0)
   @registry.add(place, identity)
@@ -183,17 +183,17 @@ internal fn Heap.needs_collecting(self) -> Bool { @budget <= 0 or @is_stressed }
 
 // Frees every node that can't be reached from a register, a constant or a handle.
 internal fn Heap.collect(edit self, registers: [Word], constants: [Word], handles: Handles) {
-  claim every word in registers { @spares(old self, word) }
-  claim every word in constants { @spares(old self, word) }
+  claim every word in registers { @preserves_node(old self, word) }
+  claim every word in constants { @preserves_node(old self, word) }
   claim every handle: Handle {
-    if handles.get(handle) is some(word) { @spares(old self, word) }
+    if handles.get(handle) is some(word) { @preserves_node(old self, word) }
   }
 
   // What survives has all that it refers to, so the same goes for whatever can be reached from
   // those.
   claim every place: u32 {
     if @is_in_use(place) {
-      every word in (old self).items(place) { @spares(old self, word) }
+      every word in (old self).items(place) { @preserves_node(old self, word) }
     }
   }
 
@@ -293,7 +293,8 @@ fn sweep(edit nodes: [Node], edit in_use: Places, edit buffers: Buffers) -> Int 
   proved require are_in_use_except(nodes, in_use, [])
 
   claim is_swept(nodes, in_use, old nodes, kept: in_use.count, done: nodes.size)
-  claim buffers.extends(old buffers) and marks_prefixes(nodes, in_use, buffers, in_use.count)
+  claim buffers.preserves_all_prefixes(old buffers)
+    and marks_prefixes(nodes, in_use, buffers, in_use.count)
 
   var live = 0, kept = 0
   for rank in 0..in_use.count {
@@ -340,21 +341,23 @@ internal spec fn Heap.shape_of(self, place: u32) -> Shape? {
 internal spec fn Heap.is_in_use(self, place: u32) -> Bool { @in_use.has(place) }
 
 // Whether the node that a word refers to, if any, is in use and has what it had.
-internal spec fn Heap.spares(self, earlier: Heap, word: Word) -> Bool {
+internal spec fn Heap.preserves_node(self, earlier: Heap, word: Word) -> Bool {
   if word is :text(place) | :list(place) | :record(place) | :object(place) {
     @is_in_use(place)
       and place < earlier.nodes.size
       and identical(@nodes[place], earlier.nodes[place])
       and @registry.get(place) == earlier.registry.get(place)
-      and if @nodes[place].text is :shared(prefix) { @buffers.keeps(earlier.buffers, prefix) }
+      and if @nodes[place].text is :shared(prefix) {
+        @buffers.preserves_prefix(earlier.buffers, prefix)
+      }
   } else {
     true
   }
 }
 
 // Whether each node that was in use still is, and has what it had.
-internal spec fn Heap.spares_all(self, earlier: Heap) -> Bool {
-  @buffers.extends(earlier.buffers) and every place: u32 {
+internal spec fn Heap.preserves_all_nodes(self, earlier: Heap) -> Bool {
+  @buffers.preserves_all_prefixes(earlier.buffers) and every place: u32 {
     if earlier.is_in_use(place) {
       @is_in_use(place)
         and identical(@nodes[place], earlier.nodes[place])
@@ -363,21 +366,22 @@ internal spec fn Heap.spares_all(self, earlier: Heap) -> Bool {
   }
 }
 
-// Whether each text that has a handle reads as it did.
-internal spec fn Heap.keeps_texts(self, earlier: Heap, handles: Handles) -> Bool {
-  every handle: Handle {
-    if handles.get(handle) is some(:text(place)) { @keeps_text(earlier, place) }
-  }
+internal spec fn Heap.is_new(self, earlier: Heap, word: Word) -> Bool {
+  word is :text(place) | :list(place) | :record(place) | :object(place)
+    and @is_in_use(place)
+    and not earlier.is_in_use(place)
 }
 
-internal spec fn Heap.keeps_text(self, earlier: Heap, place: u32) -> Bool {
+// Whether a text that was in use still is, and reads as it did, however it's now stored.
+internal spec fn Heap.preserves_text(self, earlier: Heap, place: u32) -> Bool {
   if earlier.is_in_use(place) and earlier.bytes(place) is not none {
     @is_in_use(place) and @bytes(place) == earlier.bytes(place)
   }
 }
 
-internal spec fn Heap.is_new(self, earlier: Heap, word: Word) -> Bool {
-  word is :text(place) | :list(place) | :record(place) | :object(place)
-    and @is_in_use(place)
-    and not earlier.is_in_use(place)
+// Whether each text that has a handle reads as it did.
+internal spec fn Heap.preserves_held_texts(self, earlier: Heap, handles: Handles) -> Bool {
+  every handle: Handle {
+    if handles.get(handle) is some(:text(place)) { @preserves_text(earlier, place) }
+  }
 }

@@ -99,11 +99,13 @@ pub unique type Machine<Tag: Plain> {
 
   // No call brings back a handle, a scope or a request that has ended, or points a handle
   // elsewhere.
-  claim every pub method { @boundary.handles.follows(old @boundary.handles) }
+  claim every pub method {
+    @boundary.handles.preserves_or_expires_handles(old @boundary.handles)
+  }
 
   // Only these calls end a handle, and each of them claims which.
   claim every pub method except [answer, reject, close_scope, close_scope_except, release] {
-    @boundary.handles.still_holds(old @boundary.handles)
+    @boundary.handles.preserves_all_handles(old @boundary.handles)
   }
 
   // Only `revoke` changes a held object's class or id, so nothing else brings one back either.
@@ -120,7 +122,7 @@ pub unique type Machine<Tag: Plain> {
   claim every pub method {
     every handle: Handle {
       if (old self).value_of(handle) is some(:text(place)) and @value_of(handle) is not none {
-        @boundary.heap.keeps_text(old @boundary.heap, place)
+        @boundary.heap.preserves_text(old @boundary.heap, place)
       }
     }
   }
@@ -386,11 +388,14 @@ inline fn Machine.advance(edit self) -> Step<Tag> {
   proved require @waiting.size < @max_host_depth
 
   claim @waits_after(old @waiting, result)
-  claim @boundary.handles.follows(old @boundary.handles)
-  claim @boundary.handles.still_holds(old @boundary.handles)
+  claim @boundary.handles.preserves_or_expires_handles(old @boundary.handles)
+  claim @boundary.handles.preserves_all_handles(old @boundary.handles)
   claim if result is :failed(_) { @is_as(old self) }
-  claim @boundary.heap.registry.follows(old @boundary.heap.registry, old @boundary.handles)
-  claim @boundary.heap.keeps_texts(old @boundary.heap, old @boundary.handles)
+  claim @boundary.heap.registry.preserves_reports_and_held_objects(
+    old @boundary.heap.registry,
+    old @boundary.handles,
+  )
+  claim @boundary.heap.preserves_held_texts(old @boundary.heap, old @boundary.handles)
   claim @checks_in_if_due(old self, result)
 
   stop = @thread.run(@code, edit @boundary.heap, @boundary.handles) catch fault {
@@ -425,8 +430,8 @@ inline fn Machine.open_request(edit self, family_number: u32, caller: Frame) -> 
   proved require @waiting.size < @max_host_depth
 
   claim if succeeds { @waits_after(old @waiting, :request(result)) } else { @is_as(old self) }
-  claim @boundary.handles.follows(old @boundary.handles)
-  claim @boundary.handles.still_holds(old @boundary.handles)
+  claim @boundary.handles.preserves_or_expires_handles(old @boundary.handles)
+  claim @boundary.handles.preserves_all_handles(old @boundary.handles)
 
   // A script's call becomes a request just when an overload is the best for it, even if there's
   // only one. The request is for that overload, and has the script's own arguments.
@@ -526,7 +531,7 @@ pub fn Machine.keep(edit self, handle: Handle) -> Handle fails Misuse {
 pub fn Machine.release(edit self, handle: Handle) fails Misuse {
   claim succeeds == ((old self).value_of(handle) is not none) and @value_of(handle) is none
   claim every other: Handle {
-    other == handle or @boundary.handles.reads_same(old @boundary.handles, other)
+    other == handle or @boundary.handles.preserves_value_and_parts(old @boundary.handles, other)
   }
 
   if not @boundary.handles.release(handle) { fail :expired_handle }
@@ -722,7 +727,7 @@ pub fn Machine.copy_as(edit self, given: Value, wanted: Type) -> Value
     if (old self).value_of(handle) is some(word)
         and word.place() is some(place)
         and (old @boundary.heap).is_in_use(place) {
-      @boundary.heap.spares(old @boundary.heap, word)
+      @boundary.heap.preserves_node(old @boundary.heap, word)
     }
   }
 
@@ -766,7 +771,7 @@ pub fn Machine.field(edit self, record: Handle, name: Str) -> Value? fails Misus
 // Frees what no waiting script and no handle can reach. The machine also does this by itself.
 pub fn Machine.collect(edit self) {
   claim every handle: Handle {
-    if @value_of(handle) is some(word) { @boundary.heap.spares(old @boundary.heap, word) }
+    if @value_of(handle) is some(word) { @boundary.heap.preserves_node(old @boundary.heap, word) }
   }
 
   @boundary.heap.collect(@thread.waiting_registers(), @code.constants, @boundary.handles)

@@ -61,7 +61,8 @@ internal inline fn Thread.enter(edit self, code: Bytecode, number: u32) fails Fa
 // Runs the host's innermost call until it ends or asks. If it fails, that call has been unwound.
 internal inline fn Thread.run(edit self, code: Bytecode, edit heap: Heap, handles: Handles) -> Stop
     fails Fault {
-  claim heap.registry.follows(old heap.registry, handles) and heap.keeps_texts(old heap, handles)
+  claim heap.registry.preserves_reports_and_held_objects(old heap.registry, handles)
+    and heap.preserves_held_texts(old heap, handles)
   claim if succeeds and result is :checks_in(_) {
     has_come_due(@counter, old @counter)
   } else {
@@ -94,7 +95,8 @@ inline fn Thread.suspend(edit self, first: Register) -> Frame {
 // again.
 fn Thread.step_with_memory(edit self, code: Bytecode, edit heap: Heap, handles: Handles)
     fails Problem {
-  claim heap.registry.follows(old heap.registry, handles) and heap.keeps_texts(old heap, handles)
+  claim heap.registry.preserves_reports_and_held_objects(old heap.registry, handles)
+    and heap.preserves_held_texts(old heap, handles)
 
   base = Int(@base)
   match code.instructions[@next] {
@@ -195,7 +197,7 @@ inline fn Thread.make_room(edit self, stack_size: Int) fails Problem {
 // `run`.
 fn Thread.execute(edit self, code: Bytecode, edit heap: Heap) fails Problem {
   claim never allocates
-  claim every place: u32 { heap.keeps_text(old heap, place) }
+  claim every place: u32 { heap.preserves_text(old heap, place) }
   claim if succeeds and code.instructions.get(@next) is some(:count_step(_)) {
     has_come_due(@counter, old @counter)
   } else {

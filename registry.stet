@@ -80,7 +80,11 @@ internal spec fn Registry.owes_same(self, earlier: Registry, except: Identity?) 
 }
 
 // Whether the same reports are owed, and each object that has a handle is as it was.
-internal spec fn Registry.follows(self, earlier: Registry, handles: Handles) -> Bool {
+internal spec fn Registry.preserves_reports_and_held_objects(
+  self,
+  earlier: Registry,
+  handles: Handles,
+) -> Bool {
   @owes_same(earlier, except: none) and every handle: Handle {
     if handles.get(handle) is some(:object(place)) { @get(place) == earlier.get(place) }
   }

@@ -12,7 +12,7 @@ proof fn still_delivers(
   lower: Int,
 ) {
   require earlier.delivers(value, word, wanted, layouts, first), lower <= first
-  require later.keeps(earlier, first)
+  require later.preserves_deliveries(earlier, first)
   decreases (wanted.reach(), wanted.nesting())
 
   about earlier.delivers(value, word, wanted, layouts, first),
@@ -64,10 +64,10 @@ proof fn still_delivers(
   }
 }
 
-spec fn Boundary.keeps(self, earlier: Boundary, first: Int) -> Bool {
+spec fn Boundary.preserves_deliveries(self, earlier: Boundary, first: Int) -> Bool {
   identical(@heap, earlier.heap)
     and (every handle: Handle {
-      earlier.handles.get(handle) is none or @handles.holds_same(earlier.handles, handle)
+      earlier.handles.get(handle) is none or @handles.preserves_value(earlier.handles, handle)
     })
     and every at in first..earlier.handles.cell_count() {
       identical(@handles.cell(at), earlier.handles.cell(at))

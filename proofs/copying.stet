@@ -2,10 +2,10 @@ part of copying
 
 // Making new nodes doesn't disturb what's left to copy.
 proof fn can_still_copy(word: Word, wanted: Form, layouts: [Layout], earlier: Heap, later: Heap) {
-  require can_copy(word, wanted, layouts, earlier), later.spares_all(earlier)
+  require can_copy(word, wanted, layouts, earlier), later.preserves_all_nodes(earlier)
   decreases (wanted.reach(), wanted.nesting())
 
-  about is_intact(word, wanted, layouts, earlier), later.spares_all(earlier)
+  about is_intact(word, wanted, layouts, earlier), later.preserves_all_nodes(earlier)
 
   claim can_copy(word, wanted, layouts, later)
 
@@ -40,7 +40,7 @@ proof fn still_a_copy(
   later: Heap,
 ) {
   require is_copy(made, word, wanted, layouts, end, start), can_copy(word, wanted, layouts, earlier)
-  require start.spares_all(earlier), later.spares_all(end)
+  require start.preserves_all_nodes(earlier), later.preserves_all_nodes(end)
   decreases (wanted.reach(), wanted.nesting())
 
   about is_copy(made, word, wanted, layouts, end, start),
@@ -81,7 +81,7 @@ proof fn copy_can_be_shared(
 ) {
   require is_copy(made, word, wanted, layouts, heap, earlier),
     can_copy(word, wanted, layouts, earlier)
-  require heap.spares_all(earlier)
+  require heap.preserves_all_nodes(earlier)
   decreases (wanted.reach(), wanted.nesting())
 
   claim fits(made, wanted, layouts, heap) and has_declared_kinds(made, wanted, layouts, heap)
