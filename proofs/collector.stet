@@ -1,3 +1,4 @@
+// The terms of the collector's claims.
 part of heap
 
 spec fn is_marked(nodes: [Node], word: Word) -> Bool {
