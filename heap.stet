@@ -17,7 +17,7 @@ const node_cost = 8
 type Node {
   words: List<Word> = [],
   shape: Shape = 0,
-  text: Content = :own(""),
+  text: StoredText = :own(""),
   is_marked: Bool = false,
 }
 

@@ -33,13 +33,16 @@ internal fn Heap.collect(edit self, registers: [Word], constants: [Word], handle
   mark_all(edit @nodes, edit @unscanned, registers)
   mark_all(edit @nodes, edit @unscanned, constants)
   mark_held(edit @nodes, edit @unscanned, handles)
-  mark_reachable(edit @nodes, edit @unscanned, edit @in_use)
-  free_unmarked(edit @registry, @nodes)
+  live_cost = mark_reachable(edit @nodes, edit @unscanned, edit @in_use, edit @buffers)
+
+  free_unmarked_objects(edit @registry, @nodes)
+  sweep(edit @nodes, edit @in_use)
+  shared_bytes = @buffers.trim()
 
   // The budget is as large as the work that was just done on what's live, so collecting takes a
   // constant time for each word that's allocated.
-  live = sweep(edit @nodes, edit @in_use, edit @buffers) + @buffers.trim() / word_bytes
-  @budget = max(least_budget, registers.size + constants.size + handles.live_count() + live)
+  root_count = registers.size + constants.size + handles.live_count()
+  @budget = max(least_budget, root_count + live_cost + shared_bytes / word_bytes)
 }
 
 fn mark_all(edit nodes: [Node], edit unscanned: List<u32>, words: [Word]) {
@@ -66,22 +69,36 @@ fn mark_held(edit nodes: [Node], edit unscanned: List<u32>, handles: Handles) {
   }
 }
 
-fn mark_reachable(edit nodes: [Node], edit unscanned: List<u32>, edit in_use: Places) {
+// Scans each marked node once, and marks the nodes and the prefix that it refers to. Returns the
+// cost of all that it scanned.
+fn mark_reachable(
+  edit nodes: [Node],
+  edit unscanned: List<u32>,
+  edit in_use: Places,
+  edit buffers: Buffers,
+) -> Int {
   proved require are_scanned_except(nodes, unscanned)
   proved require are_in_use_except(nodes, in_use, unscanned)
+  proved require are_prefixes_marked_except(nodes, buffers, unscanned)
 
-  claim adds_only_marks(nodes, old nodes)
+  claim adds_only_marks(nodes, old nodes) and buffers.preserves_all_prefixes(old buffers)
   claim unscanned.is_empty() and are_scanned_except(nodes, [])
   claim are_in_use_except(nodes, in_use, [])
+  claim are_prefixes_marked_except(nodes, buffers, [])
 
+  var cost = 0
   loop {
     invariant adds_only_marks(nodes, old nodes) and are_scanned_except(nodes, unscanned)
     invariant are_in_use_except(nodes, in_use, unscanned)
+    invariant are_prefixes_marked_except(nodes, buffers, unscanned)
+    invariant buffers.preserves_all_prefixes(old buffers)
 
     place = unscanned.pop() else break
 
     // A stale word puts a freed node back in use, or the sweep would miss its mark.
     if not in_use.has(place) { in_use.add(place) }
+    cost += node_cost + nodes[place].size_in_words()
+    if nodes[place].text is :shared(prefix) { buffers.mark(prefix) }
     spec (nodes_before, unscanned_before) = (nodes, unscanned)
     for at in 0..nodes[place].words.size {
       invariant queues_new_marks(nodes, unscanned, nodes_before, unscanned_before)
@@ -90,6 +107,8 @@ fn mark_reachable(edit nodes: [Node], edit unscanned: List<u32>, edit in_use: Pl
       mark(edit nodes, edit unscanned, nodes[place].words[at])
     }
   }
+
+  cost
 }
 
 inline fn mark(edit nodes: [Node], edit unscanned: List<u32>, word: Word) {
@@ -101,7 +120,7 @@ inline fn mark(edit nodes: [Node], edit unscanned: List<u32>, word: Word) {
   unscanned.push(place)
 }
 
-fn free_unmarked(edit registry: Registry, nodes: [Node]) {
+fn free_unmarked_objects(edit registry: Registry, nodes: [Node]) {
   claim registry.owes_same(old registry, except: none)
   claim every place: u32 {
     registry.get(place)
@@ -119,15 +138,13 @@ fn free_unmarked(edit registry: Registry, nodes: [Node]) {
   }
 }
 
-// Marks the prefixes that live texts have. Returns the cost of what's live, apart from those.
-fn sweep(edit nodes: [Node], edit in_use: Places, edit buffers: Buffers) -> Int {
+// Frees the nodes that have no mark, and takes the marks off the rest.
+fn sweep(edit nodes: [Node], edit in_use: Places) {
   proved require are_in_use_except(nodes, in_use, [])
 
   claim is_swept(nodes, in_use, old nodes, kept: in_use.count, done: nodes.size)
-  claim buffers.preserves_all_prefixes(old buffers)
-    and marks_prefixes(nodes, in_use, buffers, in_use.count)
 
-  var live = 0, kept = 0
+  var kept = 0
   for rank in 0..in_use.count {
     invariant in_use.count == old in_use.count and 0 <= kept <= rank
     invariant is_swept(nodes, in_use, old nodes, kept, done: rank)
@@ -135,20 +152,18 @@ fn sweep(edit nodes: [Node], edit in_use: Places, edit buffers: Buffers) -> Int 
 
     place = in_use.at(rank)
     edit node = nodes[place]
-    cost = node.words.size + if node.text is :own(text) { text.size / word_bytes } else { 0 }
     if node.is_marked {
       node.is_marked = false
-      if node.text is :shared(prefix) { buffers.mark(prefix) }
-      live += node_cost + cost
       in_use.move(place, kept)
       kept += 1
     } else {
-      if cost > largest_reused { node = Node {} }
+      if node.size_in_words() > largest_reused { node = Node {} }
       node.words.clear()
-      _ = node.text.emptied()
+      node.text.clear()
     }
   }
 
   in_use.truncate(kept)
-  live
 }
+
+inline fn Node.size_in_words(self) -> Int { @words.size + @text.own_size() / word_bytes }

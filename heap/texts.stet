@@ -4,14 +4,15 @@ part of heap
 // Copying a text of up to this many bytes is cheaper than sharing a buffer.
 const longest_copied = 256
 
-type Content = own(Text) | shared(Prefix)
+// A long text that a join has made is a prefix of a shared buffer. Any other has its own bytes.
+type StoredText = own(Text) | shared(Prefix)
 
 internal fn Heap.new_text(edit self, text: Str) -> Word {
   claim @is_new(old self, result) and @preserves_all_nodes(old self)
   claim result is :text(place) and @bytes(place) == text.bytes
 
   place = @new_node(text.size / word_bytes)
-  @nodes[place].text.emptied().add(text)
+  @nodes[place].text.set(text)
   :text(place)
 }
 
@@ -35,7 +36,10 @@ internal fn Heap.join(edit self, first: u32, second: u32) -> Word {
 
   size = @text(first).size + @text(second).size
   place = @new_node(size / word_bytes)
-  var joined = replace(edit @nodes[place].text.emptied(), "")
+
+  // The text is built outside its node, since the heap can't be read while a node is being edited.
+  // It still uses the memory that the node kept when it was last freed.
+  var joined = @nodes[place].text.take_memory()
   joined.reserve(size)
   joined.add(@text(first))
   joined.add(@text(second))
@@ -57,12 +61,29 @@ internal fn Heap.text(self, place: u32) -> Str {
   }
 }
 
+// Overwrites it with a text of its own, in any memory that it has.
+inline fn StoredText.set(edit self, text: Str) {
+  @clear()
+  :own(own) = edit self else panic("a text that's been cleared is its own")
+  own.add(text)
+}
+
 // Makes it an empty text of its own, which keeps any memory that it had.
-inline fn Content.emptied(edit self) -> edit Text {
+inline fn StoredText.clear(edit self) {
   if self is :shared(_) { self = :own("") }
-  :own(text) = edit self else panic("it has just been made so")
-  text.clear()
-  text
+  if edit self is :own(own) { own.clear() }
+}
+
+// Gives up any memory that it has, as an empty text.
+inline fn StoredText.take_memory(edit self) -> Text {
+  :own(own) = edit self else return ""
+  own.clear()
+  replace(edit own, "")
+}
+
+// A shared text's bytes count as its buffer's.
+inline fn StoredText.own_size(self) -> Size {
+  if self is :own(own) { own.size } else { 0 }
 }
 
 // This is `text` for claims, which need an answer for every place.

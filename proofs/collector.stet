@@ -46,6 +46,15 @@ spec fn are_in_use_except(nodes: [Node], in_use: Places, queue: [u32]) -> Bool {
   }
 }
 
+// Whether each marked node's prefix is marked too, unless the node is waiting to be scanned.
+spec fn are_prefixes_marked_except(nodes: [Node], buffers: Buffers, queue: [u32]) -> Bool {
+  every place: u32 {
+    if place < nodes.size and nodes[place].is_marked and nodes[place].text is :shared(prefix) {
+      buffers.is_marked(prefix) or queue.has(place)
+    }
+  }
+}
+
 // Whether the nodes whose ranks are below `kept` have lost only their marks, the others below
 // `done` had none, and the rest are as they were.
 spec fn is_swept(nodes: [Node], in_use: Places, earlier: [Node], kept: Int, done: Int) -> Bool {
@@ -59,17 +68,6 @@ spec fn is_swept(nodes: [Node], in_use: Places, earlier: [Node], kept: Int, done
       } else {
         identical(nodes[place], earlier[place])
       }
-    }
-  }
-}
-
-// Whether each node whose rank is below `kept` has had its prefix marked.
-spec fn marks_prefixes(nodes: [Node], in_use: Places, buffers: Buffers, kept: Int) -> Bool {
-  every place: u32 {
-    if place < nodes.size
-        and in_use.rank_of(place) < kept
-        and nodes[place].text is :shared(prefix) {
-      buffers.is_marked(prefix)
     }
   }
 }
