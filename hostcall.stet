@@ -3,8 +3,13 @@
 // The machine never calls the host. When a script needs it, the machine returns a request whose
 // arguments are already checked and converted. The host may call other script functions, and then
 // answers.
+//
+// This file has all of the machine's public calls. Those of a Host are in host.stet, and those of a
+// Script are in script.stet.
 
 pub module
+
+part hostcall/check_ins, hostcall/requests, proofs/hostcall
 
 import ./boundary { Boundary, stands_for }
 import ./bytecode { Bytecode }
@@ -65,9 +70,6 @@ pub data CheckIns<Tag: Plain> { tag: Tag, interval: Int }
 
 // A report that an object was freed without having been revoked.
 pub data Dropped { class: Text, id: u64 }
-
-// A request that hasn't been answered, and where its script carries on.
-type Waiting { scope: Scope, signature: u32, args: Span, caller: Frame }
 
 pub unique type Machine<Tag: Plain> {
   code: Bytecode,
@@ -247,34 +249,6 @@ pub fn Machine.function(edit self, name: Str) -> Handle fails Misuse {
   @boundary.handles.hold(:function(@function_number(name)))
 }
 
-fn Machine.function_number(self, name: Str) -> u32 fails Misuse {
-  @code.function_numbers.get(name) else fail :unknown_function(name)
-}
-
-inline fn Machine.start(edit self, function: u32, args: [Value]) -> Step<Tag>
-    fails Misfit | Misuse {
-  // The script gets the values that the host gave.
-  claim before Thread.enter(thread, _, _) {
-    every i, arg in args {
-      thread.argument(i) is some(word) and stands_for(arg, word, old @boundary.handles)
-    }
-  }
-
-  parameters = @code.functions[function].parameters
-  if args.size != parameters.size { fail Misuse.wrong_argument_count(parameters.size, args.size) }
-  edit registers = @thread.arguments(args.size)
-  for i, arg in args {
-    registers[i] = @boundary.to_word(arg) catch Misfit(misfit) { fail misfit.inside(parameters[i]) }
-  }
-
-  if @waiting.size >= @max_host_depth {
-    return :failed(Fault { problem: :host_too_deep, function: @code.functions[function].name })
-  }
-
-  @thread.enter(@code, function) catch fault { return :failed(fault) }
-  @advance()
-}
-
 // Returns the innermost waiting request, so that a host that has lost it can still end it.
 pub fn Machine.innermost_request(self) -> Request<Tag>? {
   claim never allocates
@@ -370,124 +344,6 @@ pub fn Machine.reject(edit self, request: Request<Tag>, why: Str) -> Step<Tag> f
   if waiting.signature == @check_in_signature { @thread.note_rejected_check_in() }
   name = @declarations.signatures[waiting.signature].name
   :failed(@thread.abandon_request(@code, waiting.caller, :rejected(name, why)))
-}
-
-inline fn Machine.innermost(self, request: Request<Tag>) -> Waiting fails Misuse {
-  if @waiting.last() is some(last) and last.scope == request.scope { return last }
-  fail if @boundary.handles.is_open(request.scope) { :not_innermost } else { :already_answered }
-}
-
-inline fn Machine.end_request(edit self, waiting: Waiting) {
-  proved require @waiting.last() == waiting
-
-  @boundary.handles.close(waiting.scope)
-  _ = @waiting.pop()
-}
-
-inline fn Machine.advance(edit self) -> Step<Tag> {
-  proved require @waiting.size < @max_host_depth
-
-  claim @waits_after(old @waiting, result)
-  claim @boundary.handles.preserves_or_expires_handles(old @boundary.handles)
-  claim @boundary.handles.preserves_all_handles(old @boundary.handles)
-  claim if result is :failed(_) { @is_as(old self) }
-  claim @boundary.heap.registry.preserves_reports_and_held_objects(
-    old @boundary.heap.registry,
-    old @boundary.handles,
-  )
-  claim @boundary.heap.preserves_held_texts(old @boundary.heap, old @boundary.handles)
-  claim @checks_in_if_due(old self, result)
-
-  stop = @thread.run(@code, edit @boundary.heap, @boundary.handles) catch fault {
-    return :failed(fault)
-  }
-
-  match stop {
-    :finished(word) => :done(@boundary.to_value(word))
-    :asks(family, caller) => {
-      request = @open_request(family, caller) catch problem {
-        return :failed(@thread.abandon_request(@code, caller, problem))
-      }
-
-      :request(request)
-    }
-    :checks_in(caller) => :request(@open_check_in(caller))
-  }
-}
-
-fn Machine.open_check_in(edit self, caller: Frame) -> Request<Tag> {
-  proved require @waiting.size < @max_host_depth
-
-  signature = @check_in_signature else panic("only a machine with check-ins counts steps")
-  scope = @boundary.handles.open()
-  args = @boundary.handles.add_cells(0)
-  @waiting.push(Waiting { scope, signature, args, caller })
-  Request { tag: @tags[signature], scope, args }
-}
-
-inline fn Machine.open_request(edit self, family_number: u32, caller: Frame) -> Request<Tag>
-    fails Problem {
-  proved require @waiting.size < @max_host_depth
-
-  claim if succeeds { @waits_after(old @waiting, :request(result)) } else { @is_as(old self) }
-  claim @boundary.handles.preserves_or_expires_handles(old @boundary.handles)
-  claim @boundary.handles.preserves_all_handles(old @boundary.handles)
-
-  // A script's call becomes a request just when an overload is the best for it, even if there's
-  // only one. The request is for that overload, and has the script's own arguments.
-  spec asked = old @declarations.families[family_number]
-  spec call = Call {
-    args: (old @thread).asked_with(asked.count),
-    host: old @declarations,
-    heap: old @boundary.heap,
-  }
-
-  spec best = asked.overloads.first_where(number => call.is_best(number, asked.overloads))
-
-  claim succeeds == (best is not none)
-  claim if succeeds {
-    best is some(number) and @is_request_for(result, number, call.args)
-  }
-
-  // No argument, item or field is converted if an overload that could be called takes it as it is.
-  claim if succeeds {
-    call.converts_only_if_needed(@waiting[@waiting.size - 1].signature, asked.overloads)
-  }
-
-  family = @declarations.families[family_number]
-  words = @thread.asked_with(family.count)
-  number = if family.overloads is [only] {
-    only
-  } else {
-    match @chooser.choose(family.overloads, words, @declarations, @boundary.heap) {
-      :chosen(signature) => signature
-      :ambiguous => fail :ambiguous(family.name)
-      :none_fits => fail @explain_no_overload(family_number)
-    }
-  }
-
-  parameters = @declarations.signatures[number].parameters
-  scope = @boundary.handles.open()
-  args = @boundary.convert_arguments(words, parameters, @declarations.layouts) catch misfit {
-    @boundary.handles.close(scope)
-    fail :refused(family.name, misfit)
-  }
-
-  @waiting.push(Waiting { scope, signature: number, args, caller })
-  Request { tag: @tags[number], scope, args }
-}
-
-fn Machine.explain_no_overload(self, family_number: u32) -> Problem {
-  family = @declarations.families[family_number]
-  words = @thread.asked_with(family.count)
-  var misfits = List<Misfit>()
-  for number in family.overloads {
-    parameters = @declarations.signatures[number].parameters
-    misfit = @boundary.first_misfit(words, parameters, @declarations.layouts)
-    misfits.push(misfit else panic("an overload with no fit has a misfit"))
-  }
-
-  :no_overload(family.name, misfits)
 }
 
 // Opens a scope, which owns the handles that are made while it's the innermost one. A handle that's
@@ -784,102 +640,3 @@ fn Machine.collect_if_needed(edit self) {
 // Counts the texts, lists, records and objects that haven't been freed, including the script's
 // literal texts.
 pub fn Machine.object_count(self) -> Int { @boundary.heap.node_count() }
-
-spec fn Machine.is_innermost(self, request: Request<Tag>) -> Bool {
-  @waiting.last() is some(last) and last.scope == request.scope
-}
-
-internal spec fn Machine.waiting_count(self) -> Int { @waiting.size }
-
-// The declared result of the function that the innermost request is for.
-spec fn Machine.awaited_form(self) -> Form? {
-  last = try @waiting.last()
-  (try @declarations.signatures.get(last.signature)).result
-}
-
-// The outer requests wait as they did, and if the step is a request, it's now the innermost, and
-// the host can have it again.
-spec fn Machine.waits_after(self, outer: [Waiting], step: Step<Tag>) -> Bool {
-  if step is :request(request) {
-    @is_innermost(request)
-      and identical(@innermost_request(), some(request))
-      and @waiting[..@waiting.size - 1] == outer
-  } else {
-    @waiting == outer
-  }
-}
-
-spec fn Machine.check_in_tag(self) -> Tag? { @tags.get(try @check_in_signature) }
-
-spec fn Machine.awaits_check_in(self) -> Bool {
-  @waiting.last() is some(last) and last.signature == @check_in_signature
-}
-
-// If the scripts have reached a step that needs a check-in, they stopped there and the host got it.
-spec fn Machine.checks_in_if_due(self, earlier: Machine<Tag>, step: Step<Tag>) -> Bool {
-  if has_come_due(@thread.counter, earlier.thread.counter) {
-    step is :request(request)
-      and @awaits_check_in()
-      and identical(some(request.tag), @check_in_tag())
-      and request.args.start == request.args.end
-  } else {
-    is_short_of_due(@thread.counter, earlier.thread.counter)
-  }
-}
-
-// Returns none if the handle has expired.
-spec fn Machine.value_of(self, handle: Handle) -> Word? { @boundary.handles.get(handle) }
-
-// Returns none unless the handle is to an object.
-spec fn Machine.entry_of(self, handle: Handle) -> Entry? {
-  some(:object(place)) = @value_of(handle) else return none
-  @boundary.heap.registry.get(place)
-}
-
-spec fn Machine.identity(self, class: Str, id: u64) -> Identity? {
-  if @declarations.class_number("", class) returns number {
-    Identity { class: number, id }
-  } else {
-    none
-  }
-}
-
-spec fn Machine.is_unrevoked_at(self, place: u32, class: Str, id: u64) -> Bool {
-  @boundary.heap.registry.get(place) is some(entry)
-    and @declarations.classes.get(entry.class) == class
-    and entry.id == id
-}
-
-spec fn Machine.has_unrevoked(self, class: Str, id: u64) -> Bool {
-  any place: u32 { @is_unrevoked_at(place, class, id) }
-}
-
-spec fn Machine.reads_as(self, handle: Handle, class: Str, id: u64) -> Bool {
-  @value_of(handle) is some(:object(place)) and @is_unrevoked_at(place, class, id)
-}
-
-// A scope can close if it's open, and that wouldn't take a waiting request's scope with it.
-spec fn Machine.can_close(self, scope: Scope) -> Bool {
-  @boundary.handles.is_open(scope)
-    and every request in @waiting { request.scope.depth < scope.depth }
-}
-
-spec fn Machine.has_closed(self, earlier: Machine<Tag>, scope: Scope) -> Bool {
-  @boundary.handles.is_after_closing(earlier.boundary.handles, scope)
-}
-
-// Whether the host has just the scopes, handles and requests that it had.
-spec fn Machine.is_as(self, earlier: Machine<Tag>) -> Bool {
-  @boundary.handles.is_as(earlier.boundary.handles) and @waiting == earlier.waiting
-}
-
-// Whether the innermost request has a signature's tag, and some values as that signature's types.
-spec fn Machine.is_request_for(self, request: Request<Tag>, number: u32, words: [Word]) -> Bool {
-  @waiting.last() is some(last)
-    and last.signature == number
-    and identical(@tags.get(number), some(request.tag))
-    and @declarations.signatures.get(number) is some(signature)
-    and @boundary.delivers_arguments(
-      request.args, words, signature.parameters, @declarations.layouts,
-    )
-}
