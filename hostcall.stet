@@ -75,7 +75,6 @@ pub unique type Machine<Tag: Plain> {
   code: Bytecode,
   declarations: Declarations,
   tags: List<Tag>,
-  check_in_signature: u32?,
   thread: Thread,
   boundary: Boundary,
   chooser: Chooser,
@@ -134,11 +133,10 @@ pub unique type Machine<Tag: Plain> {
     @boundary.heap.registry.owes_same(old @boundary.heap.registry, except: none)
   }
 
-  claim (@thread.counter is none) == (@check_in_signature is none)
   claim if @thread.counter is not none { @code.counts_every_step() }
 
   // There's one count of steps, which only moves while a script runs.
-  claim every pub method { @check_in_signature == old @check_in_signature }
+  claim every pub method { @check_in_signature() == (old self).check_in_signature() }
   claim every pub method except [call, call_held, answer, reject] {
     identical(@thread.counter, old @thread.counter)
   }
@@ -176,13 +174,8 @@ pub fn Machine.new(
     }
   }
 
-  var declared = offered, check_in_signature: u32? = none, counter: StepCounter? = none
-  if check_ins is some(wanted) {
-    interval = Interval.of(wanted.interval)
-      else fail BuildError { mistake: :below_one, name: "interval", within: "the check-ins" }
-    counter = StepCounter(interval)
-    check_in_signature = declared.declare_check_in(wanted.tag)
-  }
+  var declared = offered
+  counter = set_up_check_ins(edit declared, check_ins)
 
   // Each machine counts generations from its own random start, so it refuses another's handles,
   // scopes and requests.
@@ -197,7 +190,6 @@ pub fn Machine.new(
     code,
     declarations: declared.declarations,
     tags: declared.tags,
-    check_in_signature,
     thread: Thread(max_call_depth, reserved_depth, reserved_values, counter),
     boundary: Boundary {
       handles: Handles(first_generation),
@@ -341,7 +333,7 @@ pub fn Machine.reject(edit self, request: Request<Tag>, why: Str) -> Step<Tag> f
 
   waiting = @innermost(request)
   @end_request(waiting)
-  if waiting.signature == @check_in_signature { @thread.note_rejected_check_in() }
+  @thread.note_rejection(waiting.signature)
   name = @declarations.signatures[waiting.signature].name
   :failed(@thread.abandon_request(@code, waiting.caller, :rejected(name, why)))
 }

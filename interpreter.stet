@@ -19,11 +19,16 @@ internal type Thread {
   next: Address = host_address,
   base: u32 = 0,
   max_depth: Size,
+
+  // This is none if check-ins are off.
   internal readonly counter: StepCounter?,
 }
 
 // Why a thread stopped. While it asks, its base is at the arguments, as in any other call.
-internal type Stop = finished(Word) | asks(family: u32, caller: Frame) | checks_in(caller: Frame)
+internal type Stop =
+  | finished(Word)
+  | asks(family: u32, caller: Frame)
+  | checks_in(signature: u32, caller: Frame)
 
 // Starts with room for some calls and registers.
 internal fn Thread.new(
@@ -63,7 +68,7 @@ internal inline fn Thread.run(edit self, code: Bytecode, edit heap: Heap, handle
     fails Fault {
   claim heap.registry.preserves_reports_and_held_objects(old heap.registry, handles)
     and heap.preserves_held_texts(old heap, handles)
-  claim if succeeds and result is :checks_in(_) {
+  claim if succeeds and result is :checks_in(_, _) {
     has_come_due(@counter, old @counter)
   } else {
     is_short_of_due(@counter, old @counter)
@@ -75,7 +80,7 @@ internal inline fn Thread.run(edit self, code: Bytecode, edit heap: Heap, handle
       match code.instructions[@next] {
         :finish => return :finished(@stack[@base])
         :ask(first, family) => return :asks(family, @suspend(first))
-        :count_step(first) => return :checks_in(@suspend(first))
+        :count_step(first) => return :checks_in(@step_counter().check_in_signature, @suspend(first))
         else => @step_with_memory(code, edit heap, handles)
       }
     } catch problem {
@@ -159,10 +164,13 @@ internal inline fn Thread.resume(edit self, caller: Frame, answer: Word) {
   (@next, @base) = (caller.next, caller.base)
 }
 
-// Has the next step of any script stop for a check-in.
-internal fn Thread.note_rejected_check_in(edit self) {
-  edit counter = @counter else panic("only a machine with check-ins counts steps")
-  counter.note_rejection()
+internal fn Thread.note_rejection(edit self, signature: u32) {
+  if edit @counter is some(counter) { counter.note_rejection(signature) }
+}
+
+// Returns the counter, for a `count_step` instruction.
+fn Thread.step_counter(self) -> edit StepCounter {
+  @counter else panic("only a machine with check-ins has code that counts steps")
 }
 
 internal fn Thread.abandon_request(
@@ -282,10 +290,7 @@ fn Thread.execute(edit self, code: Bytecode, edit heap: Heap) fails Problem {
           base = frames[depth].base
           continue
         }
-        :count_step(_) => {
-          edit counter = @counter else panic("only a machine with check-ins counts steps")
-          if counter.count() { break }
-        }
+        :count_step(_) => if @step_counter().count() { break }
       }
 
       at += 1

@@ -7,6 +7,7 @@ spec data Total { steps: Int }
 
 internal type StepCounter {
   internal readonly interval: Interval,
+  internal readonly check_in_signature: u32,
   since_multiple: Int = 0,
 
   // The next step needs a check-in, whatever its number.
@@ -15,7 +16,9 @@ internal type StepCounter {
 }
   claim @steps() >= 0 and @since_multiple == @steps() % @interval
 
-internal fn StepCounter.new(interval: Interval) -> StepCounter { StepCounter { interval } }
+internal fn StepCounter.new(interval: Interval, check_in_signature: u32) -> StepCounter {
+  StepCounter { interval, check_in_signature }
+}
 
 // Counts a step that's about to be taken, and returns whether a check-in has to come first.
 internal inline fn StepCounter.count(edit self) -> Bool {
@@ -28,9 +31,16 @@ internal inline fn StepCounter.count(edit self) -> Bool {
   replace(edit @follows_rejection, false) or @since_multiple == 0
 }
 
-internal fn StepCounter.note_rejection(edit self) { @follows_rejection = true }
+// If the rejected request was a check-in, the next step needs another.
+internal fn StepCounter.note_rejection(edit self, signature: u32) {
+  if signature == @check_in_signature { @follows_rejection = true }
+}
 
 internal spec fn StepCounter.steps(self) -> Int { @total.steps }
+
+spec fn StepCounter.has_settings_of(self, other: StepCounter) -> Bool {
+  @interval == other.interval and @check_in_signature == other.check_in_signature
+}
 
 // The step after a rejected check-in, or else the next of steps N, 2N, 3N and so on.
 spec fn StepCounter.next_due(self) -> Int {
@@ -41,7 +51,7 @@ spec fn StepCounter.next_due(self) -> Int {
 internal spec fn is_short_of_due(now: StepCounter?, earlier: StepCounter?) -> Bool {
   start = earlier else return now is none
   now is some(end)
-    and end.interval == start.interval
+    and end.has_settings_of(start)
     and start.steps() <= end.steps() < start.next_due()
     and end.next_due() == start.next_due()
 }
@@ -49,7 +59,7 @@ internal spec fn is_short_of_due(now: StepCounter?, earlier: StepCounter?) -> Bo
 // Whether it has run on to just the next step that needs one, which makes up for any rejection.
 internal spec fn has_come_due(now: StepCounter?, earlier: StepCounter?) -> Bool {
   (earlier, now) is (some(start), some(end))
-    and end.interval == start.interval
+    and end.has_settings_of(start)
     and end.steps() == start.next_due()
     and not end.follows_rejection
 }
@@ -57,7 +67,7 @@ internal spec fn has_come_due(now: StepCounter?, earlier: StepCounter?) -> Bool 
 // Whether the count is where it was, and the very next step needs a check-in.
 internal spec fn is_due_at_once(now: StepCounter?, earlier: StepCounter?) -> Bool {
   (earlier, now) is (some(start), some(end))
-    and end.interval == start.interval
+    and end.has_settings_of(start)
     and end.steps() == start.steps()
     and end.next_due() == end.steps() + 1
 }

@@ -60,7 +60,7 @@ inline fn Machine.advance(edit self) -> Step<Tag> {
 
       :request(request)
     }
-    :checks_in(caller) => :request(@open_check_in(caller))
+    :checks_in(signature, caller) => :request(@open_check_in(signature, caller))
   }
 }
 

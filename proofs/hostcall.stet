@@ -25,10 +25,13 @@ spec fn Machine.waits_after(self, outer: [Waiting], step: Step<Tag>) -> Bool {
   }
 }
 
-spec fn Machine.check_in_tag(self) -> Tag? { @tags.get(try @check_in_signature) }
+// Returns none if check-ins are off.
+spec fn Machine.check_in_signature(self) -> u32? { @thread.counter?.check_in_signature }
+
+spec fn Machine.check_in_tag(self) -> Tag? { @tags.get(try @check_in_signature()) }
 
 spec fn Machine.awaits_check_in(self) -> Bool {
-  @waiting.last() is some(last) and last.signature == @check_in_signature
+  @waiting.last() is some(last) and last.signature == @check_in_signature()
 }
 
 // If the scripts have reached a step that needs a check-in, they stopped there and the host got it.
