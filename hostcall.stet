@@ -24,7 +24,9 @@ import ./interpreter { Frame, Thread }
 import ./overloads { Call, Chooser }
 import ./registry { Entry, Identity }
 import ./script
-import ./steps { Interval, StepCounter, has_come_due, is_due_at_once, is_short_of_due }
+import ./steps {
+  Interval, StepCounter, has_come_due, is_due_at_once, is_short_of_due, is_within_an_interval,
+}
 import ./value { Word }
 
 pub type Host<Tag: Plain> = host.Host<Tag>
@@ -71,6 +73,7 @@ pub data CheckIns<Tag: Plain> { tag: Tag, interval: Int }
 // A report that an object was freed without having been revoked.
 pub data Dropped { class: Text, id: u64 }
 
+// A compiled script, with its values and the requests that are waiting for the host.
 pub unique type Machine<Tag: Plain> {
   code: Bytecode,
   declarations: Declarations,
@@ -84,68 +87,42 @@ pub unique type Machine<Tag: Plain> {
   // The parts of the list or record that the host is making.
   scratch: List<Word> = [],
 }
-  // Each waiting request's scope is open, and is inside those of the requests before it.
-  claim every request in @waiting { @boundary.handles.is_open(request.scope) }
-  claim every i in 0..@waiting.size {
-    every j in 0..i { @waiting[j].scope.depth < @waiting[i].scope.depth }
+  // What the host declared never changes.
+  claim every pub method {
+    identical(@declarations, old @declarations) and identical(@tags, old @tags)
   }
 
-  // A host may take some of its own stack for each waiting request.
-  claim @waiting.size <= @max_host_depth
-
-  // A request that's asked for again is as it was first given.
+  // Requests nest, and each has a tag so that it can be given again. They're limited because a host
+  // may take some of its own stack for each.
+  claim are_nested(@waiting, @boundary.handles) and @waiting.size <= @max_host_depth
   claim every request in @waiting { request.signature < @tags.size }
-  claim every pub method { identical(@tags, old @tags) }
   claim every pub method except [call, call_held, answer, reject] { @waiting == old @waiting }
 
   // No call brings back a handle, a scope or a request that has ended, or points a handle
-  // elsewhere.
+  // elsewhere. The calls that do end handles each claim which.
   claim every pub method {
     @boundary.handles.preserves_or_expires_handles(old @boundary.handles)
   }
-
-  // Only these calls end a handle, and each of them claims which.
   claim every pub method except [answer, reject, close_scope, close_scope_except, release] {
     @boundary.handles.preserves_all_handles(old @boundary.handles)
   }
 
-  // Only `revoke` changes a held object's class or id, so nothing else brings one back either.
-  claim every pub method { identical(@declarations, old @declarations) }
-  claim every pub method except [revoke] {
-    every handle: Handle {
-      if (old self).entry_of(handle) is some(entry) {
-        @value_of(handle) is none or @entry_of(handle) == entry
-      }
-    }
-  }
-
   // A text that's held never changes, whatever is joined to it.
-  claim every pub method {
-    every handle: Handle {
-      if (old self).value_of(handle) is some(:text(place)) and @value_of(handle) is not none {
-        @boundary.heap.preserves_text(old @boundary.heap, place)
-      }
-    }
-  }
+  claim every pub method { @preserves_held_texts(old self) }
 
-  // A report is owed from a `wrap` until it's taken or revoked, so none is lost or given twice.
+  // Only `revoke` changes a held object, so nothing else brings one back either. Its report is owed
+  // from a `wrap` until it's taken or revoked, so none is lost or given twice.
+  claim every pub method except [revoke] { @preserves_held_objects(old self) }
   claim every pub method except [wrap, revoke, take_dropped] {
     @boundary.heap.registry.owes_same(old @boundary.heap.registry, except: none)
   }
 
+  // With check-ins on, every step is counted. There's one count, which only moves while a script
+  // runs, and the host never waits for more than an interval's steps.
   claim if @thread.counter is not none { @code.counts_every_step() }
-
-  // There's one count of steps, which only moves while a script runs.
-  claim every pub method { @check_in_signature() == (old self).check_in_signature() }
+  claim every pub method { is_within_an_interval(@thread.counter, old @thread.counter) }
   claim every pub method except [call, call_held, answer, reject] {
     identical(@thread.counter, old @thread.counter)
-  }
-
-  // The host never waits for more than an interval's steps.
-  claim every pub method {
-    if old @thread.counter is some(start) {
-      @thread.counter is some(end) and end.steps() - start.steps() <= start.interval
-    }
   }
 
 // A call fails with `too_deep` once `max_call_depth` script calls are under way, so that a runaway

@@ -47,6 +47,12 @@ spec fn StepCounter.next_due(self) -> Int {
   if @follows_rejection { @steps() + 1 } else { @steps() - @steps() % @interval + @interval }
 }
 
+// Whether check-ins are set up as they were, and the count has run on by an interval at most.
+internal spec fn is_within_an_interval(now: StepCounter?, earlier: StepCounter?) -> Bool {
+  start = earlier else return now is none
+  now is some(end) and end.has_settings_of(start) and end.steps() - start.steps() <= start.interval
+}
+
 // Whether the count has run on from an earlier one, but not as far as a step that needs a check-in.
 internal spec fn is_short_of_due(now: StepCounter?, earlier: StepCounter?) -> Bool {
   start = earlier else return now is none

@@ -1,6 +1,13 @@
 // The terms of the machine's claims.
 part of hostcall
 
+// Whether each request's scope is open, and is inside those of the requests before it.
+spec fn are_nested(waiting: [Waiting], table: Handles) -> Bool {
+  (every request in waiting { table.is_open(request.scope) }) and every i in 0..waiting.size {
+    every j in 0..i { waiting[j].scope.depth < waiting[i].scope.depth }
+  }
+}
+
 spec fn Machine.is_innermost(self, request: Request<Tag>) -> Bool {
   @waiting.last() is some(last) and last.scope == request.scope
 }
@@ -49,10 +56,28 @@ spec fn Machine.checks_in_if_due(self, earlier: Machine<Tag>, step: Step<Tag>) -
 // Returns none if the handle has expired.
 spec fn Machine.value_of(self, handle: Handle) -> Word? { @boundary.handles.get(handle) }
 
+// Whether each text reads as it did, if its handle has lasted.
+spec fn Machine.preserves_held_texts(self, earlier: Machine<Tag>) -> Bool {
+  every handle: Handle {
+    if earlier.value_of(handle) is some(:text(place)) and @value_of(handle) is not none {
+      @boundary.heap.preserves_text(earlier.boundary.heap, place)
+    }
+  }
+}
+
 // Returns none unless the handle is to an object.
 spec fn Machine.entry_of(self, handle: Handle) -> Entry? {
   some(:object(place)) = @value_of(handle) else return none
   @boundary.heap.registry.get(place)
+}
+
+// Whether each object has the class and the id that it had, if its handle has lasted.
+spec fn Machine.preserves_held_objects(self, earlier: Machine<Tag>) -> Bool {
+  every handle: Handle {
+    if earlier.entry_of(handle) is some(entry) {
+      @value_of(handle) is none or @entry_of(handle) == entry
+    }
+  }
 }
 
 spec fn Machine.identity(self, class: Str, id: u64) -> Identity? {
