@@ -194,7 +194,7 @@ fn Boundary.convert_fields(edit self, record: u32, number: u32, layouts: [Layout
       )
     }
 
-    word = @heap.words(record)[layout.placement.positions[i]]
+    word = @heap.field(record, layout.placement, i)
     converted = @convert(word, field.form, layouts) catch misfit {
       fail misfit.inside(".{field.name}")
     }
@@ -295,7 +295,7 @@ fn Boundary.check_other(self, word: Word, wanted: Form, layouts: [Layout], purpo
       layout = layouts[number]
       if @heap.shape(place) != layout.placement.shape { fail @wrong_shape(place, layout) }
       for i, field in layout.fields {
-        each = @heap.words(place)[layout.placement.positions[i]]
+        each = @heap.field(place, layout.placement, i)
         @check(each, field.form, layouts, purpose) catch misfit {
           fail misfit.inside(".{field.name}")
         }

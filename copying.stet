@@ -108,7 +108,7 @@ fn copy_word(word: Word, wanted: Form, layouts: [Layout], edit heap: Heap) -> Wo
           }
         }
 
-        each = heap.words(place)[layout.placement.positions[i]]
+        each = heap.field(place, layout.placement, i)
         made = copy_word(each, field.form, layouts, edit heap) catch misfit {
           fail misfit.inside(".{field.name}")
         }

@@ -104,6 +104,11 @@ internal fn Heap.take_dropped(edit self) -> Identity? { @registry.take_dropped()
 // A list's items, or a record's fields in the order of its shape.
 internal fn Heap.words(self, place: u32) -> edit [Word] { @nodes[place].words[..] }
 
+// Returns one of a record's fields, by its index among the names that a placement was made from.
+internal inline fn Heap.field(self, record: u32, placement: Placement, index: Size) -> Word {
+  @words(record)[placement.positions[index]]
+}
+
 internal fn Heap.shape(self, record: u32) -> Shape { @nodes[record].shape }
 
 internal fn Heap.node_count(self) -> Int { @in_use.count }

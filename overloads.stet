@@ -130,7 +130,7 @@ fn takes_other(word: Word, wanted: Form, layouts: [Layout], heap: Heap) -> Bool 
     (:record(place), :record(number)) if heap.shape(place) == layouts[number].placement.shape => {
       layout = layouts[number]
       for i, field in layout.fields {
-        each = heap.words(place)[layout.placement.positions[i]]
+        each = heap.field(place, layout.placement, i)
         if not takes(each, field.form, layouts, heap) { return false }
       }
     }
@@ -194,7 +194,7 @@ fn is_as_good_inside(word: Word, one: Form, other: Form, layouts: [Layout], heap
 
       position = layouts[a].placement.positions[i]
       j = layouts[b].placement.positions.find(position) else panic("they have the same names")
-      each = heap.words(place)[position]
+      each = heap.field(place, layouts[a].placement, i)
       if not is_as_good(each, field.form, layouts[b].fields[j].form, layouts, heap) { return false }
     }
     (:object(_), _, _) => {}
