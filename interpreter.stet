@@ -265,22 +265,22 @@ fn Thread.execute(edit self, code: Bytecode, edit heap: Heap) fails Problem {
             continue
           }
         }
+
+        // One arm for both would look at the instruction twice, which slows every call.
         :call(first, number) => {
           function = code.functions[number]
-          if depth >= frames.size or base + first + function.registers > stack.size { break }
-          frames[depth] = Frame { next: u32(at + 1), base: u32(base) }
-          depth += 1
-          base += first
-          at = function.entry
+          if not start_call(function, first, stack, edit frames, edit depth, edit base, edit at) {
+            break
+          }
+
           continue
         }
         :call_value(first, from, count) => {
           function = callee(code, stack[base + from], count)
-          if depth >= frames.size or base + first + function.registers > stack.size { break }
-          frames[depth] = Frame { next: u32(at + 1), base: u32(base) }
-          depth += 1
-          base += first
-          at = function.entry
+          if not start_call(function, first, stack, edit frames, edit depth, edit base, edit at) {
+            break
+          }
+
           continue
         }
         :return(from) => {
@@ -301,6 +301,25 @@ fn Thread.execute(edit self, code: Bytecode, edit heap: Heap) fails Problem {
   }
 
   (@next, @base, @depth) = (u32(at), u32(base), depth)
+}
+
+// Goes from a script's call to the start of its function. Returns false, and changes nothing, if
+// the stacks have to grow first.
+inline fn start_call(
+  function: Function,
+  first: Register,
+  stack: [Word],
+  edit frames: [Frame],
+  edit depth: Size,
+  edit base: Int,
+  edit at: Int,
+) -> Bool {
+  if depth >= frames.size or base + first + function.registers > stack.size { return false }
+  frames[depth] = Frame { next: u32(at + 1), base: u32(base) }
+  depth += 1
+  base += first
+  at = function.entry
+  true
 }
 
 inline fn truth(word: Word) -> Bool {
