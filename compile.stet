@@ -155,51 +155,52 @@ fn Compiler.evaluate(edit self, expr: Expr, to: Register) {
         fail @error(:wrong_argument_count, name)
       }
 
-      @call_like(args, :call(first, function), to)
+      @emit_with_row(expr, :call(first, function), to)
     }
     :call_value(callee, args) => {
       function = @operand(callee)
-      @call_like(args, :call_value(@free, function, u32(args.size)), to)
+      @emit_with_row(expr, :call_value(@free, function, u32(args.size)), to)
     }
-    :join(a, b) => {
-      _ = @temporary(a)
-      _ = @temporary(b)
-      @end_row(first, :join(first), to)
-    }
-    :list(items) => @call_like(items, :new_list(first, u32(items.size)), to)
+    :join(_, _) => @emit_with_row(expr, :join(first), to)
+    :list(items) => @emit_with_row(expr, :new_list(first, u32(items.size)), to)
     :item(list, index) => @emit(:get_item(to, @operand(list), @operand(index)))
     :size(list) => @emit(:size(to, @operand(list)))
-    :record(fields) => @record(fields, to)
+    :record(fields) => @emit_with_row(expr, :new_record(first, @add_placement(fields)), to)
     :field(record, name) => @emit(:get_field(to, @operand(record), @heap.shapes.add_name(name)))
-    :host(name, args) => @call_like(args, :ask(first, @host_function(name, args.size)), to)
+    :host(name, args) => @emit_with_row(expr, :ask(first, @host_function(name, args.size)), to)
   }
 
   @free = first
 }
 
-fn Compiler.record(edit self, fields: [(Text, Expr)], to: Register) {
+// Notes where a new record's fields go, and returns that placement's number.
+fn Compiler.add_placement(edit self, fields: [(Text, Expr)]) -> u32 {
   names = fields.map(((name, _)) => name)
   if first_repeat(names) is some(name) { fail @error(:duplicate, name) }
-  placement = u32(@code.placements.size)
   @code.placements.push(@heap.shapes.add_shape(names))
-  first = @free
-  for (_, value) in fields { _ = @temporary(value) }
-  @end_row(first, :new_record(first, placement), to)
+  u32(@code.placements.size - 1)
 }
 
-// Emits an instruction that takes a row of operands, and leaves its result where the row starts.
-fn Compiler.call_like(edit self, operands: [Expr], instruction: Instruction, to: Register) {
+// Puts an expression's operands in a row of registers, and emits the instruction that takes them,
+// which leaves its result where the row starts. It's given the whole expression, since a list of a
+// join's or a record's operands would be a copy of all that's inside them. It's inline so that
+// it adds no frame to the native stack for each level of nesting.
+inline fn Compiler.emit_with_row(edit self, expr: Expr, instruction: Instruction, to: Register) {
   proved require instruction.target() is none
 
   first = @free
-  for operand in operands { _ = @temporary(operand) }
-  @end_row(first, instruction, to)
-}
-
-fn Compiler.end_row(edit self, first: Register, instruction: Instruction, to: Register) {
-  proved require instruction.target() is none
+  match expr {
+    :call(_, operands) | :call_value(_, operands) | :host(_, operands) | :list(operands) => {
+      for operand in operands { _ = @temporary(operand) }
+    }
+    :record(fields) => for (_, value) in fields { _ = @temporary(value) }
+    :join(a, b) => _ = (@temporary(a), @temporary(b))
+    else => panic("no other expression has its operands in a row")
+  }
 
   @emit(instruction)
+
+  // Even with no operands, the result needs a register.
   if @free == first { _ = @claim_register() }
   @move(to, first)
 }
