@@ -276,6 +276,7 @@ internal inline fn Boundary.check(
   }
 }
 
+// `takes_other` in overloads.stet walks a value in the same way, and says why it's separate.
 fn Boundary.check_other(self, word: Word, wanted: Form, layouts: [Layout], purpose: Purpose)
     fails Misfit {
   proved require are_ordered(layouts) and not (wanted is :plain(type) and takes_scalar(type, word))

@@ -113,6 +113,9 @@ inline fn takes(word: Word, wanted: Form, layouts: [Layout], heap: Heap) -> Bool
   scalar(word, wanted) is not none or takes_other(word, wanted, layouts, heap)
 }
 
+// This is `Boundary.check_other` without the misfit. It can't call that, since making a misfit
+// allocates, and a simple crossing has to pass over an overload without allocating. Sharing just
+// the cases that have no parts slows a crossing too. Both are proved against `fits`, so they agree.
 fn takes_other(word: Word, wanted: Form, layouts: [Layout], heap: Heap) -> Bool {
   proved require are_ordered(layouts) and not (wanted is :plain(type) and takes_scalar(type, word))
   decreases (wanted.reach(), wanted.nesting(), 0)
