@@ -54,68 +54,105 @@ test "the first function that's too deep comes after a bad interval, and before 
     == "below_one, in the check-ins: interval has to be at least 1"
 }
 
-const operand_count = 35
+// Each way for one expression to be inside another.
+type Operand = left_of(Binary) | right_of(Binary) | inside(Unary)
 
-// Puts an expression inside another, in each of the places where one can go.
-fn as_operand(place: Int, take inner: Expr) -> Expr {
-  match place {
-    0 => :add(inner, :int(1))
-    1 => :add(:nil, inner)
-    2 => :subtract(inner, :nil)
-    3 => :subtract(:nil, inner)
-    4 => :multiply(inner, :nil)
-    5 => :multiply(:nil, inner)
-    6 => :divide(inner, :nil)
-    7 => :divide(:nil, inner)
-    8 => :remainder(inner, :nil)
-    9 => :remainder(:nil, inner)
-    10 => :less(inner, :nil)
-    11 => :less(:nil, inner)
-    12 => :at_most(inner, :nil)
-    13 => :at_most(:nil, inner)
-    14 => :equal(inner, :nil)
-    15 => :equal(:nil, inner)
-    16 => :not(inner)
-    17 => :and(inner, :nil)
-    18 => :and(:nil, inner)
-    19 => :or(inner, :nil)
-    20 => :or(:nil, inner)
-    21 => :join(inner, :nil)
-    22 => :join(:nil, inner)
-    23 => :list([inner, :nil])
-    24 => :list([:nil, inner])
-    25 => :item(inner, :nil)
-    26 => :item(:nil, inner)
-    27 => :size(inner)
-    28 => :record([("a", inner), ("b", :nil)])
-    29 => :record([("a", :nil), ("b", inner)])
-    30 => :field(inner, "a")
-    31 => :call_value(inner, [])
-    32 => :call_value(:nil, [inner])
-    33 => :call("deep", [inner])
-    else => :host("take", [inner])
+type Binary =
+  | add
+  | subtract
+  | multiply
+  | divide
+  | remainder
+  | less
+  | at_most
+  | equal
+  | and
+  | or
+  | join
+  | list
+  | item
+  | record
+
+type Unary = not | size | field | callee | call_value | call | host
+
+const all_operands: List<Operand> =
+  Binary.all.flat_map(binary => binary.operands()) + Unary.all.map(unary => Operand.inside(unary))
+
+fn Binary.operands(self) -> List<Operand> { [:left_of(self), :right_of(self)] }
+
+// Puts an expression inside another.
+fn Operand.around(self, take inner: Expr) -> Expr {
+  match self {
+    :left_of(binary) => binary.around(inner, :int(1))
+    :right_of(binary) => binary.around(:nil, inner)
+    :inside(unary) => unary.around(inner)
   }
 }
 
-const statement_count = 14
+fn Binary.around(self, take left: Expr, take right: Expr) -> Expr {
+  match self {
+    :add => :add(left, right)
+    :subtract => :subtract(left, right)
+    :multiply => :multiply(left, right)
+    :divide => :divide(left, right)
+    :remainder => :remainder(left, right)
+    :less => :less(left, right)
+    :at_most => :at_most(left, right)
+    :equal => :equal(left, right)
+    :and => :and(left, right)
+    :or => :or(left, right)
+    :join => :join(left, right)
+    :list => :list([left, right])
+    :item => :item(left, right)
+    :record => :record([("a", left), ("b", right)])
+  }
+}
 
-// Adds a statement, with an expression in each of the places where one can go.
-fn add_statement(edit block: Block, place: Int, take expr: Expr) {
-  match place {
-    0 => block.let("y", expr)
-    1 => block.set("x", expr)
-    2 => block.set_item(expr, :nil, :nil)
-    3 => block.set_item(:nil, expr, :nil)
-    4 => block.set_item(:nil, :nil, expr)
-    5 => block.set_field(expr, "a", :nil)
-    6 => block.set_field(:nil, "a", expr)
-    7 => block.push(expr, :nil)
-    8 => block.push(:nil, expr)
-    9 => block.run(expr)
-    10 => block.return(expr)
-    11 => block.if(expr, (edit _) => {})
-    12 => block.if_else(expr, (edit _) => {}, (edit otherwise) => otherwise.run(:nil))
-    else => block.while(expr, (edit _) => {})
+fn Unary.around(self, take inner: Expr) -> Expr {
+  match self {
+    :not => :not(inner)
+    :size => :size(inner)
+    :field => :field(inner, "a")
+    :callee => :call_value(inner, [])
+    :call_value => :call_value(:nil, [inner])
+    :call => :call("deep", [inner])
+    :host => :host("take", [inner])
+  }
+}
+
+// Each way for a statement to use an expression.
+type Use =
+  | let
+  | set
+  | set_item_list
+  | set_item_index
+  | set_item_value
+  | set_field_record
+  | set_field_value
+  | push_list
+  | push_value
+  | run
+  | return
+  | if
+  | if_else
+  | while
+
+fn Use.add_statement(self, edit block: Block, take expr: Expr) {
+  match self {
+    :let => block.let("y", expr)
+    :set => block.set("x", expr)
+    :set_item_list => block.set_item(expr, :nil, :nil)
+    :set_item_index => block.set_item(:nil, expr, :nil)
+    :set_item_value => block.set_item(:nil, :nil, expr)
+    :set_field_record => block.set_field(expr, "a", :nil)
+    :set_field_value => block.set_field(:nil, "a", expr)
+    :push_list => block.push(expr, :nil)
+    :push_value => block.push(:nil, expr)
+    :run => block.run(expr)
+    :return => block.return(expr)
+    :if => block.if(expr, (edit _) => {})
+    :if_else => block.if_else(expr, (edit _) => {}, (edit otherwise) => otherwise.run(:nil))
+    :while => block.while(expr, (edit _) => {})
   }
 }
 
@@ -137,8 +174,8 @@ fn bury(edit block: Block, empty: Block, branch: Branch, levels: Int) {
 // A function whose one statement has an expression of some levels, and is inside some blocks.
 data Nest {
   expr_levels: Int = 0,
-  operands: List<Int> = [0],
-  statement: Int = 0,
+  operands: List<Operand> = [:left_of(:add)],
+  use: Use = :let,
   block_levels: Int = 0,
   branch: Branch = :then,
 }
@@ -149,8 +186,8 @@ fn Nest.script(self) -> Script {
   script.define("deep", ["x"], (edit body) => {
     empty = copy body
     var expr = Expr.local("x")
-    for level in 1..@expr_levels { expr = as_operand(@operands[level % @operands.size], expr) }
-    if @expr_levels > 0 { add_statement(edit body, @statement, expr) }
+    for level in 1..@expr_levels { expr = @operands[level % @operands.size].around(expr) }
+    if @expr_levels > 0 { @use.add_statement(edit body, expr) }
     bury(edit body, empty, @branch, @block_levels)
   })
 
@@ -168,7 +205,7 @@ fn Nest.expect_built_within_500(self) {
 }
 
 test "every kind of expression may nest 500 deep, and no deeper" {
-  for operand in 0..operand_count {
+  for operand in all_operands {
     for expr_levels in [500, 501, 20_000] {
       Nest { operands: [operand], expr_levels }.expect_built_within_500()
     }
@@ -177,8 +214,8 @@ test "every kind of expression may nest 500 deep, and no deeper" {
 
 // Going from a condition to a value and back takes the compiler more stack than either does alone.
 test "so may any two kinds in turn" {
-  for one in 0..operand_count {
-    for other in 0..one {
+  for at, one in all_operands {
+    for other in all_operands[..at] {
       Nest { operands: [one, other], expr_levels: 500 }.expect_built_within_500()
     }
   }
@@ -192,13 +229,13 @@ test "so may every kind of block" {
 }
 
 test "the two are counted together, in every kind of statement" {
-  for statement in 0..statement_count {
+  for at, use in Use.all {
     for expr_levels in [200, 201, 300] {
       Nest {
-        statement,
+        use,
         expr_levels,
         block_levels: 300,
-        branch: Branch.all[statement % 3],
+        branch: Branch.all[at % Branch.all.size],
       }.expect_built_within_500()
     }
   }
