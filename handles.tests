@@ -77,9 +77,11 @@ fn play(steps: [Step]) {
   }
 }
 
-test "it agrees with a model that never reuses anything" (steps: List<Step>) { play(steps) }
+test "the table of handles agrees with a model that never reuses anything" (steps: List<Step>) {
+  play(steps)
+}
 
-test "so it does in long runs, where a scope's handles are released from inside another" {
+test "the table agrees with its model in long runs, which release outer scopes' handles too" {
   for seed in 0..100 {
     var rng = random.new(seed)
     play(List.filled_by(100, _ => {

@@ -85,7 +85,7 @@ test "random programs do what the model does" (seed: u32) {
   expect run_on_machine(actions) == run_on_model(actions)
 }
 
-test "so do programs that ignore kinds" (actions: List<Action>) {
+test "programs that ignore kinds do what the model does" (actions: List<Action>) {
   expect run_on_machine(actions) == run_on_model(actions)
 }
 

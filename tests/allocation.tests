@@ -28,7 +28,7 @@ test "numbers of every type cross without allocating" {
   }
 }
 
-test "so do nil, bools, texts and functions" {
+test "nil, bools, texts and functions cross without allocating" {
   samples: List<(Type, Expr)> = [
     (:nil, :nil),
     (:bool, :bool(true)),
@@ -48,7 +48,7 @@ test "so do nil, bools, texts and functions" {
   }
 }
 
-test "so does a record that already exists, through an overload" {
+test "an existing record crosses through an overload without allocating" {
   var host = Host<Int>()
   host.layout("Pixel", [("x", :u8), ("y", :u8)])
   host.layout("Point", [("x", :f32), ("y", :f32)])
@@ -60,7 +60,7 @@ test "so does a record that already exists, through an overload" {
   expect sim.bytes_allocated(() => echo(edit machine, :record(point))) == 0
 }
 
-test "so does one that two overloads could take" {
+test "a record that two overloads could take crosses without allocating" {
   var host = Host<Int>()
   host.layout("Pixel", [("x", :u8), ("y", :u8)])
   host.layout("Point", [("y", :f32), ("x", :f32)])
@@ -71,7 +71,7 @@ test "so does one that two overloads could take" {
   expect sim.bytes_allocated(() => echo(edit machine, :record(point))) == 0
 }
 
-test "so does a list that already exists, and reading it" {
+test "an existing list crosses and is read without allocating" {
   var machine = taker(:list(:list(:text)), :list(:any))
   text = machine.new_text("some text that's too long to be stored inline")
   row = machine.new_list([:text(text)])
@@ -90,7 +90,7 @@ test "so does a list that already exists, and reading it" {
   expect sizes == (1, 45)
 }
 
-test "so does a call back into the script, by name or through a handle" {
+test "a call back into the script allocates nothing, by name or through a handle" {
   var host = Host<Int>(), script = Script()
   host.declare(0, "apply", [("action", :function), ("n", :i32)], :i64)
   script.define("add", ["a", "b"], (edit body) => body.return(:add(:local("a"), :local("b"))))
@@ -110,7 +110,7 @@ test "so does a call back into the script, by name or through a handle" {
   expect total == :i64(15)
 }
 
-test "so does a kept function that asks the host in its turn" {
+test "calling a kept function that asks the host in its turn allocates nothing" {
   var machine = taker(:f32, :f32)
   main = machine.function("main")
   listener = machine.keep(main)
@@ -185,7 +185,7 @@ test "releasing a scoped handle allocates nothing, however many there are" {
 // The ways to get a handle without making a script value.
 type Source = result | function | item | field | convert | leave_scope
 
-test "however it gets its handles, and whether or not a request is waiting" {
+test "a host that releases its handles allocates nothing, however and whenever it gets them" {
   var host = Host<Int>(), script = Script()
   host.layout("Named", [("name", :text)])
   host.declare(0, "wait", [])
@@ -226,7 +226,7 @@ test "answering with a list of a million floats allocates nothing" {
   expect step == :done(:f64(0.5))
 }
 
-test "nor does converting to a list type that was built beforehand" {
+test "converting to a list type that was built beforehand allocates nothing" {
   var machine = machine_for(Host<Int>(), :nil)
   floats = machine.new_list([:f64(1.0)])
   wanted = Type.list(:f64)

@@ -81,7 +81,7 @@ test "a script's own argument has to be copied to be the answer, if it had to be
   expect machine.parts(found) == [:f64(1.5), :i64(1), :bool(true), :bool(false)]
 }
 
-test "a new record's fields are checked in the same way, and its plain numbers convert" {
+test "a new record's fields are checked as an answer is, and its plain numbers convert" {
   var machine = echoer()
   request = request_of(machine.call("main", []))
   given = machine.parts(handle_of(machine.args(request)[0]))[0]

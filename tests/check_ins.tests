@@ -144,7 +144,7 @@ test "a request's arguments are checked after its check-in, so a refused call is
     == "in shut: close refused file: the File has been revoked"
 }
 
-test "they're converted after it too, and outlast a collection" {
+test "a request's arguments are converted after its check-in, and outlast a collection" {
   var machine = shutter(:list(:u8))
   list = machine.new_list([])
   check_in = check_in_of(machine.call("shut", [:list(list)]))

@@ -85,7 +85,7 @@ test "among overloads, an object's own class is an exact fit" {
   expect choice(edit machine, :object(entity)) == 0
 }
 
-test "so it is inside a list or a record" {
+test "an object's own class is an exact fit inside a list or a record" {
   var machine = chooser([:list(:any), entities, :record("Crowd"), :record("Squad")])
   (one, two, file) = (machine.wrap("Entity", 1), machine.wrap("Entity", 2), machine.wrap("File", 1))
   alike = machine.new_list([:object(one), :object(two)])
@@ -160,7 +160,7 @@ test "a revoked object is refused with its path, and nothing is left held" {
   expect machine.object_count() == 0
 }
 
-test "one that's revoked while a request waits is still among its parts, with no id" {
+test "an object that's revoked while a request waits is still among its parts, with no id" {
   var machine = rallier()
   (a, b) = (machine.wrap("Entity", 1), machine.wrap("Entity", 2))
   request = request_of(machine.call("main", [:object(a), :object(b)]))

@@ -92,7 +92,7 @@ test "garbage doesn't pile up, from a script or from the host" {
   expect machine.object_count() < 5000
 }
 
-test "nor do the host's lists and records" {
+test "the host's dropped lists and records don't pile up" {
   var machine = litterer()
   is_list = each(true, false)
   for _ in 0..20_000 {
@@ -119,7 +119,7 @@ test "large garbage is freed sooner, whether it was made large or grew" {
   expect machine.object_count() < 50
 }
 
-test "so are large texts that were joined" {
+test "large texts that were joined are freed sooner than small garbage" {
   var machine = litterer()
   large = machine.new_text("x".repeat(8000))
   _ = machine.call("repeat", [:text(large), :i64(200)])

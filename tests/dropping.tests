@@ -47,7 +47,7 @@ test "each dropped object is reported once, even from a cycle" {
   expect reports(edit machine) == ["File 3"]
 }
 
-test "so is one from a call that failed or was rejected" {
+test "an object is reported once if the call that had it failed or was rejected" {
   var machine = opener((edit body) => {
     body.let("file", open(4))
     body.run(:host("pause", []))

@@ -114,7 +114,7 @@ test "a value can't leave a scope that's closed, even once another has taken its
   machine.close_scope(later)
 }
 
-test "nor can it leave one over a waiting request" {
+test "a value can't leave a scope that has a request waiting inside it" {
   var machine = taker(:text, arg: :text("hi"))
   scope = machine.open_scope()
   text = machine.new_text("mine")

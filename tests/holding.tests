@@ -252,7 +252,7 @@ fn play(moves: [Move]) -> Set<Text> {
   world.outcomes
 }
 
-test "the machine agrees with the model" (moves: List<Move>) { _ = play(moves) }
+test "handles, scopes and requests agree with the model" (moves: List<Move>) { _ = play(moves) }
 
 fn random_move(edit rng: random.Rng) -> Move {
   (one, other) = (u8(rng.below(3)), u8(rng.below(6)))
@@ -284,7 +284,7 @@ const endings: List<(Text, List<Text>)> = [
   ("reject", ["ok", "already_answered", "not_innermost"]),
 ]
 
-test "so it does in long runs, where each move ends in every way that it can" {
+test "handles, scopes and requests agree with the model in long runs that end each move every way" {
   var outcomes = Set<Text>()
   for seed in 0..60 {
     var rng = random.new(seed)

@@ -172,7 +172,7 @@ fn play(moves: [Move]) -> Set<Text> {
   world.events
 }
 
-test "the machine agrees with the model" (moves: List<Move>) { _ = play(moves) }
+test "objects' lives agree with the model" (moves: List<Move>) { _ = play(moves) }
 
 fn random_move(edit rng: random.Rng) -> Move {
   (one, other) = (u8(rng.below(256)), u8(rng.below(256)))
@@ -198,7 +198,7 @@ fn random_move(edit rng: random.Rng) -> Move {
   moves[rng.below(moves.size)]
 }
 
-test "so it does in long runs, where objects end in every way that they can" {
+test "objects' lives agree with the model in long runs, where they end in every way that they can" {
   var events = Set<Text>()
   for seed in 0..200 {
     var rng = random.new(seed)

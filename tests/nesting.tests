@@ -14,14 +14,14 @@ test "a sum of 400 terms runs" {
   expect machine.call("main", [:i64(1)]) == :done(:i64(400))
 }
 
-test "a much longer one is a build error that names its function" {
+test "a sum of 600 terms or more is a build error that names its function" {
   expect machine_for(Host(), sum(each(1_000_000, 2000, 600))) fails BuildError {
     within: "main",
     ..,
   }
 }
 
-test "the host can set another limit" {
+test "the host can set another limit on nesting" {
   var script = Script(), refusal = ""
   script.define("main", ["x"], (edit body) => body.return(sum(3)))
   expect Machine(Host<Int>(), script, max_nesting: 3) succeeds
@@ -213,7 +213,7 @@ test "every kind of expression may nest 500 deep, and no deeper" {
 }
 
 // Going from a condition to a value and back takes the compiler more stack than either does alone.
-test "so may any two kinds in turn" {
+test "any two kinds of expression may nest 500 deep in turn" {
   for at, one in all_operands {
     for other in all_operands[..at] {
       Nest { operands: [one, other], expr_levels: 500 }.expect_built_within_500()
@@ -221,14 +221,14 @@ test "so may any two kinds in turn" {
   }
 }
 
-test "so may every kind of block" {
+test "every kind of block may nest 500 deep, and no deeper" {
   Nest {
     branch: each(Branch.all),
     block_levels: each(500, 501, 600, 200_000),
   }.expect_built_within_500()
 }
 
-test "the two are counted together, in every kind of statement" {
+test "expressions and blocks are counted together, in every kind of statement" {
   for at, use in Use.all {
     for expr_levels in [200, 201, 300] {
       Nest {

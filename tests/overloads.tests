@@ -75,7 +75,7 @@ test "a call is refused if any choice would convert what another takes exactly" 
   expect request_of(call([[:i64, :f64], [:f64, :i64], [:i64, :i64]], args)).tag == 2
 }
 
-test "so is one where the overloads are exact in different items" {
+test "a call is refused if its overloads are exact in different items" {
   step = call([[:list(:i64)], [:list(:f64)]], [:list([:int(1), :float(2.0)])])
   expect problem_of(step) == :ambiguous("f")
   expect fault_text(step) == "in main: no f is the best for every argument, item and field"
@@ -91,7 +91,7 @@ test "if no overload fits, each says why" {
     == "in main: no f takes these arguments (a: wanted u8, but found record; a.x: no i64 equals 0.5)"
 }
 
-test "each names the first argument that it can't take" {
+test "each overload that doesn't fit names the first argument that it can't take" {
   step = call([[:u8, :u8], [:text, :i64]], [:int(1), :int(256)])
   expect problem_of(step) is :no_overload(_, misfits)
     and misfits.map(misfit => misfit.path) == ["b", "a"]
@@ -167,7 +167,11 @@ test "each item of a list counts as an argument would, wherever it is" {
   }
 }
 
-test "so does each field of a record" (pairs: List<(Column, Column)>, a: Sample, b: Sample) {
+test "each field of a record counts as an argument would" (
+  pairs: List<(Column, Column)>,
+  a: Sample,
+  b: Sample,
+) {
   if pairs.size < 2 { return }
   var host = Host<Int>(), ranks = List<List<Int?>>()
   for tag, (x, y) in pairs {
@@ -182,7 +186,7 @@ test "so does each field of a record" (pairs: List<(Column, Column)>, a: Sample,
   expect_choice(machine.call("main", [:nil]), ranks)
 }
 
-test "so does a field of a record in a list in a record" (
+test "a field of a record in a list in a record counts as an argument would" (
   pairs: List<(Column, Column)>,
   points: List<(Sample, Sample)>,
 ) {

@@ -40,7 +40,7 @@ test "a u64 that's too large for a script is refused" {
   expect machine.answer(request, :u64(1 << 63)) fails Misfit { path: "result", .. }
 }
 
-test "it's refused even where a float was declared" {
+test "a u64 that's too large is refused even where a float was declared" {
   var machine = taker(:nil, result: :f64)
   request = request_of(machine.call("main", [:nil]))
   expect machine.answer(request, :u64(1 << 63)) fails Misfit { path: "result", .. }

@@ -147,7 +147,7 @@ fn play(moves: [Move]) {
 
 test "a text never changes, whatever is joined, dropped or collected" (moves: Moves) { play(moves) }
 
-test "nor in long runs, where many texts share a buffer" {
+test "a text never changes in long runs, where many texts share a buffer" {
   for seed in 0..200 {
     var rng = random.new(seed)
     play(List.filled_by(60, _ => {

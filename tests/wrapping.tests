@@ -28,7 +28,7 @@ test "a script can store and return an object, which keeps its class and id" (id
 
 const x: Expr = :local("x")
 
-test "any other use is a wrong-kind fault" {
+test "using an object as any other kind of value is a wrong-kind fault" {
   misuses: List<Expr> = [
     :add(x, :int(1)),
     :subtract(:float(1.0), x),
@@ -53,7 +53,7 @@ test "any other use is a wrong-kind fault" {
   }
 }
 
-test "so is writing to one" {
+test "writing to an object is a wrong-kind fault" {
   var script = Script()
   script.define("push", ["x"], (edit body) => body.push(x, :nil))
   script.define("set_item", ["x"], (edit body) => body.set_item(x, :int(0), :nil))
