@@ -1,3 +1,4 @@
+// The table of handles by itself. test/handles_and_scopes.tests uses it through a machine.
 import random
 
 test "a handle isn't mistaken for the one that takes its slot" {

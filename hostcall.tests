@@ -1,8 +1,8 @@
 // Compares the machine with a plain model on random programs, while it collects before every
 // allocation. A value that's freed too soon then shows up as a wrong report.
 import random
-import ./tests/model { Action, Model, Variable, write }
-import ./tests/programs
+import ./test/support/model { Action, Model, Variable, write }
+import ./test/support/programs
 
 type Tag = report | pair | check_in
 

@@ -1,5 +1,5 @@
 #!/bin/sh
 # A script within the default limit has to fit the web's much smaller stacks too.
 set -e
-stet test tests/nesting.tests --js
-stet test tests/nesting.tests --wasm
+stet test test/nesting.tests --js
+stet test test/nesting.tests --wasm

@@ -1,6 +1,6 @@
 // Which of several host functions with one name a call goes to.
 import hostcall { BuildError, Expr, Host, Step, Type }
-import ./helpers { fault_text, machine_for, problem_of, request_of }
+import ./support/helpers { fault_text, machine_for, problem_of, request_of }
 
 const names: [Str; 2] = ["a", "b"]
 

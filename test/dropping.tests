@@ -1,6 +1,6 @@
 // The reports of objects that were freed without being revoked.
 import hostcall { Block, Expr, Machine, Script, Step }
-import ./helpers {
+import ./support/helpers {
   comparer, handle_of, host_with_classes, problem_of, reports, request_of, value_of,
 }
 

@@ -1,8 +1,9 @@
-// Joining texts. The bytes that are allocated stand for the time, which test/texts.stet measures.
+// Joining texts. The bytes that are allocated stand for the time, which test/time_texts.stet
+// measures.
 import hostcall { Block, Expr, Handle, Host, Machine, Script, Step }
 import random
 import sim
-import ./helpers { count_down, handle_of, value_of }
+import ./support/helpers { count_down, handle_of, value_of }
 
 const line = "a line of forty bytes, with its newline\n"
 

@@ -2,10 +2,10 @@
 import hostcall { Expr, Host, Machine, Request, Script, Step, Type, Value }
 import random
 import sim
-import ./helpers {
+import ./support/helpers {
   count_down, halver, handle_of, host_with_classes, machine_for, request_of, taker, value_of,
 }
-import ./samples { Pattern, draw_pattern, make_value }
+import ./support/samples { Pattern, draw_pattern, make_value }
 
 // Makes a call, reads the request that it leads to, and answers with its first argument.
 fn echo(edit machine: Machine<Int>, arg: Value) {

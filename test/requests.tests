@@ -1,6 +1,6 @@
 // Requests, their answers, and calls back into the script.
 import hostcall { BuildError, Fault, Host, Machine, Misfit, Request, Script, Step, Type }
-import ./helpers {
+import ./support/helpers {
   fault_text, handle_of, machine_for, problem_of, request_of, taker, try_answer, value_of,
 }
 

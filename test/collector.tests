@@ -1,6 +1,6 @@
 // What the collector frees, and what it leaves.
 import hostcall { Host, Machine, Script }
-import ./helpers { count_down, handle_of, machine_for, request_of, value_of }
+import ./support/helpers { count_down, handle_of, machine_for, request_of, value_of }
 
 fn litterer() -> Machine<Int> {
   var host = Host<Int>(), script = Script()

@@ -1,6 +1,7 @@
-// The host's handles and scopes.
+// What a host can and can't do with its handles and scopes, a case at a time. random_hosts.tests
+// mixes the same calls at random.
 import hostcall { Host, Machine, Misfit, Misuse, Script }
-import ./helpers { handle_of, machine_for, request_of, taker, value_of }
+import ./support/helpers { handle_of, machine_for, request_of, taker, value_of }
 
 fn greeter() -> Machine<Int> { machine_for(Host(), :join(:text("hello, "), :local("x"))) }
 

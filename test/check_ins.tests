@@ -3,7 +3,7 @@ import hostcall {
   Block, BuildError, CheckIns, Expr, Host, Machine, Misfit, Request, Script, Step, Type, Value,
 }
 import sim
-import ./helpers { fault_text, handle_of, host_with_classes, request_of, value_of }
+import ./support/helpers { fault_text, handle_of, host_with_classes, request_of, value_of }
 
 const check_in_tag = 9
 const log_tag = 1

@@ -1,6 +1,6 @@
 // Lists and records that cross as declared types.
 import hostcall { BuildError, Expr, Host, Machine, Misfit, Script, Type }
-import ./helpers { handle_of, machine_for, problem_of, request_of, value_of }
+import ./support/helpers { handle_of, machine_for, problem_of, request_of, value_of }
 
 fn painter() -> Host<Int> {
   var host = Host<Int>()

@@ -1,7 +1,7 @@
 // A class as the type of a parameter, a result, a field, an item, a conversion or a copy, and
 // what a revoked object still fits.
 import hostcall { BuildError, Expr, Host, Machine, Misfit, Script, Type, Value }
-import ./helpers {
+import ./support/helpers {
   fault_text, handle_of, host_with_classes, machine_for, problem_of, request_of, try_answer,
 }
 

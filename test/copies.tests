@@ -1,8 +1,8 @@
 // Copying a value as a type.
 import hostcall { BuildError, Expr, Host, Machine, Misfit, Script, Type, Value }
 import random
-import ./helpers { handle_of, machine_for, request_of, value_of }
-import ./samples { Pattern, Refusal, draw_pattern, make_value, pair }
+import ./support/helpers { handle_of, machine_for, request_of, value_of }
+import ./support/samples { Pattern, Refusal, draw_pattern, make_value, pair }
 
 // Copies a script's value, which has to be refused, and checks that nothing is left held.
 fn refusal(value: Expr, wanted: Type) -> Misfit {

@@ -1,6 +1,6 @@
 // Scripts that run without their host's help.
 import hostcall { Block, Expr, Fault, Host, Machine, Misfit, Problem, Script, Step }
-import ./helpers { count_down, fault_text }
+import ./support/helpers { count_down, fault_text }
 
 fn evaluate(expr: Expr) -> Step<Int> {
   var script = Script()

@@ -1,6 +1,6 @@
 // How deeply a script's expressions and blocks may nest. test/web.sh runs these for the web too.
 import hostcall { Block, BuildError, CheckIns, Expr, Host, Machine, Script }
-import ./helpers { machine_for }
+import ./support/helpers { machine_for }
 
 // 1 + x + x + …
 fn sum(terms: Int) -> Expr {

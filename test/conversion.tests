@@ -1,7 +1,7 @@
 // Compares the conversion of nested values with a model. A Sample is a value together with the type
 // that it's declared as, so nearly all of each one fits.
 import hostcall { Expr, Host, Machine, Type, Value }
-import ./helpers { handle_of, machine_for, problem_of, request_of }
+import ./support/helpers { handle_of, machine_for, problem_of, request_of }
 
 // A row is a list of u8s, and a grid is a list of rows. A pair is a record with a layout of its
 // own.

@@ -1,6 +1,6 @@
 // Lists and records, from a script and from its host.
 import hostcall { BuildError, Expr, Host, Machine, Misfit, Problem, Script }
-import ./helpers { handle_of, machine_for, problem_of, value_of }
+import ./support/helpers { handle_of, machine_for, problem_of, value_of }
 
 const point: Expr = :record([("x", :int(1)), ("y", :int(2))])
 

@@ -1,6 +1,6 @@
 // A refusal leaves no handles behind. One that was left would keep its value from being freed.
 import hostcall { Expr, Host, Machine, Misfit, Type }
-import ./helpers { machine_for, problem_of, request_of, taker }
+import ./support/helpers { machine_for, problem_of, request_of, taker }
 
 // The first row has a handle by the time that the second is refused.
 const bad_rows: Expr = :list([:list([:int(1)]), :list([:int(256)])])

@@ -1,6 +1,6 @@
 // Scripts that would never end, and a host that stops them by rejecting check-ins.
 import hostcall { Block, CheckIns, Expr, Host, Machine, Script, Step }
-import ./helpers { handle_of }
+import ./support/helpers { handle_of }
 
 type Tag = notify | check_in
 

@@ -1,6 +1,6 @@
 // Wrapping the host's things as objects, and what a script can do with one.
 import hostcall { BuildError, Expr, Machine, Misuse, Script }
-import ./helpers {
+import ./support/helpers {
   comparer, handle_of, host_with_classes, machine_for, problem_of, request_of, value_of,
 }
 

@@ -1,8 +1,8 @@
-// Compares the lives of host objects with a model that never reuses a place, and that finds an
+// Compares the lives of objects with a model that never reuses a place, and that finds an
 // object by searching all that were ever made.
 import hostcall { Machine, Request, Script, Value }
 import random
-import ./helpers { handle_of, host_with_classes, request_of, value_of }
+import ./support/helpers { handle_of, host_with_classes, request_of, value_of }
 
 table Thing | class: Str | id: u64 {
   file      | "File"     | 0

@@ -2,7 +2,7 @@
 // After each move it reads everything that was ever handed out, and counts what isn't freed.
 import hostcall { BuildError, Handle, Host, Machine, Misfit, Misuse, Request, Scope, Script }
 import random
-import ./helpers { handle_of, problem_of, request_of, value_of }
+import ./support/helpers { handle_of, problem_of, request_of, value_of }
 
 // A number picks a handle, a scope or a request, counting back from the latest, whether or not it
 // has ended.

@@ -1,8 +1,8 @@
 // The numbers inside a list or a record that the host gives have to be of their declared kinds.
 import hostcall { Expr, Host, Machine, Misfit, Script, Type, Value }
 import random
-import ./helpers { halver, handle_of, machine_for, request_of, taker, try_answer, value_of }
-import ./samples { Pattern, Refusal, draw_pattern, make_value }
+import ./support/helpers { halver, handle_of, machine_for, request_of, taker, try_answer, value_of }
+import ./support/samples { Pattern, Refusal, draw_pattern, make_value }
 
 test "an integer in a list of f64 is refused, and the request still waits for its copy" {
   var machine = halver()
