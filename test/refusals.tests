@@ -17,7 +17,7 @@ test "a refused argument leaves nothing held" {
   expect held_count(edit machine) == 0
 }
 
-test "nor does a call that no overload takes" {
+test "a call that no overload takes leaves nothing held" {
   var host = Host<Int>()
   host.declare(0, "take", [("rows", rows), ("count", :u8)])
   host.declare(1, "take", [("rows", :any), ("name", :text)])
@@ -28,7 +28,7 @@ test "nor does a call that no overload takes" {
 
 type Attempt = convert | answer | field
 
-test "nor does a refused conversion, answer or field" {
+test "a refused conversion, answer or field leaves nothing held" {
   var host = Host<Int>()
   host.layout("Grid", [("rows", rows)])
   host.declare(0, "give", [], rows)
