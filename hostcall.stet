@@ -99,10 +99,12 @@ pub unique type Machine<Tag: Plain> {
   claim every pub method except [call, call_held, answer, reject] { @waiting == old @waiting }
 
   // No call brings back a handle, a scope or a request that has ended, or points a handle
-  // elsewhere. The calls that do end handles each claim which.
+  // elsewhere.
   claim every pub method {
     @boundary.handles.preserves_or_expires_handles(old @boundary.handles)
   }
+
+  // Only these calls end a handle, and each of them claims which.
   claim every pub method except [answer, reject, close_scope, close_scope_except, release] {
     @boundary.handles.preserves_all_handles(old @boundary.handles)
   }
