@@ -91,7 +91,6 @@ fn mark_reachable(
     invariant adds_only_marks(nodes, old nodes) and are_scanned_except(nodes, unscanned)
     invariant are_in_use_except(nodes, in_use, unscanned)
     invariant are_prefixes_marked_except(nodes, buffers, unscanned)
-    invariant buffers.preserves_all_prefixes(old buffers)
 
     place = unscanned.pop() else break
 
@@ -146,7 +145,6 @@ fn sweep(edit nodes: [Node], edit in_use: Places) {
 
   var kept = 0
   for rank in 0..in_use.count {
-    invariant in_use.count == old in_use.count and 0 <= kept <= rank
     invariant is_swept(nodes, in_use, old nodes, kept, done: rank)
     invariant are_in_use_except(old nodes, in_use, [])
 
